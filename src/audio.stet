@@ -1,0 +1,17 @@
+// The values that all of the audio code shares. Sound is a list of i16 samples, and every position
+// and length counts samples.
+
+// A fixed-point factor on a sample's amplitude, from 0 to just under 16.
+pub type Gain = u16
+
+pub const gain_bits = 12
+pub const unity_gain: Gain = 1 << gain_bits
+
+// A fixed-point share of one side of a crossfade, from 0 to 1.
+pub type Weight = i16 where 0 <= it <= full_weight
+
+pub const weight_bits = 14
+pub const full_weight = 1 << weight_bits
+
+// The weights of the sound that comes in and of the one that goes out, for each sample of a fade.
+pub data Curve { rising: List<Weight>, falling: List<Weight> } where rising.size == falling.size

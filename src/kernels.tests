@@ -1,0 +1,60 @@
+import random
+import ./audio { Weight, full_weight, unity_gain }
+
+fn gained(take samples: List<i16>, gain: Gain) -> List<i16> {
+  apply_gain(edit samples, gain)
+  samples
+}
+
+test gained {
+  [1, -1, 32_767, -32_768], unity_gain => [1, -1, 32_767, -32_768]
+  [100, -100, 3, -3], unity_gain / 2   => [50, -50, 2, -1]
+  [20_000, -20_000], unity_gain * 2    => [32_767, -32_768]
+  [32_767, -32_768, 1], 65_535         => [32_767, -32_768, 16]
+}
+
+test "a crossfade weighs both sides, and saturates" {
+  curve = Curve { rising: [0, 8192, 16_384, 16_384], falling: [16_384, 8192, 0, 16_384] }
+  expect crossfade([100, 100, 100, -32_768], [-50, -50, -50, -32_768], curve)
+    == [100, 25, -50, -32_768]
+}
+
+test "a loop starts partway, and repeats" {
+  var samples = List.filled(8, i16(0))
+  fill_from_loop(edit samples, [1, 2, 3], 2)
+  expect samples == [3, 1, 2, 3, 1, 2, 3, 1]
+}
+
+// Half of the samples are at full scale, where rounding and saturation can go wrong.
+fn harsh_noise(edit rng: random.Rng, size: Size) -> List<i16> {
+  List.filled_by(size, _ => match rng.below(4) {
+    0 => i16(-32_768)
+    1 => i16(32_767)
+    else => i16(rng.below(65_536) - 32_768)
+  })
+}
+
+fn any_weights(edit rng: random.Rng, size: Size) -> List<Weight> {
+  List.filled_by(size, _ => Weight(rng.below(full_weight + 1)))
+}
+
+// The sizes cover several whole vectors and every remainder.
+test "the kernels match the plain versions at every size" (seed: u16, gain: Gain) {
+  var rng = random.new(seed)
+  for size in 0..100 {
+    (a, b) = (harsh_noise(edit rng, size), harsh_noise(edit rng, size))
+    curve = Curve { rising: any_weights(edit rng, size), falling: any_weights(edit rng, size) }
+    expect crossfade(a, b, curve) == plain.crossfade(a, b, curve)
+
+    var fast = copy a, slow = copy a
+    apply_gain(edit fast, gain)
+    plain.apply_gain(edit slow, gain)
+    expect fast == slow
+
+    sound = harsh_noise(edit rng, 1 + rng.below(70))
+    first = rng.below(sound.size)
+    fill_from_loop(edit fast, sound, first)
+    plain.fill_from_loop(edit slow, sound, first)
+    expect fast == slow
+  }
+}
