@@ -1,6 +1,14 @@
 // The values that all of the audio code shares. Sound is a list of i16 samples, and every position
 // and length counts samples.
 
+// Samples in a second. A WAV header holds the same range.
+pub type Rate = Int where 1 <= it < 1 << 32
+
+// The samples from `start` up to `end`, which is left out.
+pub data Span { start: Size, end: Size } where start <= end
+
+pub fn Span.size(self) -> Size { @end - @start }
+
 // A fixed-point factor on a sample's amplitude, from 0 to just under 16.
 pub type Gain = u16
 

@@ -1,0 +1,72 @@
+// The engineer's list of retakes and their rough positions.
+
+import csv
+import ./audio { Rate, Span }
+import ./timecode
+
+// The stretch of the chapter that the file `retake` replaces, and the line that asked for it.
+pub data Mark { span: Span, retake: Text, line: Size }
+
+// Marks that can all be carried out, in the order that they're heard.
+pub type Marks { pub readonly all: List<Mark>, pub readonly chapter_size: Size }
+  claim every mark in @all { mark.span.start < mark.span.end <= @chapter_size }
+  claim every i in 1..@all.size { @all[i - 1].span.end <= @all[i].span.start }
+
+pub type BadMark =
+  | no_header
+  | bad_time(line: Size, time: Text)
+  | backward(line: Size)
+  | past_end(line: Size)
+  | overlap(line: Size, other_line: Size)
+
+BadMark is Shown {
+  fn text(self) -> LogLine {
+    match self {
+      :no_header => "the first line has to name the columns start, end and retake"
+      :bad_time(line, time) => "line {line}: {time} isn't a time such as 83.25 or 1:23.25"
+      :backward(line) => "line {line}: the end has to be after the start"
+      :past_end(line) => "line {line}: the end is past the end of the chapter"
+      :overlap(line, other_line) => "lines {line} and {other_line}: the retakes overlap"
+    }
+  }
+}
+
+// Takes marks in any order. One may start exactly where another ends.
+pub fn Marks.new(listed: [Mark], chapter_size: Size) -> Marks {
+  claim if succeeds {
+    is_permutation(result.all, listed) and result.chapter_size == chapter_size
+  }
+
+  all = listed.sorted_by(mark => mark.span.start)
+  for i, mark in all {
+    if mark.span.size() == 0 { fail BadMark.backward(mark.line) }
+    if mark.span.end > chapter_size { fail BadMark.past_end(mark.line) }
+    if i > 0 and all[i - 1].span.end > mark.span.start {
+      fail BadMark.overlap(all[i - 1].line, mark.line)
+    }
+  }
+
+  Marks { all, chapter_size }
+}
+
+data Row { start: Text, end: Text, retake: Text }
+
+Row is csv.Csv
+
+// Reads CSV that has the columns start, end and retake.
+pub fn parse(text: Str, rate: Rate, chapter_size: Size) -> Marks {
+  var reader = csv.named_reader(text, ','), listed = List<Mark>()
+  reader.rename_columns(name => name.trim().lower_ascii())
+  if not ["start", "end", "retake"].all(name => reader.names.has(name)) { fail BadMark.no_header }
+
+  while reader.next() {
+    row = reader.decode<Row>(csv.RecordOptions { trim_cells: true })
+    line = reader.line
+    start = timecode.parse(row.start, rate) else fail BadMark.bad_time(line, row.start)
+    end = timecode.parse(row.end, rate) else fail BadMark.bad_time(line, row.end)
+    if end < start { fail BadMark.backward(line) }
+    listed.push(Mark { span: Span { start, end }, retake: row.retake, line })
+  }
+
+  Marks(listed, chapter_size)
+}
