@@ -45,3 +45,17 @@ test parse {
   "", 1000              => none
   "9999999999999999", 9 => none
 }
+
+// Writes a position as "0:01:23.250", rounded down to the millisecond.
+pub fn format(at: Size, rate: Rate) -> Text {
+  seconds = at / rate
+  ms = at % rate * 1000 / rate
+  "{seconds / 3600}:{(seconds / 60 % 60).zero_pad(2)}:{(seconds % 60).zero_pad(2)}.{ms.zero_pad(3)}"
+}
+
+expect format(3_683_250, 1000) == "1:01:23.250"
+expect format(44_099, 44_100) == "0:00:00.999"
+
+test "a whole millisecond reads back as it was written" (ms: u32) {
+  expect parse(format(Int(ms) * 48, 48_000), 48_000) == Int(ms) * 48
+}

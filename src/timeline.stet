@@ -1,0 +1,98 @@
+// The edit table, which says where each part of the chapter was and where it is now.
+
+import csv
+import ./audio { Gain, Rate, Span, unity_gain }
+import ./timecode
+
+pub type Source = chapter | retake(name: Text, gain: Gain)
+
+// `before` is a stretch of the original, and `after` is what stands for it in the finished chapter.
+pub data Part { source: Source, before: Span, after: Span }
+
+// The parts so far, which cover the start of both chapters with no gap and no overlap.
+pub type Timeline {
+  pub readonly parts: List<Part> = [],
+  pub readonly old_size: Size = 0,
+  pub readonly new_size: Size = 0,
+}
+  claim @old_size == @parts.sum(part => part.before.size())
+  claim @new_size == @parts.sum(part => part.after.size())
+  claim if @parts.first() is some(first) { first.before.start == 0 and first.after.start == 0 }
+  claim if @parts.last() is some(last) {
+    last.before.end == @old_size and last.after.end == @new_size
+  }
+  claim every i in 1..@parts.size {
+    @parts[i].before.start == @parts[i - 1].before.end
+      and @parts[i].after.start == @parts[i - 1].after.end
+  }
+  claim every part in @parts {
+    if part.source is :chapter { part.after.size() == part.before.size() }
+  }
+
+pub fn Timeline.new() -> Timeline { Timeline {} }
+
+// Keeps the original up to `end`, and returns the stretch that has to be copied for that.
+pub fn Timeline.keep_until(edit self, end: Size) -> Span {
+  require end >= @old_size
+  claim result == Span { start: old @old_size, end }
+  claim @old_size == end and @new_size == old @new_size + result.size()
+
+  before = Span { start: @old_size, end }
+  if before.size() > 0 {
+    after = Span { start: @new_size, end: @new_size + before.size() }
+    @parts.push(Part { source: :chapter, before, after })
+    (@old_size, @new_size) = (before.end, after.end)
+  }
+
+  before
+}
+
+// Replaces the original up to `end` with `size` samples that were made from a retake.
+pub fn Timeline.replace_until(edit self, end: Size, size: Size, name: Str, gain: Gain) {
+  require end >= @old_size
+  claim @old_size == end and @new_size == old @new_size + size
+
+  before = Span { start: @old_size, end }
+  after = Span { start: @new_size, end: @new_size + size }
+  @parts.push(Part { source: :retake(name, gain), before, after })
+  (@old_size, @new_size) = (before.end, after.end)
+}
+
+fn decibels(gain: Gain) -> Text { (20.0 * (F64(gain) / F64(unity_gain)).log10()).to_fixed(2) }
+
+const header = "part,old_start,old_end,new_start,new_end,moved,old_time,new_time,gain_db,retake"
+
+pub fn Timeline.to_csv(self, rate: Rate) -> Text {
+  var writer = csv.Writer.for_programs(',', line_ending: :lf)
+  for part in @parts {
+    (before, after) = (part.before, part.after)
+    writer.write_cell(if part.source is :chapter { "chapter" } else { "retake" })
+    for number in [before.start, before.end, after.start, after.end] {
+      writer.write_cell("{number}")
+    }
+
+    writer.write_cell("{after.start - before.start}")
+    for at in [before.start, after.start] { writer.write_cell(timecode.format(at, rate)) }
+    writer.write_cell(if part.source is :retake(_, gain) { decibels(gain) } else { "" })
+    writer.write_cell(if part.source is :retake(name, _) { name } else { "" })
+    writer.end_row()
+  }
+
+  "{header}\n{writer.take_text()}"
+}
+
+test "the table lists each part, and leaves out empty stretches of the chapter" {
+  var timeline = Timeline()
+  _ = timeline.keep_until(0)
+  timeline.replace_until(100, 250, "a.raw", unity_gain * 2)
+  expect timeline.keep_until(1000) == Span { start: 100, end: 1000 }
+  timeline.replace_until(2000, 500, "b, again.raw", unity_gain)
+  _ = timeline.keep_until(61_000)
+  expect timeline.to_csv(1000).lines() == [
+    header,
+    "retake,0,100,0,250,0,0:00:00.000,0:00:00.000,6.02,a.raw",
+    "chapter,100,1000,250,1150,150,0:00:00.100,0:00:00.250,,",
+    `retake,1000,2000,1150,1650,150,0:00:01.000,0:00:01.150,0.00,"b, again.raw"`,
+    "chapter,2000,61000,1650,60650,-350,0:00:02.000,0:00:01.650,,",
+  ]
+}
