@@ -15,6 +15,7 @@ pub type Marks { pub readonly all: List<Mark>, pub readonly chapter_size: Size }
 pub type BadMark =
   | no_header
   | bad_time(line: Size, time: Text)
+  | bad_name(line: Size)
   | backward(line: Size)
   | past_end(line: Size)
   | overlap(line: Size, other_line: Size)
@@ -24,6 +25,7 @@ BadMark is Shown {
     match self {
       :no_header => "the first line has to name the columns start, end and retake"
       :bad_time(line, time) => "line {line}: {time} isn't a time such as 83.25 or 1:23.25"
+      :bad_name(line) => "line {line}: the retake has to be a file inside the folder of retakes"
       :backward(line) => "line {line}: the end has to be after the start"
       :past_end(line) => "line {line}: the end is past the end of the chapter"
       :overlap(line, other_line) => "lines {line} and {other_line}: the retakes overlap"

@@ -1,0 +1,24 @@
+// The raw format of every recording: mono, signed 16-bit, little-endian, with no header.
+
+pub const sample_bytes = 2
+
+pub simd fn decode(bytes: [u8]) -> List<i16> {
+  require bytes.size % sample_bytes == 0
+  claim result.size * sample_bytes == bytes.size
+
+  bytes.load_le16s(bits => i16.wrap(bits))
+}
+
+pub simd fn encode(samples: [i16]) -> List<u8> {
+  claim result.size == samples.size * sample_bytes
+
+  var bytes = List.filled(samples.size * sample_bytes, u8(0))
+  for i, sample in samples { bytes.store_le16(i * sample_bytes, u16.wrap(sample)) }
+  bytes
+}
+
+expect encode([1, -2, -32_768]) == [1, 0, 0xfe, 0xff, 0, 0x80]
+
+test "samples read back as they were written" (samples: List<i16>) {
+  expect decode(encode(samples)) == samples
+}

@@ -1,0 +1,71 @@
+// An audio file that's read a stretch at a time, so that a long chapter is never all in memory.
+
+import io
+import ./audio { Span }
+import ./pcm { sample_bytes }
+
+// This is small enough to stay in the processor's cache between a read and a write.
+const copy_buffer_bytes = 1 << 18
+
+pub type Recording { file: io.File, pub readonly size: Size }
+
+pub table Flaw | message: LogLine {
+  half_sample  | "it ends in half a sample, so it isn't 16-bit audio"
+  has_header   | "it's a WAV file, and not raw samples"
+}
+
+pub data BadRecording { name: Text, flaw: Flaw }
+
+BadRecording is Shown {
+  fn text(self) -> LogLine { "{@name}: {@flaw.message}" }
+}
+
+pub fn Recording.open(path: Path) -> Recording {
+  file = io.open(path)
+  stat = file.stat()
+  if stat.kind is not :file { fail file.error(:not_file) }
+
+  recording = Recording { file, size: stat.size / sample_bytes }
+  if recording.has_wav_header() { fail recording.refusal(:has_header) }
+  if stat.size % sample_bytes != 0 { fail recording.refusal(:half_sample) }
+  recording
+}
+
+fn Recording.has_wav_header(self) -> Bool {
+  @file.read_exact(0, 12) is some(head) and head.starts_with("RIFF") and head.ends_with("WAVE")
+}
+
+pub fn Recording.refusal(self, flaw: Flaw) -> BadRecording {
+  BadRecording { name: @file.name, flaw }
+}
+
+pub fn Recording.read(self, span: Span) -> List<i16> {
+  require span.end <= @size
+  claim if succeeds { result.size == span.size() }
+
+  bytes = @file.read_exact(span.start * sample_bytes, span.size() * sample_bytes)
+    else fail @file.error(:changed)
+  pcm.decode(bytes)
+}
+
+pub fn Recording.read_all(self) -> List<i16> {
+  @file.fail_if_changed(() => @read(Span { start: 0, end: @size }))
+}
+
+// Passes on the stretch's bytes as they are. They're never decoded, so nothing can alter them.
+pub fn Recording.copy_to(self, span: Span, write: fn([u8]) fails io.Error) {
+  require span.end <= @size
+
+  (start, end) = (span.start * sample_bytes, span.end * sample_bytes)
+  var buffer = List.filled(min(end - start, copy_buffer_bytes), u8(0))
+  for at in start..end by copy_buffer_bytes {
+    size = min(end - at, buffer.size)
+    if @file.read_at(at, edit buffer[..size]) < size { fail @file.error(:changed) }
+    write(buffer[..size])
+  }
+}
+
+// Calls `work`, and fails if another program changes the file meanwhile.
+pub fn Recording.while_unchanged<E>(self, work: fn() fails E | io.Error) {
+  @file.fail_if_changed(work)
+}
