@@ -23,3 +23,9 @@ pub const full_weight = 1 << weight_bits
 
 // The weights of the sound that comes in and of the one that goes out, for each sample of a fade.
 pub data Curve { rising: List<Weight>, falling: List<Weight> } where rising.size == falling.size
+
+// What the engineer chose. `reach` is how far a cut may be from its mark.
+pub data Tuning { rate: Rate, reach: Size, fade: Size }
+
+// Loudness is measured over 10 ms, which is about one period of a low voice.
+pub fn Tuning.frame_size(self) -> Size { @rate.ceil_div(100) }

@@ -3,7 +3,7 @@
 import cli
 import csv
 import io
-import ./audio { Rate }
+import ./audio { Rate, Tuning }
 import ./marks
 import ./recording { BadRecording, Recording }
 import ./splice { Job }
@@ -11,31 +11,55 @@ import ./splice { Job }
 // Drops rerecorded sentences into a chapter, and prints a table of how its timings moved.
 // All audio is raw: mono, signed 16-bit and little-endian.
 data Options {
-  chapter: cli.File,  // the original reading
-  marks: cli.File,    // CSV with the columns start, end and retake
-  retakes: cli.File,  // the folder that holds the retakes
-  rate: Rate,         // samples in a second, in every recording
-  out: cli.File,      // where to save the finished chapter
+  chapter: cli.File,      // the original reading
+  marks: cli.File,        // CSV with the columns start, end and retake
+  retakes: cli.File,      // the folder that holds the retakes
+  rate: Rate,             // samples in a second, in every recording
+  out: cli.File,          // where to save the finished chapter
+  reach: Length = 200ms,  // how far a cut may be from its mark
+  fade: Length = 10ms,    // the length of each crossfade
 }
+
+type Length = Duration where it >= 0s, "can't be negative"
 
 Options is cli.Cli {
   chapter as "CHAPTER",
   marks as "MARKS",
   retakes as "--retakes FOLDER",
   rate as "--rate HZ",
-  out as "-o --out FILE"
+  out as "-o --out FILE",
+  reach as "--reach TIME",
+  fade as "--fade TIME"
 }
 
-type OutputIsInput {}
+table BadOption   | message: LogLine {
+  output_is_input | "--out is one of the inputs"
+  too_long        | "--reach or --fade is too long to count in samples"
+}
 
 const refused: u8 = 1
 const cannot_run: u8 = 2
 const table_lost: u8 = 3
 
+// This rounds down, so that a cut is never further away than the engineer allowed.
+fn to_samples(length: Length, rate: Rate) -> Size {
+  claim if succeeds { result == length.micros() * rate / 1_000_000 }
+
+  count = length.micros().mul_div(rate, 1_000_000, :down) else fail BadOption.too_long
+  Size.of(count) else fail BadOption.too_long
+}
+
 fn load_job(options: Options) -> Job {
+  rate = options.rate
+  tuning = Tuning {
+    rate,
+    reach: to_samples(options.reach, rate),
+    fade: to_samples(options.fade, rate),
+  }
+
   chapter = Recording.open(options.chapter.path())
-  listed = marks.parse(io.read_text(options.marks.path()), options.rate, chapter.size)
-  Job { chapter, marks: listed, retake_folder: options.retakes.path() }
+  listed = marks.parse(io.read_text(options.marks.path()), rate, chapter.size)
+  Job { chapter, marks: listed, retake_folder: options.retakes.path(), tuning }
 }
 
 fn would_overwrite_input(options: Options, job: Job) -> Bool {
@@ -48,7 +72,7 @@ fn would_overwrite_input(options: Options, job: Job) -> Bool {
 // Saves the finished chapter, and returns the table.
 fn run(options: Options) -> Text {
   job = load_job(options)
-  if would_overwrite_input(options, job) { fail OutputIsInput {} }
+  if would_overwrite_input(options, job) { fail BadOption.output_is_input }
   job.save(options.out.path()).to_csv(options.rate)
 }
 
@@ -60,7 +84,7 @@ fn main() -> u8 {
       csv.ParseError(problem) => io.report(refused, "splice: {options.marks}: {problem}")
       csv.RecordError(problem) => io.report(refused, "splice: {options.marks}: {problem}")
       BadRecording(problem) => io.report(refused, "splice: {problem}")
-      OutputIsInput(_) => io.report(cannot_run, "splice: --out is one of the inputs")
+      BadOption(problem) => io.report(cannot_run, "splice: {problem.message}")
       io.Error(problem) => io.report(cannot_run, "splice: {problem}")
     }
   }

@@ -53,6 +53,50 @@ test "a retake replaces the marked sentence" with scenarios {
   })
 }
 
+// Returns the old_start and old_end of each retake's row.
+fn cuts_made(arguments: Str) -> List<Text> {
+  output = run_command(arguments).stdout
+  rows = output.lines().filter(row => row.starts_with("retake,"))
+  rows.map(row => row.split(',').list()[1..3].join("-"))
+}
+
+test "marks that are inside words move to the pauses, as far as they may" with scenarios {
+  with_studio(() => {
+    write_marks("1.45,2.1,a.raw\n")
+    expect cuts_made(command) == ["1380-2220"]
+    expect cuts_made("{command} --fade 50ms") == ["1340-2260"]
+    expect cuts_made("{command} --reach 60.9ms") == ["1390-2100"]
+    expect cuts_made("{command} --reach 0s") == ["1450-2100"]
+  })
+}
+
+test "marks that touch share a cut" with scenarios {
+  with_studio(() => {
+    write_marks("0,0.9,a.raw\n0.9,2.5,a.raw\n")
+    expect cuts_made(command) == ["0-1020", "1020-2500"]
+  })
+}
+
+test "a short word is removed, though the pause on one side is quieter" with scenarios {
+  with_studio(() => {
+    write_file("chapter.raw", pcm.encode(tone(500, 5) + tone(100, 8000) + tone(500, 10)))
+    write_marks("0.5,0.6,a.raw\n")
+    expect cuts_made(command) == ["480-620"]
+  })
+}
+
+test "a rate or a length that's out of range is refused" with scenarios {
+  with_studio(() => {
+    expect run_command(command.replace("1000", "0")).exit_code == 2
+    expect run_command("{command} --reach=-1ms").exit_code == 2
+    expect_refusal(
+      "{command.replace("1000", "4000000000")} --fade 100000h",
+      2,
+      "--reach or --fade is too long to count in samples",
+    )
+  })
+}
+
 test "with no marks, the chapter is copied" with scenarios {
   with_studio(() => {
     write_marks("")
