@@ -6,14 +6,10 @@ import server/scenarios {
   start_command, write_file,
 }
 import ./pcm
+import ./sounds { tone }
 
 const inputs = "chapter.raw marks.csv --retakes takes --rate 1000"
 const command = "{inputs} -o out.raw"
-
-// A square wave, whose level is its amplitude.
-fn tone(size: Size, amplitude: i16) -> List<i16> {
-  List.filled_by(size, i => if i % 2 == 0 { amplitude } else { -amplitude })
-}
 
 // Three sentences, of which the second is from 1.4 s to 2.2 s.
 fn reading() -> List<i16> {

@@ -1,0 +1,68 @@
+// Tells speech from pauses, by the loudness of each short frame.
+
+import ./audio { Span }
+
+// A mean of squared amplitudes. Ten times the power is 10 dB louder.
+pub type Power = Int where 0 <= it <= 1 << 30
+
+// Speech is more than 10 dB above the room, and less than 40 dB below the loudest frame. The second
+// test finds the pauses of a retake that was recorded with more background than the room has.
+const ratio_above_room = 10
+const ratio_below_loudest = 10_000
+
+// Frames that are more than 10 dB below the average, such as breaths, don't count toward a level.
+const ratio_below_average = 10
+
+pub data Speech {
+  runs: List<Span>,  // The unbroken stretches of speech, in order.
+  level: Power,
+} where runs.size > 0 and level > 0
+
+// From the first word to the last.
+pub fn Speech.extent(self) -> Span {
+  Span { start: @runs[0].start, end: @runs[@runs.size - 1].end }
+}
+
+// Returns the power of `size` samples, of which any beyond `samples` are silent.
+pub simd fn power(samples: [i16], size: Size) -> Power {
+  require samples.size <= size, size > 0
+
+  var energy = 0
+  for sample in samples { energy += Int(i32(sample) * i32(sample)) }
+  energy / size
+}
+
+fn mean(powers: [Power]) -> Power {
+  require powers.size > 0
+
+  powers.sum(each_power => Int(each_power)) / powers.size
+}
+
+// Returns none if the samples are all pause. `room` is the power of the studio's background.
+pub fn find(samples: [i16], frame_size: Size, room: Power) -> Speech? {
+  require frame_size > 0
+
+  powers = samples.chunks(frame_size).map(frame => power(frame, frame_size))
+  gate = max(room * ratio_above_room, (try powers.max()) / ratio_below_loudest)
+  var runs = List<Span>(), spoken = List<Power>()
+  for index, frame_power in powers {
+    if frame_power <= gate { continue }
+    spoken.push(frame_power)
+    start = index * frame_size
+    add_joined(edit runs, Span { start, end: min(start + frame_size, samples.size) })
+  }
+
+  if runs.is_empty() { return none }
+  average = mean(spoken)
+  spoken.retain(frame_power => frame_power * ratio_below_average >= average)
+  Speech { runs, level: mean(spoken) }
+}
+
+// Adds a span that starts and ends no sooner than the last one, and joins the two if they meet.
+pub fn add_joined(edit spans: List<Span>, span: Span) {
+  if spans.last() is some(last) and span.start <= last.end {
+    spans[spans.size - 1] = Span { start: last.start, end: span.end }
+  } else {
+    spans.push(span)
+  }
+}
