@@ -6,7 +6,9 @@ import io
 import ./audio { Rate, Tuning }
 import ./marks
 import ./recording { BadRecording, Recording }
+import ./room { Room }
 import ./splice { Job }
+import ./timeline { Timeline, decibels }
 
 // Drops rerecorded sentences into a chapter, and prints a table of how its timings moved.
 // All audio is raw: mono, signed 16-bit and little-endian.
@@ -14,6 +16,7 @@ data Options {
   chapter: cli.File,      // the original reading
   marks: cli.File,        // CSV with the columns start, end and retake
   retakes: cli.File,      // the folder that holds the retakes
+  room: cli.File,         // a recording of the silent studio
   rate: Rate,             // samples in a second, in every recording
   out: cli.File,          // where to save the finished chapter
   reach: Length = 200ms,  // how far a cut may be from its mark
@@ -26,6 +29,7 @@ Options is cli.Cli {
   chapter as "CHAPTER",
   marks as "MARKS",
   retakes as "--retakes FOLDER",
+  room as "--room FILE",
   rate as "--rate HZ",
   out as "-o --out FILE",
   reach as "--reach TIME",
@@ -59,21 +63,37 @@ fn load_job(options: Options) -> Job {
 
   chapter = Recording.open(options.chapter.path())
   listed = marks.parse(io.read_text(options.marks.path()), rate, chapter.size)
-  Job { chapter, marks: listed, retake_folder: options.retakes.path(), tuning }
+  room_file = Recording.open(options.room.path())
+  room = Room.of(room_file.read_all()) else fail room_file.refusal(:empty)
+  Job { chapter, marks: listed, retake_folder: options.retakes.path(), room, tuning }
 }
 
 fn would_overwrite_input(options: Options, job: Job) -> Bool {
   out = options.out.path()
   io.is_same_file(out, options.chapter.path())
     or io.is_same_file(out, options.marks.path())
+    or io.is_same_file(out, options.room.path())
     or job.marks.all.any(mark => io.is_same_file(out, job.retake_path(mark)))
+}
+
+fn warn_of_quiet_retakes(timeline: Timeline) {
+  for part in timeline.parts {
+    if part.source is :retake(name, level) and level.falls_short() {
+      (wanted, given) = (decibels(level.wanted), decibels(level.gain))
+      io.print_error(
+        "splice: warning: {name} needs a gain of {wanted} dB, but can only take {given} dB"
+      )
+    }
+  }
 }
 
 // Saves the finished chapter, and returns the table.
 fn run(options: Options) -> Text {
   job = load_job(options)
   if would_overwrite_input(options, job) { fail BadOption.output_is_input }
-  job.save(options.out.path()).to_csv(options.rate)
+  timeline = job.save(options.out.path())
+  warn_of_quiet_retakes(timeline)
+  timeline.to_csv(options.rate)
 }
 
 fn main() -> u8 {

@@ -8,7 +8,7 @@ import server/scenarios {
 import ./pcm
 import ./sounds { tone }
 
-const inputs = "chapter.raw marks.csv --retakes takes --rate 1000"
+const inputs = "chapter.raw marks.csv --retakes takes --room room.raw --rate 1000"
 const command = "{inputs} -o out.raw"
 
 // Three sentences, of which the second is from 1.4 s to 2.2 s.
@@ -22,6 +22,7 @@ fn with_studio(scene: fn()) {
   scenarios.run(main, autostart: false, () => {
     write_file("chapter.raw", pcm.encode(reading()))
     write_file("takes/a.raw", pcm.encode(tone(700, 3) + tone(900, 2000) + tone(50, 3)))
+    write_file("room.raw", pcm.encode(tone(300, 12)))
     write_marks("1.2,2.5,a.raw\n")
     scene()
   })
@@ -40,11 +41,11 @@ test "a retake replaces the marked sentence" with scenarios {
   with_studio(() => {
     expect run_command(command).stdout.lines()[1..] == [
       "chapter,0,1200,0,1200,0,0:00:00.000,0:00:00.000,,",
-      "retake,1200,2500,1200,2850,0,0:00:01.200,0:00:01.200,0.00,a.raw",
+      "retake,1200,2500,1200,2850,0,0:00:01.200,0:00:01.200,12.04,a.raw",
       "chapter,2500,3800,2850,4150,350,0:00:02.500,0:00:02.850,,",
     ]
     expect finished()[..1200] == reading()[..1200]
-    expect finished()[1900..2800] == tone(900, 2000)
+    expect finished()[1900..2800] == tone(900, 8000)
     expect finished()[2850..] == reading()[2500..]
   })
 }
@@ -93,6 +94,40 @@ test "a rate or a length that's out of range is refused" with scenarios {
   })
 }
 
+test "a retake that goes into a pause matches the reading around it" with scenarios {
+  with_studio(() => {
+    write_file("chapter.raw", pcm.encode(tone(9000, 500) + tone(6000, 4000) + tone(400, 10)))
+    write_marks("15.1,15.3,a.raw\n")
+    expect run_command(command).stdout.contains(",6.02,a.raw")
+    write_file("chapter.raw", pcm.encode(tone(16_000, 10)))
+    expect run_command(command).stdout.contains(",0.00,a.raw")
+  })
+}
+
+test "a retake that would clip is left quieter, with a warning" with scenarios {
+  with_studio(() => {
+    write_file("takes/a.raw", pcm.encode(tone(2000, 2000) + [16_000] + tone(1999, 2000)))
+    outcome = run_command(command)
+    expect outcome.exit_code == 0
+    expect outcome.stderr
+      == "splice: warning: a.raw needs a gain of 11.97 dB, but can only take 6.23 dB\n"
+    expect finished().max() == 32_766
+  })
+}
+
+test "a silent retake or an empty room is refused" with scenarios {
+  with_studio(() => {
+    write_file("takes/a.raw", pcm.encode(tone(each(0, 500), 20)))
+    expect_refusal(
+      command,
+      1,
+      `"takes/a.raw": nothing in it is 10 dB louder than the room, so it has no speech`,
+    )
+    write_file("room.raw", "")
+    expect_refusal(command, 1, `"room.raw": it's empty`)
+  })
+}
+
 test "with no marks, the chapter is copied" with scenarios {
   with_studio(() => {
     write_marks("")
@@ -129,7 +164,7 @@ test "a file that isn't raw 16-bit audio is refused" with scenarios {
 
 test "no input is overwritten" with scenarios {
   with_studio(() => {
-    path = each("chapter.raw", "marks.csv", "takes/a.raw")
+    path = each("chapter.raw", "marks.csv", "room.raw", "takes/a.raw")
     before = read_file_bytes(path)
     expect_refusal("{inputs} -o ./{path}", 2, "--out is one of the inputs")
     expect read_file_bytes(path) == before

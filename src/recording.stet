@@ -12,6 +12,8 @@ pub type Recording { file: io.File, pub readonly size: Size }
 pub table Flaw | message: LogLine {
   half_sample  | "it ends in half a sample, so it isn't 16-bit audio"
   has_header   | "it's a WAV file, and not raw samples"
+  empty        | "it's empty"
+  no_speech    | "nothing in it is 10 dB louder than the room, so it has no speech"
 }
 
 pub data BadRecording { name: Text, flaw: Flaw }

@@ -1,27 +1,61 @@
 // Makes the finished chapter in one pass, holding one retake in memory at a time.
 
 import io
-import ./audio { Tuning, unity_gain }
+import ./audio { Span, Tuning }
 import ./cuts
+import ./kernels
+import ./level
 import ./marks { Mark, Marks }
 import ./pcm
 import ./recording { Recording }
+import ./room { Room }
+import ./speech { Power, Speech }
 import ./timeline { Timeline }
 
-pub data Job { chapter: Recording, marks: Marks, retake_folder: Path, tuning: Tuning }
+// How far to listen on each side of a cut, if the sentence itself is too short to measure.
+const context_seconds = 5
+
+pub data Job { chapter: Recording, marks: Marks, retake_folder: Path, room: Room, tuning: Tuning }
 
 pub fn Job.retake_path(self, mark: Mark) -> Path {
   @retake_folder.inside(mark.retake) else fail marks.BadMark.bad_name(mark.line)
+}
+
+fn Job.find_speech(self, samples: [i16]) -> Speech? {
+  speech.find(samples, @tuning.frame_size(), @room.power)
+}
+
+// Returns the level of the speech that's removed or, if there's under half a second of that, of the
+// reading around it.
+fn Job.target_level(self, cut: Span, removed: Speech?) -> Power? {
+  if removed is some(sentence) and 2 * sentence.runs.sum(run => run.size()) >= @tuning.rate {
+    return sentence.level
+  }
+
+  context = context_seconds * @tuning.rate
+  around = Span { start: max(cut.start - context, 0), end: min(cut.end + context, @chapter.size) }
+  @find_speech(@chapter.read(around))?.level
+}
+
+// Returns the samples that go in place of `cut`, and the gain that the retake was given.
+fn Job.replacement(self, mark: Mark, cut: Span) -> (List<i16>, level.Match) {
+  file = Recording.open(@retake_path(mark))
+  var retake = file.read_all()
+  spoken = @find_speech(retake) else fail file.refusal(:no_speech)
+  removed = @find_speech(@chapter.read(cut))
+  matched = level.matching(retake, spoken.level, @target_level(cut, removed))
+  kernels.apply_gain(edit retake, matched.gain)
+  (retake, matched)
 }
 
 // Passes the finished chapter to `write`. Each write goes with the timeline's entry for it.
 fn Job.render(self, edit timeline: Timeline, write: fn([u8]) fails io.Error) {
   for i, cut in cuts.choose(@chapter, @marks, @tuning) {
     mark = @marks.all[i]
-    retake = Recording.open(@retake_path(mark)).read_all()
     @chapter.copy_to(timeline.keep_until(cut.start), write)
-    timeline.replace_until(cut.end, retake.size, mark.retake, unity_gain)
-    write(pcm.encode(retake))
+    (samples, matched) = @replacement(mark, cut)
+    timeline.replace_until(cut.end, samples.size, mark.retake, matched)
+    write(pcm.encode(samples))
   }
 
   @chapter.copy_to(timeline.keep_until(@chapter.size), write)

@@ -1,10 +1,11 @@
 // The edit table, which says where each part of the chapter was and where it is now.
 
 import csv
-import ./audio { Gain, Rate, Span, unity_gain }
+import ./audio { Rate, Span, unity_gain }
+import ./level { Match }
 import ./timecode
 
-pub type Source = chapter | retake(name: Text, gain: Gain)
+pub type Source = chapter | retake(name: Text, level: Match)
 
 // `before` is a stretch of the original, and `after` is what stands for it in the finished chapter.
 pub data Part { source: Source, before: Span, after: Span }
@@ -48,17 +49,17 @@ pub fn Timeline.keep_until(edit self, end: Size) -> Span {
 }
 
 // Replaces the original up to `end` with `size` samples that were made from a retake.
-pub fn Timeline.replace_until(edit self, end: Size, size: Size, name: Str, gain: Gain) {
+pub fn Timeline.replace_until(edit self, end: Size, size: Size, name: Str, level: Match) {
   require end >= @old_size
   claim @old_size == end and @new_size == old @new_size + size
 
   before = Span { start: @old_size, end }
   after = Span { start: @new_size, end: @new_size + size }
-  @parts.push(Part { source: :retake(name, gain), before, after })
+  @parts.push(Part { source: :retake(name, level), before, after })
   (@old_size, @new_size) = (before.end, after.end)
 }
 
-fn decibels(gain: Gain) -> Text { (20.0 * (F64(gain) / F64(unity_gain)).log10()).to_fixed(2) }
+pub fn decibels(gain: Size) -> Text { (20.0 * (F64(gain) / F64(unity_gain)).log10()).to_fixed(2) }
 
 const header = "part,old_start,old_end,new_start,new_end,moved,old_time,new_time,gain_db,retake"
 
@@ -73,7 +74,7 @@ pub fn Timeline.to_csv(self, rate: Rate) -> Text {
 
     writer.write_cell("{after.start - before.start}")
     for at in [before.start, after.start] { writer.write_cell(timecode.format(at, rate)) }
-    writer.write_cell(if part.source is :retake(_, gain) { decibels(gain) } else { "" })
+    writer.write_cell(if part.source is :retake(_, level) { decibels(level.gain) } else { "" })
     writer.write_cell(if part.source is :retake(name, _) { name } else { "" })
     writer.end_row()
   }
@@ -84,9 +85,9 @@ pub fn Timeline.to_csv(self, rate: Rate) -> Text {
 test "the table lists each part, and leaves out empty stretches of the chapter" {
   var timeline = Timeline()
   _ = timeline.keep_until(0)
-  timeline.replace_until(100, 250, "a.raw", unity_gain * 2)
+  timeline.replace_until(100, 250, "a.raw", Match { gain: 8192, wanted: 9000 })
   expect timeline.keep_until(1000) == Span { start: 100, end: 1000 }
-  timeline.replace_until(2000, 500, "b, again.raw", unity_gain)
+  timeline.replace_until(2000, 500, "b, again.raw", Match { gain: 4096, wanted: 4096 })
   _ = timeline.keep_until(61_000)
   expect timeline.to_csv(1000).lines() == [
     header,

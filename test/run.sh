@@ -19,8 +19,9 @@ expect_text() {
 
 mkdir takes
 seq 100000 199999 > chapter.raw  # Any bytes are samples. These fill several copy buffers.
+seq 1000 1999 > room.raw
 echo start,end,retake > marks.csv
-options='--retakes takes --rate 44100'
+options='--retakes takes --room room.raw --rate 44100'
 
 expect_exit 0 chapter.raw marks.csv $options -o out.raw
 cmp chapter.raw out.raw
