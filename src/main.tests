@@ -41,12 +41,14 @@ test "a retake replaces the marked sentence" with scenarios {
   with_studio(() => {
     expect run_command(command).stdout.lines()[1..] == [
       "chapter,0,1200,0,1200,0,0:00:00.000,0:00:00.000,,",
-      "retake,1200,2500,1200,2850,0,0:00:01.200,0:00:01.200,12.04,a.raw",
-      "chapter,2500,3800,2850,4150,350,0:00:02.500,0:00:02.850,,",
+      "retake,1200,2500,1200,2600,0,0:00:01.200,0:00:01.200,12.04,a.raw",
+      "chapter,2500,3800,2600,3900,100,0:00:02.500,0:00:02.600,,",
     ]
     expect finished()[..1200] == reading()[..1200]
-    expect finished()[1900..2800] == tone(900, 8000)
-    expect finished()[2850..] == reading()[2500..]
+    expect finished()[1210..1290] == tone(80, 12)
+    expect finished()[1400..2300] == tone(900, 8000)
+    expect finished()[2350..2590] == tone(240, 12)
+    expect finished()[2600..] == reading()[2500..]
   })
 }
 

@@ -6,6 +6,7 @@ import ./cuts
 import ./kernels
 import ./level
 import ./marks { Mark, Marks }
+import ./patch { Edge, Take }
 import ./pcm
 import ./recording { Recording }
 import ./room { Room }
@@ -37,6 +38,16 @@ fn Job.target_level(self, cut: Span, removed: Speech?) -> Power? {
   @find_speech(@chapter.read(around))?.level
 }
 
+// Returns the two ends of the patch for `cut`. A fade is shortened if the chapter runs out.
+fn Job.edges(self, cut: Span, removed: Speech?) -> (Edge, Edge) {
+  (before, after) = patch.pauses_around(removed, cut.size())
+  leaving = Span { start: cut.start, end: min(cut.start + @tuning.fade, @chapter.size) }
+  returning = Span { start: max(cut.end - @tuning.fade, 0), end: cut.end }
+  opening = Edge { pause: before, chapter: @chapter.read(leaving) }
+  closing = Edge { pause: after, chapter: @chapter.read(returning) }
+  (opening, closing)
+}
+
 // Returns the samples that go in place of `cut`, and the gain that the retake was given.
 fn Job.replacement(self, mark: Mark, cut: Span) -> (List<i16>, level.Match) {
   file = Recording.open(@retake_path(mark))
@@ -45,7 +56,9 @@ fn Job.replacement(self, mark: Mark, cut: Span) -> (List<i16>, level.Match) {
   removed = @find_speech(@chapter.read(cut))
   matched = level.matching(retake, spoken.level, @target_level(cut, removed))
   kernels.apply_gain(edit retake, matched.gain)
-  (retake, matched)
+  (opening, closing) = @edges(cut, removed)
+  leveled = Take { samples: retake, speech: spoken }
+  (patch.build(leveled, opening, closing, @room, cut.start, @tuning), matched)
 }
 
 // Passes the finished chapter to `write`. Each write goes with the timeline's entry for it.
