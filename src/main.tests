@@ -1,6 +1,7 @@
 // These tests run the real main on a simulated machine. At 1,000 samples a second, a sample is a
 // millisecond.
 
+import random
 import server/scenarios {
   CommandResult, check_all_or_nothing, check_concurrent, read_file_bytes, run_command,
   start_command, write_file,
@@ -192,5 +193,64 @@ test "a table that can't be printed is reported" with scenarios {
     process = start_command(command)
     process.close_output()
     expect process.wait_for_exit(1m) == 3
+  })
+}
+
+// Bursts of noise with pauses between them, each of any length and loudness.
+fn any_speech(edit rng: random.Rng, bursts: Int) -> List<i16> {
+  var samples = List<i16>()
+  for burst in 0..bursts {
+    amplitude = if burst % 2 == 0 { 1000 + rng.below(31_768) } else { rng.below(20) }
+    for _ in 0..20 + rng.below(400) { samples.push(i16(rng.below(2 * amplitude + 1) - amplitude)) }
+  }
+
+  samples
+}
+
+fn seconds(ms: Int) -> Text { "{ms / 1000}.{(ms % 1000).zero_pad(3)}" }
+
+// This reads only what the engineer sees, and doesn't depend on how cuts or gains are chosen.
+test "the table accounts for every sample, and the cuts are within reach" (
+  seed: u16,
+  reach: u8,
+  fade: u8,
+) with scenarios {
+  var rng = random.new(seed)
+  chapter = any_speech(edit rng, 1 + rng.below(8))
+  retake = any_speech(edit rng, 1 + rng.below(4))
+
+  // Marks are often a few samples long, touch each other or reach an end of the chapter.
+  var marked = List<(Int, Int)>(), start = rng.below(2) * rng.below(300)
+  while start < chapter.size {
+    end = min(start + 1 + rng.below(if rng.below(3) == 0 { 3 } else { 900 }), chapter.size)
+    marked.push((start, end))
+    start = end + rng.below(2) * rng.below(600)
+  }
+
+  with_studio(() => {
+    write_file("chapter.raw", pcm.encode(chapter))
+    write_file("takes/a.raw", pcm.encode(retake))
+    write_marks(marked.reversed().map(((a, b)) => "{seconds(a)},{seconds(b)},a.raw\n").join(""))
+    outcome = run_command("{command} --reach {reach}ms --fade {fade}ms")
+    expect outcome.exit_code == 0
+
+    out = finished()
+    var old_at = 0, new_at = 0, retakes_seen = 0
+    for row in outcome.stdout.lines()[1..] {
+      numbers = row.split(',').list()[1..6].filter_map(cell => cell.to_int())
+      [old_start, old_end, new_start, new_end, moved] = numbers else panic("a row has five numbers")
+      expect (old_start, new_start, moved) == (old_at, new_at, new_at - old_at)
+      if row.starts_with("chapter,") {
+        expect out[new_start..new_end] == chapter[old_start..old_end]
+      } else {
+        (mark_start, mark_end) = marked[retakes_seen]
+        expect (old_start - mark_start).abs() <= reach and (old_end - mark_end).abs() <= reach
+        retakes_seen += 1
+      }
+
+      (old_at, new_at) = (old_end, new_end)
+    }
+
+    expect (old_at, new_at, retakes_seen) == (chapter.size, out.size, marked.size)
   })
 }

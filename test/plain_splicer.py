@@ -1,0 +1,149 @@
+#!/usr/bin/env python3
+"""Compares the built program, $PROGRAM, with a plain splicer, sample for sample.
+
+The other tests run the SIMD code a lane at a time, and this runs its real instructions. The plain
+splicer follows README.md and NOTES.md, and works out each sample by itself.
+"""
+import csv
+import math
+import os
+import random
+import struct
+import subprocess
+
+RATE = 1000
+FRAME = 10
+
+
+def to_sample(scaled, unit):
+    return max(-32768, min(32767, (scaled + unit // 2) // unit))
+
+
+def blend(outgoing, incoming, i, size):
+    def weight(at):
+        return math.floor(math.sin(math.pi / 2 * (at + 0.5) / size) * 16384 + 0.5)
+
+    return to_sample(outgoing * weight(size - 1 - i) + incoming * weight(i), 16384)
+
+
+def energy(samples):
+    return sum(sample * sample for sample in samples)
+
+
+def listen(samples, room):
+    """Returns the positions of the samples that are speech, and their level."""
+    powers = [energy(samples[at:at + FRAME]) // FRAME for at in range(0, len(samples), FRAME)]
+    gate = max([energy(room) // len(room) * 10] + [power // 10000 for power in powers])
+    spoken = [power for power in powers if power > gate]
+    if not spoken:
+        return [], None
+    counted = [power for power in spoken if power * 10 >= sum(spoken) // len(spoken)]
+    positions = [at for at in range(len(samples)) if powers[at // FRAME] > gate]
+    return positions, sum(counted) // len(counted)
+
+
+def cut_near(chapter, mark, earliest, latest, reach, fade):
+    def rank(at):
+        return energy(chapter[max(at - fade - FRAME, 0):at + fade + FRAME]), abs(at - mark), at
+
+    return min((at for at in range(earliest, latest + 1) if abs(at - mark) <= reach), key=rank)
+
+
+def make_patch(chapter, start, end, retake, room, fade):
+    words, own = listen(retake, room)
+    old_words, target = listen(chapter[start:end], room)
+    if len(old_words) < RATE / 2:
+        target = listen(chapter[max(start - 5 * RATE, 0):end + 5 * RATE], room)[1] or own
+    safe = 32767 * 4096 // max(abs(sample) for sample in retake)
+    gain = max(min(math.isqrt(target * 4096**2 // own), safe, 65535), 1)
+
+    removed = end - start
+    before = old_words[0] if old_words else removed // 2
+    after = removed - 1 - old_words[-1] if old_words else removed - before
+    first_fade, last_fade = min(fade, len(chapter) - start), min(fade, end)
+    origin = words[0] - max(before, first_fade)
+    size = words[-1] + 1 + max(after, last_fade) - origin
+
+    seam = min(fade, len(room) // 2)
+    loop = room[seam:len(room) - seam]
+    loop += [blend(room[len(room) - seam + i], room[i], i, seam) for i in range(seam)]
+    patch = [loop[(start + at) % len(loop)] for at in range(size)]
+
+    margin = 10 * FRAME + fade
+    near_words = {at for word in words for at in range(word - margin, word + margin + 1)}
+    kept = {at for at in near_words if 0 <= at < len(retake) and 0 <= at - origin < size}
+    starts = sorted(at for at in kept if at - 1 not in kept)
+    ends = sorted(at + 1 for at in kept if at + 1 not in kept)
+    for first, past in zip(starts, ends):
+        n = min(fade, (past - first) // 2)
+        for at in range(first, past):
+            sample = to_sample(retake[at] * gain, 4096)
+            if at < first + n:
+                sample = blend(patch[at - origin], sample, at - first, n)
+            elif at >= past - n:
+                sample = blend(sample, patch[at - origin], at - (past - n), n)
+            patch[at - origin] = sample
+
+    for i in range(first_fade):
+        patch[i] = blend(chapter[start + i], patch[i], i, first_fade)
+    for i in range(last_fade):
+        patch[i - last_fade] = blend(patch[i - last_fade], chapter[end - last_fade + i], i, last_fade)
+    return patch
+
+
+def splice(chapter, marks, retakes, room, reach, fade):
+    middles = [(start + end) // 2 for start, end in marks] + [len(chapter)]
+    out, done = [], 0
+    for i, (start, end) in enumerate(marks):
+        cut_in = cut_near(chapter, start, done, middles[i], reach, fade)
+        cut_out = cut_near(chapter, end, middles[i], middles[i + 1], reach, fade)
+        out += chapter[done:cut_in] + make_patch(chapter, cut_in, cut_out, retakes[i], room, fade)
+        done = cut_out
+    return out + chapter[done:]
+
+
+def noise(size, amplitude):
+    return [random.randint(-amplitude, amplitude - 1) for _ in range(size)]
+
+
+def any_speech(words):
+    samples = noise(random.choice([0, 7, 400]), 20)
+    for _ in range(words):
+        samples += noise(random.randint(40, 500), random.choice([300, 3000, 9000, 32768]))
+        samples += noise(random.choice([0, 30, random.randint(200, 700)]), 20)
+    return samples
+
+
+def save(path, samples):
+    with open(path, "wb") as file:
+        file.write(struct.pack(f"<{len(samples)}h", *samples))
+
+
+os.mkdir("takes")
+for seed in range(150):
+    random.seed(seed)
+    chapter = any_speech(random.randint(1, 16))
+    room = noise(random.choice([1, 33, 700]), 15)
+    reach, fade = random.choice([0, 15, 200]), random.choice([0, 1, 10, 67, 150])
+    points = sorted({0, len(chapter), *random.sample(range(len(chapter)), 4)})
+    marks = [pair for pair in zip(points, points[1:]) if random.random() < 0.6]
+    retakes = [any_speech(random.randint(1, 3)) for _ in marks]
+
+    save("chapter.raw", chapter)
+    save("room.raw", room)
+    with open("marks.csv", "w") as file:
+        print("start,end,retake", file=file)
+        for i, (start, end) in enumerate(marks):
+            save(f"takes/{i}.raw", retakes[i])
+            print(f"{start / RATE},{end / RATE},{i}.raw", file=file)
+
+    options = f"--retakes takes --room room.raw --rate {RATE} --reach {reach}ms --fade {fade}ms"
+    command = [os.environ["PROGRAM"], "chapter.raw", "marks.csv", "-o", "out.raw", *options.split()]
+    run = subprocess.run(command, capture_output=True, text=True)
+    assert run.returncode == 0, f"seed {seed}: {run.stderr}"
+
+    expected = splice(chapter, marks, retakes, room, reach, fade)
+    with open("out.raw", "rb") as file:
+        assert file.read() == struct.pack(f"<{len(expected)}h", *expected), f"seed {seed}: audio"
+    last_row = list(csv.DictReader(run.stdout.splitlines()))[-1]
+    assert int(last_row["new_end"]) == len(expected), f"seed {seed}: length"
