@@ -12,14 +12,14 @@ inline fn narrow(scaled: i32, bits: Int) -> i16 {
 }
 
 pub simd fn apply_gain(edit samples: [i16], gain: Gain) {
-  tested claim same as plain.apply_gain
+  claim same as plain.apply_gain
 
   for i in 0..samples.size { samples[i] = narrow(i32(samples[i]) * i32(gain), gain_bits) }
 }
 
 pub simd fn crossfade(outgoing: [i16], incoming: [i16], curve: Curve) -> List<i16> {
   require outgoing.size == curve.rising.size, incoming.size == curve.rising.size
-  tested claim same as plain.crossfade
+  claim same as plain.crossfade
 
   var mixed = List.filled(outgoing.size, i16(0))
   for i in 0..mixed.size {
@@ -33,11 +33,19 @@ pub simd fn crossfade(outgoing: [i16], incoming: [i16], curve: Curve) -> List<i1
 // Fills `samples` with `sound`, played over and over from its sample `first`.
 pub simd fn fill_from_loop(edit samples: [i16], sound: [i16], first: Size) {
   require first < sound.size
-  tested claim same as plain.fill_from_loop
+  claim same as plain.fill_from_loop
 
   var done: Size = 0, from = first
   while done < samples.size {
+    invariant done <= samples.size
+    invariant done == samples.size or from == (first + done) % sound.size
+    invariant every i in 0..done { samples[i] == sound[(first + i) % sound.size] }
+
     run = min(samples.size - done, sound.size - from)
+    prove every i in done..done + run + 1 {
+      (first + i) % sound.size == if from + i - done == sound.size { 0 } else { from + i - done }
+    }
+
     for i in 0..run { samples[done + i] = sound[from + i] }
     done += run
     from = 0

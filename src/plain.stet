@@ -28,6 +28,7 @@ pub fn crossfade(outgoing: [i16], incoming: [i16], curve: Curve) -> List<i16> {
 
 pub fn fill_from_loop(edit samples: [i16], sound: [i16], first: Size) {
   require first < sound.size
+  claim every i in 0..samples.size { samples[i] == sound[(first + i) % sound.size] }
 
   for i in 0..samples.size { samples[i] = sound[(first + i) % sound.size] }
 }
