@@ -33,10 +33,20 @@ BadMark is Shown {
   }
 }
 
+spec fn is_in_order(marks: [Mark]) -> Bool {
+  every i in 1..marks.size { marks[i - 1].span.end <= marks[i].span.start }
+}
+
 // Takes marks in any order. One may start exactly where another ends.
 pub fn Marks.new(listed: [Mark], chapter_size: Size) -> Marks {
   claim if succeeds {
     is_permutation(result.all, listed) and result.chapter_size == chapter_size
+  }
+
+  // Marks that are already in order, and fit the chapter without overlapping, are never refused.
+  claim if is_in_order(listed)
+      and listed.all(mark => mark.span.start < mark.span.end <= chapter_size) {
+    succeeds
   }
 
   all = listed.sorted_by(mark => mark.span.start)
