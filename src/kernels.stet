@@ -1,7 +1,7 @@
 // The SIMD loops that make audio. They use only integers, so every processor gives the same
 // samples.
 
-import ./audio { Curve, Gain, gain_bits, weight_bits }
+import ./audio { Curve, Gain, Weight, full_weight, gain_bits, weight_bits }
 import ./plain
 
 // Rounds away `bits` fractional bits, and saturates, as a vector pack instruction does.
@@ -28,6 +28,15 @@ pub simd fn crossfade(outgoing: [i16], incoming: [i16], curve: Curve) -> List<i1
   }
 
   mixed
+}
+
+pub simd fn mix_in(edit samples: [i16], sound: [i16], weight: Weight) {
+  require sound.size == samples.size
+  claim same as plain.mix_in
+
+  for i in 0..samples.size {
+    samples[i] = narrow(i32(samples[i]) * full_weight + i32(sound[i]) * i32(weight), weight_bits)
+  }
 }
 
 // Fills `samples` with `sound`, played over and over from its sample `first`.

@@ -1,5 +1,5 @@
 import random
-import ./audio { Weight, full_weight, unity_gain }
+import ./audio { unity_gain }
 
 fn gained(take samples: List<i16>, gain: Gain) -> List<i16> {
   apply_gain(edit samples, gain)
@@ -49,6 +49,11 @@ test "the kernels match the plain versions at every size" (seed: u16, gain: Gain
     var fast = copy a, slow = copy a
     apply_gain(edit fast, gain)
     plain.apply_gain(edit slow, gain)
+    expect fast == slow
+
+    weight = Weight(rng.below(full_weight + 1))
+    mix_in(edit fast, b, weight)
+    plain.mix_in(edit slow, b, weight)
     expect fast == slow
 
     sound = harsh_noise(edit rng, 1 + rng.below(70))

@@ -118,6 +118,14 @@ test "a retake that would clip is left quieter, with a warning" with scenarios {
   })
 }
 
+test "a gated retake leaves no dead silence in the chapter" with scenarios {
+  with_studio(() => {
+    write_file("takes/a.raw", pcm.encode(tone(700, 0) + tone(900, 2000) + tone(700, 0)))
+    expect run_command(command).exit_code == 0
+    expect finished()[1300..2400] == tone(100, 12) + tone(900, 8000) + tone(100, 12)
+  })
+}
+
 test "a silent retake or an empty room is refused" with scenarios {
   with_studio(() => {
     write_file("takes/a.raw", pcm.encode(tone(each(0, 500), 20)))

@@ -1,7 +1,7 @@
 // The plain versions of the SIMD functions in kernels.stet. They say what those have to compute,
 // and the command never runs them. Keep them free of the kernels' helpers and constants.
 
-import ./audio { Curve, Gain }
+import ./audio { Curve, Gain, Weight }
 
 // Divides by `unit`, rounds a half upward, and stops at full scale.
 fn to_sample(scaled: Int, unit: Int) -> i16 {
@@ -24,6 +24,14 @@ pub fn crossfade(outgoing: [i16], incoming: [i16], curve: Curve) -> List<i16> {
   }
 
   mixed
+}
+
+pub fn mix_in(edit samples: [i16], sound: [i16], weight: Weight) {
+  require sound.size == samples.size
+
+  for i in 0..samples.size {
+    samples[i] = to_sample(Int(samples[i]) * 16_384 + Int(sound[i]) * Int(weight), 16_384)
+  }
 }
 
 pub fn fill_from_loop(edit samples: [i16], sound: [i16], first: Size) {

@@ -1,8 +1,9 @@
 // The studio's background sound, which can fill a pause of any length.
 
+import ./audio { Gain, Weight, gain_bits, weight_bits }
 import ./fades
 import ./kernels
-import ./speech { Power }
+import ./speech { Power, Speech }
 
 pub type Room { pub readonly power: Power, sound: List<i16> } where sound.size > 0
 
@@ -26,6 +27,29 @@ pub fn Room.play(self, position: Size, size: Size) -> List<i16> {
   var samples = List.filled(size, i16(0))
   kernels.fill_from_loop(edit samples, @sound, position % @sound.size)
   samples
+}
+
+// Adds enough room sound to the pauses of a retake, which has been given `gain`, to bring their
+// background up to the studio's. Otherwise a cleaner or gated retake leaves a hole beside each
+// word.
+pub fn Room.top_up(self, edit retake: [i16], spoken: Speech, gain: Gain) {
+  own = (spoken.background * Int(gain) * Int(gain)) >> (2 * gain_bits)
+  if own >= @power { return }
+
+  // Unrelated sounds add by their powers, so the weight is the root of the share that's missing.
+  weight = Weight((((@power - own) << (2 * weight_bits)) / @power).isqrt())
+  for pause in spoken.pauses(retake.size) {
+    kernels.mix_in(edit retake[pause.start..pause.end], @play(pause.start, pause.size()), weight)
+  }
+}
+
+test "a retake's pauses get as much of the room as they lack" {
+  room = Room.of([100], 0) else panic("it has a sample")
+  (hiss, expected) = each((i16(0), i16(100)), (60, 140), (100, 100), (200, 200))
+  var retake = [hiss, 5000, hiss]
+  spoken = speech.find(retake, 1, room.power) else panic("there's speech")
+  room.top_up(edit retake, spoken, 4096)
+  expect retake == [expected, 5000, expected]
 }
 
 test "the room repeats, with its end faded into its start" {

@@ -16,11 +16,23 @@ const ratio_below_average = 10
 pub data Speech {
   runs: List<Span>,  // The unbroken stretches of speech, in order.
   level: Power,
+  background: Power,  // The median frame of the pauses, or 0 if there are none.
 } where runs.size > 0 and level > 0
 
 // From the first word to the last.
 pub fn Speech.extent(self) -> Span {
   Span { start: @runs[0].start, end: @runs[@runs.size - 1].end }
+}
+
+// Returns all that isn't speech, in a recording of `size` samples.
+pub fn Speech.pauses(self, size: Size) -> List<Span> {
+  var pauses = List<Span>(), start: Size = 0
+  for run in @runs {
+    pauses.push(Span { start, end: run.start })
+    start = run.end
+  }
+
+  pauses + [Span { start, end: size }]
 }
 
 // Returns the power of `size` samples, of which any beyond `samples` are silent.
@@ -44,9 +56,13 @@ pub fn find(samples: [i16], frame_size: Size, room: Power) -> Speech? {
 
   powers = samples.chunks(frame_size).map(frame => power(frame, frame_size))
   gate = max(room * ratio_above_room, (try powers.max()) / ratio_below_loudest)
-  var runs = List<Span>(), spoken = List<Power>()
+  var runs = List<Span>(), spoken = List<Power>(), unspoken = List<Power>()
   for index, frame_power in powers {
-    if frame_power <= gate { continue }
+    if frame_power <= gate {
+      unspoken.push(frame_power)
+      continue
+    }
+
     spoken.push(frame_power)
     start = index * frame_size
     add_joined(edit runs, Span { start, end: min(start + frame_size, samples.size) })
@@ -55,7 +71,9 @@ pub fn find(samples: [i16], frame_size: Size, room: Power) -> Speech? {
   if runs.is_empty() { return none }
   average = mean(spoken)
   spoken.retain(frame_power => frame_power * ratio_below_average >= average)
-  Speech { runs, level: mean(spoken) }
+  unspoken.sort()
+  background = if unspoken.is_empty() { 0 } else { unspoken[unspoken.size / 2] }
+  Speech { runs, level: mean(spoken), background }
 }
 
 // Adds a span that starts and ends no sooner than the last one, and joins the two if they meet.

@@ -5,6 +5,9 @@ test "runs of speech are found, to the frame" {
   speech = find(samples, 10, 100) else panic("there's speech")
   expect speech.runs == [Span { start: 20, end: 60 }, Span { start: 100, end: 115 }]
   expect speech.extent() == Span { start: 20, end: 115 }
+  expect speech.pauses(115).map(pause => (pause.start, pause.end))
+    == [(0, 20), (60, 100), (115, 115)]
+  expect speech.background == 100
 }
 
 test "nothing within 10 dB of the room is speech" {

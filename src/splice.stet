@@ -56,6 +56,7 @@ fn Job.replacement(self, mark: Mark, cut: Span) -> (List<i16>, level.Match) {
   removed = @find_speech(@chapter.read(cut))
   matched = level.matching(retake, spoken.level, @target_level(cut, removed))
   kernels.apply_gain(edit retake, matched.gain)
+  @room.top_up(edit retake, spoken, matched.gain)
   (opening, closing) = @edges(cut, removed)
   leveled = Take { samples: retake, speech: spoken }
   (patch.build(leveled, opening, closing, @room, cut.start, @tuning), matched)

@@ -31,15 +31,16 @@ def energy(samples):
 
 
 def listen(samples, room):
-    """Returns the positions of the samples that are speech, and their level."""
+    """Returns the positions of the samples that are speech, their level and the background's."""
     powers = [energy(samples[at:at + FRAME]) // FRAME for at in range(0, len(samples), FRAME)]
     gate = max([energy(room) // len(room) * 10] + [power // 10000 for power in powers])
     spoken = [power for power in powers if power > gate]
     if not spoken:
-        return [], None
+        return [], None, None
     counted = [power for power in spoken if power * 10 >= sum(spoken) // len(spoken)]
     positions = [at for at in range(len(samples)) if powers[at // FRAME] > gate]
-    return positions, sum(counted) // len(counted)
+    unspoken = sorted(power for power in powers if power <= gate) or [0]
+    return positions, sum(counted) // len(counted), unspoken[len(unspoken) // 2]
 
 
 def cut_near(chapter, mark, earliest, latest, reach, fade):
@@ -50,8 +51,8 @@ def cut_near(chapter, mark, earliest, latest, reach, fade):
 
 
 def make_patch(chapter, start, end, retake, room, fade):
-    words, own = listen(retake, room)
-    old_words, target = listen(chapter[start:end], room)
+    words, own, background = listen(retake, room)
+    old_words, target, _ = listen(chapter[start:end], room)
     if len(old_words) < RATE / 2:
         target = listen(chapter[max(start - 5 * RATE, 0):end + 5 * RATE], room)[1] or own
     safe = 32767 * 4096 // max(abs(sample) for sample in retake)
@@ -69,6 +70,13 @@ def make_patch(chapter, start, end, retake, room, fade):
     loop += [blend(room[len(room) - seam + i], room[i], i, seam) for i in range(seam)]
     patch = [loop[(start + at) % len(loop)] for at in range(size)]
 
+    room_power = energy(room) // len(room)
+    missing = room_power - background * gain**2 // 4096**2
+    share = math.isqrt(missing * 16384**2 // room_power) if missing > 0 else 0
+    voice = [to_sample(sample * gain, 4096) for sample in retake]
+    for at in set(range(len(retake))) - set(words):
+        voice[at] = to_sample(voice[at] * 16384 + loop[at % len(loop)] * share, 16384)
+
     margin = 10 * FRAME + fade
     near_words = {at for word in words for at in range(word - margin, word + margin + 1)}
     kept = {at for at in near_words if 0 <= at < len(retake) and 0 <= at - origin < size}
@@ -77,7 +85,7 @@ def make_patch(chapter, start, end, retake, room, fade):
     for first, past in zip(starts, ends):
         n = min(fade, (past - first) // 2)
         for at in range(first, past):
-            sample = to_sample(retake[at] * gain, 4096)
+            sample = voice[at]
             if at < first + n:
                 sample = blend(patch[at - origin], sample, at - first, n)
             elif at >= past - n:
