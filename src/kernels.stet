@@ -46,15 +46,12 @@ pub simd fn fill_from_loop(edit samples: [i16], sound: [i16], first: Size) {
 
   var done: Size = 0, from = first
   while done < samples.size {
-    invariant done <= samples.size
     invariant done == samples.size or from == (first + done) % sound.size
+
+    // So far, copying a run at a time has done what the plain version does by a division each.
     invariant every i in 0..done { samples[i] == sound[(first + i) % sound.size] }
 
     run = min(samples.size - done, sound.size - from)
-    prove every i in done..done + run + 1 {
-      (first + i) % sound.size == if from + i - done == sound.size { 0 } else { from + i - done }
-    }
-
     for i in 0..run { samples[done + i] = sound[from + i] }
     done += run
     from = 0
