@@ -3,6 +3,7 @@
 import cli
 import csv
 import io
+import system
 import ./audio { Rate, Tuning }
 import ./marks
 import ./recording { BadRecording, Recording }
@@ -96,13 +97,17 @@ fn run(options: Options) -> Text {
   timeline.to_csv(options.rate)
 }
 
+fn refuse_marks(options: Options, problem: LogLine) -> u8 {
+  io.report(refused, "splice: {options.marks}: {problem}")
+}
+
 fn main() -> u8 {
   options = cli.read<Options>("splice") catch e { return cli.report(e) }
   edit_table = run(options) catch e {
     return match e {
-      marks.BadMark(problem) => io.report(refused, "splice: {options.marks}: {problem}")
-      csv.ParseError(problem) => io.report(refused, "splice: {options.marks}: {problem}")
-      csv.RecordError(problem) => io.report(refused, "splice: {options.marks}: {problem}")
+      marks.BadMark(problem) => refuse_marks(options, problem.text())
+      csv.ParseError(problem) => refuse_marks(options, system.unquoted_line(problem.text()))
+      csv.RecordError(problem) => refuse_marks(options, system.unquoted_line("{problem}"))
       BadRecording(problem) => io.report(refused, "splice: {problem}")
       BadOption(problem) => io.report(cannot_run, "splice: {problem.message}")
       io.Error(problem) => io.report(cannot_run, "splice: {problem}")

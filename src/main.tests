@@ -151,6 +151,16 @@ test "bad marks are refused, and nothing is saved" with scenarios {
   with_studio(() => {
     write_marks("1,2,a.raw\n1.999,3,a.raw\n")
     expect_refusal(command, 1, "marks.csv: lines 2 and 3: the retakes overlap")
+    write_marks("1,2\n")
+    expect_refusal(
+      command,
+      1,
+      "marks.csv: a row has a different number of cells than the header, on line 2",
+    )
+    write_marks("soon,2,a.raw\n")
+    expect_refusal(command, 1, "marks.csv: line 2: soon isn't a time such as 83.25 or 1:23.25")
+    write_marks("2,1,a.raw\n")
+    expect_refusal(command, 1, "marks.csv: line 2: the end has to be after the start")
     write_marks("1,4,a.raw\n")
     expect_refusal(command, 1, "marks.csv: line 2: the end is past the end of the chapter")
     write_marks("1,2,../chapter.raw\n")
