@@ -10,6 +10,20 @@
 2. The finished chapter is as long as the table says, and each part is where the table says.
 3. No cut is further from my mark than I allowed.
 4. Retakes that overlap are refused.
-5. Matching a retake's level never makes it clip.
+5. The gain that matches a retake's level never makes it clip.
 6. The SIMD code makes exactly the audio that the plain version does.
 7. My recordings are never overwritten, and a run that fails leaves no half-written chapter.
+
+## Other rules
+- A mark's time is rounded to the nearest sample, and `--reach` and `--fade` are rounded down.
+- A mark has to end after it starts. Marks may touch, and a cut may pass the point where they do, so that they can share one.
+- A cut goes where there's the least energy within a fade plus 10 ms on each side. Ties go to the point nearest the mark, and then to the earlier one. No cut passes the middle of a marked stretch.
+- Speech is any 10 ms frame that's more than 10 dB above the room and less than 40 dB below the loudest frame. So a click or a loud breath in a retake counts as speech, and is kept.
+- A level is the mean power of the speech, leaving out frames that are more than 10 dB below its average.
+- If less than half a second of speech is removed, the retake matches the reading from 5 s before the cut to 5 s after. If there's no speech there either, it keeps its own level.
+- A gain is from -72 dB to +24 dB, and stops short of clipping. If that leaves a retake more than 5% too quiet, there's a warning, and the run still succeeds.
+- The retake's first word comes as long after the cut as the old one did, and likewise at its end, to within a frame. Each of those pauses is at least a fade long. If only silence is removed, it's split evenly around the retake.
+- Of a retake's own pauses, only 100 ms and a fade are kept beside its speech. The rest is replaced with room sound, and a pause inside the retake keeps its length.
+- If a retake's background is quieter than the room, room sound is added to what's kept of its pauses. A louder background isn't reduced.
+- Fades are equal-power, and are shortened where there are too few samples for them. The room recording repeats, with a fade at its seam.
+- These are refused: a retake with no speech, an empty room recording, a WAV file, a file with an odd number of bytes, and a retake that's outside its folder. Recordings and the output have to be files, and not pipes.
