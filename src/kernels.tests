@@ -1,5 +1,6 @@
 import random
 import ./audio { unity_gain }
+import ./sounds { harsh_noise }
 
 fn gained(take samples: List<i16>, gain: Gain) -> List<i16> {
   apply_gain(edit samples, gain)
@@ -23,15 +24,6 @@ test "a loop starts partway, and repeats" {
   var samples = List.filled(8, i16(0))
   fill_from_loop(edit samples, [1, 2, 3], 2)
   expect samples == [3, 1, 2, 3, 1, 2, 3, 1]
-}
-
-// Half of the samples are at full scale, where rounding and saturation can go wrong.
-fn harsh_noise(edit rng: random.Rng, size: Size) -> List<i16> {
-  List.filled_by(size, _ => match rng.below(4) {
-    0 => i16(-32_768)
-    1 => i16(32_767)
-    else => i16(rng.below(65_536) - 32_768)
-  })
 }
 
 fn any_weights(edit rng: random.Rng, size: Size) -> List<Weight> {

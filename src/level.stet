@@ -1,7 +1,7 @@
 // Chooses the gain that brings a retake to the level of the reading.
 
 import ./audio { Gain, gain_bits, unity_gain }
-import ./speech { Power }
+import ./meter { Power }
 
 // `gain` is less than `wanted` if that would clip, or is more than a Gain can hold.
 pub data Match { gain: Gain, wanted: Size }
@@ -9,41 +9,33 @@ pub data Match { gain: Gain, wanted: Size }
 // A shortfall of less than about half a decibel can't be heard.
 pub fn Match.falls_short(self) -> Bool { Int(@gain) * 100 < @wanted * 95 }
 
-simd fn peak(samples: [i16]) -> u16 {
-  claim every sample in samples { -Int(result) <= sample <= result }
-
-  var lowest: i16 = 0, highest: i16 = 0
-  for sample in samples {
-    (lowest, highest) = (min(lowest, sample), max(highest, sample))
-  }
-
-  u16(max(-Int(lowest), Int(highest)))
-}
-
-// Returns the gain that takes `samples`, whose speech has the level `own`, to the level `target`.
-// With no target, they stay as loud as they are.
-pub fn matching(samples: [i16], own: Power, target: Power?) -> Match {
+// Returns the gain that takes a retake, whose speech has the level `own`, to the level `target`.
+// With no target, it stays as loud as it is. None of its samples is further from 0 than `peak`.
+pub fn matching(peak: u16, own: Power, target: Power?) -> Match {
   require own > 0
 
   // No sample clips, and the retake is never muted.
-  claim every sample in samples { -32_768 * 4096 <= Int(sample) * result.gain <= 32_767 * 4096 }
+  claim every sample: i16 {
+    if -Int(peak) <= sample <= peak { -32_768 * 4096 <= Int(sample) * result.gain <= 32_767 * 4096 }
+  }
+
   claim 1 <= result.gain <= result.wanted
 
   wanted = max((((target else own) << (2 * gain_bits)) / own).isqrt(), 1)
-  loudest_safe = Int(i16.max_value()) * unity_gain / max(Int(peak(samples)), 1)
+  loudest_safe = Int(i16.max_value()) * unity_gain / max(Int(peak), 1)
   Match { gain: Gain(min(wanted, min(loudest_safe, Int(Gain.max_value())))), wanted }
 }
 
 test "a gain is the ratio of the amplitudes" {
-  expect matching([100], 10_000, 160_000) == Match { gain: 4 * 4096, wanted: 4 * 4096 }
-  expect matching([100], 10_000, 2500) == Match { gain: 2048, wanted: 2048 }
-  expect matching([100], 10_000, none) == Match { gain: 4096, wanted: 4096 }
+  expect matching(100, 10_000, 160_000) == Match { gain: 4 * 4096, wanted: 4 * 4096 }
+  expect matching(100, 10_000, 2500) == Match { gain: 2048, wanted: 2048 }
+  expect matching(100, 10_000, none) == Match { gain: 4096, wanted: 4096 }
 }
 
 test "a gain stops short of clipping, and at the ends of its range" {
-  expect matching([100, -16_384], 10_000, 160_000) == Match { gain: 8191, wanted: 4 * 4096 }
-  expect matching([1], 1, 1 << 30) == Match { gain: 65_535, wanted: 1 << 27 }
-  expect matching([32_767], 1 << 30, 1) == Match { gain: 1, wanted: 1 }
+  expect matching(16_384, 10_000, 160_000) == Match { gain: 8191, wanted: 4 * 4096 }
+  expect matching(1, 1, 1 << 30) == Match { gain: 65_535, wanted: 1 << 27 }
+  expect matching(32_767, 1 << 30, 1) == Match { gain: 1, wanted: 1 }
 }
 
 expect Match { gain: 3800, wanted: 4096 }.falls_short()

@@ -1,3 +1,5 @@
+import ./sounds { speech_in }
+
 // Each source is a constant, so a sample shows where it came from. A frame is one sample.
 const chapter: i16 = -20
 const studio: i16 = 10
@@ -8,7 +10,7 @@ fn flat(size: Size, value: i16) -> List<i16> { List.filled(size, value) }
 
 fn patched(samples: [i16], pauses: (Size, Size), fade: Size) -> List<i16> {
   room = Room.of([studio], fade) else panic("it has a sample")
-  spoken = speech.find(samples, 1, room.power) else panic("there's speech")
+  spoken = speech_in(samples, 1, room.power) else panic("there's speech")
   opening = Edge { pause: pauses.0, chapter: flat(fade, chapter) }
   closing = Edge { pause: pauses.1, chapter: flat(fade, chapter) }
   tuning = Tuning { rate: 100, reach: 0, fade }

@@ -2,6 +2,24 @@
 
 pub const sample_bytes = 2
 
+// Sound stays in this form from the read to the write, since converting it would take two more
+// passes. These functions count its samples, and not its bytes.
+pub inline fn count(sound: [u8]) -> Size { sound.size / sample_bytes }
+
+pub inline fn get(sound: [u8], at: Size) -> i16 {
+  require at < count(sound)
+
+  i16.wrap(sound.load_le16(at * sample_bytes))
+}
+
+pub inline fn part(sound: [u8], start: Size, end: Size) -> edit [u8] {
+  require start <= end <= count(sound)
+
+  sound[start * sample_bytes..end * sample_bytes]
+}
+
+pub fn silence(size: Size) -> List<u8> { List.filled(size * sample_bytes, u8(0)) }
+
 pub simd fn decode(bytes: [u8]) -> List<i16> {
   require bytes.size % sample_bytes == 0
   claim result.size * sample_bytes == bytes.size

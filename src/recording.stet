@@ -2,6 +2,7 @@
 
 import io
 import ./audio { Span }
+import ./meter { Meter }
 import ./pcm { sample_bytes }
 
 // This is small enough to stay in the processor's cache between a read and a write.
@@ -50,9 +51,30 @@ pub fn Recording.read(self, span: Span) -> List<i16> {
   pcm.decode(bytes)
 }
 
-pub fn Recording.read_all(self) -> List<i16> {
-  @file.fail_if_changed(() => @read(Span { start: 0, end: @size }))
+// Fills `sound` with the samples from `start` on.
+pub fn Recording.read_into(self, start: Size, edit sound: [u8]) {
+  require start + pcm.count(sound) <= @size
+
+  if @file.read_at(start * sample_bytes, edit sound) < sound.size { fail @file.error(:changed) }
 }
+
+// Measures a stretch of any length, by reading it into `buffer` a piece at a time.
+pub fn Recording.measure(self, span: Span, frame_size: Size, edit buffer: [u8]) -> Meter {
+  require span.end <= @size, frame_size > 0, pcm.count(buffer) > 0
+
+  var heard = Meter(frame_size)
+  for start in span.start..span.end by pcm.count(buffer) {
+    edit piece = pcm.part(edit buffer, 0, min(span.end - start, pcm.count(buffer)))
+    @read_into(start, edit piece)
+    heard.add(piece)
+  }
+
+  heard
+}
+
+pub fn Recording.whole(self) -> Span { Span { start: 0, end: @size } }
+
+pub fn Recording.read_all(self) -> List<i16> { @file.fail_if_changed(() => @read(@whole())) }
 
 // Passes on the stretch's bytes as they are. They're never decoded, so nothing can alter them.
 pub fn Recording.copy_to(self, span: Span, write: fn([u8]) fails io.Error) {

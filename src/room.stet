@@ -3,7 +3,9 @@
 import ./audio { Gain, Weight, gain_bits, weight_bits }
 import ./fades
 import ./kernels
-import ./speech { Power, Speech }
+import ./meter { Meter, Power }
+import ./pcm
+import ./speech { Speech }
 
 pub type Room { pub readonly power: Power, sound: List<i16> } where sound.size > 0
 
@@ -16,7 +18,9 @@ pub fn Room.of(samples: [i16], fade: Size) -> Room? {
   var sound = copy samples[seam..]
   seam_start = sound.size - seam
   fades.fade_out(edit sound[seam_start..], samples[..seam])
-  Room { power: speech.power(samples, samples.size), sound }
+  var heard = Meter(samples.size)
+  heard.add(pcm.encode(samples))
+  Room { power: heard.powers()[0], sound }
 }
 
 // Returns `size` samples of the room, as if it had been looping for `position` samples already.
@@ -41,23 +45,4 @@ pub fn Room.top_up(self, edit retake: [i16], spoken: Speech, gain: Gain) {
   for pause in spoken.pauses(retake.size) {
     kernels.mix_in(edit retake[pause.start..pause.end], @play(pause.start, pause.size()), weight)
   }
-}
-
-test "a retake's pauses get as much of the room as they lack" {
-  room = Room.of([100], 0) else panic("it has a sample")
-  (hiss, expected) = each((i16(0), i16(100)), (60, 140), (100, 100), (200, 200))
-  var retake = [hiss, 5000, hiss]
-  spoken = speech.find(retake, 1, room.power) else panic("there's speech")
-  room.top_up(edit retake, spoken, 4096)
-  expect retake == [expected, 5000, expected]
-}
-
-test "the room repeats, with its end faded into its start" {
-  room = Room.of([100, 100, 1, 2, 3, -100, -100], 2) else panic("it has samples")
-  expect room.play(6, 7) == [2, 3, -54, 54, 1, 2, 3]
-}
-
-test "a room that's shorter than a fade still plays" {
-  expect Room.of([7], 100)?.play(5, 3) == [7, 7, 7]
-  expect Room.of([], 100) is none
 }

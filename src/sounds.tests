@@ -1,6 +1,26 @@
 // Sounds that the tests share.
 
+import random
+import ./meter { Meter, Power }
+import ./pcm
+import ./speech { Speech }
+
 // A square wave, whose level is its amplitude.
 pub fn tone(size: Size, amplitude: i16) -> List<i16> {
   List.filled_by(size, i => if i % 2 == 0 { amplitude } else { -amplitude })
+}
+
+pub fn speech_in(samples: [i16], frame_size: Size, room: Power) -> Speech? {
+  var heard = Meter(frame_size)
+  heard.add(pcm.encode(samples))
+  speech.find(heard, room)
+}
+
+// Half of the samples are at full scale, where rounding and saturation can go wrong.
+pub fn harsh_noise(edit rng: random.Rng, size: Size) -> List<i16> {
+  List.filled_by(size, _ => match rng.below(4) {
+    0 => i16(-32_768)
+    1 => i16(32_767)
+    else => i16(rng.below(65_536) - 32_768)
+  })
 }

@@ -1,9 +1,7 @@
 // Tells speech from pauses, by the loudness of each short frame.
 
 import ./audio { Span }
-
-// A mean of squared amplitudes. Ten times the power is 10 dB louder.
-pub type Power = Int where 0 <= it <= 1 << 30
+import ./meter { Meter, Power }
 
 // Speech is more than 10 dB above the room, and less than 40 dB below the loudest frame. The second
 // test finds the pauses of a retake that was recorded with more background than the room has.
@@ -35,26 +33,15 @@ pub fn Speech.pauses(self, size: Size) -> List<Span> {
   pauses + [Span { start, end: size }]
 }
 
-// Returns the power of `size` samples, of which any beyond `samples` are silent.
-pub simd fn power(samples: [i16], size: Size) -> Power {
-  require samples.size <= size, size > 0
-
-  var energy = 0
-  for sample in samples { energy += Int(i32(sample) * i32(sample)) }
-  energy / size
-}
-
 fn mean(powers: [Power]) -> Power {
   require powers.size > 0
 
   powers.sum(each_power => Int(each_power)) / powers.size
 }
 
-// Returns none if the samples are all pause. `room` is the power of the studio's background.
-pub fn find(samples: [i16], frame_size: Size, room: Power) -> Speech? {
-  require frame_size > 0
-
-  powers = samples.chunks(frame_size).map(frame => power(frame, frame_size))
+// Returns none if the sound is all pause. `room` is the power of the studio's background.
+pub fn find(heard: Meter, room: Power) -> Speech? {
+  powers = heard.powers()
   gate = max(room * ratio_above_room, (try powers.max()) / ratio_below_loudest)
   var runs = List<Span>(), spoken = List<Power>(), unspoken = List<Power>()
   for index, frame_power in powers {
@@ -64,8 +51,8 @@ pub fn find(samples: [i16], frame_size: Size, room: Power) -> Speech? {
     }
 
     spoken.push(frame_power)
-    start = index * frame_size
-    add_joined(edit runs, Span { start, end: min(start + frame_size, samples.size) })
+    start = index * heard.frame_size
+    add_joined(edit runs, Span { start, end: min(start + heard.frame_size, heard.size) })
   }
 
   if runs.is_empty() { return none }

@@ -6,15 +6,19 @@ import ./cuts
 import ./kernels
 import ./level
 import ./marks { Mark, Marks }
+import ./meter { Power }
 import ./patch { Edge, Take }
 import ./pcm
 import ./recording { Recording }
 import ./room { Room }
-import ./speech { Power, Speech }
+import ./speech { Speech }
 import ./timeline { Timeline }
 
 // How far to listen on each side of a cut, if the sentence itself is too short to measure.
 const context_seconds = 5
+
+// This many samples stay in the processor's cache between a read and their use.
+const block_size = 1 << 16
 
 pub data Job { chapter: Recording, marks: Marks, retake_folder: Path, room: Room, tuning: Tuning }
 
@@ -22,20 +26,20 @@ pub fn Job.retake_path(self, mark: Mark) -> Path {
   @retake_folder.inside(mark.retake) else fail marks.BadMark.bad_name(mark.line)
 }
 
-fn Job.find_speech(self, samples: [i16]) -> Speech? {
-  speech.find(samples, @tuning.frame_size(), @room.power)
+fn Job.speech_in_chapter(self, span: Span, edit buffer: [u8]) -> Speech? {
+  speech.find(@chapter.measure(span, @tuning.frame_size(), edit buffer), @room.power)
 }
 
 // Returns the level of the speech that's removed or, if there's under half a second of that, of the
 // reading around it.
-fn Job.target_level(self, cut: Span, removed: Speech?) -> Power? {
+fn Job.target_level(self, cut: Span, removed: Speech?, edit buffer: [u8]) -> Power? {
   if removed is some(sentence) and 2 * sentence.runs.sum(run => run.size()) >= @tuning.rate {
     return sentence.level
   }
 
   context = context_seconds * @tuning.rate
   around = Span { start: max(cut.start - context, 0), end: min(cut.end + context, @chapter.size) }
-  @find_speech(@chapter.read(around))?.level
+  @speech_in_chapter(around, edit buffer)?.level
 }
 
 // Returns the two ends of the patch for `cut`. A fade is shortened if the chapter runs out.
@@ -49,12 +53,13 @@ fn Job.edges(self, cut: Span, removed: Speech?) -> (Edge, Edge) {
 }
 
 // Returns the samples that go in place of `cut`, and the gain that the retake was given.
-fn Job.replacement(self, mark: Mark, cut: Span) -> (List<i16>, level.Match) {
+fn Job.replacement(self, mark: Mark, cut: Span, edit buffer: [u8]) -> (List<i16>, level.Match) {
   file = Recording.open(@retake_path(mark))
+  heard = file.measure(file.whole(), @tuning.frame_size(), edit buffer)
+  spoken = speech.find(heard, @room.power) else fail file.refusal(:no_speech)
+  removed = @speech_in_chapter(cut, edit buffer)
+  matched = level.matching(heard.peak, spoken.level, @target_level(cut, removed, edit buffer))
   var retake = file.read_all()
-  spoken = @find_speech(retake) else fail file.refusal(:no_speech)
-  removed = @find_speech(@chapter.read(cut))
-  matched = level.matching(retake, spoken.level, @target_level(cut, removed))
   kernels.apply_gain(edit retake, matched.gain)
   @room.top_up(edit retake, spoken, matched.gain)
   (opening, closing) = @edges(cut, removed)
@@ -64,10 +69,11 @@ fn Job.replacement(self, mark: Mark, cut: Span) -> (List<i16>, level.Match) {
 
 // Passes the finished chapter to `write`. Each write goes with the timeline's entry for it.
 fn Job.render(self, edit timeline: Timeline, write: fn([u8]) fails io.Error) {
+  var buffer = pcm.silence(block_size)
   for i, cut in cuts.choose(@chapter, @marks, @tuning) {
     mark = @marks.all[i]
     @chapter.copy_to(timeline.keep_until(cut.start), write)
-    (samples, matched) = @replacement(mark, cut)
+    (samples, matched) = @replacement(mark, cut, edit buffer)
     timeline.replace_until(cut.end, samples.size, mark.retake, matched)
     write(pcm.encode(samples))
   }

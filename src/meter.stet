@@ -1,0 +1,76 @@
+// Measures the loudness of sound that arrives a piece at a time, and keeps none of it.
+
+import ./pcm
+
+// A mean of squared amplitudes. Ten times the power is 10 dB louder.
+pub type Power = Int where 0 <= it <= 1 << 30
+
+// The energy of this many samples can't overflow, so the vector loop needs no guard.
+pub const longest_piece = 1 << 30
+
+// Returns the sum of the squared samples.
+pub inline fn energy(sound: [u8]) -> Int {
+  require pcm.count(sound) <= longest_piece
+
+  size = pcm.count(sound)
+  var total = 0
+  for pair in 0..size / 2 {
+    // Two squares add up to at most 2^31, so nothing is lost. This form is one vector instruction.
+    (a, b) = (i32(pcm.get(sound, 2 * pair)), i32(pcm.get(sound, 2 * pair + 1)))
+    total += Int(u32.wrap(a * a +% b * b))
+  }
+
+  odd = if size % 2 == 1 { Int(pcm.get(sound, size - 1)) } else { 0 }
+  total + odd * odd
+}
+
+spec fn is_within(sound: [u8], peak: Int) -> Bool {
+  every at in 0..pcm.count(sound) { -peak <= pcm.get(sound, at) <= peak }
+}
+
+inline fn peak_of(sound: [u8]) -> u16 {
+  tested claim is_within(sound, result)
+
+  var lowest: i16 = 0, highest: i16 = 0
+  for at in 0..pcm.count(sound) {
+    (lowest, highest) = (min(lowest, pcm.get(sound, at)), max(highest, pcm.get(sound, at)))
+  }
+
+  u16(max(-Int(lowest), Int(highest)))
+}
+
+pub type Meter {
+  pub readonly frame_size: Size,
+  pub readonly size: Size = 0,  // The number of samples so far.
+  pub readonly peak: u16 = 0,   // The furthest that any of them is from 0.
+  whole_frames: List<Power> = [],
+  last_energy: Int = 0,  // That of the samples after the last whole frame.
+} where frame_size > 0
+
+pub fn Meter.new(frame_size: Size) -> Meter {
+  require frame_size > 0
+
+  Meter { frame_size }
+}
+
+pub simd fn Meter.add(edit self, sound: [u8]) {
+  require pcm.count(sound) <= longest_piece
+  tested claim @peak >= old @peak and is_within(sound, @peak)
+
+  var start: Size = 0, frame_end = @frame_size - @size % @frame_size
+  while frame_end <= pcm.count(sound) {
+    @whole_frames.push((@last_energy + energy(pcm.part(sound, start, frame_end))) / @frame_size)
+    (@last_energy, start, frame_end) = (0, frame_end, frame_end + @frame_size)
+  }
+
+  @last_energy += energy(pcm.part(sound, start, pcm.count(sound)))
+  @size += pcm.count(sound)
+  @peak = max(@peak, peak_of(sound))
+}
+
+// Returns the power of each frame. If the last one is short, the rest of it is silent.
+pub fn Meter.powers(self) -> List<Power> {
+  var powers = copy @whole_frames
+  if @size % @frame_size > 0 { powers.push(@last_energy / @frame_size) }
+  powers
+}
