@@ -2,29 +2,57 @@
 
 import ./audio { Span, Tuning }
 import ./marks { Marks }
+import ./meter
+import ./pcm
 import ./recording { Recording }
 
-// Returns the squared amplitude of a sample. All is silent beyond the ends.
-fn energy_at(samples: [i16], at: Int) -> Int {
-  if 0 <= at < samples.size { Int(samples[at]) * Int(samples[at]) } else { 0 }
+// The search rules out this many points at a time.
+const stride = 32
+
+inline fn energy_at(sound: [u8], at: Size) -> Int {
+  require at < pcm.count(sound)
+
+  Int(pcm.get(sound, at)) * Int(pcm.get(sound, at))
 }
 
-// Returns the point from `first` to `last` that has the least energy within `radius` of it. Of
-// equally quiet points, it's the nearest to `mark`, and then the earliest.
-fn quietest(samples: [i16], first: Size, last: Size, mark: Int, radius: Size) -> Size {
-  require first <= last <= samples.size
-  claim first <= result <= last
+inline fn stride_energy(sound: [u8], start: Size) -> Int {
+  require start + stride <= pcm.count(sound)
 
+  meter.energy(pcm.part(sound, start, start + stride))
+}
+
+// Returns the start of the `width` samples that have the least energy. Of equally quiet stretches,
+// it's the one that starts nearest to `mark`, and then the earliest.
+simd fn quietest(sound: [u8], width: Size, mark: Int) -> Size {
+  require width <= pcm.count(sound)
+  tested claim result <= pcm.count(sound) - width
+
+  last = pcm.count(sound) - width
   var energy = 0
-  for at in max(first - radius, 0)..min(first + radius, samples.size) {
-    energy += energy_at(samples, at)
+  for start in 0..width by meter.longest_piece {
+    energy += meter.energy(pcm.part(sound, start, min(start + meter.longest_piece, width)))
   }
 
-  var best = first, least = energy
-  for at in first + 1..last + 1 {
-    energy += energy_at(samples, at - 1 + radius) - energy_at(samples, at - 1 - radius)
-    if energy < least or (energy == least and (at - mark).abs() < (best - mark).abs()) {
-      (best, least) = (at, energy)
+  // Sliding by a stride can't lose more energy than the samples that leave have. That gives a floor
+  // for each stride, and those whose floor is above a stretch that's been seen needn't be searched.
+  var best: Size = 0, least = energy, ceiling = energy
+  var strides = List.filled(last / stride + 1, (0, 0))
+  for index in 0..last / stride {
+    floor = energy - stride_energy(sound, index * stride)
+    strides[index] = (energy, floor)
+    energy = floor + stride_energy(sound, index * stride + width)
+    ceiling = min(ceiling, energy)
+  }
+
+  strides[last / stride] = (energy, 0)
+  for index, (first_energy, floor) in strides {
+    if floor > ceiling { continue }
+    energy = first_energy
+    for at in index * stride + 1..min((index + 1) * stride, last) + 1 {
+      energy += energy_at(sound, at - 1 + width) - energy_at(sound, at - 1)
+      if energy < least or (energy == least and (at - mark).abs() < (best - mark).abs()) {
+        (best, least) = (at, energy)
+      }
     }
   }
 
@@ -43,9 +71,13 @@ fn cut_near(chapter: Recording, mark: Size, earliest: Size, latest: Size, tuning
 
   // Looking a frame past the fade keeps a fade off the edge of a word.
   radius = min(tuning.fade + tuning.frame_size(), chapter.size)
-  offset = max(first - radius, 0)
-  samples = chapter.read(Span { start: offset, end: min(last + radius, chapter.size) })
-  offset + quietest(samples, first - offset, last - offset, mark - offset, radius)
+
+  // All is silent beyond the chapter's ends.
+  var around = pcm.silence(last - first + 2 * radius)
+  origin = first - radius
+  (start, end) = (max(origin, 0), min(last + radius, chapter.size))
+  chapter.read_into(start, edit pcm.part(edit around, start - origin, end - origin))
+  first + quietest(around, 2 * radius, mark - first)
 }
 
 fn middle(span: Span) -> Size { span.start + span.size() / 2 }

@@ -1,4 +1,12 @@
-test quietest {
+import random
+
+// Returns the point from `first` to `last` that has the least energy within `radius` of it.
+fn quietest_point(samples: [i16], first: Size, last: Size, mark: Size, radius: Size) -> Size {
+  around = List.filled_by(last - first + 2 * radius, i => samples.get(first - radius + i) else 0)
+  first + quietest(pcm.encode(around), 2 * radius, mark - first)
+}
+
+test quietest_point {
   [9, 9, 9, 1, 1, 9, 9, 9], 1, 7, 1, 1 => 4
   [9, 9, 9, 1, 1, 9, 9, 9], 1, 2, 1, 1 => 1
   [9, 0, 9, 2, 2, 2, 2, 9], 1, 7, 1, 2 => 5
@@ -24,5 +32,28 @@ test "no point is quieter than the one that's chosen" (
     ranked.push((around.sum(sample => Int(sample) * Int(sample)), (at - mark).abs(), at))
   }
 
-  expect quietest(samples, first, last, mark, radius % 8) == ranked.sorted()[0].2
+  expect quietest_point(samples, first, last, mark, radius % 8) == ranked.sorted()[0].2
+}
+
+// The plain version, which slides over every sample.
+fn plain_quietest(samples: [i16], width: Size, mark: Int) -> Size {
+  var energy = samples[..width].sum(sample => Int(sample).pow(2))
+  var best = (energy, mark.abs(), 0)
+  for at in 1..=samples.size - width {
+    energy += Int(samples[at - 1 + width]).pow(2) - Int(samples[at - 1]).pow(2)
+    if (energy, (at - mark).abs(), at) < best { best = (energy, (at - mark).abs(), at) }
+  }
+
+  best.2
+}
+
+test "no stride is skipped that has the quietest point" (seed: u16, width: u8, mark: u8) {
+  var rng = random.new(seed), samples = List<i16>()
+  while samples.size < 300 + rng.below(600) {
+    amplitude = [0, 1, 1, 20, 32_767][rng.below(5)]
+    for _ in 0..rng.below(150) { samples.push(i16(rng.below(2 * amplitude + 1) - amplitude)) }
+  }
+
+  expect quietest(pcm.encode(samples), width, 3 * Int(mark) - 50)
+    == plain_quietest(samples, width, 3 * Int(mark) - 50)
 }
