@@ -1,4 +1,4 @@
-// The values that all of the audio code shares. Sound is a list of i16 samples, and every position
+// The values that all of the audio code shares. Sound is raw bytes (pcm.stet), and every position
 // and length counts samples.
 
 // Samples in a second. A WAV header holds the same range.
@@ -8,6 +8,21 @@ pub type Rate = Int where 1 <= it < 1 << 32
 pub data Span { start: Size, end: Size } where start <= end
 
 pub fn Span.size(self) -> Size { @end - @start }
+
+pub fn Span.moved_by(self, distance: Int) -> Span {
+  Span { start: @start + distance, end: @end + distance }
+}
+
+// Returns the part that's inside `limits`, which may be empty.
+pub fn Span.within(self, limits: Span) -> Span {
+  Span { start: @start.clamp(limits.start, limits.end), end: @end.clamp(limits.start, limits.end) }
+}
+
+// Returns those of `spans`, which are in order, that reach into `window`.
+pub fn overlapping(spans: [Span], window: Span) -> [Span] {
+  rest = spans[spans.partition_point(span => span.end <= window.start)..]
+  rest[..rest.partition_point(span => span.start < window.end)]
+}
 
 // A fixed-point factor on a sample's amplitude, from 0 to just under 16.
 pub type Gain = u16

@@ -2,9 +2,10 @@ import random
 import ./audio { unity_gain }
 import ./sounds { harsh_noise }
 
-fn gained(take samples: List<i16>, gain: Gain) -> List<i16> {
-  apply_gain(edit samples, gain)
-  samples
+fn gained(samples: [i16], gain: Gain) -> List<i16> {
+  var sound = pcm.encode(samples)
+  apply_gain(edit sound, gain)
+  pcm.decode(sound)
 }
 
 test gained {
@@ -15,15 +16,16 @@ test gained {
 }
 
 test "a crossfade weighs both sides, and saturates" {
-  curve = Curve { rising: [0, 8192, 16_384, 16_384], falling: [16_384, 8192, 0, 16_384] }
-  expect crossfade([100, 100, 100, -32_768], [-50, -50, -50, -32_768], curve)
-    == [100, 25, -50, -32_768]
+  var sound = pcm.encode([100, 100, 100, -32_768])
+  other = pcm.encode([-50, -50, -50, -32_768])
+  crossfade(edit sound, [16_384, 8192, 0, 16_384], other, [0, 8192, 16_384, 16_384])
+  expect pcm.decode(sound) == [100, 25, -50, -32_768]
 }
 
 test "a loop starts partway, and repeats" {
-  var samples = List.filled(8, i16(0))
-  fill_from_loop(edit samples, [1, 2, 3], 2)
-  expect samples == [3, 1, 2, 3, 1, 2, 3, 1]
+  var sound = pcm.silence(8)
+  fill_from_loop(edit sound, pcm.encode([1, 2, 3]), 4)
+  expect pcm.decode(sound) == [3, 1, 2, 3, 1, 2, 3, 1]
 }
 
 fn any_weights(edit rng: random.Rng, size: Size) -> List<Weight> {
@@ -34,11 +36,14 @@ fn any_weights(edit rng: random.Rng, size: Size) -> List<Weight> {
 test "the kernels match the plain versions at every size" (seed: u16, gain: Gain) {
   var rng = random.new(seed)
   for size in 0..100 {
-    (a, b) = (harsh_noise(edit rng, size), harsh_noise(edit rng, size))
-    curve = Curve { rising: any_weights(edit rng, size), falling: any_weights(edit rng, size) }
-    expect crossfade(a, b, curve) == plain.crossfade(a, b, curve)
-
+    (a, b) = (pcm.encode(harsh_noise(edit rng, size)), pcm.encode(harsh_noise(edit rng, size)))
+    (a_weights, b_weights) = (any_weights(edit rng, size), any_weights(edit rng, size))
     var fast = copy a, slow = copy a
+    crossfade(edit fast, a_weights, b, b_weights)
+    plain.crossfade(edit slow, a_weights, b, b_weights)
+    expect fast == slow
+
+    (fast, slow) = (copy a, copy a)
     apply_gain(edit fast, gain)
     plain.apply_gain(edit slow, gain)
     expect fast == slow
@@ -48,7 +53,7 @@ test "the kernels match the plain versions at every size" (seed: u16, gain: Gain
     plain.mix_in(edit slow, b, weight)
     expect fast == slow
 
-    sound = harsh_noise(edit rng, 1 + rng.below(70))
+    sound = pcm.encode(harsh_noise(edit rng, 1 + rng.below(70)))
     first = rng.below(sound.size)
     fill_from_loop(edit fast, sound, first)
     plain.fill_from_loop(edit slow, sound, first)

@@ -64,8 +64,7 @@ fn load_job(options: Options) -> Job {
 
   chapter = Recording.open(options.chapter.path())
   listed = marks.parse(io.read_text(options.marks.path()), rate, chapter.size)
-  room_file = Recording.open(options.room.path())
-  room = Room.of(room_file.read_all(), tuning.fade) else fail room_file.refusal(:empty)
+  room = Room.of(Recording.open(options.room.path()), tuning.fade)
   Job { chapter, marks: listed, retake_folder: options.retakes.path(), room, tuning }
 }
 

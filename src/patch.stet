@@ -1,23 +1,21 @@
-// Builds the audio that goes between two cuts. It has three layers: room sound from end to end, the
-// retake's phrases faded in over that, and the chapter faded out of one end and into the other.
+// Lays out the audio that goes between two cuts. It has three layers: room sound from end to end,
+// the retake's phrases faded in over that, and the chapter faded out of one end and into the other.
 //
 //     chapter \ room / phrase \ room / phrase \ room / chapter
 //     |--- pause ---|------ the retake's speech ----|--- pause ---|
 
-import ./audio { Span, Tuning }
-import ./fades
-import ./room { Room }
+import ./audio { Gain, Span, Tuning, Weight }
 import ./speech { Speech }
 
 // A phrase keeps 100 ms on each side, for soft consonants and the decay of its last word.
 const margin_frames = 10
 
-// One end of a patch. `pause` is the time between the cut and the old sentence, and `chapter` is
-// the samples just inside the cut, which the fade uses.
-pub data Edge { pause: Size, chapter: List<i16> }
+// One end of a patch. `pause` is the time between the cut and the old sentence, and `fade` is the
+// length of the crossfade with the chapter's samples just inside the cut.
+pub data Edge { pause: Size, fade: Size }
 
 // The pause is lengthened if it can't hold the fade, which would otherwise dull a word.
-fn Edge.size(self) -> Size { max(@pause, @chapter.size) }
+fn Edge.size(self) -> Size { max(@pause, @fade) }
 
 // Returns the pauses before and after the old sentence, in `size` samples that were removed. If
 // nothing was said there, the retake goes in the middle.
@@ -37,52 +35,47 @@ fn phrases(runs: [Span], margin: Size, limits: Span) -> List<Span> {
   kept
 }
 
-// Puts `phrase` in the place of `background`, with a fade at each end.
-fn lay_over(edit background: [i16], phrase: [i16], fade: Size) {
-  require background.size == phrase.size
+// A retake's length, where the speech is in it, its gain, and how much of the room its pauses lack.
+pub data Take { size: Size, speech: Speech, gain: Gain, top_up: Weight }
 
-  head = min(fade, phrase.size / 2)
-  tail = phrase.size - head
-  fades.fade_out(edit background[..head], phrase[..head])
-  background[head..tail].copy_from(phrase[head..tail])
-  fades.fade_in(edit background[tail..], phrase[tail..])
+// A patch holds no samples. A Mixer makes them from it, a stretch at a time.
+pub data Patch {
+  cut: Span,  // What it replaces in the chapter.
+  size: Size,
+  opening: Span,  // The fades with the chapter, and the phrases, by their places in it.
+  closing: Span,
+  phrases: List<Span>,
+  fade: Size,   // The length of the fade at each end of a phrase that has room for it.
+  origin: Int,  // Where it starts in the retake, which may be before the retake does.
+  gain: Gain,
+  thin_pauses: List<Span>,  // The places in the retake that get `top_up` of the room.
+  top_up: Weight,
 }
 
-// A retake at its final level, and where the speech is in it.
-pub data Take { samples: List<i16>, speech: Speech }
-
-// `position` is where the patch goes in the chapter, which picks the stretch of room sound.
-pub fn build(
-  retake: Take,
-  opening: Edge,
-  closing: Edge,
-  room: Room,
-  position: Size,
-  tuning: Tuning,
-) -> List<i16> {
+pub fn Patch.new(retake: Take, cut: Span, opening: Edge, closing: Edge, tuning: Tuning) -> Patch {
   // The retake is neither hurried nor stretched, and the pauses around it are the narrator's own.
-  claim result.size
-    == max(opening.pause, opening.chapter.size)
+  tested claim result.size
+    == max(opening.pause, opening.fade)
       + retake.speech.extent().size()
-      + max(closing.pause, closing.chapter.size)
+      + max(closing.pause, closing.fade)
 
   extent = retake.speech.extent()
-  var patch = room.play(position, opening.size() + extent.size() + closing.size())
-
-  // This is where the patch starts in the retake, which may be before the retake does.
+  size = opening.size() + extent.size() + closing.size()
   origin = extent.start - opening.size()
-  limits = Span { start: max(origin, 0), end: min(origin + patch.size, retake.samples.size) }
-  margin = margin_frames * tuning.frame_size() + min(tuning.fade, retake.samples.size)
-  for phrase in phrases(retake.speech.runs, margin, limits) {
-    lay_over(
-      edit patch[phrase.start - origin..phrase.end - origin],
-      retake.samples[phrase.start..phrase.end],
-      tuning.fade,
-    )
+  limits = Span { start: max(origin, 0), end: min(origin + size, retake.size) }
+  margin = margin_frames * tuning.frame_size() + min(tuning.fade, retake.size)
+  Patch {
+    cut,
+    size,
+    opening: Span { start: 0, end: opening.fade },
+    closing: Span { start: size - closing.fade, end: size },
+    phrases: phrases(retake.speech.runs, margin, limits).map(phrase => phrase.moved_by(-origin)),
+    fade: tuning.fade,
+    origin,
+    gain: retake.gain,
+    thin_pauses: if retake.top_up > 0 { retake.speech.pauses(retake.size) } else { [] },
+    top_up: retake.top_up,
   }
-
-  last_fade = patch.size - closing.chapter.size
-  fades.fade_in(edit patch[..opening.chapter.size], opening.chapter)
-  fades.fade_out(edit patch[last_fade..], closing.chapter)
-  patch
 }
+
+test "a retake that replaces silence goes in its middle" { expect pauses_around(none, 9) == (4, 5) }

@@ -12,6 +12,12 @@ pub inline fn get(sound: [u8], at: Size) -> i16 {
   i16.wrap(sound.load_le16(at * sample_bytes))
 }
 
+pub inline fn set(edit sound: [u8], at: Size, sample: i16) {
+  require at < count(sound)
+
+  sound.store_le16(at * sample_bytes, u16.wrap(sample))
+}
+
 pub inline fn part(sound: [u8], start: Size, end: Size) -> edit [u8] {
   require start <= end <= count(sound)
 

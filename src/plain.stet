@@ -1,42 +1,46 @@
 // The plain versions of the SIMD functions in kernels.stet. They say what those have to compute,
 // and the command never runs them. Keep them free of the kernels' helpers and constants.
 
-import ./audio { Curve, Gain, Weight }
+import ./audio { Gain, Weight }
 
-// Divides by `unit`, rounds a half upward, and stops at full scale.
-fn to_sample(scaled: Int, unit: Int) -> i16 {
-  require unit > 0
+fn sample(sound: [u8], i: Size) -> Int {
+  require i < sound.size / 2
 
-  i16((scaled + unit / 2).floor_div(unit).clamp(-32_768, 32_767))
+  Int(i16.wrap(sound.load_le16(2 * i)))
 }
 
-pub fn apply_gain(edit samples: [i16], gain: Gain) {
-  for i in 0..samples.size { samples[i] = to_sample(Int(samples[i]) * Int(gain), 4096) }
+// Divides by `unit`, rounds a half upward, stops at full scale and stores that as sample `i`.
+fn store(edit sound: [u8], i: Size, scaled: Int, unit: Int) {
+  require i < sound.size / 2, unit > 0
+
+  sound.store_le16(2 * i, u16.wrap((scaled + unit / 2).floor_div(unit).clamp(-32_768, 32_767)))
 }
 
-pub fn crossfade(outgoing: [i16], incoming: [i16], curve: Curve) -> List<i16> {
-  require outgoing.size == curve.rising.size, incoming.size == curve.rising.size
-
-  var mixed = List.filled(outgoing.size, i16(0))
-  for i in 0..mixed.size {
-    sum = Int(outgoing[i]) * Int(curve.falling[i]) + Int(incoming[i]) * Int(curve.rising[i])
-    mixed[i] = to_sample(sum, 16_384)
-  }
-
-  mixed
+pub fn apply_gain(edit sound: [u8], gain: Gain) {
+  for i in 0..sound.size / 2 { store(edit sound, i, sample(sound, i) * Int(gain), 4096) }
 }
 
-pub fn mix_in(edit samples: [i16], sound: [i16], weight: Weight) {
-  require sound.size == samples.size
+pub fn crossfade(edit sound: [u8], weights: [Weight], other: [u8], other_weights: [Weight]) {
+  require other.size == sound.size
+  require weights.size == sound.size / 2, other_weights.size == weights.size
 
-  for i in 0..samples.size {
-    samples[i] = to_sample(Int(samples[i]) * 16_384 + Int(sound[i]) * Int(weight), 16_384)
+  for i in 0..sound.size / 2 {
+    sum = sample(sound, i) * Int(weights[i]) + sample(other, i) * Int(other_weights[i])
+    store(edit sound, i, sum, 16_384)
   }
 }
 
-pub fn fill_from_loop(edit samples: [i16], sound: [i16], first: Size) {
-  require first < sound.size
-  claim every i in 0..samples.size { samples[i] == sound[(first + i) % sound.size] }
+pub fn mix_in(edit sound: [u8], other: [u8], weight: Weight) {
+  require other.size == sound.size
 
-  for i in 0..samples.size { samples[i] = sound[(first + i) % sound.size] }
+  for i in 0..sound.size / 2 {
+    store(edit sound, i, sample(sound, i) * 16_384 + sample(other, i) * Int(weight), 16_384)
+  }
+}
+
+pub fn fill_from_loop(edit sound: [u8], looped: [u8], first: Size) {
+  require first < looped.size
+  claim every i in 0..sound.size { sound[i] == looped[(first + i) % looped.size] }
+
+  for i in 0..sound.size { sound[i] = looped[(first + i) % looped.size] }
 }

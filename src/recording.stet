@@ -42,15 +42,6 @@ pub fn Recording.refusal(self, flaw: Flaw) -> BadRecording {
   BadRecording { name: @file.name, flaw }
 }
 
-pub fn Recording.read(self, span: Span) -> List<i16> {
-  require span.end <= @size
-  claim if succeeds { result.size == span.size() }
-
-  bytes = @file.read_exact(span.start * sample_bytes, span.size() * sample_bytes)
-    else fail @file.error(:changed)
-  pcm.decode(bytes)
-}
-
 // Fills `sound` with the samples from `start` on.
 pub fn Recording.read_into(self, start: Size, edit sound: [u8]) {
   require start + pcm.count(sound) <= @size
@@ -74,8 +65,6 @@ pub fn Recording.measure(self, span: Span, frame_size: Size, edit buffer: [u8]) 
 
 pub fn Recording.whole(self) -> Span { Span { start: 0, end: @size } }
 
-pub fn Recording.read_all(self) -> List<i16> { @file.fail_if_changed(() => @read(@whole())) }
-
 // Passes on the stretch's bytes as they are. They're never decoded, so nothing can alter them.
 pub fn Recording.copy_to(self, span: Span, write: fn([u8]) fails io.Error) {
   require span.end <= @size
@@ -90,6 +79,6 @@ pub fn Recording.copy_to(self, span: Span, write: fn([u8]) fails io.Error) {
 }
 
 // Calls `work`, and fails if another program changes the file meanwhile.
-pub fn Recording.while_unchanged<E>(self, work: fn() fails E | io.Error) {
+pub fn Recording.while_unchanged<T: Owned, E>(self, work: fn() -> T fails E | io.Error) -> T {
   @file.fail_if_changed(work)
 }

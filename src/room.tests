@@ -1,20 +1,20 @@
-import ./sounds { speech_in }
+import system { FakeDisk }
+import ./recording { BadRecording }
+import ./sounds { recorded }
 
-test "a retake's pauses get as much of the room as they lack" {
-  room = Room.of([100], 0) else panic("it has a sample")
-  (hiss, expected) = each((i16(0), i16(100)), (60, 140), (100, 100), (200, 200))
-  var retake = [hiss, 5000, hiss]
-  spoken = speech_in(retake, 1, room.power) else panic("there's speech")
-  room.top_up(edit retake, spoken, 4096)
-  expect retake == [expected, 5000, expected]
+with Fs, Disk, FileInfo, FileControl = FakeDisk.new()
+
+fn played(samples: [i16], fade: Size, position: Size, size: Size) -> List<i16> {
+  var sound = pcm.silence(size)
+  Room.of(recorded("room", samples), fade).play(position, edit sound)
+  pcm.decode(sound)
 }
 
 test "the room repeats, with its end faded into its start" {
-  room = Room.of([100, 100, 1, 2, 3, -100, -100], 2) else panic("it has samples")
-  expect room.play(6, 7) == [2, 3, -54, 54, 1, 2, 3]
+  expect played([100, 100, 1, 2, 3, -100, -100], 2, 6, 7) == [2, 3, -54, 54, 1, 2, 3]
 }
 
 test "a room that's shorter than a fade still plays" {
-  expect Room.of([7], 100)?.play(5, 3) == [7, 7, 7]
-  expect Room.of([], 100) is none
+  expect played([7], 100, 5, 3) == [7, 7, 7]
+  expect played([], 100, 5, 3) fails BadRecording { flaw: :empty, .. }
 }

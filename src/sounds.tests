@@ -1,8 +1,10 @@
 // Sounds that the tests share.
 
+import io
 import random
 import ./meter { Meter, Power }
 import ./pcm
+import ./recording { Recording }
 import ./speech { Speech }
 
 // A square wave, whose level is its amplitude.
@@ -23,4 +25,10 @@ pub fn harsh_noise(edit rng: random.Rng, size: Size) -> List<i16> {
     1 => i16(32_767)
     else => i16(rng.below(65_536) - 32_768)
   })
+}
+
+// Saves the samples on the test's fake disk, and opens them.
+pub fn recorded(name: Str, samples: [i16]) -> Recording {
+  io.save("./{name}", pcm.encode(samples), durable: false)
+  Recording.open("./{name}")
 }

@@ -1,13 +1,14 @@
-// Makes the finished chapter in one pass, holding one retake in memory at a time.
+// Makes the finished chapter in one pass, a block at a time.
 
 import io
 import ./audio { Span, Tuning }
 import ./cuts
-import ./kernels
+import ./fades { Fader }
 import ./level
 import ./marks { Mark, Marks }
 import ./meter { Power }
-import ./patch { Edge, Take }
+import ./mixer { Mixer }
+import ./patch { Edge, Patch, Take }
 import ./pcm
 import ./recording { Recording }
 import ./room { Room }
@@ -45,37 +46,42 @@ fn Job.target_level(self, cut: Span, removed: Speech?, edit buffer: [u8]) -> Pow
 // Returns the two ends of the patch for `cut`. A fade is shortened if the chapter runs out.
 fn Job.edges(self, cut: Span, removed: Speech?) -> (Edge, Edge) {
   (before, after) = patch.pauses_around(removed, cut.size())
-  leaving = Span { start: cut.start, end: min(cut.start + @tuning.fade, @chapter.size) }
-  returning = Span { start: max(cut.end - @tuning.fade, 0), end: cut.end }
-  opening = Edge { pause: before, chapter: @chapter.read(leaving) }
-  closing = Edge { pause: after, chapter: @chapter.read(returning) }
+  opening = Edge { pause: before, fade: min(@tuning.fade, @chapter.size - cut.start) }
+  closing = Edge { pause: after, fade: min(@tuning.fade, cut.end) }
   (opening, closing)
 }
 
-// Returns the samples that go in place of `cut`, and the gain that the retake was given.
-fn Job.replacement(self, mark: Mark, cut: Span, edit buffer: [u8]) -> (List<i16>, level.Match) {
-  file = Recording.open(@retake_path(mark))
-  heard = file.measure(file.whole(), @tuning.frame_size(), edit buffer)
-  spoken = speech.find(heard, @room.power) else fail file.refusal(:no_speech)
+// Returns the patch that goes in place of `cut`, and the gain that the retake is given.
+fn Job.plan(self, retake: Recording, cut: Span, edit buffer: [u8]) -> (Patch, level.Match) {
+  heard = retake.measure(retake.whole(), @tuning.frame_size(), edit buffer)
+  spoken = speech.find(heard, @room.power) else fail retake.refusal(:no_speech)
   removed = @speech_in_chapter(cut, edit buffer)
   matched = level.matching(heard.peak, spoken.level, @target_level(cut, removed, edit buffer))
-  var retake = file.read_all()
-  kernels.apply_gain(edit retake, matched.gain)
-  @room.top_up(edit retake, spoken, matched.gain)
+  top_up = @room.top_up(spoken.background, matched.gain)
   (opening, closing) = @edges(cut, removed)
-  leveled = Take { samples: retake, speech: spoken }
-  (patch.build(leveled, opening, closing, @room, cut.start, @tuning), matched)
+  leveled = Take { size: retake.size, speech: spoken, gain: matched.gain, top_up }
+  (Patch(leveled, cut, opening, closing, @tuning), matched)
 }
 
 // Passes the finished chapter to `write`. Each write goes with the timeline's entry for it.
 fn Job.render(self, edit timeline: Timeline, write: fn([u8]) fails io.Error) {
-  var buffer = pcm.silence(block_size)
+  fader = Fader(@tuning.fade)
+  var buffer = pcm.silence(block_size), scratch = pcm.silence(block_size)
   for i, cut in cuts.choose(@chapter, @marks, @tuning) {
     mark = @marks.all[i]
     @chapter.copy_to(timeline.keep_until(cut.start), write)
-    (samples, matched) = @replacement(mark, cut, edit buffer)
-    timeline.replace_until(cut.end, samples.size, mark.retake, matched)
-    write(pcm.encode(samples))
+    retake = Recording.open(@retake_path(mark))
+    retake.while_unchanged(() => {
+      (planned, matched) = @plan(retake, cut, edit buffer)
+      timeline.replace_until(cut.end, planned.size, mark.retake, matched)
+      mixer = Mixer { patch: planned, chapter: @chapter, retake, room: @room, fader }
+      for start in 0..planned.size by block_size {
+        window = Span { start, end: min(start + block_size, planned.size) }
+        edit sound = pcm.part(edit buffer, 0, window.size())
+        mixer.render(window, edit sound, edit scratch)
+        write(sound)
+      }
+    })
   }
 
   @chapter.copy_to(timeline.keep_until(@chapter.size), write)
