@@ -105,7 +105,8 @@ test "a patch is the same as the plain one, wherever its windows end" (seed: u32
 
   planned = Patch(leveled, cut, opening, closing, tuning)
   (reading_file, retake) = (recorded("chapter", reading), recorded("retake", samples))
-  (room, fader) = (Room.of(recorded("room", background), tuning.fade), Fader(tuning.fade))
+  room = Room.of(recorded("room", background), tuning.fade, longest_held: rng.below(300))
+  fader = Fader(tuning.fade)
   mixer = Mixer { patch: planned, chapter: reading_file, retake, room, fader }
   expect mixer.render_all(1 + any_size(edit rng, 300))
     == plain_patch.build(samples, leveled, reading, cut, (opening, closing), background, tuning)

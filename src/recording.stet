@@ -8,7 +8,8 @@ import ./pcm { sample_bytes }
 // This is small enough to stay in the processor's cache between a read and a write.
 const copy_buffer_bytes = 1 << 18
 
-pub type Recording { file: io.File, pub readonly size: Size }
+// `stat` is how the file was when it was opened.
+pub type Recording { file: io.File, pub readonly stat: io.Stat, pub readonly size: Size }
 
 pub table Flaw | message: LogLine {
   half_sample  | "it ends in half a sample, so it isn't 16-bit audio"
@@ -28,7 +29,7 @@ pub fn Recording.open(path: Path) -> Recording {
   stat = file.stat()
   if stat.kind is not :file { fail file.error(:not_file) }
 
-  recording = Recording { file, size: stat.size / sample_bytes }
+  recording = Recording { file, stat, size: stat.size / sample_bytes }
   if recording.has_wav_header() { fail recording.refusal(:has_header) }
   if stat.size % sample_bytes != 0 { fail recording.refusal(:half_sample) }
   recording
@@ -78,7 +79,7 @@ pub fn Recording.copy_to(self, span: Span, write: fn([u8]) fails io.Error) {
   }
 }
 
-// Calls `work`, and fails if another program changes the file meanwhile.
-pub fn Recording.while_unchanged<T: Owned, E>(self, work: fn() -> T fails E | io.Error) -> T {
-  @file.fail_if_changed(work)
+// Fails if another program has changed the file since it was opened. Call it after the last read.
+pub fn Recording.check_unchanged(self) {
+  if @file.stat() != @stat { fail @file.error(:changed) }
 }

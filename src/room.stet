@@ -7,28 +7,56 @@ import ./meter { Power }
 import ./pcm { sample_bytes }
 import ./recording { Recording }
 
-pub type Room { pub readonly power: Power, looped: List<u8> } where looped.size >= sample_bytes
+// A loop that's no longer than this is kept in memory, since it would take too many small reads.
+const short_loop = 1 << 15
+
+// The room is a loop. It plays the recording from sample `seam` for `unaltered` samples, which are
+// read as they're needed, and then `ending`.
+pub type Room {
+  pub readonly power: Power,
+  pub readonly file: Recording,
+  seam: Size,
+  unaltered: Size,
+  ending: List<u8>,
+} where unaltered + pcm.count(ending) > 0
 
 // Crossfades the recording's end into its start, so that it repeats without a click.
-pub fn Room.of(file: Recording, fade: Size) -> Room {
+pub fn Room.of(take file: Recording, fade: Size, longest_held: Size = short_loop) -> Room {
   if file.size == 0 { fail file.refusal(:empty) }
 
   seam = min(fade, file.size / 2)
-  var looped = pcm.silence(file.size - seam), opening = pcm.silence(seam)
-  var buffer = pcm.silence(1 << 14)
-  file.while_unchanged(() => {
-    file.read_into(0, edit opening)
-    file.read_into(seam, edit looped)
-    edit closing = pcm.part(edit looped, file.size - 2 * seam, file.size - seam)
-    Fader(0).apply(edit closing, :leaves, opening, 0, seam)
-    Room { power: file.measure(file.whole(), file.size, edit buffer).powers()[0], looped }
-  })
+  size = file.size - seam
+  held = if size <= longest_held { size } else { seam }
+  var opening = pcm.silence(seam), ending = pcm.silence(held)
+  file.read_into(0, edit opening)
+  file.read_into(file.size - held, edit ending)
+  Fader(0).apply(edit pcm.part(edit ending, held - seam, held), :leaves, opening, 0, seam)
+
+  var buffer = pcm.silence(min(file.size, short_loop))
+  power = file.measure(file.whole(), file.size, edit buffer).powers()[0]
+  Room { power, file, seam, unaltered: size - held, ending }
 }
 
 // Fills `sound` with the room, as if it had been looping for `position` samples already. So
 // different places in the chapter get different stretches of it.
 pub fn Room.play(self, position: Size, edit sound: [u8]) {
-  kernels.fill_from_loop(edit sound, @looped, position % pcm.count(@looped) * sample_bytes)
+  size = @unaltered + pcm.count(@ending)
+  var done: Size = 0, from = position % size
+  if @unaltered == 0 {
+    return kernels.fill_from_loop(edit sound, @ending, from * sample_bytes)
+  }
+
+  while done < pcm.count(sound) {
+    run = min(pcm.count(sound) - done, (if from < @unaltered { @unaltered } else { size }) - from)
+    edit piece = pcm.part(edit sound, done, done + run)
+    if from < @unaltered {
+      @file.read_into(@seam + from, edit piece)
+    } else {
+      piece.copy_from(pcm.part(@ending, from - @unaltered, from - @unaltered + run))
+    }
+
+    (done, from) = (done + run, (from + run) % size)
+  }
 }
 
 // Returns how much room sound brings a retake's `background`, once it's been given `gain`, up to

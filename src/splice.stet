@@ -71,25 +71,27 @@ fn Job.render(self, edit timeline: Timeline, write: fn([u8]) fails io.Error) {
     mark = @marks.all[i]
     @chapter.copy_to(timeline.keep_until(cut.start), write)
     retake = Recording.open(@retake_path(mark))
-    retake.while_unchanged(() => {
-      (planned, matched) = @plan(retake, cut, edit buffer)
-      timeline.replace_until(cut.end, planned.size, mark.retake, matched)
-      mixer = Mixer { patch: planned, chapter: @chapter, retake, room: @room, fader }
-      for start in 0..planned.size by block_size {
-        window = Span { start, end: min(start + block_size, planned.size) }
-        edit sound = pcm.part(edit buffer, 0, window.size())
-        mixer.render(window, edit sound, edit scratch)
-        write(sound)
-      }
-    })
+    (planned, matched) = @plan(retake, cut, edit buffer)
+    timeline.replace_until(cut.end, planned.size, mark.retake, matched)
+    mixer = Mixer { patch: planned, chapter: @chapter, retake, room: @room, fader }
+    for start in 0..planned.size by block_size {
+      window = Span { start, end: min(start + block_size, planned.size) }
+      edit sound = pcm.part(edit buffer, 0, window.size())
+      mixer.render(window, edit sound, edit scratch)
+      write(sound)
+    }
+
+    retake.check_unchanged()
   }
 
   @chapter.copy_to(timeline.keep_until(@chapter.size), write)
+  @chapter.check_unchanged()
+  @room.file.check_unchanged()
 }
 
 // Saves the finished chapter, whole or not at all, and returns its edit table.
 pub fn Job.save(self, out: Path) -> Timeline {
   var timeline = Timeline()
-  io.save_with(out, write => @chapter.while_unchanged(() => @render(edit timeline, write)))
+  io.save_with(out, write => @render(edit timeline, write))
   timeline
 }
