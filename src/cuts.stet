@@ -82,33 +82,39 @@ fn cut_near(chapter: Recording, mark: Size, earliest: Size, latest: Size, tuning
 
 fn middle(span: Span) -> Size { span.start + span.size() / 2 }
 
-// Returns the stretch to remove for each mark. A cut never passes the middle of a marked stretch,
-// or both cuts of a short word could land in the same pause and leave the word in. But it may pass
-// the point where two marks touch, so that they share a cut and no scrap is left between them.
-pub fn choose(chapter: Recording, marks: Marks, tuning: Tuning) -> List<Span> {
-  require marks.chapter_size == chapter.size
-  claim if succeeds { result.size == marks.all.size }
-  claim if succeeds {
-    every i, cut in result {
-      is_near(cut, marks.all[i].span, tuning.reach) and cut.end <= chapter.size
-    }
+// Whether the cut for `marked` can start no sooner than `earliest`.
+fn leaves_room(earliest: Size, marked: Span, reach: Size) -> Bool {
+  earliest <= middle(marked) and earliest <= marked.start + reach
+}
+
+// Returns the stretch to remove for one mark, given that the one before it ends at `earliest`.
+// A cut never passes the middle of a marked stretch, or both cuts of a short word could land in the
+// same pause and leave the word in. But it may pass the point where two marks touch, so that they
+// share a cut and no scrap is left between them.
+pub fn choose(
+  chapter: Recording,
+  marks: Marks,
+  index: Size,
+  earliest: Size,
+  tuning: Tuning,
+) -> Span {
+  require marks.chapter_size == chapter.size, index < marks.all.size
+  require leaves_room(earliest, marks.all[index].span, tuning.reach)
+  tested claim if succeeds {
+    is_near(result, marks.all[index].span, tuning.reach)
+      and earliest <= result.start
+      and result.end <= chapter.size
   }
 
-  claim if succeeds {
-    every i in 1..result.size { result[i - 1].end <= result[i].start }
+  tested claim if succeeds and index + 1 < marks.all.size {
+    leaves_room(result.end, marks.all[index + 1].span, tuning.reach)
   }
 
-  var cuts = List<Span>()
-  for i, mark in marks.all {
-    span = mark.span
-    earliest = cuts.last()?.end else 0
-    latest = if marks.all.get(i + 1) is some(next) { middle(next.span) } else { chapter.size }
-    start = cut_near(chapter, span.start, earliest, middle(span), tuning)
-    end = cut_near(chapter, span.end, middle(span), latest, tuning)
-    cuts.push(Span { start, end })
-  }
-
-  cuts
+  span = marks.all[index].span
+  latest = if marks.all.get(index + 1) is some(next) { middle(next.span) } else { chapter.size }
+  start = cut_near(chapter, span.start, earliest, middle(span), tuning)
+  end = cut_near(chapter, span.end, middle(span), latest, tuning)
+  Span { start, end }
 }
 
 spec fn is_near(cut: Span, marked: Span, reach: Int) -> Bool {

@@ -1,10 +1,12 @@
 // The command: it reads the options, saves the finished chapter and prints the edit table.
 
 import cli
+import cores
 import csv
 import io
 import system
 import ./audio { Rate, Tuning }
+import ./fades { Fader }
 import ./marks
 import ./recording { BadRecording, Recording }
 import ./room { Room }
@@ -65,7 +67,14 @@ fn load_job(options: Options) -> Job {
   chapter = Recording.open(options.chapter.path())
   listed = marks.parse(io.read_text(options.marks.path()), rate, chapter.size)
   room = Room.of(Recording.open(options.room.path()), tuning.fade)
-  Job { chapter, marks: listed, retake_folder: options.retakes.path(), room, tuning }
+  Job {
+    chapter,
+    marks: listed,
+    retake_folder: options.retakes.path(),
+    room,
+    tuning,
+    fader: Fader(tuning.fade),
+  }
 }
 
 fn would_overwrite_input(options: Options, job: Job) -> Bool {
@@ -91,7 +100,7 @@ fn warn_of_quiet_retakes(timeline: Timeline) {
 fn run(options: Options) -> Text {
   job = load_job(options)
   if would_overwrite_input(options, job) { fail BadOption.output_is_input }
-  timeline = job.save(options.out.path())
+  timeline = job.save(options.out.path(), cores.count())
   warn_of_quiet_retakes(timeline)
   timeline.to_csv(options.rate)
 }

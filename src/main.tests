@@ -7,7 +7,7 @@ import server/scenarios {
   start_command, write_file,
 }
 import ./pcm
-import ./sounds { tone }
+import ./sounds { any_speech, tone }
 
 const inputs = "chapter.raw marks.csv --retakes takes --room room.raw --rate 1000"
 const command = "{inputs} -o out.raw"
@@ -212,17 +212,6 @@ test "a table that can't be printed is reported" with scenarios {
     process.close_output()
     expect process.wait_for_exit(1m) == 3
   })
-}
-
-// Bursts of noise with pauses between them, each of any length and loudness.
-fn any_speech(edit rng: random.Rng, bursts: Int) -> List<i16> {
-  var samples = List<i16>()
-  for burst in 0..bursts {
-    amplitude = if burst % 2 == 0 { 1000 + rng.below(31_768) } else { rng.below(20) }
-    for _ in 0..20 + rng.below(400) { samples.push(i16(rng.below(2 * amplitude + 1) - amplitude)) }
-  }
-
-  samples
 }
 
 fn seconds(ms: Int) -> Text { "{ms / 1000}.{(ms % 1000).zero_pad(3)}" }

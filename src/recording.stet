@@ -5,9 +5,6 @@ import ./audio { Span }
 import ./meter { Meter }
 import ./pcm { sample_bytes }
 
-// This is small enough to stay in the processor's cache between a read and a write.
-const copy_buffer_bytes = 1 << 18
-
 // `stat` is how the file was when it was opened.
 pub type Recording { file: io.File, pub readonly stat: io.Stat, pub readonly size: Size }
 
@@ -32,6 +29,13 @@ pub fn Recording.open(path: Path) -> Recording {
   recording = Recording { file, stat, size: stat.size / sample_bytes }
   if recording.has_wav_header() { fail recording.refusal(:has_header) }
   if stat.size % sample_bytes != 0 { fail recording.refusal(:half_sample) }
+  recording
+}
+
+// Opens a file that `open` has accepted, and fails unless it's still as it was then.
+pub fn Recording.reopen(path: Path, stat: io.Stat) -> Recording {
+  recording = Recording { file: io.open(path), stat, size: stat.size / sample_bytes }
+  recording.check_unchanged()
   recording
 }
 
@@ -65,19 +69,6 @@ pub fn Recording.measure(self, span: Span, frame_size: Size, edit buffer: [u8]) 
 }
 
 pub fn Recording.whole(self) -> Span { Span { start: 0, end: @size } }
-
-// Passes on the stretch's bytes as they are. They're never decoded, so nothing can alter them.
-pub fn Recording.copy_to(self, span: Span, write: fn([u8]) fails io.Error) {
-  require span.end <= @size
-
-  (start, end) = (span.start * sample_bytes, span.end * sample_bytes)
-  var buffer = List.filled(min(end - start, copy_buffer_bytes), u8(0))
-  for at in start..end by copy_buffer_bytes {
-    size = min(end - at, buffer.size)
-    if @file.read_at(at, edit buffer[..size]) < size { fail @file.error(:changed) }
-    write(buffer[..size])
-  }
-}
 
 // Fails if another program has changed the file since it was opened. Call it after the last read.
 pub fn Recording.check_unchanged(self) {

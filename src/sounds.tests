@@ -32,3 +32,14 @@ pub fn recorded(name: Str, samples: [i16]) -> Recording {
   io.save("./{name}", pcm.encode(samples), durable: false)
   Recording.open("./{name}")
 }
+
+// Bursts of noise with pauses between them, each of any length and loudness.
+pub fn any_speech(edit rng: random.Rng, bursts: Int) -> List<i16> {
+  var samples = List<i16>()
+  for burst in 0..bursts {
+    amplitude = if burst % 2 == 0 { 1000 + rng.below(31_768) } else { rng.below(20) }
+    for _ in 0..20 + rng.below(400) { samples.push(i16(rng.below(2 * amplitude + 1) - amplitude)) }
+  }
+
+  samples
+}

@@ -1,8 +1,10 @@
-// Makes the finished chapter in one pass, a block at a time.
+// Makes the finished chapter in one pass, a block at a time, on several cores.
 
+import cores
 import io
 import ./audio { Span, Tuning }
 import ./cuts
+import ./draft { Draft }
 import ./fades { Fader }
 import ./level
 import ./marks { Mark, Marks }
@@ -12,16 +14,27 @@ import ./patch { Edge, Patch, Take }
 import ./pcm
 import ./recording { Recording }
 import ./room { Room }
+import ./schedule { Plan, Schedule, Stretch, Work, progress }
 import ./speech { Speech }
 import ./timeline { Timeline }
 
 // How far to listen on each side of a cut, if the sentence itself is too short to measure.
 const context_seconds = 5
 
-// This many samples stay in the processor's cache between a read and their use.
-const block_size = 1 << 16
+// The system lets one core write to a file at a time, and this many keep that one busy.
+const most_workers = 4
 
-pub data Job { chapter: Recording, marks: Marks, retake_folder: Path, room: Room, tuning: Tuning }
+// `block_size` is how many samples are read or written at once. By default, they stay in the
+// processor's cache in between.
+pub data Job {
+  chapter: Recording,
+  marks: Marks,
+  retake_folder: Path,
+  room: Room,
+  tuning: Tuning,
+  fader: Fader,
+  block_size: Size = 1 << 16,
+}
 
 pub fn Job.retake_path(self, mark: Mark) -> Path {
   @retake_folder.inside(mark.retake) else fail marks.BadMark.bad_name(mark.line)
@@ -51,8 +64,13 @@ fn Job.edges(self, cut: Span, removed: Speech?) -> (Edge, Edge) {
   (opening, closing)
 }
 
-// Returns the patch that goes in place of `cut`, and the gain that the retake is given.
-fn Job.plan(self, retake: Recording, cut: Span, edit buffer: [u8]) -> (Patch, level.Match) {
+// Chooses a mark's cuts and its retake's gain, and lays out the patch.
+fn Job.plan(self, index: Size, earliest: Size, edit buffer: [u8]) -> Plan {
+  cut = cuts.choose(@chapter, @marks, index, earliest, @tuning)
+  Work.note_cut(cut)
+
+  mark = @marks.all[index]
+  retake = Recording.open(@retake_path(mark))
   heard = retake.measure(retake.whole(), @tuning.frame_size(), edit buffer)
   spoken = speech.find(heard, @room.power) else fail retake.refusal(:no_speech)
   removed = @speech_in_chapter(cut, edit buffer)
@@ -60,38 +78,84 @@ fn Job.plan(self, retake: Recording, cut: Span, edit buffer: [u8]) -> (Patch, le
   top_up = @room.top_up(spoken.background, matched.gain)
   (opening, closing) = @edges(cut, removed)
   leveled = Take { size: retake.size, speech: spoken, gain: matched.gain, top_up }
-  (Patch(leveled, cut, opening, closing, @tuning), matched)
+  laid_out = Patch(leveled, cut, opening, closing, @tuning)
+  Plan { mark, retake_stat: retake.stat, level: matched, patch: laid_out }
 }
 
-// Passes the finished chapter to `write`. Each write goes with the timeline's entry for it.
-fn Job.render(self, edit timeline: Timeline, write: fn([u8]) fails io.Error) {
-  fader = Fader(@tuning.fade)
-  var buffer = pcm.silence(block_size), scratch = pcm.silence(block_size)
-  for i, cut in cuts.choose(@chapter, @marks, @tuning) {
-    mark = @marks.all[i]
-    @chapter.copy_to(timeline.keep_until(cut.start), write)
-    retake = Recording.open(@retake_path(mark))
-    (planned, matched) = @plan(retake, cut, edit buffer)
-    timeline.replace_until(cut.end, planned.size, mark.retake, matched)
-    mixer = Mixer { patch: planned, chapter: @chapter, retake, room: @room, fader }
-    for start in 0..planned.size by block_size {
-      window = Span { start, end: min(start + block_size, planned.size) }
-      edit sound = pcm.part(edit buffer, 0, window.size())
-      mixer.render(window, edit sound, edit scratch)
-      write(sound)
+// Fills `sound` with `block` of the finished chapter, which `stretches` cover.
+fn Job.render(self, block: Span, stretches: [Stretch], edit sound: [u8], edit scratch: [u8]) {
+  for stretch in stretches {
+    shown = stretch.span.within(block)
+    edit piece = pcm.part(edit sound, shown.start - block.start, shown.end - block.start)
+    window = shown.moved_by(-stretch.span.start)
+    match stretch.source {
+      // These bytes are written just as they're read.
+      :chapter(start) => @chapter.read_into(start + window.start, edit piece)
+      :retake(plan) => {
+        retake = Recording.reopen(@retake_path(plan.mark), plan.retake_stat)
+        mixer = Mixer { patch: plan.patch, chapter: @chapter, retake, room: @room, fader: @fader }
+        mixer.render(window, edit piece, edit scratch)
+        retake.check_unchanged()
+      }
     }
-
-    retake.check_unchanged()
   }
+}
 
-  @chapter.copy_to(timeline.keep_until(@chapter.size), write)
+// Another worker has failed, and it's that failure that's reported.
+fn canceled(out: Path) -> io.Error { io.error(out, :canceled) }
+
+fn wait_for_turn(index: Size, out: Path) {
+  if not progress.wait_until(test: () => Work.is_next_to_place(index)) { fail canceled(out) }
+}
+
+// Does tasks until there are none left. `write` takes a block's offset in bytes. A lone worker
+// writes the blocks in order.
+fn Job.work(self, out: Path, write: fn(Size, [u8]) fails io.Error) {
+  var buffer = pcm.silence(@block_size), scratch = pcm.silence(@block_size)
+  loop {
+    :ok(task) = progress.wait_for_item(() => Work.next_task()) else fail canceled(out)
+    match task {
+      :plan(index, earliest) => {
+        // A failure waits its turn too, so the one that's reported is always the earliest mark's.
+        plan = @plan(index, earliest, edit buffer) catch e {
+          wait_for_turn(index, out)
+          fail e
+        }
+
+        wait_for_turn(index, out)
+        Work.place(plan)
+      }
+      :write(block, stretches) => {
+        edit sound = pcm.part(edit buffer, 0, block.size())
+        @render(block, stretches, edit sound, edit scratch)
+        write(block.start * pcm.sample_bytes, sound)
+      }
+      :stop => return
+    }
+  }
+}
+
+fn Job.check_inputs_unchanged(self) {
   @chapter.check_unchanged()
   @room.file.check_unchanged()
 }
 
 // Saves the finished chapter, whole or not at all, and returns its edit table.
-pub fn Job.save(self, out: Path) -> Timeline {
-  var timeline = Timeline()
-  io.save_with(out, write => @render(edit timeline, write))
-  timeline
+pub fn Job.save(self, out: Path, core_count: Size) -> Timeline {
+  with Work = Schedule(@marks.all.size, @chapter.size, @block_size) {
+    if Draft.begin(out) is some(file) {
+      workers = min(min(core_count, most_workers), @chapter.size / @block_size + 1)
+      file.publish_after(() => {
+        cores.each(workers, _ => @work(out, (at, bytes) => file.write_at(at, bytes)))
+        @check_inputs_unchanged()
+      })
+    } else {
+      io.save_with(out, add => {
+        @work(out, (_, bytes) => add(bytes))
+        @check_inputs_unchanged()
+      })
+    }
+
+    Work.take_timeline()
+  }
 }

@@ -128,12 +128,15 @@ def save(path, samples):
 
 
 os.mkdir("takes")
-for seed in range(150):
+for seed in range(153):
     random.seed(seed)
-    chapter = any_speech(random.randint(1, 16))
-    room = noise(random.choice([1, 33, 700]), 15)
+
+    # The last few are long enough for several blocks and cores, and for a room that isn't held.
+    is_long = seed >= 150
+    chapter = any_speech(600 if is_long else random.randint(1, 16))
+    room = noise(40000 if is_long else random.choice([1, 33, 700]), 15)
     reach, fade = random.choice([0, 15, 200]), random.choice([0, 1, 10, 67, 150])
-    points = sorted({0, len(chapter), *random.sample(range(len(chapter)), 4)})
+    points = sorted({0, len(chapter), *random.sample(range(len(chapter)), 40 if is_long else 4)})
     marks = [pair for pair in zip(points, points[1:]) if random.random() < 0.6]
     retakes = [any_speech(random.randint(1, 3)) for _ in marks]
 

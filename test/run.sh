@@ -30,6 +30,20 @@ ln -s chapter.raw link.raw
 expect_exit 2 chapter.raw marks.csv $options -o link.raw
 expect_text stderr 'one of the inputs'
 
+# An output keeps its mode, a link to it stays a link, and /dev/null takes anything.
+chmod 640 out.raw
+expect_exit 0 chapter.raw marks.csv $options -o out.raw
+[ -n "$(find out.raw -perm 640)" ]
+ln -s linked.raw shortcut.raw
+expect_exit 0 chapter.raw marks.csv $options -o shortcut.raw
+[ -L shortcut.raw ]
+cmp chapter.raw linked.raw
+expect_exit 0 chapter.raw marks.csv $options -o /dev/null
+[ -c /dev/null ]
+expect_exit 2 chapter.raw marks.csv $options -o nowhere/out.raw
+expect_exit 2 chapter.raw marks.csv $options -o takes
+expect_exit 2 chapter.raw marks.csv $options -o new/
+
 # A pipe has no size, and mustn't pass for an empty chapter.
 mkfifo pipe.raw
 expect_exit 2 pipe.raw marks.csv $options -o out.raw

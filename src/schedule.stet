@@ -1,0 +1,110 @@
+// Shares out the work. Marks are planned in order, a little ahead of the writing, and the finished
+// chapter is written in blocks of one size, wherever its parts begin and end.
+
+import io
+import tasks
+import ./audio { Span }
+import ./level { Match }
+import ./marks { Mark }
+import ./patch { Patch }
+import ./timeline { Timeline }
+
+// Planning this far ahead keeps the writers from waiting, while a retake is still in the system's
+// cache when it's read again.
+const blocks_ahead = 64
+
+// `retake_stat` is how the retake's file was when it was measured.
+pub data Plan { mark: Mark, retake_stat: io.Stat, level: Match, patch: Patch }
+
+// A part of the finished chapter, and what it's made from.
+pub data Stretch { span: Span, source: Source }
+pub type Source = chapter(start: Size) | retake(Frozen<Plan>)
+
+pub type Task =
+  | plan(index: Size, earliest: Size)  // `earliest` is where the cut before it ends.
+  | write(block: Span, stretches: List<Stretch>)
+  | stop
+
+pub const progress = tasks.Notify.new()
+
+pub locked port Work = Schedule
+
+pub port type Schedule {
+  mark_count: Size,
+  chapter_size: Size,
+  block_size: Size,
+  timeline: Timeline = Timeline(),
+  marks_begun: Size = 0,
+  marks_placed: Size = 0,
+  last_cut_end: Size? = 0,  // This is none while a cut is being chosen.
+  handed_out: Size = 0,     // How much of the finished chapter has been given to writers.
+  unwritten: Deque<Stretch> = Deque(),
+}
+
+pub fn Schedule.new(mark_count: Size, chapter_size: Size, block_size: Size) -> Schedule {
+  var schedule = Schedule { mark_count, chapter_size, block_size }
+  if mark_count == 0 { schedule.keep_until(chapter_size) }
+  schedule
+}
+
+// Returns none if there's nothing to do until another task has made progress.
+pub fn Schedule.next_task(edit self) -> Task? {
+  ready = @timeline.new_size - @handed_out
+  is_planned = @marks_placed == @mark_count
+  can_write = ready >= @block_size or (is_planned and ready > 0)
+
+  // The system lets one core write to a file at a time, so keeping that busy comes first.
+  is_planner_needed = ready < blocks_ahead * @block_size and @marks_begun == @marks_placed
+  if (is_planner_needed or not can_write)
+      and @marks_begun < @mark_count
+      and @last_cut_end.take() is some(earliest) {
+    @marks_begun += 1
+    return :plan(@marks_begun - 1, earliest)
+  }
+
+  if can_write { return @next_block(min(ready, @block_size)) }
+  if is_planned { :stop } else { none }
+}
+
+fn Schedule.next_block(edit self, size: Size) -> Task {
+  block = Span { start: @handed_out, end: @handed_out + size }
+  @handed_out = block.end
+  var stretches = List<Stretch>()
+  while @unwritten.first() is some(stretch) and stretch.span.start < block.end {
+    stretches.push(stretch)
+    if stretch.span.end > block.end { break }
+    _ = @unwritten.pop_front()
+  }
+
+  :write(block, stretches)
+}
+
+// Lets the next mark be planned, whose cut depends on this one's.
+pub fn Schedule.note_cut(edit self, cut: Span) {
+  @last_cut_end = cut.end
+  progress.wake_all()
+}
+
+pub fn Schedule.is_next_to_place(self, index: Size) -> Bool { @marks_placed == index }
+
+// Adds the next mark's patch, and the chapter before it. Each stretch that will be written goes
+// with the timeline's entry for it.
+pub fn Schedule.place(edit self, take plan: Plan) {
+  @keep_until(plan.patch.cut.start)
+  start = @timeline.new_size
+  @timeline.replace_until(plan.patch.cut.end, plan.patch.size, plan.mark.retake, plan.level)
+  span = Span { start, end: @timeline.new_size }
+  @unwritten.push_back(Stretch { span, source: :retake(Frozen.of(plan)) })
+  @marks_placed += 1
+  if @marks_placed == @mark_count { @keep_until(@chapter_size) }
+  progress.wake_all()
+}
+
+fn Schedule.keep_until(edit self, end: Size) {
+  start = @timeline.new_size
+  kept = @timeline.keep_until(end)
+  span = Span { start, end: @timeline.new_size }
+  @unwritten.push_back(Stretch { span, source: :chapter(kept.start) })
+}
+
+pub fn Schedule.take_timeline(edit self) -> Timeline { replace(edit @timeline, Timeline()) }

@@ -1,0 +1,78 @@
+import random
+import system { FakeDisk }
+import ./recording { BadRecording }
+import ./sounds { any_speech, recorded, tone }
+
+with Fs, Disk, FileInfo, FileControl = FakeDisk.new()
+
+// Replaces `spans` of the chapter with the files 0, 1 and so on.
+fn job_for(chapter: [i16], spans: [Span], block_size: Size) -> Job {
+  listed = List.filled_by(spans.size, i => Mark { span: spans[i], retake: "{i}", line: i })
+  tuning = Tuning { rate: 1000, reach: 40, fade: 10 }
+  Job {
+    chapter: recorded("chapter", chapter),
+    marks: Marks(listed, chapter.size),
+    retake_folder: ".",
+    room: Room.of(recorded("room", tone(77, 12)), tuning.fade, longest_held: 0),
+    tuning,
+    fader: Fader(tuning.fade),
+    block_size,
+  }
+}
+
+fn evenly_spaced(count: Size) -> List<Span> {
+  List.filled_by(count, i => Span { start: 200 * i + 50, end: 200 * i + 150 })
+}
+
+test "several workers with small blocks save what one does with a single block" (seed: u16) {
+  var rng = random.new(seed), spans = List<Span>(), start = rng.below(2) * rng.below(300)
+  chapter = any_speech(edit rng, 1 + rng.below(8))
+  while start < chapter.size {
+    end = min(start + 1 + rng.below(400), chapter.size)
+    _ = recorded("{spans.size}", any_speech(edit rng, 1 + rng.below(3)))
+    spans.push(Span { start, end })
+    start = end + rng.below(2) * rng.below(600)
+  }
+
+  whole = job_for(chapter, spans, 1 << 16).save("whole", 1)
+  pieced = job_for(chapter, spans, 7 + rng.below(200)).save("pieced", 4)
+  expect pieced.parts == whole.parts
+  expect io.read("pieced") == io.read("whole")
+}
+
+test "whatever order the workers run in, a save that succeeds is right" {
+  for i in 0..3 { _ = recorded("{i}", tone(20, 3) + tone(100 + 50 * i, 2000)) }
+  expected = job_for(tone(700, 5000), evenly_spaced(3), 1 << 16).save("whole", 1)
+  job = job_for(tone(700, 5000), evenly_spaced(3), 128)
+  var is_saved = false
+  simulate(() => {
+    is_saved = (job.save("pieced", 3).parts == expected.parts or panic("wrong table")) catch _ {
+      false
+    }
+  })
+
+  if is_saved or io.exists("pieced") { expect io.read("pieced") == io.read("whole") }
+}
+
+test "of several bad retakes, the earliest is reported, and nothing is left behind" {
+  _ = recorded("0", tone(100, 2000))
+  _ = recorded("1", tone(5000, 0))
+  job = job_for(tone(1000, 5000), evenly_spaced(4), 16)
+  expect job.save("out", 4) fails BadRecording { flaw: :no_speech, .. }
+  expect io.list_names(".") == ["0", "1", "chapter", "room"]
+}
+
+test "a chapter or a room that changes during the run fails it" {
+  _ = recorded("0", tone(100, 2000))
+  job = job_for(tone(1000, 5000), evenly_spaced(1), 64)
+  io.open_to_write("./{each("chapter", "room")}").add([0, 0])
+  expect job.save("out", 4) fails io.Error { reason: :changed, .. }
+  expect not io.exists("out")
+}
+
+test "a retake that changes after it's measured isn't used" {
+  measured = recorded("0", tone(100, 2000))
+  expect Recording.reopen("0", measured.stat).size == 100
+  _ = recorded("0", tone(100, 30_000))
+  expect Recording.reopen("0", measured.stat) fails io.Error { reason: :changed, .. }
+}
