@@ -97,12 +97,12 @@ fn warn_of_quiet_retakes(timeline: Timeline) {
 }
 
 // Saves the finished chapter, and returns the table.
-fn run(options: Options) -> Text {
+fn run(options: Options) -> Timeline {
   job = load_job(options)
   if would_overwrite_input(options, job) { fail BadOption.output_is_input }
   timeline = job.save(options.out.path(), cores.count())
   warn_of_quiet_retakes(timeline)
-  timeline.to_csv(options.rate)
+  timeline
 }
 
 fn refuse_marks(options: Options, problem: LogLine) -> u8 {
@@ -122,7 +122,7 @@ fn main() -> u8 {
     }
   }
 
-  io.write_stdout(edit_table) catch e {
+  edit_table.write_csv(options.rate, write: piece => io.write_stdout(piece)) catch e {
     return io.report(table_lost, "splice: the chapter was saved, but its table was lost: {e}")
   }
 

@@ -33,7 +33,7 @@ pub port type Schedule {
   mark_count: Size,
   chapter_size: Size,
   block_size: Size,
-  timeline: Timeline = Timeline(),
+  timeline: Timeline,
   marks_begun: Size = 0,
   marks_placed: Size = 0,
   last_cut_end: Size? = 0,  // This is none while a cut is being chosen.
@@ -42,7 +42,7 @@ pub port type Schedule {
 }
 
 pub fn Schedule.new(mark_count: Size, chapter_size: Size, block_size: Size) -> Schedule {
-  var schedule = Schedule { mark_count, chapter_size, block_size }
+  var schedule = Schedule { mark_count, chapter_size, block_size, timeline: Timeline(mark_count) }
   if mark_count == 0 { schedule.keep_until(chapter_size) }
   schedule
 }

@@ -33,7 +33,7 @@ pub data Job {
   room: Room,
   tuning: Tuning,
   fader: Fader,
-  block_size: Size = 1 << 16,
+  block_size: Size = 1 << 15,
 }
 
 pub fn Job.retake_path(self, mark: Mark) -> Path {

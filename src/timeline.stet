@@ -30,7 +30,13 @@ pub type Timeline {
     if part.source is :chapter { part.after.size() == part.before.size() }
   }
 
-pub fn Timeline.new() -> Timeline { Timeline {} }
+// Makes room for the parts of `retakes` edits at once, since a list that grows leaves its old
+// memory with whichever core grew it.
+pub fn Timeline.new(retakes: Size = 0) -> Timeline {
+  var parts = List<Part>()
+  parts.reserve(2 * retakes + 1)
+  Timeline { parts }
+}
 
 // Keeps the original up to `end`, and returns the stretch that has to be copied for that.
 pub fn Timeline.keep_until(edit self, end: Size) -> Span {
@@ -63,7 +69,14 @@ pub fn decibels(gain: Size) -> Text { (20.0 * (F64(gain) / F64(unity_gain)).log1
 
 const header = "part,old_start,old_end,new_start,new_end,moved,old_time,new_time,gain_db,retake"
 
-pub fn Timeline.to_csv(self, rate: Rate) -> Text {
+// Passes the table to `write` in pieces of about `piece_bytes`, so that it's never all in memory.
+pub fn Timeline.write_csv<E>(
+  self,
+  rate: Rate,
+  piece_bytes: Size = 1 << 13,
+  write: fn(Str) fails E,
+) {
+  write("{header}\n")
   var writer = csv.Writer.for_programs(',', line_ending: :lf)
   for part in @parts {
     (before, after) = (part.before, part.after)
@@ -77,9 +90,10 @@ pub fn Timeline.to_csv(self, rate: Rate) -> Text {
     writer.write_cell(if part.source is :retake(_, level) { decibels(level.gain) } else { "" })
     writer.write_cell(if part.source is :retake(name, _) { name } else { "" })
     writer.end_row()
+    if writer.pending_bytes() >= piece_bytes { write(writer.take_text()) }
   }
 
-  "{header}\n{writer.take_text()}"
+  write(writer.take_text())
 }
 
 test "the table lists each part, and leaves out empty stretches of the chapter" {
@@ -89,7 +103,9 @@ test "the table lists each part, and leaves out empty stretches of the chapter" 
   expect timeline.keep_until(1000) == Span { start: 100, end: 1000 }
   timeline.replace_until(2000, 500, "b, again.raw", Match { gain: 4096, wanted: 4096 })
   _ = timeline.keep_until(61_000)
-  expect timeline.to_csv(1000).lines() == [
+  var text = ""
+  timeline.write_csv(1000, each(1, 100, 1000), piece => text.add(piece))
+  expect text.lines() == [
     header,
     "retake,0,100,0,250,0,0:00:00.000,0:00:00.000,6.02,a.raw",
     "chapter,100,1000,250,1150,150,0:00:00.100,0:00:00.250,,",
