@@ -25,7 +25,7 @@ inline fn stride_energy(sound: [u8], start: Size) -> Int {
 // it's the one that starts nearest to `mark`, and then the earliest.
 simd fn quietest(sound: [u8], width: Size, mark: Int) -> Size {
   require width <= pcm.count(sound)
-  tested claim result <= pcm.count(sound) - width
+  claim result <= pcm.count(sound) - width
 
   last = pcm.count(sound) - width
   var energy = 0
@@ -100,13 +100,13 @@ pub fn choose(
 ) -> Span {
   require marks.chapter_size == chapter.size, index < marks.all.size
   require leaves_room(earliest, marks.all[index].span, tuning.reach)
-  tested claim if succeeds {
+  claim if succeeds {
     is_near(result, marks.all[index].span, tuning.reach)
       and earliest <= result.start
       and result.end <= chapter.size
   }
 
-  tested claim if succeeds and index + 1 < marks.all.size {
+  claim if succeeds and index + 1 < marks.all.size {
     leaves_room(result.end, marks.all[index + 1].span, tuning.reach)
   }
 

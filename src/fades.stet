@@ -58,6 +58,8 @@ pub fn Fader.apply(
 }
 
 fn blend(edit sound: [u8], direction: Direction, other: [u8], rising: [Weight], falling: [Weight]) {
+  require other.size == sound.size, rising.size == pcm.count(sound), falling.size == rising.size
+
   match direction {
     :enters => kernels.crossfade(edit sound, rising, other, falling)
     :leaves => kernels.crossfade(edit sound, falling, other, rising)

@@ -13,7 +13,7 @@ inline fn narrow(scaled: i32, bits: Int) -> i16 {
 }
 
 pub simd fn apply_gain(edit sound: [u8], gain: Gain) {
-  tested claim same as plain.apply_gain
+  claim same as plain.apply_gain
 
   for i in 0..pcm.count(sound) {
     pcm.set(edit sound, i, narrow(i32(pcm.get(sound, i)) * i32(gain), gain_bits))
@@ -23,7 +23,7 @@ pub simd fn apply_gain(edit sound: [u8], gain: Gain) {
 pub simd fn crossfade(edit sound: [u8], weights: [Weight], other: [u8], other_weights: [Weight]) {
   require other.size == sound.size
   require weights.size == sound.size / 2, other_weights.size == weights.size
-  tested claim same as plain.crossfade
+  claim same as plain.crossfade
 
   for i in 0..pcm.count(sound) {
     own = i32(pcm.get(sound, i)) * i32(weights[i])
@@ -34,7 +34,7 @@ pub simd fn crossfade(edit sound: [u8], weights: [Weight], other: [u8], other_we
 
 pub simd fn mix_in(edit sound: [u8], other: [u8], weight: Weight) {
   require other.size == sound.size
-  tested claim same as plain.mix_in
+  claim same as plain.mix_in
 
   for i in 0..pcm.count(sound) {
     sum = i32(pcm.get(sound, i)) * full_weight + i32(pcm.get(other, i)) * i32(weight)
@@ -45,7 +45,7 @@ pub simd fn mix_in(edit sound: [u8], other: [u8], weight: Weight) {
 // Fills `sound` with `looped`, played over and over from its byte `first`.
 pub simd fn fill_from_loop(edit sound: [u8], looped: [u8], first: Size) {
   require first < looped.size
-  tested claim same as plain.fill_from_loop
+  claim same as plain.fill_from_loop
 
   var done: Size = 0, from = first
   while done < sound.size {

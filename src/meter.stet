@@ -29,7 +29,7 @@ spec fn is_within(sound: [u8], peak: Int) -> Bool {
 }
 
 inline fn peak_of(sound: [u8]) -> u16 {
-  tested claim is_within(sound, result)
+  claim is_within(sound, result)
 
   var lowest: i16 = 0, highest: i16 = 0
   for at in 0..pcm.count(sound) {
@@ -55,7 +55,7 @@ pub fn Meter.new(frame_size: Size) -> Meter {
 
 pub simd fn Meter.add(edit self, sound: [u8]) {
   require pcm.count(sound) <= longest_piece
-  tested claim @peak >= old @peak and is_within(sound, @peak)
+  claim @peak >= old @peak and is_within(sound, @peak)
 
   var start: Size = 0, frame_end = @frame_size - @size % @frame_size
   while frame_end <= pcm.count(sound) {

@@ -54,7 +54,7 @@ pub data Patch {
 
 pub fn Patch.new(retake: Take, cut: Span, opening: Edge, closing: Edge, tuning: Tuning) -> Patch {
   // The retake is neither hurried nor stretched, and the pauses around it are the narrator's own.
-  tested claim result.size
+  claim result.size
     == max(opening.pause, opening.fade)
       + retake.speech.extent().size()
       + max(closing.pause, closing.fade)

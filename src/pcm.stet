@@ -26,6 +26,7 @@ pub inline fn part(sound: [u8], start: Size, end: Size) -> edit [u8] {
 
 pub fn silence(size: Size) -> List<u8> { List.filled(size * sample_bytes, u8(0)) }
 
+// Tests write their samples as numbers, and convert them with these two.
 pub simd fn decode(bytes: [u8]) -> List<i16> {
   require bytes.size % sample_bytes == 0
   claim result.size * sample_bytes == bytes.size
