@@ -28,16 +28,20 @@ Positions count samples from 0, and an end is the first sample after its part. `
 
 It exits with 1 if the marks or a recording are refused, and with 2 for a bad option or a file that can't be read or written. With 3, the chapter was saved but the table couldn't be printed. NOTES.md has the finer rules.
 
-An hour at 44.1 kHz with 450 retakes took 0.4 s and 13 MB, mostly to write the file. Memory grows with the longest retake, and not with the chapter.
+## Speed
+A ten-hour book at 44.1 kHz with 2,000 retakes (3 GB, from bench/make_book.py) takes about 1.3 s and 5 MB on four cores, with its files in the system's cache. That's as long as a bare copy of the chapter takes, since the system lets only one core write to a file at a time. Replacing an earlier output adds about 0.7 s.
+
+No recording is held in memory. Memory grows slowly with the number of retakes and the length of the longest, and with `--reach` and `--fade`. An output that's a link or a device is written by one core.
 
 ## What's proved
 - The SIMD code that applies gains, crossfades, and loops and mixes the room sound (src/kernels.stet) gives exactly the samples that its plain version does (src/plain.stet).
-- The cuts that are chosen are within reach of their marks, inside the chapter and in order.
+- The cuts that are chosen for a mark are within reach of it and inside the chapter. That they come after the previous mark's is checked for every retake, as it's added to the table.
 - Marks that overlap or run past the chapter are refused, and none is dropped. Valid marks are accepted if they're in order. Accepting them in another order is only tested, as is turning their times into samples.
 - The table's rows follow each other from 0 with no gap, in the old chapter and the new, and a copied part keeps its length.
-- The gain that's chosen for a retake takes none of its samples past full scale. Where two loud sounds add up in a fade, the sum stops at full scale.
+- The peak that's measured covers each block of a retake that's been read, and the gain that's chosen takes no sample within that peak past full scale. That all of the retake is read for this is only tested. Where two loud sounds add up in a fade, the sum stops at full scale.
 
 ## What's only tested
 - The saved file agrees with the printed table: its length matches, and each `chapter` row is copied exactly.
-- Each cut is the quietest that's allowed, levels match, and the pauses and fades are where they should be. The built program is compared with a plain splicer in Python, sample for sample. All of the test audio is synthetic.
+- The audio is the same however it's divided among blocks and cores.
+- Each cut is the quietest that's allowed, levels match, and the pauses and fades are where they should be. The SIMD code that searches for cuts and measures levels is compared with plain versions. The built program is compared with a plain splicer in Python, sample for sample. All of the test audio is synthetic.
 - No input is overwritten, and a crash or a full disk leaves the old output or the new one.
