@@ -1,5 +1,5 @@
-// The plain versions of the SIMD functions in kernels.stet. They say what those have to compute,
-// and the command never runs them. Keep them free of the kernels' helpers and constants.
+// The plain versions of all the SIMD functions. They say what those have to compute, and the
+// command never runs them. Keep them free of the SIMD code's helpers and constants.
 
 import ./audio { Gain, Weight }
 
@@ -43,4 +43,29 @@ pub fn fill_from_loop(edit sound: [u8], looped: [u8], first: Size) {
   claim every i in 0..sound.size { sound[i] == looped[(first + i) % looped.size] }
 
   for i in 0..sound.size { sound[i] = looped[(first + i) % looped.size] }
+}
+
+// The samples that raw bytes stand for. What's measured is defined on these.
+pub spec fn samples(sound: [u8]) -> [i16] {
+  claim result.size == sound.size / 2
+  claim every i in 0..result.size { result[i] == from_bytes(sound[2 * i], sound[2 * i + 1]) }
+
+  range_list(0, sound.size / 2).map(i => from_bytes(sound[2 * i], sound[2 * i + 1]))
+}
+
+spec fn from_bytes(low: u8, high: u8) -> i16 { i16.wrap(u16(low) | u16(high) << 8) }
+
+pub spec fn energy(heard: [i16]) -> Int { heard.sum(value => value * value) }
+
+// The mean square of the frame that begins at `start`. All is silent past the end.
+pub spec fn power(heard: [i16], start: Int, frame_size: Int) -> Int {
+  require 0 <= start <= heard.size, frame_size > 0
+
+  energy(heard[start..min(start + frame_size, heard.size)]) / frame_size
+}
+
+// Whether `peak` is the furthest that any sample is from 0.
+pub spec fn is_peak(heard: [i16], peak: Int) -> Bool {
+  (every value in heard { -peak <= value <= peak })
+    and (peak == 0 or any value in heard { value == peak or value == -peak })
 }
