@@ -1,9 +1,12 @@
 // Moves each rough mark to the quietest point within reach.
 
+part cuts_proof
+
 import ./audio { Span, Tuning }
 import ./marks { Marks }
 import ./meter
 import ./pcm
+import ./plain
 import ./recording { Recording }
 
 // The search rules out this many points at a time.
@@ -11,49 +14,95 @@ const stride = 32
 
 inline fn energy_at(sound: [u8], at: Size) -> Int {
   require at < pcm.count(sound)
+  claim result == energy_from(sound, at, 1)
 
+  proof totals_give_energy(sound, at, 1)
   Int(pcm.get(sound, at)) * Int(pcm.get(sound, at))
 }
 
-inline fn stride_energy(sound: [u8], start: Size) -> Int {
-  require start + stride <= pcm.count(sound)
+inline fn piece_energy(sound: [u8], start: Size, size: Size) -> Int {
+  require start + size <= pcm.count(sound), size <= meter.longest_piece
+  claim result == energy_from(sound, start, size)
 
-  meter.energy(pcm.part(sound, start, start + stride))
+  proof totals_give_energy(sound, start, size)
+  prove plain.samples(pcm.part(sound, start, start + size))
+    == plain.samples(sound)[start..start + size]
+  meter.energy(pcm.part(sound, start, start + size))
 }
 
 // Returns the start of the `width` samples that have the least energy. Of equally quiet stretches,
 // it's the one that starts nearest to `mark`, and then the earliest.
 simd fn quietest(sound: [u8], width: Size, mark: Int) -> Size {
   require width <= pcm.count(sound)
-  claim result <= pcm.count(sound) - width
+  claim plain.is_quietest(plain.samples(sound), width, mark, result)
 
   last = pcm.count(sound) - width
   var energy = 0
   for start in 0..width by meter.longest_piece {
-    energy += meter.energy(pcm.part(sound, start, min(start + meter.longest_piece, width)))
+    invariant energy == energy_from(sound, 0, start)
+
+    energy += piece_energy(sound, start, min(meter.longest_piece, width - start))
   }
 
   // Sliding by a stride can't lose more energy than the samples that leave have. That gives a floor
   // for each stride, and those whose floor is above a stretch that's been seen needn't be searched.
   var best: Size = 0, least = energy, ceiling = energy
   var strides = List.filled(last / stride + 1, (0, 0))
+  spec var ceiling_at = 0
   for index in 0..last / stride {
-    floor = energy - stride_energy(sound, index * stride)
+    invariant energy == energy_from(sound, index * stride, width)
+    invariant 0 <= ceiling_at <= last and ceiling == energy_from(sound, ceiling_at, width)
+    invariant every i in 0..index { describes_stride(strides[i], sound, width, i) }
+
+    floor = energy - piece_energy(sound, index * stride, stride)
+    prove every at in index * stride..(index + 1) * stride + 1 {
+      floor <= energy_from(sound, at, width)
+    } by {
+      totals_give_energy(sound, at, (index + 1) * stride - at)
+      totals_give_energy(sound, index * stride + width, at - index * stride)
+    }
+
     strides[index] = (energy, floor)
-    energy = floor + stride_energy(sound, index * stride + width)
+    energy = floor + piece_energy(sound, index * stride + width, stride)
+    spec ceiling_at = if energy < ceiling { (index + 1) * stride } else { ceiling_at }
     ceiling = min(ceiling, energy)
   }
 
+  prove every at in 0..last + 1 { energy_from(sound, at, width) >= 0 } by {
+    totals_give_energy(sound, at, width)
+  }
+
   strides[last / stride] = (energy, 0)
+  prove every i in 0..strides.size { describes_stride(strides[i], sound, width, i) }
   for index, (first_energy, floor) in strides {
+    invariant best <= min(index * stride, last) and least == energy_from(sound, best, width)
+    invariant every other in 0..min(index * stride, last) + 1 {
+      energy_from(sound, other, width) > ceiling or is_as_good(sound, width, mark, best, other)
+    }
+
+    prove describes_stride(strides[index], sound, width, index)
     if floor > ceiling { continue }
     energy = first_energy
     for at in index * stride + 1..min((index + 1) * stride, last) + 1 {
+      invariant energy == energy_from(sound, at - 1, width)
+      invariant best < at and least == energy_from(sound, best, width)
+      invariant every other in 0..at {
+        energy_from(sound, other, width) > ceiling or is_as_good(sound, width, mark, best, other)
+      }
+
       energy += energy_at(sound, at - 1 + width) - energy_at(sound, at - 1)
       if energy < least or (energy == least and (at - mark).abs() < (best - mark).abs()) {
         (best, least) = (at, energy)
       }
     }
+  }
+
+  prove least <= energy_from(sound, ceiling_at, width)
+  prove every other in 0..last + 1 { is_as_good(sound, width, mark, best, other) }
+  prove every at in 0..last + 1 {
+    energy_from(sound, at, width) == plain.energy(plain.samples(sound)[at..at + width])
+  } by {
+    totals_give_energy(sound, at, width)
   }
 
   best

@@ -69,3 +69,12 @@ pub spec fn is_peak(heard: [i16], peak: Int) -> Bool {
   (every value in heard { -peak <= value <= peak })
     and (peak == 0 or any value in heard { value == peak or value == -peak })
 }
+
+// Whether the `width` samples from `start` have the least energy of any such stretch. Of equally
+// quiet ones, it has to be the one that starts nearest to `mark`, and then the earliest.
+pub spec fn is_quietest(heard: [i16], width: Int, mark: Int, start: Int) -> Bool {
+  0 <= width and 0 <= start <= heard.size - width and every other in 0..heard.size - width + 1 {
+    (energy(heard[start..start + width]), (start - mark).abs(), start)
+      <= (energy(heard[other..other + width]), (other - mark).abs(), other)
+  }
+}
