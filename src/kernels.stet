@@ -15,6 +15,13 @@ inline fn narrow(scaled: i32, bits: Int) -> i16 {
 pub simd fn apply_gain(edit sound: [u8], gain: Gain) {
   claim same as plain.apply_gain
 
+  // A gain that doesn't clip leaves every sample within half a step of its exact value.
+  claim if plain.never_clips(plain.samples(old sound), gain) {
+    every i, before in plain.samples(old sound) {
+      (plain.samples(sound)[i] * 4096 - before * gain).abs() <= 2048
+    }
+  }
+
   for i in 0..pcm.count(sound) {
     pcm.set(edit sound, i, narrow(i32(pcm.get(sound, i)) * i32(gain), gain_bits))
   }

@@ -6,6 +6,7 @@ import ./fades { Direction, Fader }
 import ./kernels
 import ./patch { Patch }
 import ./pcm
+import ./plain
 import ./recording { Recording }
 import ./room { Room }
 
@@ -25,6 +26,16 @@ inline fn place(sound: [u8], window: Span, span: Span) -> edit [u8] {
 // Fills `sound` with the stretch `window` of the patch. It overwrites `scratch`.
 pub fn Mixer.render(self, window: Span, edit sound: [u8], edit scratch: [u8]) {
   require window.end <= @patch.size, pcm.count(sound) == window.size(), scratch.size >= sound.size
+
+  // The only gain is the patch's, and it's only applied to samples fresh from the retake.
+  claim never uses files except [files.read]
+  claim before kernels.apply_gain(given, gain) {
+    every contents: List<u8> {
+      if @retake.holds(contents) and plain.never_clips(plain.samples(contents), @patch.gain) {
+        gain == @patch.gain and plain.never_clips(plain.samples(given), gain)
+      }
+    }
+  }
 
   var done = window.start
   for phrase in overlapping(@patch.phrases, window) {

@@ -58,6 +58,7 @@ pub fn Patch.new(retake: Take, cut: Span, opening: Edge, closing: Edge, tuning: 
     == max(opening.pause, opening.fade)
       + retake.speech.extent().size()
       + max(closing.pause, closing.fade)
+  claim result.cut == cut and result.gain == retake.gain
 
   extent = retake.speech.extent()
   size = opening.size() + extent.size() + closing.size()

@@ -70,6 +70,11 @@ pub spec fn is_peak(heard: [i16], peak: Int) -> Bool {
     and (peak == 0 or any value in heard { value == peak or value == -peak })
 }
 
+// Whether `gain` takes none of the samples past full scale.
+pub spec fn never_clips(heard: [i16], gain: Gain) -> Bool {
+  every value in heard { -32_768 * 4096 <= value * gain <= 32_767 * 4096 }
+}
+
 // Whether the `width` samples from `start` have the least energy of any such stretch. Of equally
 // quiet ones, it has to be the one that starts nearest to `mark`, and then the earliest.
 pub spec fn is_quietest(heard: [i16], width: Int, mark: Int, start: Int) -> Bool {

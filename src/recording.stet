@@ -4,9 +4,17 @@ import io
 import ./audio { Span }
 import ./meter { Meter }
 import ./pcm { sample_bytes }
+import ./plain
 
 // `stat` is how the file was when it was opened.
 pub type Recording { file: io.File, pub readonly stat: io.Stat, pub readonly size: Size }
+  claim @size == @stat.size / 2
+
+// Whether the file's size and every read of it so far agree with `contents`. Claims about what's
+// read are under this condition, since no proof can know that other programs leave a file alone.
+pub spec fn Recording.holds(self, contents: [u8]) -> Bool {
+  contents.size == @stat.size and io.holds(@file.name, contents)
+}
 
 pub table Flaw | message: LogLine {
   half_sample  | "it ends in half a sample, so it isn't 16-bit audio"
@@ -34,6 +42,8 @@ pub fn Recording.open(path: Path) -> Recording {
 
 // Opens a file that `open` has accepted, and fails unless it's still as it was then.
 pub fn Recording.reopen(path: Path, stat: io.Stat) -> Recording {
+  claim if succeeds { result.stat == stat }
+
   recording = Recording { file: io.open(path), stat, size: stat.size / sample_bytes }
   recording.check_unchanged()
   recording
@@ -50,6 +60,11 @@ pub fn Recording.refusal(self, flaw: Flaw) -> BadRecording {
 // Fills `sound` with the samples from `start` on.
 pub fn Recording.read_into(self, start: Size, edit sound: [u8]) {
   require start + pcm.count(sound) <= @size
+  claim every contents: List<u8> {
+    if succeeds and @holds(contents) {
+      plain.samples(sound) == plain.samples(contents)[start..start + sound.size / 2]
+    }
+  }
 
   if @file.read_at(start * sample_bytes, edit sound) < sound.size { fail @file.error(:changed) }
 }
@@ -57,9 +72,21 @@ pub fn Recording.read_into(self, start: Size, edit sound: [u8]) {
 // Measures a stretch of any length, by reading it into `buffer` a piece at a time.
 pub fn Recording.measure(self, span: Span, frame_size: Size, edit buffer: [u8]) -> Meter {
   require span.end <= @size, frame_size > 0, pcm.count(buffer) > 0
+  claim never uses files except [files.read]
+  claim if succeeds { result.size == span.size() }
+  claim every contents: List<u8> {
+    if succeeds and @holds(contents) {
+      result.samples == plain.samples(contents)[span.start..span.end]
+    }
+  }
 
   var heard = Meter(frame_size)
   for start in span.start..span.end by pcm.count(buffer) {
+    invariant heard.size == start - span.start
+    invariant every contents: List<u8> {
+      if @holds(contents) { heard.samples == plain.samples(contents)[span.start..start] }
+    }
+
     edit piece = pcm.part(edit buffer, 0, min(span.end - start, pcm.count(buffer)))
     @read_into(start, edit piece)
     heard.add(piece)

@@ -6,15 +6,41 @@ import tasks
 import ./audio { Span }
 import ./level { Match }
 import ./marks { Mark }
+import ./meter { Meter }
 import ./patch { Patch }
+import ./plain
+import ./recording { Recording }
 import ./timeline { Timeline }
 
 // Planning this far ahead keeps the writers from waiting, while a retake is still in the system's
 // cache when it's read again.
 const blocks_ahead = 64
 
-// `retake_stat` is how the retake's file was when it was measured.
-pub data Plan { mark: Mark, retake_stat: io.Stat, level: Match, patch: Patch }
+// `retake_stat` and `retake_samples` are how the retake's file was when it was measured.
+pub type Plan {
+  pub readonly mark: Mark,
+  pub readonly retake_stat: io.Stat,
+  pub readonly retake_samples: ProofOnly<List<i16>>,
+  pub readonly level: Match,
+  pub readonly patch: Patch,
+}
+  // The gain that's applied is the one in the table, and it clips no sample of the whole retake.
+  claim @patch.gain == @level.gain
+  claim @retake_samples.size == @retake_stat.size / 2
+  claim plain.never_clips(@retake_samples, @patch.gain)
+
+pub fn Plan.new(
+  mark: Mark,
+  retake: Recording,
+  heard: Meter,
+  level: Match,
+  take patch: Patch,
+) -> Plan {
+  proved require patch.gain == level.gain
+  proved require heard.size == retake.size and plain.never_clips(heard.samples, patch.gain)
+
+  Plan { mark, retake_stat: retake.stat, retake_samples: heard.samples, level, patch }
+}
 
 // A part of the finished chapter, and what it's made from.
 pub data Stretch { span: Span, source: Source }

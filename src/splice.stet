@@ -6,12 +6,14 @@ import ./audio { Span, Tuning }
 import ./cuts
 import ./draft { Draft }
 import ./fades { Fader }
+import ./kernels
 import ./level
 import ./marks { Mark, Marks }
 import ./meter { Power }
 import ./mixer { Mixer }
 import ./patch { Edge, Patch, Take }
 import ./pcm
+import ./plain
 import ./recording { Recording }
 import ./room { Room }
 import ./schedule { Plan, Schedule, Stretch, Work, progress }
@@ -66,6 +68,16 @@ fn Job.edges(self, cut: Span, removed: Speech?) -> (Edge, Edge) {
 
 // Chooses a mark's cuts and its retake's gain, and lays out the patch.
 fn Job.plan(self, index: Size, earliest: Size, edit buffer: [u8]) -> Plan {
+  // The plan's samples, which its gain can't clip, are all of those in the retake's file.
+  claim never uses files except [files.read]
+  claim if succeeds {
+    any Recording.open(_) returned retake {
+      result.retake_stat == retake.stat and every contents: List<u8> {
+        if retake.holds(contents) { result.retake_samples == plain.samples(contents) }
+      }
+    }
+  }
+
   cut = cuts.choose(@chapter, @marks, index, earliest, @tuning)
   Work.note_cut(cut)
 
@@ -79,7 +91,27 @@ fn Job.plan(self, index: Size, earliest: Size, edit buffer: [u8]) -> Plan {
   (opening, closing) = @edges(cut, removed)
   leveled = Take { size: retake.size, speech: spoken, gain: matched.gain, top_up }
   laid_out = Patch(leveled, cut, opening, closing, @tuning)
-  Plan { mark, retake_stat: retake.stat, level: matched, patch: laid_out }
+  Plan(mark, retake, heard, matched, laid_out)
+}
+
+// Fills `sound` with the stretch `window` of a plan's patch.
+fn Job.render_patch(self, plan: Plan, window: Span, edit sound: [u8], edit scratch: [u8]) {
+  // Nothing clips if the retake still has the samples that were measured.
+  claim never uses files except [files.read]
+  claim before kernels.apply_gain(given, gain) {
+    any Recording.reopen(_, _) returned retake {
+      retake.stat == plan.retake_stat and gain == plan.level.gain and every contents: List<u8> {
+        if retake.holds(contents) and plain.samples(contents) == plan.retake_samples {
+          plain.never_clips(plain.samples(given), gain)
+        }
+      }
+    }
+  }
+
+  retake = Recording.reopen(@retake_path(plan.mark), plan.retake_stat)
+  mixer = Mixer { patch: plan.patch, chapter: @chapter, retake, room: @room, fader: @fader }
+  mixer.render(window, edit sound, edit scratch)
+  retake.check_unchanged()
 }
 
 // Fills `sound` with `block` of the finished chapter, which `stretches` cover.
@@ -91,12 +123,7 @@ fn Job.render(self, block: Span, stretches: [Stretch], edit sound: [u8], edit sc
     match stretch.source {
       // These bytes are written just as they're read.
       :chapter(start) => @chapter.read_into(start + window.start, edit piece)
-      :retake(plan) => {
-        retake = Recording.reopen(@retake_path(plan.mark), plan.retake_stat)
-        mixer = Mixer { patch: plan.patch, chapter: @chapter, retake, room: @room, fader: @fader }
-        mixer.render(window, edit piece, edit scratch)
-        retake.check_unchanged()
-      }
+      :retake(plan) => @render_patch(plan, window, edit piece, edit scratch)
     }
   }
 }

@@ -54,6 +54,14 @@ test "whatever order the workers run in, a save that succeeds is right" {
   if is_saved or io.exists("pieced") { expect io.read("pieced") == io.read("whole") }
 }
 
+test "a retake's loudest sample limits its gain, whichever block it's in" {
+  var retake = tone(300, 2000)
+  retake[each(0, 63, 64, 200, 299)] = each(i16(16_000), -16_000)
+  _ = recorded("0", retake)
+  timeline = job_for(tone(1000, 20_000), evenly_spaced(1), 64).save("out", 1)
+  expect timeline.parts[1].source is :retake(_, matched) and matched.gain == 32_767 * 4096 / 16_000
+}
+
 test "of several bad retakes, the earliest is reported, and nothing is left behind" {
   _ = recorded("0", tone(100, 2000))
   _ = recorded("1", tone(5000, 0))
