@@ -3,7 +3,7 @@
 part cuts_proof
 
 import ./audio { Span, Tuning }
-import ./marks { Marks }
+import ./marks { Mark, Marks }
 import ./meter
 import ./pcm
 import ./plain
@@ -110,8 +110,8 @@ simd fn quietest(sound: [u8], width: Size, mark: Int) -> Size {
 
 // Returns the quietest point that's within reach of `mark`, and from `earliest` to `latest`.
 fn cut_near(chapter: Recording, mark: Size, earliest: Size, latest: Size, tuning: Tuning) -> Size {
-  require earliest <= latest <= chapter.size
-  require earliest <= mark + tuning.reach, mark - tuning.reach <= latest
+  proved require earliest <= latest <= chapter.size
+  proved require earliest <= mark + tuning.reach, mark - tuning.reach <= latest
   claim if succeeds {
     earliest <= result <= latest and (result - mark).abs() <= tuning.reach
   }
@@ -140,15 +140,9 @@ fn leaves_room(earliest: Size, marked: Span, reach: Size) -> Bool {
 // A cut never passes the middle of a marked stretch, or both cuts of a short word could land in the
 // same pause and leave the word in. But it may pass the point where two marks touch, so that they
 // share a cut and no scrap is left between them.
-pub fn choose(
-  chapter: Recording,
-  marks: Marks,
-  index: Size,
-  earliest: Size,
-  tuning: Tuning,
-) -> Span {
-  require marks.chapter_size == chapter.size, index < marks.all.size
-  require leaves_room(earliest, marks.all[index].span, tuning.reach)
+fn choose(chapter: Recording, marks: Marks, index: Size, earliest: Size, tuning: Tuning) -> Span {
+  proved require marks.chapter_size == chapter.size, index < marks.all.size
+  proved require leaves_room(earliest, marks.all[index].span, tuning.reach)
   claim if succeeds {
     is_near(result, marks.all[index].span, tuning.reach)
       and earliest <= result.start
@@ -166,6 +160,59 @@ pub fn choose(
   Span { start, end }
 }
 
-spec fn is_near(cut: Span, marked: Span, reach: Int) -> Bool {
+pub spec fn is_near(cut: Span, marked: Span, reach: Int) -> Bool {
   (cut.start - marked.start).abs() <= reach and (cut.end - marked.end).abs() <= reach
+}
+
+// What a cut has to fit. `earliest` is where the cut before it ends.
+pub data Request { mark: Mark, earliest: Size, reach: Size, chapter_size: Size }
+
+// The stretch of the chapter that's removed for a mark. Only a Cutter can make one.
+pub type Cut { pub readonly request: Request, pub readonly span: Span }
+  claim is_near(@span, @request.mark.span, @request.reach)
+  claim @request.earliest <= @span.start and @span.end <= @request.chapter_size
+
+// The turn to cut the mark at `index`. Each cut depends on the one before, so there's one Cutter,
+// which can't be copied. Workers pass it on, and it carries what `choose` requires with it.
+pub unique type Cutter {
+  pub readonly marks: Frozen<Marks>,
+  pub readonly tuning: Tuning,
+  pub readonly index: Size = 0,
+  pub readonly earliest: Size = 0,
+}
+  claim @index < @marks.all.size and leaves_room(@earliest, @marks.all[@index].span, @tuning.reach)
+
+// Returns the turn of the first mark, or none if there are no marks.
+pub fn Cutter.first(marks: Frozen<Marks>, tuning: Tuning) -> Cutter? {
+  claim (result is none) == marks.all.is_empty()
+  claim if result is some(first) {
+    first.marks == marks and first.tuning == tuning and first.index == 0 and first.earliest == 0
+  }
+
+  if marks.all.is_empty() { none } else { Cutter { marks, tuning } }
+}
+
+pub fn Cutter.request(self) -> Request {
+  mark = @marks.all[@index]
+  Request { mark, earliest: @earliest, reach: @tuning.reach, chapter_size: @marks.chapter_size }
+}
+
+// Cuts this mark, and returns the next one's turn too, unless it's the last.
+pub fn Cutter.cut(take self, chapter: Recording) -> (Cut, Cutter?) {
+  require chapter.size == @marks.chapter_size
+
+  // So every mark gets one cut, which starts no sooner than the one before it ends.
+  claim if succeeds { result.0.request == @request() }
+  claim if succeeds { (result.1 is none) == (@index + 1 == @marks.all.size) }
+  claim if succeeds and result.1 is some(next) {
+    next.index == @index + 1
+      and next.earliest == result.0.span.end
+      and next.marks == @marks
+      and next.tuning == @tuning
+  }
+
+  span = choose(chapter, @marks, @index, @earliest, @tuning)
+  cut = Cut { request: @request(), span }
+  if @index + 1 == @marks.all.size { return (cut, none) }
+  (cut, Cutter { marks: @marks, tuning: @tuning, index: @index + 1, earliest: span.end })
 }

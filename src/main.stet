@@ -69,7 +69,7 @@ fn load_job(options: Options) -> Job {
   room = Room.of(Recording.open(options.room.path()), tuning.fade)
   Job {
     chapter,
-    marks: listed,
+    marks: Frozen.of(listed),
     retake_folder: options.retakes.path(),
     room,
     tuning,

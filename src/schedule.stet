@@ -3,9 +3,10 @@
 
 import io
 import tasks
-import ./audio { Span }
+import ./audio { Span, Tuning }
+import ./cuts { Cut, Cutter }
 import ./level { Match }
-import ./marks { Mark }
+import ./marks { Marks }
 import ./meter { Meter }
 import ./patch { Patch }
 import ./plain
@@ -18,38 +19,36 @@ const blocks_ahead = 64
 
 // `retake_stat` and `retake_samples` are how the retake's file was when it was measured.
 pub type Plan {
-  pub readonly mark: Mark,
+  pub readonly cut: Cut,
   pub readonly retake_stat: io.Stat,
   pub readonly retake_samples: ProofOnly<List<i16>>,
   pub readonly level: Match,
   pub readonly patch: Patch,
 }
+  claim @patch.cut == @cut.span
   // The gain that's applied is the one in the table, and it clips no sample of the whole retake.
   claim @patch.gain == @level.gain
   claim @retake_samples.size == @retake_stat.size / 2
   claim plain.never_clips(@retake_samples, @patch.gain)
 
 pub fn Plan.new(
-  mark: Mark,
+  cut: Cut,
   retake: Recording,
   heard: Meter,
   level: Match,
   take patch: Patch,
 ) -> Plan {
-  proved require patch.gain == level.gain
+  proved require patch.cut == cut.span and patch.gain == level.gain
   proved require heard.size == retake.size and plain.never_clips(heard.samples, patch.gain)
 
-  Plan { mark, retake_stat: retake.stat, retake_samples: heard.samples, level, patch }
+  Plan { cut, retake_stat: retake.stat, retake_samples: heard.samples, level, patch }
 }
 
 // A part of the finished chapter, and what it's made from.
 pub data Stretch { span: Span, source: Source }
 pub type Source = chapter(start: Size) | retake(Frozen<Plan>)
 
-pub type Task =
-  | plan(index: Size, earliest: Size)  // `earliest` is where the cut before it ends.
-  | write(block: Span, stretches: List<Stretch>)
-  | stop
+pub type Task = plan(Cutter) | write(block: Span, stretches: List<Stretch>) | stop
 
 pub const progress = tasks.Notify.new()
 
@@ -62,13 +61,21 @@ pub port type Schedule {
   timeline: Timeline,
   marks_begun: Size = 0,
   marks_placed: Size = 0,
-  last_cut_end: Size? = 0,  // This is none while a cut is being chosen.
-  handed_out: Size = 0,     // How much of the finished chapter has been given to writers.
+  cutter: Cutter?,       // This is none while a cut is being chosen, and after the last.
+  handed_out: Size = 0,  // How much of the finished chapter has been given to writers.
   unwritten: Deque<Stretch> = Deque(),
 }
 
-pub fn Schedule.new(mark_count: Size, chapter_size: Size, block_size: Size) -> Schedule {
-  var schedule = Schedule { mark_count, chapter_size, block_size, timeline: Timeline(mark_count) }
+pub fn Schedule.new(marks: Frozen<Marks>, tuning: Tuning, block_size: Size) -> Schedule {
+  (mark_count, chapter_size) = (marks.all.size, marks.chapter_size)
+  var schedule = Schedule {
+    mark_count,
+    chapter_size,
+    block_size,
+    timeline: Timeline(mark_count),
+    cutter: Cutter.first(marks, tuning),
+  }
+
   if mark_count == 0 { schedule.keep_until(chapter_size) }
   schedule
 }
@@ -81,11 +88,9 @@ pub fn Schedule.next_task(edit self) -> Task? {
 
   // The system lets one core write to a file at a time, so keeping that busy comes first.
   is_planner_needed = ready < blocks_ahead * @block_size and @marks_begun == @marks_placed
-  if (is_planner_needed or not can_write)
-      and @marks_begun < @mark_count
-      and @last_cut_end.take() is some(earliest) {
+  if (is_planner_needed or not can_write) and @cutter.take() is some(cutter) {
     @marks_begun += 1
-    return :plan(@marks_begun - 1, earliest)
+    return :plan(cutter)
   }
 
   if can_write { return @next_block(min(ready, @block_size)) }
@@ -105,9 +110,9 @@ fn Schedule.next_block(edit self, size: Size) -> Task {
   :write(block, stretches)
 }
 
-// Lets the next mark be planned, whose cut depends on this one's.
-pub fn Schedule.note_cut(edit self, cut: Span) {
-  @last_cut_end = cut.end
+// Lets the next mark be planned.
+pub fn Schedule.pass_on(edit self, take cutter: Cutter) {
+  @cutter = cutter
   progress.wake_all()
 }
 
@@ -118,7 +123,9 @@ pub fn Schedule.is_next_to_place(self, index: Size) -> Bool { @marks_placed == i
 pub fn Schedule.place(edit self, take plan: Plan) {
   @keep_until(plan.patch.cut.start)
   start = @timeline.new_size
-  @timeline.replace_until(plan.patch.cut.end, plan.patch.size, plan.mark.retake, plan.level)
+  @timeline.replace_until(
+    plan.patch.cut.end, plan.patch.size, plan.cut.request.mark.retake, plan.level,
+  )
   span = Span { start, end: @timeline.new_size }
   @unwritten.push_back(Stretch { span, source: :retake(Frozen.of(plan)) })
   @marks_placed += 1

@@ -3,7 +3,7 @@
 import cores
 import io
 import ./audio { Span, Tuning }
-import ./cuts
+import ./cuts { Cutter }
 import ./draft { Draft }
 import ./fades { Fader }
 import ./kernels
@@ -30,13 +30,13 @@ const most_workers = 4
 // processor's cache in between.
 pub data Job {
   chapter: Recording,
-  marks: Marks,
+  marks: Frozen<Marks>,
   retake_folder: Path,
   room: Room,
   tuning: Tuning,
   fader: Fader,
   block_size: Size = 1 << 15,
-}
+} where marks.chapter_size == chapter.size
 
 pub fn Job.retake_path(self, mark: Mark) -> Path {
   @retake_folder.inside(mark.retake) else fail marks.BadMark.bad_name(mark.line)
@@ -67,7 +67,7 @@ fn Job.edges(self, cut: Span, removed: Speech?) -> (Edge, Edge) {
 }
 
 // Chooses a mark's cuts and its retake's gain, and lays out the patch.
-fn Job.plan(self, index: Size, earliest: Size, edit buffer: [u8]) -> Plan {
+fn Job.plan(self, take cutter: Cutter, edit buffer: [u8]) -> Plan {
   // The plan's samples, which its gain can't clip, are all of those in the retake's file.
   claim never uses files except [files.read]
   claim if succeeds {
@@ -78,11 +78,11 @@ fn Job.plan(self, index: Size, earliest: Size, edit buffer: [u8]) -> Plan {
     }
   }
 
-  cut = cuts.choose(@chapter, @marks, index, earliest, @tuning)
-  Work.note_cut(cut)
+  (chosen, next_cutter) = cutter.cut(@chapter)
+  if take next_cutter is some(next) { Work.pass_on(next) }
 
-  mark = @marks.all[index]
-  retake = Recording.open(@retake_path(mark))
+  cut = chosen.span
+  retake = Recording.open(@retake_path(chosen.request.mark))
   heard = retake.measure(retake.whole(), @tuning.frame_size(), edit buffer)
   spoken = speech.find(heard, @room.power) else fail retake.refusal(:no_speech)
   removed = @speech_in_chapter(cut, edit buffer)
@@ -91,7 +91,7 @@ fn Job.plan(self, index: Size, earliest: Size, edit buffer: [u8]) -> Plan {
   (opening, closing) = @edges(cut, removed)
   leveled = Take { size: retake.size, speech: spoken, gain: matched.gain, top_up }
   laid_out = Patch(leveled, cut, opening, closing, @tuning)
-  Plan(mark, retake, heard, matched, laid_out)
+  Plan(chosen, retake, heard, matched, laid_out)
 }
 
 // Fills `sound` with the stretch `window` of a plan's patch.
@@ -108,7 +108,7 @@ fn Job.render_patch(self, plan: Plan, window: Span, edit sound: [u8], edit scrat
     }
   }
 
-  retake = Recording.reopen(@retake_path(plan.mark), plan.retake_stat)
+  retake = Recording.reopen(@retake_path(plan.cut.request.mark), plan.retake_stat)
   mixer = Mixer { patch: plan.patch, chapter: @chapter, retake, room: @room, fader: @fader }
   mixer.render(window, edit sound, edit scratch)
   retake.check_unchanged()
@@ -141,10 +141,12 @@ fn Job.work(self, out: Path, write: fn(Size, [u8]) fails io.Error) {
   var buffer = pcm.silence(@block_size), scratch = pcm.silence(@block_size)
   loop {
     :ok(task) = progress.wait_for_item(() => Work.next_task()) else fail canceled(out)
-    match task {
-      :plan(index, earliest) => {
+    match take task {
+      :plan(cutter) => {
+        index = cutter.index
+
         // A failure waits its turn too, so the one that's reported is always the earliest mark's.
-        plan = @plan(index, earliest, edit buffer) catch e {
+        plan = @plan(cutter, edit buffer) catch e {
           wait_for_turn(index, out)
           fail e
         }
@@ -169,7 +171,7 @@ fn Job.check_inputs_unchanged(self) {
 
 // Saves the finished chapter, whole or not at all, and returns its edit table.
 pub fn Job.save(self, out: Path, core_count: Size) -> Timeline {
-  with Work = Schedule(@marks.all.size, @chapter.size, @block_size) {
+  with Work = Schedule(@marks, @tuning, @block_size) {
     if Draft.begin(out) is some(file) {
       workers = min(min(core_count, most_workers), @chapter.size / @block_size + 1)
       file.publish_after(() => {

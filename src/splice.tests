@@ -11,7 +11,7 @@ fn job_for(chapter: [i16], spans: [Span], block_size: Size) -> Job {
   tuning = Tuning { rate: 1000, reach: 40, fade: 10 }
   Job {
     chapter: recorded("chapter", chapter),
-    marks: Marks(listed, chapter.size),
+    marks: Frozen.of(Marks(listed, chapter.size)),
     retake_folder: ".",
     room: Room.of(recorded("room", tone(77, 12)), tuning.fade, longest_held: 0),
     tuning,
