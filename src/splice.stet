@@ -3,6 +3,7 @@
 import cores
 import io
 import ./audio { Span, Tuning }
+import ./backlog { Block }
 import ./cuts { Cutter }
 import ./draft { Draft }
 import ./fades { Fader }
@@ -14,9 +15,10 @@ import ./mixer { Mixer }
 import ./patch { Edge, Patch, Take }
 import ./pcm
 import ./plain
+import ./plan { Plan }
 import ./recording { Recording }
 import ./room { Room }
-import ./schedule { Plan, Schedule, Stretch, Work, progress }
+import ./schedule { Schedule, Work, progress }
 import ./speech { Speech }
 import ./timeline { Timeline }
 
@@ -114,11 +116,11 @@ fn Job.render_patch(self, plan: Plan, window: Span, edit sound: [u8], edit scrat
   retake.check_unchanged()
 }
 
-// Fills `sound` with `block` of the finished chapter, which `stretches` cover.
-fn Job.render(self, block: Span, stretches: [Stretch], edit sound: [u8], edit scratch: [u8]) {
-  for stretch in stretches {
-    shown = stretch.span.within(block)
-    edit piece = pcm.part(edit sound, shown.start - block.start, shown.end - block.start)
+// Fills `sound` with `block` of the finished chapter.
+fn Job.render(self, block: Block, edit sound: [u8], edit scratch: [u8]) {
+  for stretch in block.stretches {
+    shown = stretch.span.within(block.span)
+    edit piece = pcm.part(edit sound, shown.start - block.span.start, shown.end - block.span.start)
     window = shown.moved_by(-stretch.span.start)
     match stretch.source {
       // These bytes are written just as they're read.
@@ -154,10 +156,10 @@ fn Job.work(self, out: Path, write: fn(Size, [u8]) fails io.Error) {
         wait_for_turn(index, out)
         Work.place(plan)
       }
-      :write(block, stretches) => {
-        edit sound = pcm.part(edit buffer, 0, block.size())
-        @render(block, stretches, edit sound, edit scratch)
-        write(block.start * pcm.sample_bytes, sound)
+      :write(block) => {
+        edit sound = pcm.part(edit buffer, 0, block.span.size())
+        @render(block, edit sound, edit scratch)
+        write(block.span.start * pcm.sample_bytes, sound)
       }
       :stop => return
     }
@@ -185,6 +187,6 @@ pub fn Job.save(self, out: Path, core_count: Size) -> Timeline {
       })
     }
 
-    Work.take_timeline()
+    Work.finished_table()
   }
 }

@@ -33,6 +33,8 @@ pub type Timeline {
 // Makes room for the parts of `retakes` edits at once, since a list that grows leaves its old
 // memory with whichever core grew it.
 pub fn Timeline.new(retakes: Size = 0) -> Timeline {
+  claim result.parts.is_empty()
+
   var parts = List<Part>()
   parts.reserve(2 * retakes + 1)
   Timeline { parts }

@@ -1,0 +1,117 @@
+// Keeps the edit table, and divides what it lists into blocks to be written.
+
+import ./audio { Span }
+import ./plan { Plan }
+import ./timeline { Part, Timeline }
+
+// A part of the finished chapter, and what it's made from.
+pub data Stretch { span: Span, source: Source }
+pub type Source = chapter(start: Size) | retake(Frozen<Plan>)
+
+// Whether a stretch is just what a row of the table says.
+pub spec fn is_row(stretch: Stretch, row: Part) -> Bool {
+  stretch.span == row.after and match stretch.source {
+    :chapter(start) => row.source is :chapter and row.before.start == start
+    :retake(plan) => is_row_for(plan, row)
+  }
+}
+
+pub spec fn is_row_for(plan: Plan, row: Part) -> Bool {
+  row.source is :retake(name, level)
+    and name == plan.cut.request.mark.retake
+    and level == plan.level
+    and row.before == plan.cut.span
+    and row.after.size() == plan.patch.size
+}
+
+// Some of the finished chapter, which is written at once.
+pub type Block { pub readonly span: Span, pub readonly stretches: List<Stretch> }
+  // Each of its samples is in exactly one of the stretches.
+  claim @stretches.size > 0
+  claim @stretches[0].span.start <= @span.start
+  claim @span.end <= @stretches[@stretches.size - 1].span.end
+  claim every i in 1..@stretches.size { @stretches[i - 1].span.end == @stretches[i].span.start }
+
+// `handed_out` is how much of the finished chapter has been given to writers.
+pub type Backlog {
+  pub readonly timeline: Timeline,
+  pub readonly handed_out: Size = 0,
+  unwritten: Deque<Stretch> = Deque(),
+}
+  // The stretches are the table's last rows, and begin with the one that's next to be written.
+  claim @unwritten.size <= @timeline.parts.size
+  claim every i in 0..@unwritten.size {
+    is_row(@unwritten[i], @timeline.parts[@timeline.parts.size - @unwritten.size + i])
+  }
+  claim @handed_out <= @timeline.new_size
+  claim match @unwritten.first() {
+    some(next) => next.span.start <= @handed_out
+    none => @handed_out == @timeline.new_size
+  }
+  // A row never changes, so what has been written agrees with the final table too.
+  claim every method { (old @timeline.parts).is_prefix_of(@timeline.parts) }
+  claim every method except [next_block] { @handed_out == old @handed_out }
+
+pub fn Backlog.new(retakes: Size) -> Backlog {
+  claim result.timeline.parts.is_empty() and result.handed_out == 0
+
+  Backlog { timeline: Timeline(retakes) }
+}
+
+// How much of the table is waiting to be handed out.
+pub fn Backlog.size(self) -> Size { @timeline.new_size - @handed_out }
+
+// Adds the chapter up to `end`, as it is.
+pub fn Backlog.keep_until(edit self, end: Size) {
+  require end >= @timeline.old_size
+
+  start = @timeline.new_size
+  kept = @timeline.keep_until(end)
+  if kept.size() == 0 { return }
+  span = Span { start, end: @timeline.new_size }
+  @unwritten.push_back(Stretch { span, source: :chapter(kept.start) })
+}
+
+// Adds a plan's patch, in place of its cut.
+pub fn Backlog.replace(edit self, take plan: Plan) {
+  require plan.cut.span.start == @timeline.old_size
+
+  start = @timeline.new_size
+  name = plan.cut.request.mark.retake
+  @timeline.replace_until(plan.cut.span.end, plan.patch.size, name, plan.level)
+  span = Span { start, end: @timeline.new_size }
+  @unwritten.push_back(Stretch { span, source: :retake(Frozen.of(plan)) })
+}
+
+// Hands out the next `size` samples.
+pub fn Backlog.next_block(edit self, size: Size) -> Block {
+  require 0 < size <= @size()
+
+  // Each block begins where the last one ended, and is made from the table's own rows.
+  claim result.span.start == old @handed_out and result.span.size() == size
+  claim @handed_out == result.span.end and @timeline == old @timeline
+  claim every stretch in result.stretches {
+    any row in @timeline.parts { is_row(stretch, row) }
+  }
+
+  span = Span { start: @handed_out, end: @handed_out + size }
+  @handed_out = span.end
+  var stretches = List<Stretch>()
+  spec first = @timeline.parts.size - @unwritten.size
+  while @unwritten.first() is some(stretch) and stretch.span.start < span.end {
+    invariant first + stretches.size + @unwritten.size == @timeline.parts.size
+    invariant every i in 0..stretches.size { is_row(stretches[i], @timeline.parts[first + i]) }
+    invariant every i in 0..@unwritten.size {
+      is_row(@unwritten[i], @timeline.parts[first + stretches.size + i])
+    }
+
+    invariant stretches.is_empty() or stretches[stretches.size - 1].span.end <= span.end
+
+    stretches.push(stretch)
+    if stretch.span.end > span.end { break }
+    _ = @unwritten.pop_front()
+  }
+
+  prove every i in 0..stretches.size { is_row(stretches[i], @timeline.parts[first + i]) }
+  Block { span, stretches }
+}
