@@ -63,7 +63,8 @@ pub fn Backlog.size(self) -> Size { @timeline.new_size - @handed_out }
 
 // Adds the chapter up to `end`, as it is.
 pub fn Backlog.keep_until(edit self, end: Size) {
-  require end >= @timeline.old_size
+  proved require end >= @timeline.old_size
+  claim @timeline.old_size == end and @timeline.retake_rows() == (old @timeline).retake_rows()
 
   start = @timeline.new_size
   kept = @timeline.keep_until(end)
@@ -74,7 +75,11 @@ pub fn Backlog.keep_until(edit self, end: Size) {
 
 // Adds a plan's patch, in place of its cut.
 pub fn Backlog.replace(edit self, take plan: Plan) {
-  require plan.cut.span.start == @timeline.old_size
+  proved require plan.cut.span.start == @timeline.old_size
+  claim @timeline.old_size == plan.cut.span.end
+  claim @timeline.parts.last() is some(row)
+    and is_row_for(plan, row)
+    and @timeline.retake_rows() == (old @timeline).retake_rows() + [row]
 
   start = @timeline.new_size
   name = plan.cut.request.mark.retake
@@ -85,7 +90,7 @@ pub fn Backlog.replace(edit self, take plan: Plan) {
 
 // Hands out the next `size` samples.
 pub fn Backlog.next_block(edit self, size: Size) -> Block {
-  require 0 < size <= @size()
+  proved require 0 < size <= @size()
 
   // Each block begins where the last one ended, and is made from the table's own rows.
   claim result.span.start == old @handed_out and result.span.size() == size

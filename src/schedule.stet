@@ -4,10 +4,10 @@
 import tasks
 import ./audio { Tuning }
 import ./backlog { Backlog, Block }
-import ./cuts { Cutter }
-import ./marks { Marks }
+import ./cuts { Cutter, Request }
+import ./marks { Mark, Marks }
 import ./plan { Plan }
-import ./timeline { Timeline }
+import ./timeline { Part, Timeline }
 
 // Planning this far ahead keeps the writers from waiting, while a retake is still in the system's
 // cache when it's read again.
@@ -21,19 +21,41 @@ pub locked port Work = Schedule
 
 pub port type Schedule {
   marks: Frozen<Marks>,
+  reach: Size,
   block_size: Size,
   backlog: Backlog,
   marks_begun: Size = 0,
   marks_placed: Size = 0,
   cutter: Cutter?,  // This is none while a cut is being chosen, and after the last.
 } where block_size > 0
+  claim @marks_placed <= @marks.all.size
+  claim has_rows_for(@backlog.timeline, @marks.all[..@marks_placed], @reach)
+  claim if @marks_placed == @marks.all.size { @backlog.timeline.old_size == @marks.chapter_size }
+  claim every method { @marks == old @marks and @reach == old @reach }
+  claim every method {
+    (old @backlog.timeline.parts).is_prefix_of(@backlog.timeline.parts)
+  }
+  claim every method except [next_task] { @backlog.handed_out == old @backlog.handed_out }
+
+// Whether the table's retake rows are one for each mark, in order, with its cuts within reach.
+spec fn has_rows_for(timeline: Timeline, marks: [Mark], reach: Int) -> Bool {
+  timeline.retake_rows().size == marks.size and every i, row in timeline.retake_rows() {
+    cuts.is_near(row.before, marks[i].span, reach)
+      and row.source is :retake(name, _)
+      and name == marks[i].retake
+  }
+}
+
+// Whether every mark is in the table, and every sample of that has been given to a writer.
+fn Schedule.is_finished(self) -> Bool { @marks_placed == @marks.all.size and @backlog.size() == 0 }
 
 pub fn Schedule.new(marks: Frozen<Marks>, tuning: Tuning, block_size: Size) -> Schedule {
   require block_size > 0
+  claim result.marks == marks and result.reach == tuning.reach and result.backlog.handed_out == 0
 
   var backlog = Backlog(marks.all.size)
   if marks.all.is_empty() { backlog.keep_until(marks.chapter_size) }
-  Schedule { marks, block_size, backlog, cutter: Cutter.first(marks, tuning) }
+  Schedule { marks, reach: tuning.reach, block_size, backlog, cutter: Cutter.first(marks, tuning) }
 }
 
 // Returns none if there's nothing to do until another task has made progress.
@@ -46,9 +68,7 @@ pub fn Schedule.next_task(edit self) -> Task? {
     else => @backlog.handed_out == old @backlog.handed_out
   }
 
-  claim if result is some(:stop) {
-    @marks_placed == @marks.all.size and @backlog.handed_out == @backlog.timeline.new_size
-  }
+  claim if result is some(:stop) { @is_finished() }
 
   ready = @backlog.size()
   is_planned = @marks_placed == @marks.all.size
@@ -73,8 +93,25 @@ pub fn Schedule.pass_on(edit self, take cutter: Cutter) {
 
 pub fn Schedule.is_next_to_place(self, index: Size) -> Bool { @marks_placed == index }
 
+fn Schedule.next_request(self) -> Request {
+  require @marks_placed < @marks.all.size
+
+  Request {
+    mark: @marks.all[@marks_placed],
+    earliest: @backlog.timeline.old_size,
+    reach: @reach,
+    chapter_size: @marks.chapter_size,
+  }
+}
+
 // Adds the next mark's patch, and the chapter before it.
 pub fn Schedule.place(edit self, take plan: Plan) {
+  // A proof can't follow a Cutter from one core to the next, so this tests that the plan is for the
+  // turn that's due. The cut itself isn't tested.
+  require @marks_placed < @marks.all.size, plan.cut.request == @next_request()
+  claim @marks_placed == old @marks_placed + 1
+  claim backlog.is_row_for(plan, @backlog.timeline.retake_rows()[old @marks_placed])
+
   @backlog.keep_until(plan.cut.span.start)
   @backlog.replace(plan)
   @marks_placed += 1
@@ -82,4 +119,10 @@ pub fn Schedule.place(edit self, take plan: Plan) {
   progress.wake_all()
 }
 
-pub fn Schedule.finished_table(self) -> Timeline { @backlog.timeline }
+pub fn Schedule.finished_table(self) -> Timeline {
+  require @is_finished()
+  claim has_rows_for(result, @marks.all, @reach)
+  claim result.old_size == @marks.chapter_size and result.new_size == @backlog.handed_out
+
+  @backlog.timeline
+}

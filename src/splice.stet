@@ -173,6 +173,13 @@ fn Job.check_inputs_unchanged(self) {
 
 // Saves the finished chapter, whole or not at all, and returns its edit table.
 pub fn Job.save(self, out: Path, core_count: Size) -> Timeline {
+  // The table is that of one schedule, for this job's marks and reach.
+  claim Schedule.new.calls.size <= 1
+  claim before Schedule.new(listed, tuning, _) { listed == @marks and tuning == @tuning }
+  claim if succeeds {
+    any Schedule.finished_table(_) returned timeline { timeline == result }
+  }
+
   with Work = Schedule(@marks, @tuning, @block_size) {
     if Draft.begin(out) is some(file) {
       workers = min(min(core_count, most_workers), @chapter.size / @block_size + 1)

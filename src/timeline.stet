@@ -30,6 +30,10 @@ pub type Timeline {
     if part.source is :chapter { part.after.size() == part.before.size() }
   }
 
+pub spec fn Timeline.retake_rows(self) -> [Part] {
+  @parts.filter(part => part.source is not :chapter)
+}
+
 // Makes room for the parts of `retakes` edits at once, since a list that grows leaves its old
 // memory with whichever core grew it.
 pub fn Timeline.new(retakes: Size = 0) -> Timeline {
