@@ -32,6 +32,19 @@ pub type Block { pub readonly span: Span, pub readonly stretches: List<Stretch> 
   claim @span.end <= @stretches[@stretches.size - 1].span.end
   claim every i in 1..@stretches.size { @stretches[i - 1].span.end == @stretches[i].span.start }
 
+// Whether a block's samples are the chapter's own, wherever `stretch` says to copy them.
+pub spec fn Block.is_copied(self, stretch: Stretch, heard: [i16], chapter: [i16]) -> Bool {
+  if stretch.source is :chapter(start) {
+    every at in max(stretch.span.start, @span.start)..min(stretch.span.end, @span.end) {
+      at - @span.start < heard.size
+        and start + at - stretch.span.start < chapter.size
+        and heard[at - @span.start] == chapter[start + at - stretch.span.start]
+    }
+  } else {
+    true
+  }
+}
+
 // `handed_out` is how much of the finished chapter has been given to writers.
 pub type Backlog {
   pub readonly timeline: Timeline,

@@ -3,7 +3,7 @@
 import cores
 import io
 import ./audio { Span, Tuning }
-import ./backlog { Block }
+import ./backlog { Block, Stretch }
 import ./cuts { Cutter }
 import ./draft { Draft }
 import ./fades { Fader }
@@ -116,9 +116,51 @@ fn Job.render_patch(self, plan: Plan, window: Span, edit sound: [u8], edit scrat
   retake.check_unchanged()
 }
 
+// Whether a block's samples are those that were made for a retake's stretch, each at its own place.
+spec fn is_patched(block: Block, stretch: Stretch, heard: [i16]) -> Bool {
+  shown = stretch.span.within(block.span)
+  stretch.source is :chapter(_)
+    or any Job.render_patch(_, plan, window, piece, _) returned _ {
+      stretch.source is :retake(own)
+        and own.value == plan
+        and window.start == shown.start - stretch.span.start
+        and plain.samples(piece).size == shown.size()
+        and every i, value in plain.samples(piece) {
+          heard.get(shown.start - block.span.start + i) == value
+        }
+    }
+}
+
 // Fills `sound` with `block` of the finished chapter.
 fn Job.render(self, block: Block, edit sound: [u8], edit scratch: [u8]) {
-  for stretch in block.stretches {
+  require sound.size == block.span.size() * pcm.sample_bytes
+  claim never uses files except [files.read]
+  claim every contents: List<u8> {
+    if succeeds and @chapter.holds(contents) {
+      every stretch in block.stretches {
+        block.is_copied(stretch, plain.samples(sound), plain.samples(contents))
+      }
+    }
+  }
+
+  claim if succeeds {
+    every stretch in block.stretches { is_patched(block, stretch, plain.samples(sound)) }
+  }
+
+  for index, stretch in block.stretches {
+    invariant every i in 0..index { is_patched(block, block.stretches[i], plain.samples(sound)) }
+    invariant index == 0 or every i in 0..index {
+      block.stretches[i].span.end <= block.stretches[index - 1].span.end
+    }
+
+    invariant every contents: List<u8> {
+      if @chapter.holds(contents) {
+        every i in 0..index {
+          block.is_copied(block.stretches[i], plain.samples(sound), plain.samples(contents))
+        }
+      }
+    }
+
     shown = stretch.span.within(block.span)
     edit piece = pcm.part(edit sound, shown.start - block.span.start, shown.end - block.span.start)
     window = shown.moved_by(-stretch.span.start)
