@@ -30,6 +30,10 @@ pub fn Draft.begin(path: Path) -> Draft? {
 }
 
 pub fn Draft.write_at(self, at: Size, bytes: [u8]) {
+  claim if succeeds {
+    any io.File.write_at(_, place, written) returned _ { place == at and written == bytes }
+  }
+
   @file.write_at(at, bytes)
   if (at + bytes.size) / sync_interval_bytes > at / sync_interval_bytes { @file.sync() }
 }

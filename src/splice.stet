@@ -18,7 +18,7 @@ import ./plain
 import ./plan { Plan }
 import ./recording { Recording }
 import ./room { Room }
-import ./schedule { Schedule, Work, progress }
+import ./schedule { Schedule, Task, Work, progress }
 import ./speech { Speech }
 import ./timeline { Timeline }
 
@@ -179,13 +179,46 @@ fn wait_for_turn(index: Size, out: Path) {
   if not progress.wait_until(test: () => Work.is_next_to_place(index)) { fail canceled(out) }
 }
 
+fn wait_for_task(out: Path) -> Task {
+  // It stops asking once it has a task, so it passes over none.
+  claim before Work.next_task() {
+    every Work.next_task() returned given { given is none }
+  }
+
+  :ok(task) = progress.wait_for_item(() => Work.next_task()) else fail canceled(out)
+  task
+}
+
+// Every write goes through here, so that claims can name it.
+fn write_block(block: Block, sound: [u8], write: fn(Size, [u8]) fails io.Error) {
+  write(block.span.start * pcm.sample_bytes, sound)
+}
+
 // Does tasks until there are none left. `write` takes a block's offset in bytes. A lone worker
 // writes the blocks in order.
 fn Job.work(self, out: Path, write: fn(Size, [u8]) fails io.Error) {
+  // Each block that a worker is given is written once, just as it was rendered.
+  claim before write_block(block, sound, _) {
+    any Job.render(_, rendered, made, _) returned _ { rendered == block and made == sound }
+  }
+
+  claim before write_block(block, _, _) {
+    any wait_for_task(_) returned :write(given) { given == block }
+  }
+
+  claim before write_block(_, _, _) {
+    after write_block(_, _, _) returned _ { wait_for_task returned :write(_) }
+  }
+
+  claim if succeeds {
+    after wait_for_task(_) returned :write(block) { write_block(block) returned _ }
+  }
+
+  claim if succeeds { wait_for_task returned :stop }
+
   var buffer = pcm.silence(@block_size), scratch = pcm.silence(@block_size)
   loop {
-    :ok(task) = progress.wait_for_item(() => Work.next_task()) else fail canceled(out)
-    match take task {
+    match wait_for_task(out) {
       :plan(cutter) => {
         index = cutter.index
 
@@ -201,7 +234,7 @@ fn Job.work(self, out: Path, write: fn(Size, [u8]) fails io.Error) {
       :write(block) => {
         edit sound = pcm.part(edit buffer, 0, block.span.size())
         @render(block, edit sound, edit scratch)
-        write(block.span.start * pcm.sample_bytes, sound)
+        write_block(block, sound, write)
       }
       :stop => return
     }
@@ -220,6 +253,11 @@ pub fn Job.save(self, out: Path, core_count: Size) -> Timeline {
   claim before Schedule.new(listed, tuning, _) { listed == @marks and tuning == @tuning }
   claim if succeeds {
     any Schedule.finished_table(_) returned timeline { timeline == result }
+  }
+
+  // Nothing is written to the draft but rendered blocks, each at its own place.
+  claim before io.File.write_at(_, at, bytes) {
+    any Job.render(_, block, sound, _) returned _ { at == 2 * block.span.start and bytes == sound }
   }
 
   with Work = Schedule(@marks, @tuning, @block_size) {
