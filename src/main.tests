@@ -2,6 +2,7 @@
 // millisecond.
 
 import random
+import sim
 import server/scenarios {
   CommandResult, check_all_or_nothing, check_concurrent, read_file_bytes, run_command,
   start_command, write_file,
@@ -196,6 +197,47 @@ test "whatever fails, the output is the old one or the new one" with scenarios {
   with_studio(() => {
     write_file("out.raw", "an earlier version")
     check_all_or_nothing(command)
+  })
+}
+
+// Halves the samples in `path`, in place, just before the given file operation of a run. Also
+// returns whether the run got that far.
+fn run_while_rewriting(path: Str, operation: Int) -> (CommandResult, Bool) {
+  samples = pcm.decode(read_file_bytes(path) else panic("it's an input"))
+  halved = pcm.encode(samples.map(sample => sample / 2))
+  (outcome, change) = sim.pause_at_file_operation(
+    operation,
+    1m,
+    () => run_command(command),
+    _ => {
+      scenarios.wait(1s)
+      write_file(path, halved)
+    },
+  )
+
+  (outcome, change is not none)
+}
+
+const last_operation = 60
+
+test "whenever an input is rewritten, a run saves no mix of old and new" with scenarios {
+  with_studio(() => {
+    (path, operation) = (each("chapter.raw", "room.raw", "takes/a.raw"), each(1..=last_operation))
+    expect run_command(command).exit_code == 0
+    from_old = finished()
+    scenarios.remove_file("out.raw")
+
+    (outcome, was_rewritten) = run_while_rewriting(path, operation)
+    if operation == last_operation { expect not was_rewritten }  // So none was left out.
+    if outcome.exit_code != 0 {
+      expect outcome.exit_code == 2 and outcome.stderr.contains("changed")
+      expect read_file_bytes("out.raw") is none
+      return
+    }
+
+    saved = finished()
+    expect run_command(command).exit_code == 0
+    expect saved == from_old or saved == finished()
   })
 }
 

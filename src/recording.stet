@@ -99,5 +99,9 @@ pub fn Recording.whole(self) -> Span { Span { start: 0, end: @size } }
 
 // Fails if another program has changed the file since it was opened. Call it after the last read.
 pub fn Recording.check_unchanged(self) {
+  claim if succeeds {
+    any io.File.stat(file) returned now { file.name == @file.name and now == @stat }
+  }
+
   if @file.stat() != @stat { fail @file.error(:changed) }
 }

@@ -2,6 +2,7 @@
 
 import cores
 import io
+import system { Disk }
 import ./audio { Span, Tuning }
 import ./backlog { Block, Stretch }
 import ./cuts { Cutter }
@@ -96,6 +97,11 @@ fn Job.plan(self, take cutter: Cutter, edit buffer: [u8]) -> Plan {
   Plan(chosen, retake, heard, matched, laid_out)
 }
 
+// Whether the file that was opened as `stat` has been found unchanged.
+spec fn was_checked(stat: io.Stat) -> Bool {
+  any Recording.check_unchanged(checked) returned _ { checked.stat == stat }
+}
+
 // Fills `sound` with the stretch `window` of a plan's patch.
 fn Job.render_patch(self, plan: Plan, window: Span, edit sound: [u8], edit scratch: [u8]) {
   // Nothing clips if the retake still has the samples that were measured.
@@ -108,6 +114,11 @@ fn Job.render_patch(self, plan: Plan, window: Span, edit sound: [u8], edit scrat
         }
       }
     }
+  }
+
+  // The retake is checked for changes after its last read.
+  claim if succeeds {
+    after Mixer.render(_, _, _, _) returned _ { was_checked(plan.retake_stat) }
   }
 
   retake = Recording.reopen(@retake_path(plan.cut.request.mark), plan.retake_stat)
@@ -241,9 +252,13 @@ fn Job.work(self, out: Path, write: fn(Size, [u8]) fails io.Error) {
   }
 }
 
-fn Job.check_inputs_unchanged(self) {
+// Returns the table, unless what has been written mustn't be saved. Call it after the last read.
+fn Job.final_check(self) -> Timeline {
+  claim if succeeds { was_checked(@chapter.stat) and was_checked(@room.file.stat) }
+
   @chapter.check_unchanged()
   @room.file.check_unchanged()
+  Work.finished_table()
 }
 
 // Saves the finished chapter, whole or not at all, and returns its edit table.
@@ -252,7 +267,7 @@ pub fn Job.save(self, out: Path, core_count: Size) -> Timeline {
   claim Schedule.new.calls.size <= 1
   claim before Schedule.new(listed, tuning, _) { listed == @marks and tuning == @tuning }
   claim if succeeds {
-    any Schedule.finished_table(_) returned timeline { timeline == result }
+    any Schedule.finished_table(_) returned finished { finished == result }
   }
 
   // Nothing is written to the draft but rendered blocks, each at its own place.
@@ -260,20 +275,26 @@ pub fn Job.save(self, out: Path, core_count: Size) -> Timeline {
     any Job.render(_, block, sound, _) returned _ { at == 2 * block.span.start and bytes == sound }
   }
 
+  // Whichever way it's saved, the final check comes after all the work and before the output's name
+  // is touched.
+  claim before Job.work(_, _, _) { Job.final_check never called }
+  claim before Disk.publish(_, _, _) { Job.final_check returned _ }
+
+  var timeline = Timeline()
   with Work = Schedule(@marks, @tuning, @block_size) {
     if Draft.begin(out) is some(file) {
       workers = min(min(core_count, most_workers), @chapter.size / @block_size + 1)
       file.publish_after(() => {
         cores.each(workers, _ => @work(out, (at, bytes) => file.write_at(at, bytes)))
-        @check_inputs_unchanged()
+        timeline = @final_check()
       })
     } else {
       io.save_with(out, add => {
         @work(out, (_, bytes) => add(bytes))
-        @check_inputs_unchanged()
+        timeline = @final_check()
       })
     }
-
-    Work.finished_table()
   }
+
+  timeline
 }

@@ -1,3 +1,4 @@
+import file_details
 import random
 import system { FakeDisk }
 import ./recording { BadRecording }
@@ -74,8 +75,12 @@ test "a chapter or a room that changes during the run fails it" {
   _ = recorded("0", tone(100, 2000))
   job = job_for(tone(1000, 5000), evenly_spaced(1), 64)
   io.open_to_write("./{each("chapter", "room")}").add([0, 0])
+
+  // An output that's a link is saved in another way.
+  if each(false, true) { file_details.make_symlink("linked", "out") }
+  names = io.list_names(".")
   expect job.save("out", 4) fails io.Error { reason: :changed, .. }
-  expect not io.exists("out")
+  expect io.list_names(".") == names
 }
 
 test "a retake that changes after it's measured isn't used" {
