@@ -12,7 +12,7 @@
 4. Retakes that overlap are refused.
 5. The gain that matches a retake's level never makes it clip.
 6. The SIMD code makes exactly the audio that the plain version does.
-7. My recordings are never overwritten, and a run that fails leaves no half-written chapter.
+7. My recordings are never overwritten, and a run that fails, or that I stop with Ctrl-C, leaves no half-written chapter.
 
 ## Other rules
 - A mark's time is rounded to the nearest sample, and `--reach` and `--fade` are rounded down.

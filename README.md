@@ -28,6 +28,8 @@ Positions count samples from 0, and an end is the first sample after its part. `
 
 It exits with 1 if the marks or a recording are refused, and with 2 for a bad option or a file that can't be read or written. With 3, the chapter was saved but the table couldn't be printed. NOTES.md has the finer rules.
 
+The chapter is written to a hidden draft beside the output, which takes its place once it's whole. Ctrl-C, SIGTERM and SIGHUP stop the run and remove the draft. If one comes at the very end, the whole chapter may be saved without its table. After `kill -9`, a crash, a power cut, a second Ctrl-C or a disk that stalls for 30 s after the signal, the draft (`.NAME.….saving~`) stays until the next run to that output, and is safe to delete.
+
 ## Speed
 A ten-hour book at 44.1 kHz with 2,000 retakes (3 GB, from bench/make_book.py) takes about 1.3 s and 5 MB on four cores, with its files in the system's cache. That's as long as a bare copy of the chapter takes, since the system lets only one core write to a file at a time. Replacing an earlier output adds about 0.7 s.
 

@@ -4,6 +4,7 @@ import cli
 import cores
 import csv
 import io
+import sockets
 import system
 import ./audio { Rate, Tuning }
 import ./fades { Fader }
@@ -43,6 +44,9 @@ table BadOption   | message: LogLine {
   output_is_input | "--out is one of the inputs"
   too_long        | "--reach or --fade is too long to count in samples"
 }
+
+// How long a save may take to stop after a signal, since it may be waiting for a slow disk.
+const cleanup_time = 30s
 
 const refused: u8 = 1
 const cannot_run: u8 = 2
@@ -96,11 +100,20 @@ fn warn_of_quiet_retakes(timeline: Timeline) {
   }
 }
 
+// A signal cancels the save, which removes its draft as it does after any other failure. The
+// program then ends by that signal, whether the save fails or not.
+fn save_unless_stopped(job: Job, out: Path) -> Timeline {
+  (timeline, received) =
+    sockets.until_signal([:int, :term, :hup], cleanup_time, () => job.save(out, cores.count()))
+  if received is some(signal) { Signals.exit_with_signal(signal) }
+  timeline
+}
+
 // Saves the finished chapter, and returns the table.
 fn run(options: Options) -> Timeline {
   job = load_job(options)
   if would_overwrite_input(options, job) { fail BadOption.output_is_input }
-  timeline = job.save(options.out.path(), cores.count())
+  timeline = save_unless_stopped(job, options.out.path())
   warn_of_quiet_retakes(timeline)
   timeline
 }
@@ -118,6 +131,7 @@ fn main() -> u8 {
       csv.RecordError(problem) => refuse_marks(options, system.unquoted_line("{problem}"))
       BadRecording(problem) => io.report(refused, "splice: {problem}")
       BadOption(problem) => io.report(cannot_run, "splice: {problem.message}")
+      io.Error(problem) if problem.reason is :canceled => cannot_run  // A signal needs no message.
       io.Error(problem) => io.report(cannot_run, "splice: {problem}")
     }
   }

@@ -1,6 +1,7 @@
 // These tests run the real main on a simulated machine. At 1,000 samples a second, a sample is a
 // millisecond.
 
+import io
 import random
 import sim
 import server/scenarios {
@@ -218,7 +219,13 @@ fn run_while_rewriting(path: Str, operation: Int) -> (CommandResult, Bool) {
   (outcome, change is not none)
 }
 
+// No run of `command` has this many file operations.
 const last_operation = 60
+
+fn file_names() -> List<Text> {
+  scenarios.main_host()
+    .run_function(() => io.list_names(".") catch _ { panic("the folder is there") })
+}
 
 test "whenever an input is rewritten, a run saves no mix of old and new" with scenarios {
   with_studio(() => {
@@ -238,6 +245,30 @@ test "whenever an input is rewritten, a run saves no mix of old and new" with sc
     saved = finished()
     expect run_command(command).exit_code == 0
     expect saved == from_old or saved == finished()
+  })
+}
+
+test "whenever Ctrl-C comes, the output is the old one or the new one" with scenarios {
+  with_studio(() => {
+    expect run_command(command).exit_code == 0
+    whole = read_file_bytes("out.raw")
+    write_file("out.raw", "an earlier version")
+    names = file_names()
+
+    operation = each(1..=last_operation)
+    process = start_command(command)
+    (exit_code, sent) = sim.pause_at_file_operation(
+      operation,
+      1m,
+      () => process.wait_for_exit(1m),
+      _ => process.signal(:int),
+    )
+
+    if operation == last_operation { expect sent is none }  // So none was left out.
+    expect exit_code == if sent is none { 0 } else { 130 }
+    expect read_file_bytes("out.raw") == whole
+      or scenarios.read_file("out.raw") == "an earlier version"
+    expect file_names() == names
   })
 }
 

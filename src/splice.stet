@@ -183,7 +183,7 @@ fn Job.render(self, block: Block, edit sound: [u8], edit scratch: [u8]) {
   }
 }
 
-// Another worker has failed, and it's that failure that's reported.
+// A signal has come, or another worker has failed, and then it's that failure that's reported.
 fn canceled(out: Path) -> io.Error { io.error(out, :canceled) }
 
 fn wait_for_turn(index: Size, out: Path) {
