@@ -15,6 +15,10 @@ pub fn Span.moved_by(self, distance: Int) -> Span {
 
 // Returns the part that's inside `limits`, which may be empty.
 pub fn Span.within(self, limits: Span) -> Span {
+  claim limits.start <= result.start and result.end <= limits.end
+  claim result.end - result.start == max(min(@end, limits.end) - max(@start, limits.start), 0)
+  claim result.start == result.end or result.start == max(@start, limits.start)
+
   Span { start: @start.clamp(limits.start, limits.end), end: @end.clamp(limits.start, limits.end) }
 }
 

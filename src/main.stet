@@ -48,6 +48,9 @@ table BadOption   | message: LogLine {
 // How long a save may take to stop after a signal, since it may be waiting for a slow disk.
 const cleanup_time = 30s
 
+// Saving the output is the only way in which the program changes a file.
+claim never uses files except [files.read, Job.save]
+
 const refused: u8 = 1
 const cannot_run: u8 = 2
 const table_lost: u8 = 3
@@ -81,7 +84,24 @@ fn load_job(options: Options) -> Job {
   }
 }
 
+// Whether `path` has been found to be another file than `out`.
+spec fn is_apart(out: Path, path: Path) -> Bool {
+  any io.is_same_file(first, second) returned false { first == out and second == path }
+}
+
 fn would_overwrite_input(options: Options, job: Job) -> Bool {
+  claim if succeeds and not result {
+    every input in [options.chapter, options.marks, options.room] {
+      is_apart(options.out.path(), input.path())
+    }
+  }
+
+  claim if succeeds and not result {
+    every mark in job.marks.all {
+      job.retake_folder.inside(mark.retake) is some(path) and is_apart(options.out.path(), path)
+    }
+  }
+
   out = options.out.path()
   io.is_same_file(out, options.chapter.path())
     or io.is_same_file(out, options.marks.path())
@@ -111,6 +131,12 @@ fn save_unless_stopped(job: Job, out: Path) -> Timeline {
 
 // Saves the finished chapter, and returns the table.
 fn run(options: Options) -> Timeline {
+  claim before Job.save(job, out, _) {
+    out == options.out.path() and any would_overwrite_input(asked, checked) returned false {
+      asked == options and checked.marks == job.marks and checked.retake_folder == job.retake_folder
+    }
+  }
+
   job = load_job(options)
   if would_overwrite_input(options, job) { fail BadOption.output_is_input }
   timeline = save_unless_stopped(job, options.out.path())
