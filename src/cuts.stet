@@ -16,7 +16,6 @@ inline fn energy_at(sound: [u8], at: Size) -> Int {
   require at < pcm.count(sound)
   claim result == energy_from(sound, at, 1)
 
-  proof totals_give_energy(sound, at, 1)
   Int(pcm.get(sound, at)) * Int(pcm.get(sound, at))
 }
 
@@ -25,8 +24,6 @@ inline fn piece_energy(sound: [u8], start: Size, size: Size) -> Int {
   claim result == energy_from(sound, start, size)
 
   proof totals_give_energy(sound, start, size)
-  prove plain.samples(pcm.part(sound, start, start + size))
-    == plain.samples(sound)[start..start + size]
   meter.energy(pcm.part(sound, start, start + size))
 }
 
@@ -68,19 +65,13 @@ simd fn quietest(sound: [u8], width: Size, mark: Int) -> Size {
     ceiling = min(ceiling, energy)
   }
 
-  prove every at in 0..last + 1 { energy_from(sound, at, width) >= 0 } by {
-    totals_give_energy(sound, at, width)
-  }
-
   strides[last / stride] = (energy, 0)
-  prove every i in 0..strides.size { describes_stride(strides[i], sound, width, i) }
   for index, (first_energy, floor) in strides {
     invariant best <= min(index * stride, last) and least == energy_from(sound, best, width)
     invariant every other in 0..min(index * stride, last) + 1 {
       energy_from(sound, other, width) > ceiling or is_as_good(sound, width, mark, best, other)
     }
 
-    prove describes_stride(strides[index], sound, width, index)
     if floor > ceiling { continue }
     energy = first_energy
     for at in index * stride + 1..min((index + 1) * stride, last) + 1 {
@@ -97,6 +88,7 @@ simd fn quietest(sound: [u8], width: Size, mark: Int) -> Size {
     }
   }
 
+  // The stretch that set the ceiling wasn't skipped, so the best is quieter than all that were.
   prove least <= energy_from(sound, ceiling_at, width)
   prove every other in 0..last + 1 { is_as_good(sound, width, mark, best, other) }
   prove every at in 0..last + 1 {

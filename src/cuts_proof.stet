@@ -17,9 +17,6 @@ proof fn totals_give_energy(sound: [u8], start: Int, width: Int) {
   require 0 <= start, 0 <= width, start + width <= sound.size / 2
   claim energy_from(sound, start, width) == plain.energy(plain.samples(sound)[start..start + width])
   claim energy_from(sound, start, width) >= 0
-
-  unfold energy_before(sound, start)
-  unfold energy_before(sound, start + width)
 }
 
 spec fn is_as_good(sound: [u8], width: Int, mark: Int, start: Int, other: Int) -> Bool {

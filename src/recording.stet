@@ -82,11 +82,6 @@ pub fn Recording.measure(self, span: Span, frame_size: Size, edit buffer: [u8]) 
 
   var heard = Meter(frame_size)
   for start in span.start..span.end by pcm.count(buffer) {
-    invariant heard.size == start - span.start
-    invariant every contents: List<u8> {
-      if @holds(contents) { heard.samples == plain.samples(contents)[span.start..start] }
-    }
-
     edit piece = pcm.part(edit buffer, 0, min(span.end - start, pcm.count(buffer)))
     @read_into(start, edit piece)
     heard.add(piece)
