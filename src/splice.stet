@@ -285,7 +285,12 @@ pub fn Job.save(self, out: Path, core_count: Size) -> Timeline {
     if Draft.begin(out) is some(file) {
       workers = min(min(core_count, most_workers), @chapter.size / @block_size + 1)
       file.publish_after(() => {
-        cores.each(workers, _ => @work(out, (at, bytes) => file.write_at(at, bytes)))
+        cores.each(workers, _ => @work(out, (at, bytes) => {
+          claim if succeeds { Draft.write_at(at: at, bytes: bytes) returned _ }
+
+          file.write_at(at, bytes)
+        }))
+
         timeline = @final_check()
       })
     } else {

@@ -39,6 +39,11 @@ test "several workers with small blocks save what one does with a single block" 
   pieced = job_for(chapter, spans, 7 + rng.below(200)).save("pieced", 4)
   expect pieced.parts == whole.parts
   expect io.read("pieced") == io.read("whole")
+
+  // An output that's a link is written from start to end, and not by offsets.
+  file_details.make_symlink("linked", "link")
+  expect job_for(chapter, spans, 7 + rng.below(200)).save("link", 4).parts == whole.parts
+  expect io.read("linked") == io.read("whole")
 }
 
 test "whatever order the workers run in, a save that succeeds is right" {
