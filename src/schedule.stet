@@ -60,10 +60,15 @@ pub fn Schedule.new(marks: Frozen<Marks>, tuning: Tuning, block_size: Size) -> S
 
 // Returns none if there's nothing to do until another task has made progress.
 pub fn Schedule.next_task(edit self) -> Task? {
-  // The blocks follow each other with no gap or overlap, and no worker stops while any is left.
+  // The blocks are made from the table's rows, and follow each other with no gap or overlap. No
+  // worker stops while any is left.
   claim match result {
     some(:write(block)) => {
-      block.span.start == old @backlog.handed_out and block.span.end == @backlog.handed_out
+      block.span.start == old @backlog.handed_out
+        and block.span.end == @backlog.handed_out
+        and every stretch in block.stretches {
+          any row in @backlog.timeline.parts { backlog.is_row(stretch, row) }
+        }
     }
     else => @backlog.handed_out == old @backlog.handed_out
   }
