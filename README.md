@@ -36,14 +36,28 @@ A ten-hour book at 44.1 kHz with 2,000 retakes (3 GB, from bench/make_book.py) t
 No recording is held in memory. Memory grows slowly with the number of retakes and the length of the longest, and with `--reach` and `--fade`. An output that's a link or a device is written by one core.
 
 ## What's proved
-- The SIMD code that applies gains, crossfades, and loops and mixes the room sound (src/kernels.stet) gives exactly the samples that its plain version does (src/plain.stet).
-- The cuts that are chosen for a mark are within reach of it and inside the chapter. That they come after the previous mark's is checked for every retake, as it's added to the table.
-- Marks that overlap or run past the chapter are refused, and none is dropped. Valid marks are accepted if they're in order. Accepting them in another order is only tested, as is turning their times into samples.
-- The table's rows follow each other from 0 with no gap, in the old chapter and the new, and a copied part keeps its length.
-- The peak that's measured covers each block of a retake that's been read, and the gain that's chosen takes no sample within that peak past full scale. That all of the retake is read for this is only tested. Where two loud sounds add up in a fade, the sum stops at full scale.
+What's said of a recording's samples assumes that no other program changes it during the run. Each part below is proved for any input. Where work passes from one core to another, see the next section.
+
+- **Exact copies.** In each block of the finished chapter, the part that a `chapter` row covers is the original's own samples, from where the row says. A retake's part is what was mixed for that stretch of it.
+- **The length and the places.** The table's rows follow each other from 0 with no gap, in the old chapter and the new, and never change once they're added. The blocks follow each other from 0 to the table's last `new_end`, and are made from its rows. A worker writes each block that it's given once, just as it was made and at its own offset. The proof stops at the call that writes to the file, and at the table before it's printed.
+- **Cuts.** Every mark gets one cut, which is within reach of it, inside the chapter and no sooner than the end of the previous mark's. The finished table has one `retake` row for each mark, in order, which names that mark's retake and removes exactly that cut.
+- **Overlaps.** Marks that overlap or run past the chapter are refused, and none is dropped. Valid marks are accepted if they're in order.
+- **Clipping.** The whole of a retake's file is measured, and its gain takes none of those samples past full scale. That gain is the one in the table, and is only applied to samples fresh from the retake. Where two loud sounds add up in a fade, or room sound is added, the sum stops at full scale.
+- **SIMD.** The code that applies gains, crossfades, and loops and mixes the room sound gives exactly the samples that its plain version does (src/plain.stet). The code that measures sound gives exactly the plain energy, frame powers and peak, however the sound is divided into pieces. The search for a cut finds the quietest stretch of the samples that it's given, with ties settled as NOTES.md says.
+- **Inputs.** Only the save changes a file, and it only starts once the system has said that the output is none of the inputs. A retake is checked for changes after each piece is mixed from it. The chapter and the room are checked after all the work and before the output is replaced, even if that's a link.
+
+## What's checked as it runs
+A proof can't follow a value from one core to another, so three hand-overs are tested on every run. Only a bug could fail one, and that stops the program before the output is replaced.
+- The chapter that a worker cuts is as long as the one that the marks were read for.
+- The plan that a worker hands in is for the next mark, and was cut with this run's reach from where the table ends.
+- Before the output is replaced, every mark is in the table and every block has been given to a worker.
+
+A changed input is noticed by its size, time and identity. So a change that keeps all three is missed.
 
 ## What's only tested
-- The saved file agrees with the printed table: its length matches, and each `chapter` row is copied exactly.
-- The audio is the same however it's divided among blocks and cores.
-- Each cut is the quietest that's allowed, levels match, and the pauses and fades are where they should be. The SIMD code that searches for cuts and measures levels is compared with plain versions. The built program is compared with a plain splicer in Python, sample for sample. All of the test audio is synthetic.
-- No input is overwritten, and a crash or a full disk leaves the old output or the new one.
+- Turning the marks' times into samples, accepting marks that aren't in order, and printing the table.
+- The saved file as a whole agrees with the printed table. That includes an output that's a link or a device, where the blocks are appended and not written by offset.
+- What's inside a retake's part: levels match, the pauses and fades are where they should be, and the audio is the same however it's divided among blocks and cores. The built program is compared with a plain splicer in Python, sample for sample. All of the test audio is synthetic.
+- The search for a cut is given the right stretch of the chapter, so each cut is the quietest that's allowed.
+- A run finishes, whatever order its workers go in.
+- A crash, a full disk or a signal leaves the old output or the new one, and a failure or a signal removes the draft.
