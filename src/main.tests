@@ -109,6 +109,16 @@ test "a retake that goes into a pause matches the reading around it" with scenar
   })
 }
 
+test "a retake that goes into a pause isn't matched to a breath or to hiss" with scenarios {
+  with_studio(() => {
+    pause = each(tone(400, 10) + tone(600, 300) + tone(400, 10), tone(1400, 100))
+    write_file("chapter.raw", pcm.encode(tone(1000, 4000) + pause + tone(1000, 4000)))
+    write_marks("1.2,2.2,a.raw\n")
+    expect run_command(command).stdout.lines()[2]
+      == "retake,1200,2200,1200,3100,0,0:00:01.200,0:00:01.200,6.02,a.raw"
+  })
+}
+
 test "a retake that would clip is left quieter, with a warning" with scenarios {
   with_studio(() => {
     write_file("takes/a.raw", pcm.encode(tone(2000, 2000) + [16_000] + tone(1999, 2000)))
