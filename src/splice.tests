@@ -68,6 +68,38 @@ test "a retake's loudest sample limits its gain, whichever block it's in" {
   expect timeline.parts[1].source is :retake(_, matched) and matched.gain == 32_767 * 4096 / 16_000
 }
 
+// Returns what stands in the finished chapter for `old_sound`, which is between two sentences.
+fn replaced(old_sound: [i16], retake: [i16], reading: i16) -> List<i16> {
+  _ = recorded("0", retake)
+  lead = tone(1000, reading) + tone(200, 12)
+  marked = Span { start: 1100, end: 1300 + old_sound.size }
+  row = job_for(lead + old_sound + lead.reversed(), [marked], 1 << 12).save("out", 1).parts[1]
+  pcm.decode(io.read("out"))[row.after.start..row.after.end]
+}
+
+fn between(edit rng: random.Rng, low: Int, high: Int) -> i16 {
+  i16(low + rng.below(high - low + 1))
+}
+
+fn peaks_near(samples: [i16], amplitude: Int) -> Bool {
+  samples.max() is some(peak) and (peak - amplitude).abs() * 50 <= amplitude
+}
+
+test "whatever faint sound a spoken retake replaces, it's as loud as the reading" (seed: u16) {
+  var rng = random.new(seed)
+  reading = between(edit rng, 2000, 12_000)
+  faint = tone(10 * rng.below(200), between(edit rng, 12, reading / 8))
+  retake = tone(600, between(edit rng, reading / 2, reading * 2))
+  expect peaks_near(replaced(faint, retake, reading), reading)
+}
+
+test "a whispered retake is as quiet as the whisper that it replaces" (seed: u16) {
+  var rng = random.new(seed)
+  whisper = between(edit rng, 200, 1000)
+  retake = tone(600, between(edit rng, whisper / 3, whisper * 3))
+  expect peaks_near(replaced(tone(500 + 10 * rng.below(100), whisper), retake, 8000), whisper)
+}
+
 test "of several bad retakes, the earliest is reported, and nothing is left behind" {
   _ = recorded("0", tone(100, 2000))
   _ = recorded("1", tone(5000, 0))
