@@ -21,6 +21,7 @@
 - Speech is any 10 ms frame that's more than 10 dB above the room and less than 40 dB below the loudest frame. So a click or a loud breath in a retake counts as speech, and is kept.
 - A level is the mean power of the speech, leaving out frames that are more than 10 dB below its average.
 - If less than half a second of speech is removed, the retake matches the reading from 5 s before the cut to 5 s after. If there's no speech there either, it keeps its own level.
+- A removed sound that's more than 10 dB below both the retake and that reading is taken for a breath or hiss, and counts as silence.
 - A gain is from -72 dB to +24 dB, and stops short of clipping. If that leaves a retake more than 5% too quiet, there's a warning, and the run still succeeds.
 - The retake's first word comes as long after the cut as the old one did, and likewise at its end, to within a frame. Each of those pauses is at least a fade long. If only silence is removed, it's split evenly around the retake.
 - Of a retake's own pauses, only 100 ms and a fade are kept beside its speech. The rest is replaced with room sound, and a pause inside the retake keeps its length.

@@ -33,6 +33,8 @@ pub fn Speech.pauses(self, size: Size) -> List<Span> {
   pauses + [Span { start, end: size }]
 }
 
+pub fn is_faint_beside(sound: Power, level: Power) -> Bool { sound * ratio_below_average < level }
+
 fn mean(powers: [Power]) -> Power {
   require powers.size > 0
 
@@ -57,7 +59,7 @@ pub fn find(heard: Meter, room: Power) -> Speech? {
 
   if runs.is_empty() { return none }
   average = mean(spoken)
-  spoken.retain(frame_power => frame_power * ratio_below_average >= average)
+  spoken.retain(frame_power => not is_faint_beside(frame_power, average))
   unspoken.sort()
   background = if unspoken.is_empty() { 0 } else { unspoken[unspoken.size / 2] }
   Speech { runs, level: mean(spoken), background }

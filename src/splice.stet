@@ -23,7 +23,7 @@ import ./schedule { Schedule, Task, Work, progress }
 import ./speech { Speech }
 import ./timeline { Timeline }
 
-// How far to listen on each side of a cut, if the sentence itself is too short to measure.
+// How far to listen on each side of a cut, for the level of the reading.
 const context_seconds = 5
 
 // The system lets one core write to a file at a time, and this many keep that one busy.
@@ -49,6 +49,22 @@ fn Job.speech_in_chapter(self, span: Span, edit buffer: [u8]) -> Speech? {
   speech.find(@chapter.measure(span, @tuning.frame_size(), edit buffer), @room.power)
 }
 
+fn Job.level_around(self, cut: Span, edit buffer: [u8]) -> Power? {
+  context = context_seconds * @tuning.rate
+  around = Span { start: max(cut.start - context, 0), end: min(cut.end + context, @chapter.size) }
+  @speech_in_chapter(around, edit buffer)?.level
+}
+
+// Returns what was said in `cut`. A sound that's faint beside both the retake and the reading is a
+// breath or hiss. A whisper is faint beside the reading too, but not beside its own retake.
+fn Job.sentence_in(self, cut: Span, retake_level: Power, edit buffer: [u8]) -> Speech? {
+  sound = try @speech_in_chapter(cut, edit buffer)
+  is_pause = speech.is_faint_beside(sound.level, retake_level)
+    and @level_around(cut, edit buffer) is some(reading)
+    and speech.is_faint_beside(sound.level, reading)
+  if is_pause { none } else { sound }
+}
+
 // Returns the level of the speech that's removed or, if there's under half a second of that, of the
 // reading around it.
 fn Job.target_level(self, cut: Span, removed: Speech?, edit buffer: [u8]) -> Power? {
@@ -56,9 +72,7 @@ fn Job.target_level(self, cut: Span, removed: Speech?, edit buffer: [u8]) -> Pow
     return sentence.level
   }
 
-  context = context_seconds * @tuning.rate
-  around = Span { start: max(cut.start - context, 0), end: min(cut.end + context, @chapter.size) }
-  @speech_in_chapter(around, edit buffer)?.level
+  @level_around(cut, edit buffer)
 }
 
 // Returns the two ends of the patch for `cut`. A fade is shortened if the chapter runs out.
@@ -88,7 +102,7 @@ fn Job.plan(self, take cutter: Cutter, edit buffer: [u8]) -> Plan {
   retake = Recording.open(@retake_path(chosen.request.mark))
   heard = retake.measure(retake.whole(), @tuning.frame_size(), edit buffer)
   spoken = speech.find(heard, @room.power) else fail retake.refusal(:no_speech)
-  removed = @speech_in_chapter(cut, edit buffer)
+  removed = @sentence_in(cut, spoken.level, edit buffer)
   matched = level.matching(heard.peak, spoken.level, @target_level(cut, removed, edit buffer))
   top_up = @room.top_up(spoken.background, matched.gain)
   (opening, closing) = @edges(cut, removed)

@@ -53,8 +53,11 @@ def cut_near(chapter, mark, earliest, latest, reach, fade):
 def make_patch(chapter, start, end, retake, room, fade):
     words, own, background = listen(retake, room)
     old_words, target, _ = listen(chapter[start:end], room)
+    reading = listen(chapter[max(start - 5 * RATE, 0):end + 5 * RATE], room)[1]
+    if old_words and reading and target * 10 < min(own, reading):
+        old_words = []
     if len(old_words) < RATE / 2:
-        target = listen(chapter[max(start - 5 * RATE, 0):end + 5 * RATE], room)[1] or own
+        target = reading or own
     safe = 32767 * 4096 // max(abs(sample) for sample in retake)
     gain = max(min(math.isqrt(target * 4096**2 // own), safe, 65535), 1)
 
