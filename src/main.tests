@@ -130,6 +130,15 @@ test "a retake that would clip is left quieter, with a warning" with scenarios {
   })
 }
 
+test "a retake that was recorded 18 dB too low keeps its soft words" with scenarios {
+  with_studio(() => {
+    words = tone(300, 30) + tone(500, 1000) + tone(300, 30)
+    write_file("takes/a.raw", pcm.encode(tone(500, 1) + words + tone(500, 1)))
+    expect run_command(command).exit_code == 0
+    expect finished()[1400..2500] == words.map(sample => sample * 8)
+  })
+}
+
 test "a gated retake leaves no dead silence in the chapter" with scenarios {
   with_studio(() => {
     write_file("takes/a.raw", pcm.encode(tone(700, 0) + tone(900, 2000) + tone(700, 0)))
