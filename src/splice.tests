@@ -100,6 +100,30 @@ test "a whispered retake is as quiet as the whisper that it replaces" (seed: u16
   expect peaks_near(replaced(tone(500 + 10 * rng.below(100), whisper), retake, 8000), whisper)
 }
 
+fn is_audible(sample: i16) -> Bool { Int(sample).abs() > 50 }
+
+test "at whatever level a retake was recorded, its words are kept and its lead-in isn't" (
+  seed: u16,
+) {
+  var rng = random.new(seed), words = tone(300, 4000)
+  for _ in 0..rng.below(4) {
+    (word, gap) = (tone(10 + 10 * rng.below(40), between(edit rng, 100, 400)), 10 * rng.below(40))
+    words = (words + tone(gap, 12) + word).reversed()
+  }
+
+  divisor = between(edit rng, 1, 12)
+  retake = (tone(700, 12) + words + tone(700, 12)).map(sample => sample / divisor)
+  heard = replaced(tone(600, 4000), retake, 4000)
+  expect heard.map(is_audible) == (tone(100, 12) + words + tone(100, 12)).map(is_audible)
+}
+
+test "a quiet retake's hiss isn't taken for words, however much gain it's given" (seed: u16) {
+  var rng = random.new(seed)
+  hiss = tone(700, between(edit rng, 0, 37))
+  retake = hiss + tone(300, between(edit rng, 250, 4000)) + hiss
+  expect replaced(tone(600, 4000), retake, 4000).size == 100 + 300 + 100
+}
+
 test "of several bad retakes, the earliest is reported, and nothing is left behind" {
   _ = recorded("0", tone(100, 2000))
   _ = recorded("1", tone(5000, 0))
