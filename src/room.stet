@@ -59,6 +59,17 @@ pub fn Room.play(self, position: Size, edit sound: [u8]) {
   }
 }
 
+// Returns what a retake's words have to stand out from. The room is that much fainter beside a
+// retake that's turned up by `gain`, but the retake's own `background` is turned up with it.
+pub fn Room.floor_for(self, background: Power, gain: Gain) -> Power {
+  require gain > 0
+
+  before_gain = (@power << (2 * gain_bits)) / (Int(gain) * Int(gain))
+
+  // The background is a median, which for a rumble is well below the mean.
+  min(@power, max(before_gain, 2 * background))
+}
+
 // Returns how much room sound brings a retake's `background`, once it's been given `gain`, up to
 // the studio's. Without that, a cleaner or gated retake leaves a hole beside each word.
 pub fn Room.top_up(self, background: Power, gain: Gain) -> Weight {

@@ -104,9 +104,13 @@ fn Job.plan(self, take cutter: Cutter, edit buffer: [u8]) -> Plan {
   spoken = speech.find(heard, @room.power) else fail retake.refusal(:no_speech)
   removed = @sentence_in(cut, spoken.level, edit buffer)
   matched = level.matching(heard.peak, spoken.level, @target_level(cut, removed, edit buffer))
-  top_up = @room.top_up(spoken.background, matched.gain)
+
+  // The gain may bring out words that were too soft to tell from the room.
+  words = speech.find(heard, @room.floor_for(spoken.background, matched.gain))
+    else panic("a lower floor finds no less speech")
+  top_up = @room.top_up(words.background, matched.gain)
   (opening, closing) = @edges(cut, removed)
-  leveled = Take { size: retake.size, speech: spoken, gain: matched.gain, top_up }
+  leveled = Take { size: retake.size, speech: words, gain: matched.gain, top_up }
   laid_out = Patch(leveled, cut, opening, closing, @tuning)
   Plan(chosen, retake, heard, matched, laid_out)
 }

@@ -30,10 +30,10 @@ def energy(samples):
     return sum(sample * sample for sample in samples)
 
 
-def listen(samples, room):
+def listen(samples, floor):
     """Returns the positions of the samples that are speech, their level and the background's."""
     powers = [energy(samples[at:at + FRAME]) // FRAME for at in range(0, len(samples), FRAME)]
-    gate = max([energy(room) // len(room) * 10] + [power // 10000 for power in powers])
+    gate = max([floor * 10] + [power // 10000 for power in powers])
     spoken = [power for power in powers if power > gate]
     if not spoken:
         return [], None, None
@@ -51,15 +51,18 @@ def cut_near(chapter, mark, earliest, latest, reach, fade):
 
 
 def make_patch(chapter, start, end, retake, room, fade):
-    words, own, background = listen(retake, room)
-    old_words, target, _ = listen(chapter[start:end], room)
-    reading = listen(chapter[max(start - 5 * RATE, 0):end + 5 * RATE], room)[1]
+    room_power = energy(room) // len(room)
+    _, own, background = listen(retake, room_power)
+    old_words, target, _ = listen(chapter[start:end], room_power)
+    reading = listen(chapter[max(start - 5 * RATE, 0):end + 5 * RATE], room_power)[1]
     if old_words and reading and target * 10 < min(own, reading):
         old_words = []
     if len(old_words) < RATE / 2:
         target = reading or own
     safe = 32767 * 4096 // max(abs(sample) for sample in retake)
     gain = max(min(math.isqrt(target * 4096**2 // own), safe, 65535), 1)
+    floor = min(room_power, max(room_power * 4096**2 // gain**2, 2 * background))
+    words, _, background = listen(retake, floor)
 
     removed = end - start
     before = old_words[0] if old_words else removed // 2
@@ -73,7 +76,6 @@ def make_patch(chapter, start, end, retake, room, fade):
     loop += [blend(room[len(room) - seam + i], room[i], i, seam) for i in range(seam)]
     patch = [loop[(start + at) % len(loop)] for at in range(size)]
 
-    room_power = energy(room) // len(room)
     missing = room_power - background * gain**2 // 4096**2
     share = math.isqrt(missing * 16384**2 // room_power) if missing > 0 else 0
     voice = [to_sample(sample * gain, 4096) for sample in retake]
