@@ -139,6 +139,16 @@ test "a retake that was recorded 18 dB too low keeps its soft words" with scenar
   })
 }
 
+test "a clap in the mistake or in the retake doesn't change the gain" with scenarios {
+  with_studio(() => {
+    sentence = tone(1400, 10) + tone(800, 2000) + tone(100, 10)
+    (in_mistake, in_retake) = each((i16(30_000), i16(10)), (10, 30_000))
+    write_file("chapter.raw", pcm.encode(sentence + tone(50, in_mistake) + tone(900, 10)))
+    write_file("takes/a.raw", pcm.encode(sentence + tone(50, in_retake)))
+    expect run_command(command).stdout.lines()[2].split(',').get(8) == "0.00"
+  })
+}
+
 test "a gated retake leaves no dead silence in the chapter" with scenarios {
   with_studio(() => {
     write_file("takes/a.raw", pcm.encode(tone(700, 0) + tone(900, 2000) + tone(700, 0)))
