@@ -1,3 +1,4 @@
+import random
 import ./sounds { speech_in, tone }
 
 test "runs of speech are found, to the frame" {
@@ -25,4 +26,28 @@ test "a loud retake's own background isn't speech" {
 test "pauses and breaths don't lower the level" {
   samples = tone(500, 10) + tone(100, 100) + tone(100, 1000)
   expect speech_in(samples, 10, 100)?.level == 1_000_000
+}
+
+test "wherever a click is, it changes neither the level nor which words are found" (seed: u16) {
+  var rng = random.new(seed), frames = List.filled(20, i16(2000))
+  for _ in 0..30 + rng.below(100) { frames.push(i16(40 + rng.below(1960))) }
+  frames.grow_by(10 + rng.below(100), 10)
+  rng.shuffle(edit frames)
+
+  var clicked = copy frames
+  for _ in 0..=rng.below(10) {
+    clicked[clicked.find(10) else panic("there are ten pauses")] = i16(7000 + rng.below(25_000))
+  }
+
+  [clean, spoiled] = [frames, clicked].filter_map(amplitudes => {
+    speech_in(amplitudes.flat_map(amplitude => tone(10, amplitude)), 10, 100)
+  }) else panic("both have speech")
+
+  expect spoiled.level == clean.level
+  for word in clean.runs { expect spoiled.runs.any(run => word.within(run) == word) }
+}
+
+test "a short word isn't taken for a click" {
+  (word, breath) = each((30, 400), (110, 3000))
+  expect speech_in(tone(breath, 100) + tone(word, 9000), 10, 100)?.level == 9000 * 9000
 }
