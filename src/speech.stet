@@ -3,13 +3,19 @@
 import ./audio { Span }
 import ./meter { Meter, Power }
 
-// Speech is more than 10 dB above the room, and less than 40 dB below the loudest frame. The second
-// test finds the pauses of a retake that was recorded with more background than the room has.
+// Speech is more than 10 dB above the room, and less than 40 dB below the voice's loudest frame.
+// The second test finds the pauses of a retake that has more background than the room has.
 const ratio_above_room = 10
 const ratio_below_loudest = 10_000
 
 // Frames that are more than 10 dB below the average, such as breaths, don't count toward a level.
 const ratio_below_average = 10
+
+// In half a second of sound or more, a frame that's over 10 dB above all but the loudest 100 ms is
+// a click or a clap. With less sound than that, it could be a short word.
+const ratio_of_click = 10
+const most_click_frames = 10
+const fewest_frames_to_find_clicks = 50
 
 pub data Speech {
   runs: List<Span>,  // The unbroken stretches of speech, in order.
@@ -41,10 +47,20 @@ fn mean(powers: [Power]) -> Power {
   powers.sum(each_power => Int(each_power)) / powers.size
 }
 
+// Returns the loudest of the frames that isn't a click, or none if there are no frames.
+fn loudest_voice(take sounds: List<Power>) -> Power? {
+  if sounds.size < fewest_frames_to_find_clicks { return sounds.max() }
+  sounds.sort_by_int(frame_power => -frame_power)
+  sustained = sounds[most_click_frames]
+  sounds.first_where(frame_power => frame_power <= sustained * ratio_of_click)
+}
+
 // Returns none if the sound is all pause. `room` is the power of the studio's background.
 pub fn find(heard: Meter, room: Power) -> Speech? {
   powers = heard.powers()
-  gate = max(room * ratio_above_room, (try powers.max()) / ratio_below_loudest)
+  above_room = room * ratio_above_room
+  loudest = try loudest_voice(powers.filter(frame_power => frame_power > above_room))
+  gate = max(above_room, loudest / ratio_below_loudest)
   var runs = List<Span>(), spoken = List<Power>(), unspoken = List<Power>()
   for index, frame_power in powers {
     if frame_power <= gate {
@@ -52,12 +68,11 @@ pub fn find(heard: Meter, room: Power) -> Speech? {
       continue
     }
 
-    spoken.push(frame_power)
+    if frame_power <= loudest { spoken.push(frame_power) }
     start = index * heard.frame_size
     add_joined(edit runs, Span { start, end: min(start + heard.frame_size, heard.size) })
   }
 
-  if runs.is_empty() { return none }
   average = mean(spoken)
   spoken.retain(frame_power => not is_faint_beside(frame_power, average))
   unspoken.sort()

@@ -33,8 +33,11 @@ def energy(samples):
 def listen(samples, floor):
     """Returns the positions of the samples that are speech, their level and the background's."""
     powers = [energy(samples[at:at + FRAME]) // FRAME for at in range(0, len(samples), FRAME)]
-    gate = max([floor * 10] + [power // 10000 for power in powers])
-    spoken = [power for power in powers if power > gate]
+    voice = sorted(power for power in powers if power > floor * 10)
+    if len(voice) >= 50:
+        voice = [power for power in voice if power <= voice[-11] * 10]
+    gate = max([floor * 10] + [power // 10000 for power in voice])
+    spoken = [power for power in voice if power > gate]
     if not spoken:
         return [], None, None
     counted = [power for power in spoken if power * 10 >= sum(spoken) // len(spoken)]
