@@ -149,6 +149,16 @@ test "a clap in the mistake or in the retake doesn't change the gain" with scena
   })
 }
 
+test "a knock in the room recording costs a retake none of its words" with scenarios {
+  with_studio(() => {
+    words = tone(300, 1000) + tone(800, 8000) + tone(300, 1000)
+    write_file("takes/a.raw", pcm.encode(tone(500, 12) + words + tone(500, 12)))
+    write_file("room.raw", pcm.encode(tone(500, 12) + tone(20, 8000) + tone(3000, 12)))
+    expect run_command(command).exit_code == 0
+    expect finished()[1400..2800] == words
+  })
+}
+
 test "a gated retake leaves no dead silence in the chapter" with scenarios {
   with_studio(() => {
     write_file("takes/a.raw", pcm.encode(tone(700, 0) + tone(900, 2000) + tone(700, 0)))
