@@ -1,7 +1,8 @@
+import random
 import system { FakeDisk }
 import ./plain_patch
 import ./recording { BadRecording }
-import ./sounds { recorded }
+import ./sounds { recorded, tone }
 
 with Fs, Disk, FileInfo, FileControl = FakeDisk.new()
 
@@ -24,4 +25,14 @@ test "the room plays the plain loop" (samples: List<i16>, fade: u8, position: u1
   looped = plain_patch.room_loop(samples + [1], fade % 8)
   expect played(samples + [1], fade % 8, position, size)
     == List.filled_by(size, at => looped[(at + position) % looped.size])
+}
+
+test "wherever a noise is in the recording, the room's power is that of the rest" (seed: u16) {
+  var rng = random.new(seed)
+  hiss = 10 + rng.below(100)
+  var samples = tone(1000 + rng.below(1000), i16(hiss))
+  noise = tone(rng.below(200), i16(2000 + rng.below(30_000)))
+  at = rng.below(samples.size - noise.size + 1)
+  samples[at..at + noise.size].copy_from(noise)
+  expect Room.of(recorded("room", samples), 10).power == hiss * hiss
 }
