@@ -18,6 +18,7 @@
 - A mark's time is rounded to the nearest sample, and `--reach` and `--fade` are rounded down.
 - A mark has to end after it starts. Marks may touch, and a cut may pass the point where they do, so that they can share one.
 - A cut goes where there's the least energy within a fade plus 10 ms on each side. Ties go to the point nearest the mark, and then to the earlier one. No cut passes the middle of a marked stretch.
+- The room's level is its mean power, leaving out frames that are over 10 dB above three quarters of the others. Such a noise is still played wherever that stretch of the room is used.
 - Speech is any 10 ms frame that's more than 10 dB above the room and less than 40 dB below the loudest frame that isn't a click. So a click or a loud breath in a retake counts as speech, and is kept.
 - A retake that's turned up also keeps what its gain brings to 10 dB above the room, if that's 13 dB above its own background. That's the median of its pauses, so a very quiet retake needs to have more pause in it than soft words.
 - A level is the mean power of the speech, leaving out clicks, and then frames that are more than 10 dB below its average. In half a second of sound or more, a click is any frame that's over 10 dB above all but the loudest 100 ms.

@@ -73,7 +73,7 @@ fn load_job(options: Options) -> Job {
 
   chapter = Recording.open(options.chapter.path())
   listed = marks.parse(io.read_text(options.marks.path()), rate, chapter.size)
-  room = Room.of(Recording.open(options.room.path()), tuning.fade)
+  room = Room.of(Recording.open(options.room.path()), tuning)
   Job {
     chapter,
     marks: Frozen.of(listed),

@@ -27,7 +27,8 @@ const voice: i16 = 5000
 fn flat(size: Size, value: i16) -> List<i16> { List.filled(size, value) }
 
 fn patched(samples: [i16], pauses: (Size, Size), fade: Size, tops_up: Bool = false) -> List<i16> {
-  room = Room.of(recorded("room", [studio]), fade)
+  tuning = Tuning { rate: 100, reach: 0, fade }
+  room = Room.of(recorded("room", [studio]), tuning)
   spoken = speech_in(samples, 1, room.power) else panic("there's speech")
   top_up = if tops_up { room.top_up(spoken.background, unity_gain) } else { 0 }
   planned = Patch(
@@ -35,7 +36,7 @@ fn patched(samples: [i16], pauses: (Size, Size), fade: Size, tops_up: Bool = fal
     Span { start: 0, end: fade },
     Edge { pause: pauses.0, fade },
     Edge { pause: pauses.1, fade },
-    Tuning { rate: 100, reach: 0, fade },
+    tuning,
   )
 
   (reading, retake) = (recorded("chapter", flat(fade, chapter)), recorded("retake", samples))
@@ -105,7 +106,7 @@ test "a patch is the same as the plain one, wherever its windows end" (seed: u32
 
   planned = Patch(leveled, cut, opening, closing, tuning)
   (reading_file, retake) = (recorded("chapter", reading), recorded("retake", samples))
-  room = Room.of(recorded("room", background), tuning.fade, longest_held: rng.below(300))
+  room = Room.of(recorded("room", background), tuning, longest_held: rng.below(300))
   fader = Fader(tuning.fade)
   mixer = Mixer { patch: planned, chapter: reading_file, retake, room, fader }
   expect mixer.render_all(1 + any_size(edit rng, 300))

@@ -1,11 +1,12 @@
 // The studio's background sound, which can fill a pause of any length.
 
-import ./audio { Gain, Weight, gain_bits, weight_bits }
+import ./audio { Gain, Span, Tuning, Weight, gain_bits, weight_bits }
 import ./fades { Fader }
 import ./kernels
 import ./meter { Power }
 import ./pcm { sample_bytes }
 import ./recording { Recording }
+import ./speech
 
 // A loop that's no longer than this is kept in memory, since it would take too many small reads.
 const short_loop = 1 << 15
@@ -20,11 +21,20 @@ pub type Room {
   ending: List<u8>,
 } where unaltered + pcm.count(ending) > 0
 
+// Only whole frames count, since a short one would seem quieter than it is.
+fn steady_power(file: Recording, frame_size: Size) -> Power {
+  require 0 < frame_size <= file.size
+
+  var buffer = pcm.silence(min(file.size, short_loop))
+  frames = Span { start: 0, end: file.size - file.size % frame_size }
+  speech.steady_power(file.measure(frames, frame_size, edit buffer).powers())
+}
+
 // Crossfades the recording's end into its start, so that it repeats without a click.
-pub fn Room.of(take file: Recording, fade: Size, longest_held: Size = short_loop) -> Room {
+pub fn Room.of(take file: Recording, tuning: Tuning, longest_held: Size = short_loop) -> Room {
   if file.size == 0 { fail file.refusal(:empty) }
 
-  seam = min(fade, file.size / 2)
+  seam = min(tuning.fade, file.size / 2)
   size = file.size - seam
   held = if size <= longest_held { size } else { seam }
   var opening = pcm.silence(seam), ending = pcm.silence(held)
@@ -32,8 +42,7 @@ pub fn Room.of(take file: Recording, fade: Size, longest_held: Size = short_loop
   file.read_into(file.size - held, edit ending)
   Fader(0).apply(edit pcm.part(edit ending, held - seam, held), :leaves, opening, 0, seam)
 
-  var buffer = pcm.silence(min(file.size, short_loop))
-  power = file.measure(file.whole(), file.size, edit buffer).powers()[0]
+  power = steady_power(file, min(tuning.frame_size(), file.size))
   Room { power, file, seam, unaltered: size - held, ending }
 }
 

@@ -6,9 +6,12 @@ import ./sounds { recorded, tone }
 
 with Fs, Disk, FileInfo, FileControl = FakeDisk.new()
 
+fn tuning_with(fade: Size) -> Tuning { Tuning { rate: 1000, reach: 0, fade } }
+
 fn played(samples: [i16], fade: Size, position: Size, size: Size) -> List<i16> {
   var sound = pcm.silence(size)
-  Room.of(recorded("room", samples), fade, longest_held: each(0, 1000)).play(position, edit sound)
+  room = Room.of(recorded("room", samples), tuning_with(fade), longest_held: each(0, 1000))
+  room.play(position, edit sound)
   pcm.decode(sound)
 }
 
@@ -34,5 +37,5 @@ test "wherever a noise is in the recording, the room's power is that of the rest
   noise = tone(rng.below(200), i16(2000 + rng.below(30_000)))
   at = rng.below(samples.size - noise.size + 1)
   samples[at..at + noise.size].copy_from(noise)
-  expect Room.of(recorded("room", samples), 10).power == hiss * hiss
+  expect Room.of(recorded("room", samples), tuning_with(10)).power == hiss * hiss
 }

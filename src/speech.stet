@@ -47,6 +47,14 @@ fn mean(powers: [Power]) -> Power {
   powers.sum(each_power => Int(each_power)) / powers.size
 }
 
+// Returns the power of a background, without any knock or voice that stands out from most of it.
+pub fn steady_power(powers: [Power]) -> Power {
+  require powers.size > 0
+
+  usual = powers.sorted()[powers.size * 3 / 4]
+  mean(powers.filter(frame_power => frame_power <= usual * ratio_above_room))
+}
+
 // Returns the loudest of the frames that isn't a click, or none if there are no frames.
 fn loudest_voice(take sounds: List<Power>) -> Power? {
   if sounds.size < fewest_frames_to_find_clicks { return sounds.max() }

@@ -14,7 +14,7 @@ fn job_for(chapter: [i16], spans: [Span], block_size: Size) -> Job {
     chapter: recorded("chapter", chapter),
     marks: Frozen.of(Marks(listed, chapter.size)),
     retake_folder: ".",
-    room: Room.of(recorded("room", tone(77, 12)), tuning.fade, longest_held: 0),
+    room: Room.of(recorded("room", tone(77, 12)), tuning, longest_held: 0),
     tuning,
     fader: Fader(tuning.fade),
     block_size,

@@ -30,6 +30,14 @@ def energy(samples):
     return sum(sample * sample for sample in samples)
 
 
+def steady_power(room):
+    frame = min(FRAME, len(room))
+    powers = [energy(room[at:at + frame]) // frame for at in range(0, len(room) - frame + 1, frame)]
+    usual = sorted(powers)[len(powers) * 3 // 4]
+    steady = [power for power in powers if power <= usual * 10]
+    return sum(steady) // len(steady)
+
+
 def listen(samples, floor):
     """Returns the positions of the samples that are speech, their level and the background's."""
     powers = [energy(samples[at:at + FRAME]) // FRAME for at in range(0, len(samples), FRAME)]
@@ -54,7 +62,7 @@ def cut_near(chapter, mark, earliest, latest, reach, fade):
 
 
 def make_patch(chapter, start, end, retake, room, fade):
-    room_power = energy(room) // len(room)
+    room_power = steady_power(room)
     _, own, background = listen(retake, room_power)
     old_words, target, _ = listen(chapter[start:end], room_power)
     reading = listen(chapter[max(start - 5 * RATE, 0):end + 5 * RATE], room_power)[1]
