@@ -144,6 +144,13 @@ test "a chapter or a room that changes during the run fails it" {
   expect io.list_names(".") == names
 }
 
+test "a chapter that an editor saves during the run fails it" {
+  _ = recorded("0", tone(100, 2000))
+  job = job_for(tone(1000, 5000), evenly_spaced(1), 64)
+  io.save("chapter", pcm.encode(tone(1000, 2500)))
+  expect job.save("out", 4) fails io.Error { reason: :changed, .. }
+}
+
 test "a retake that changes after it's measured isn't used" {
   measured = recorded("0", tone(100, 2000))
   expect Recording.reopen("0", measured.stat).size == 100
