@@ -29,6 +29,6 @@
 - Of a retake's own pauses, only 100 ms and a fade are kept beside its speech. The rest is replaced with room sound, and a pause inside the retake keeps its length.
 - If a retake's background is quieter than the room, room sound is added to what's kept of its pauses. A louder background isn't reduced.
 - Fades are equal-power, and are shortened where there are too few samples for them. The room recording repeats, with a fade at its seam.
-- If another program changes the chapter or the room recording during a run, or a retake while it's in use, the run fails and saves nothing.
+- If another program changes the chapter or the room recording during a run, or a retake while it's in use, the run fails and saves nothing. Replacing, moving or removing the file counts, and so does changing its permissions.
 - If several retakes can't be used, the earliest in the chapter is the one that's reported.
 - These are refused: a retake with no speech, an empty room recording, a WAV file, a file with an odd number of bytes, and a retake that's outside its folder. Recordings and the output have to be files, and not pipes.

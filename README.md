@@ -52,7 +52,7 @@ A proof can't follow a value from one core to another, so three hand-overs are t
 - The plan that a worker hands in is for the next mark, and was cut with this run's reach from where the table ends.
 - Before the output is replaced, every mark is in the table and every block has been given to a worker.
 
-A changed input is noticed by its size, time and identity. So a change that keeps all three is missed.
+A changed input is noticed by its size, its identity, and the times that the system keeps of its last change. So one that moves none of those is missed, as on a disk with a coarse clock, or through a memory mapping.
 
 ## What's only tested
 - Turning the marks' times into samples, accepting marks that aren't in order, and printing the table.

@@ -1,19 +1,46 @@
 // An audio file that's read a stretch at a time, so that a long chapter is never all in memory.
 
+import file_details
 import io
+import system { FileKind, FileTime }
+import unix
 import ./audio { Span }
 import ./meter { Meter }
 import ./pcm { sample_bytes }
 import ./plain
 
-// `stat` is how the file was when it was opened.
-pub type Recording { file: io.File, pub readonly stat: io.Stat, pub readonly size: Size }
-  claim @size == @stat.size / 2
+// What shows that a file has changed. An io.Stat lacks `changed`, which no program can put back,
+// and which also moves when another file takes this one's name.
+pub data Stamp {
+  kind: FileKind,
+  size: Int,
+  modified: FileTime,
+  changed: FileTime,
+  device: Int,
+  inode: Int,
+}
+
+fn stamp_now(file: io.File) -> Stamp {
+  claim if succeeds {
+    any file_details.metadata_of(_) returned now {
+      (result.size, result.modified, result.changed) == (now.size, now.modified, now.changed)
+        and (result.kind, result.device, result.inode) == (now.kind, now.device, now.inode)
+    }
+  }
+
+  details = file_details.metadata_of(file)
+  unix.Metadata { kind, size, modified, changed, device, inode, .. } = details
+  Stamp { kind, size, modified, changed, device, inode }
+}
+
+// `stamp` is how the file was when it was opened.
+pub type Recording { file: io.File, pub readonly stamp: Stamp, pub readonly size: Size }
+  claim @size == @stamp.size / 2
 
 // Whether the file's size and every read of it so far agree with `contents`. Claims about what's
 // read are under this condition, since no proof can know that other programs leave a file alone.
 pub spec fn Recording.holds(self, contents: [u8]) -> Bool {
-  contents.size == @stat.size and io.holds(@file.name, contents)
+  contents.size == @stamp.size and io.holds(@file.name, contents)
 }
 
 pub table Flaw | message: LogLine {
@@ -31,20 +58,20 @@ BadRecording is Shown {
 
 pub fn Recording.open(path: Path) -> Recording {
   file = io.open(path)
-  stat = file.stat()
-  if stat.kind is not :file { fail file.error(:not_file) }
+  stamp = stamp_now(file)
+  if stamp.kind is not :file { fail file.error(:not_file) }
 
-  recording = Recording { file, stat, size: stat.size / sample_bytes }
+  recording = Recording { file, stamp, size: stamp.size / sample_bytes }
   if recording.has_wav_header() { fail recording.refusal(:has_header) }
-  if stat.size % sample_bytes != 0 { fail recording.refusal(:half_sample) }
+  if stamp.size % sample_bytes != 0 { fail recording.refusal(:half_sample) }
   recording
 }
 
 // Opens a file that `open` has accepted, and fails unless it's still as it was then.
-pub fn Recording.reopen(path: Path, stat: io.Stat) -> Recording {
-  claim if succeeds { result.stat == stat }
+pub fn Recording.reopen(path: Path, stamp: Stamp) -> Recording {
+  claim if succeeds { result.stamp == stamp }
 
-  recording = Recording { file: io.open(path), stat, size: stat.size / sample_bytes }
+  recording = Recording { file: io.open(path), stamp, size: stamp.size / sample_bytes }
   recording.check_unchanged()
   recording
 }
@@ -95,8 +122,8 @@ pub fn Recording.whole(self) -> Span { Span { start: 0, end: @size } }
 // Fails if another program has changed the file since it was opened. Call it after the last read.
 pub fn Recording.check_unchanged(self) {
   claim if succeeds {
-    any io.File.stat(file) returned now { file.name == @file.name and now == @stat }
+    any stamp_now(file) returned now { file.name == @file.name and now == @stamp }
   }
 
-  if @file.stat() != @stat { fail @file.error(:changed) }
+  if stamp_now(@file) != @stamp { fail @file.error(:changed) }
 }

@@ -17,7 +17,7 @@ import ./patch { Edge, Patch, Take }
 import ./pcm
 import ./plain
 import ./plan { Plan }
-import ./recording { Recording }
+import ./recording { Recording, Stamp }
 import ./room { Room }
 import ./schedule { Schedule, Task, Work, progress }
 import ./speech { Speech }
@@ -89,7 +89,7 @@ fn Job.plan(self, take cutter: Cutter, edit buffer: [u8]) -> Plan {
   claim never uses files except [files.read]
   claim if succeeds {
     any Recording.open(_) returned retake {
-      result.retake_stat == retake.stat and every contents: List<u8> {
+      result.retake_stamp == retake.stamp and every contents: List<u8> {
         if retake.holds(contents) { result.retake_samples == plain.samples(contents) }
       }
     }
@@ -115,9 +115,9 @@ fn Job.plan(self, take cutter: Cutter, edit buffer: [u8]) -> Plan {
   Plan(chosen, retake, heard, matched, laid_out)
 }
 
-// Whether the file that was opened as `stat` has been found unchanged.
-spec fn was_checked(stat: io.Stat) -> Bool {
-  any Recording.check_unchanged(checked) returned _ { checked.stat == stat }
+// Whether the file that was opened as `stamp` has been found unchanged.
+spec fn was_checked(stamp: Stamp) -> Bool {
+  any Recording.check_unchanged(checked) returned _ { checked.stamp == stamp }
 }
 
 // Fills `sound` with the stretch `window` of a plan's patch.
@@ -126,7 +126,7 @@ fn Job.render_patch(self, plan: Plan, window: Span, edit sound: [u8], edit scrat
   claim never uses files except [files.read]
   claim before kernels.apply_gain(given, gain) {
     any Recording.reopen(_, _) returned retake {
-      retake.stat == plan.retake_stat and gain == plan.level.gain and every contents: List<u8> {
+      retake.stamp == plan.retake_stamp and gain == plan.level.gain and every contents: List<u8> {
         if retake.holds(contents) and plain.samples(contents) == plan.retake_samples {
           plain.never_clips(plain.samples(given), gain)
         }
@@ -136,10 +136,10 @@ fn Job.render_patch(self, plan: Plan, window: Span, edit sound: [u8], edit scrat
 
   // The retake is checked for changes after its last read.
   claim if succeeds {
-    after Mixer.render(_, _, _, _) returned _ { was_checked(plan.retake_stat) }
+    after Mixer.render(_, _, _, _) returned _ { was_checked(plan.retake_stamp) }
   }
 
-  retake = Recording.reopen(@retake_path(plan.cut.request.mark), plan.retake_stat)
+  retake = Recording.reopen(@retake_path(plan.cut.request.mark), plan.retake_stamp)
   mixer = Mixer { patch: plan.patch, chapter: @chapter, retake, room: @room, fader: @fader }
   mixer.render(window, edit sound, edit scratch)
   retake.check_unchanged()
@@ -272,7 +272,9 @@ fn Job.work(self, out: Path, write: fn(Size, [u8]) fails io.Error) {
 
 // Returns the table, unless what has been written mustn't be saved. Call it after the last read.
 fn Job.final_check(self) -> Timeline {
-  claim if succeeds { was_checked(@chapter.stat) and was_checked(@room.file.stat) }
+  claim if succeeds {
+    was_checked(@chapter.stamp) and was_checked(@room.file.stamp)
+  }
 
   @chapter.check_unchanged()
   @room.file.check_unchanged()

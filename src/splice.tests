@@ -153,9 +153,9 @@ test "a chapter that an editor saves during the run fails it" {
 
 test "a retake that changes after it's measured isn't used" {
   measured = recorded("0", tone(100, 2000))
-  expect Recording.reopen("0", measured.stat).size == 100
+  expect Recording.reopen("0", measured.stamp).size == 100
   _ = recorded("0", tone(100, 30_000))
-  expect Recording.reopen("0", measured.stat) fails io.Error { reason: :changed, .. }
+  expect Recording.reopen("0", measured.stamp) fails io.Error { reason: :changed, .. }
 }
 
 type Change = rewritten | rewritten_with_old_time | saved_anew | moved_aside | removed
