@@ -224,6 +224,13 @@ test "a file that isn't raw 16-bit audio is refused" with scenarios {
   })
 }
 
+test "a folder that's given as a recording is called one" with scenarios {
+  with_studio(() => {
+    outcome = run_command(command.replace("room.raw", "takes"))
+    expect outcome.exit_code == 2 and outcome.stderr.contains("folder")
+  })
+}
+
 test "no input is overwritten" with scenarios {
   with_studio(() => {
     path = each("chapter.raw", "marks.csv", "room.raw", "takes/a.raw")

@@ -73,6 +73,8 @@ pub fn Timeline.replace_until(edit self, end: Size, size: Size, name: Str, level
 
 pub fn decibels(gain: Size) -> Text { (20.0 * (F64(gain) / F64(unity_gain)).log10()).to_fixed(2) }
 
+expect decibels(4095) == "0.00" and decibels(4093) == "-0.01"
+
 const header = "part,old_start,old_end,new_start,new_end,moved,old_time,new_time,gain_db,retake"
 
 // Passes the table to `write` in pieces of about `piece_bytes`, so that it's never all in memory.
