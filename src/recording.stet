@@ -59,6 +59,7 @@ BadRecording is Shown {
 pub fn Recording.open(path: Path) -> Recording {
   file = io.open(path)
   stamp = stamp_now(file)
+  if stamp.kind is :folder { fail file.error(:is_folder) }
   if stamp.kind is not :file { fail file.error(:not_file) }
 
   recording = Recording { file, stamp, size: stamp.size / sample_bytes }

@@ -71,7 +71,9 @@ pub fn Timeline.replace_until(edit self, end: Size, size: Size, name: Str, level
   (@old_size, @new_size) = (before.end, after.end)
 }
 
-pub fn decibels(gain: Size) -> Text { (20.0 * (F64(gain) / F64(unity_gain)).log10()).to_fixed(2) }
+pub fn decibels(gain: Size) -> Text {
+  (20.0 * (F64(gain) / F64(unity_gain)).log10()).round_to(2).to_fixed(2)
+}
 
 expect decibels(4095) == "0.00" and decibels(4093) == "-0.01"
 
