@@ -137,6 +137,11 @@ fn run(options: Options) -> Timeline {
     }
   }
 
+  // The reach that the cuts are held to is the one that the engineer gave.
+  claim before Job.save(job, _, _) {
+    job.tuning.reach == options.reach.micros() * options.rate / 1_000_000
+  }
+
   job = load_job(options)
   if would_overwrite_input(options, job) { fail BadOption.output_is_input }
   timeline = save_unless_stopped(job, options.out.path())
