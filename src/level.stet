@@ -21,6 +21,13 @@ pub fn matching(peak: u16, own: Power, target: Power?) -> Match {
 
   claim 1 <= result.gain <= result.wanted
 
+  // The retake is no louder than the target, and one more step would pass that, clip or not fit.
+  spec goal = (target else own) * 4096 * 4096
+  claim result.gain == 1 or own * result.gain * result.gain <= goal
+  claim own * (result.gain + 1) * (result.gain + 1) > goal
+    or peak * (result.gain + 1) > 32_767 * 4096
+    or result.gain == 65_535
+
   wanted = max((((target else own) << (2 * gain_bits)) / own).isqrt(), 1)
   loudest_safe = Int(i16.max_value()) * unity_gain / max(Int(peak), 1)
   Match { gain: Gain(min(wanted, min(loudest_safe, Int(Gain.max_value())))), wanted }
