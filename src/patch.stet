@@ -24,10 +24,35 @@ pub fn pauses_around(sentence: Speech?, size: Size) -> (Size, Size) {
   (spoken.extent().start, size - spoken.extent().end)
 }
 
+// Whether the runs are in order, and within `limits`.
+spec fn are_inside(runs: [Span], limits: Span) -> Bool {
+  (every run in runs { limits.start <= run.start and run.end <= limits.end })
+    and every i in 1..runs.size { runs[i - 1].end <= runs[i].start }
+}
+
+spec fn is_kept(run: Span, kept: [Span]) -> Bool {
+  any phrase in kept { phrase.start <= run.start and run.end <= phrase.end }
+}
+
 // Returns the stretches of a retake to keep: its speech, with a margin, as far as `limits` allow.
 fn phrases(runs: [Span], margin: Size, limits: Span) -> List<Span> {
+  // No word is left out.
+  claim if are_inside(runs, limits) {
+    every run in runs { is_kept(run, result) }
+  }
+
   var kept = List<Span>()
-  for run in runs {
+  for index, run in runs {
+    invariant if are_inside(runs, limits) {
+      every i in 0..index { is_kept(runs[i], kept) }
+    }
+
+    invariant if are_inside(runs, limits) and kept.last() is some(last) {
+      index > 0
+        and last.start <= runs[index - 1].start
+        and last.end == min(runs[index - 1].end + margin, limits.end)
+    }
+
     (start, end) = (max(run.start - margin, limits.start), min(run.end + margin, limits.end))
     speech.add_joined(edit kept, Span { start, end })
   }
