@@ -40,6 +40,10 @@ pub fn Draft.write_at(self, at: Size, bytes: [u8]) {
 
 // Calls `fill`, and then puts the draft in its place durably. After a failure, it's removed.
 pub fn Draft.publish_after<E>(self, fill: fn() fails E | io.Error) {
+  claim before Disk.publish(_, _, _) { io.File.sync returned _ }
+  claim if succeeds { Disk.publish returned :done }
+  claim if fails { Disk.unlink called or Disk.publish returned :done }
+
   {
     fill()
     @file.sync()
