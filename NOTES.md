@@ -4,6 +4,14 @@
 - **Which raw format?** SPEC.md doesn't say. All audio is taken to be mono, signed 16-bit and little-endian, at one rate, which the engineer has to give. A studio that records 24 bits has to convert first.
 - **What does a retake's level match?** It's taken to be the sentence that it replaces, so that a whispered line stays a whisper.
 - **Which pauses are filled?** Both those around a retake and the long ones inside it. Pauses in the rest of the chapter are copied as they are.
+- **May a cut jump over a word?** It takes the quietest point in reach, even past a word as short as "a". That word is then lost, or heard twice. The alternative is to stop at the pause nearest the mark. For now, use a smaller `--reach` there.
+- **Should a cough in the mistake count toward its level?** A loud noise that covers more than ten 10 ms frames does, since loudness can't tell it from a shouted word. A cough can make the retake 9 dB too loud. The alternative is to match the reading around the cut, or to warn when the two differ.
+- **Should faulty recordings be refused or repaired?** They're used as they are, with no warning:
+  - A DC offset counts as background, so a large one makes a retake's soft words pass for pauses, and they're removed.
+  - A retake's hiss counts as speech if it's 10 dB above the room and within 40 dB of the voice, so its whole lead-in is kept.
+  - If there's only a breath or such hiss within 5 s of a cut, the retake is matched to that.
+- **Should the table be saved as a file?** It's printed after the save, so a signal or a disk error between the two leaves the new chapter without one.
+- **May the output replace a retake that no mark names?** It may, since only this run's inputs are protected. The alternative is to refuse any output in the retakes' folder.
 
 ## Rules that must always hold
 1. Whatever I didn't ask to replace is copied exactly, sample for sample.
@@ -30,5 +38,5 @@
 - If a retake's background is quieter than the room, room sound is added to what's kept of its pauses. A louder background isn't reduced.
 - Fades are equal-power, and are shortened where there are too few samples for them. The room recording repeats, with a fade at its seam.
 - If another program changes the chapter or the room recording during a run, or a retake while it's in use, the run fails and saves nothing. Replacing, moving or removing the file counts, and so does changing its permissions.
-- If several retakes can't be used, the earliest in the chapter is the one that's reported.
-- These are refused: a retake with no speech, an empty room recording, a WAV file, a file with an odd number of bytes, and a retake that's outside its folder. Recordings and the output have to be files, and not pipes.
+- If several retakes can't be used, the earliest in the chapter is the one that's reported. But all of their names are checked first.
+- These are refused: a retake with no speech, an empty room recording, a WAV file, a file with an odd number of bytes, and a retake that's outside its folder. Recordings and the output have to be files, and not pipes or devices, though the output may be /dev/null.

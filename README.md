@@ -26,25 +26,27 @@ All audio is raw: **mono, signed 16-bit, little-endian**, at the one rate that y
 
 Positions count samples from 0, and an end is the first sample after its part. `moved` is how many samples later the part now starts, and the two times are its start. A `chapter` row is an exact copy, since the fades are inside the `retake` rows. The last `new_end` is the length of the finished chapter.
 
-It exits with 1 if the marks or a recording are refused, and with 2 for a bad option or a file that can't be read or written. With 3, the chapter was saved but the table couldn't be printed. NOTES.md has the finer rules.
+It exits with 1 if the marks or a recording are refused, and with 2 for a bad option or a file that can't be read or written. With 3, the chapter was saved but the table couldn't be printed. A disk that fails at the very last step gives 2, with the new chapter in place and no table. NOTES.md has the finer rules.
 
 The chapter is written to a hidden draft beside the output, which takes its place once it's whole. Ctrl-C, SIGTERM and SIGHUP stop the run and remove the draft. If one comes at the very end, the whole chapter may be saved without its table. After `kill -9`, a crash, a power cut, a second Ctrl-C or a disk that stalls for 30 s after the signal, the draft (`.NAME.….saving~`) stays until the next run to that output, and is safe to delete.
 
 ## Speed
 A ten-hour book at 44.1 kHz with 2,000 retakes (3 GB, from bench/make_book.py) takes about 1.3 s and 5 MB on four cores, with its files in the system's cache. That's as long as a bare copy of the chapter takes, since the system lets only one core write to a file at a time. Replacing an earlier output adds about 0.7 s.
 
-No recording is held in memory. Memory grows slowly with the number of retakes and the length of the longest, and with `--reach` and `--fade`. An output that's a link or a device is written by one core.
+No recording is held in memory. Memory grows slowly with the number of retakes and the lengths of the longest and of the room recording, and with `--reach` and `--fade`. An output that's a link or /dev/null is written by one core.
 
 ## What's proved
 What's said of a recording's samples assumes that no other program changes it during the run. Each part below is proved for any input. Where work passes from one core to another, see the next section.
 
 - **Exact copies.** In each block of the finished chapter, the part that a `chapter` row covers is the original's own samples, from where the row says. A retake's part is what was mixed for that stretch of it.
 - **The length and the places.** The table's rows follow each other from 0 with no gap, in the old chapter and the new, and never change once they're added. The blocks follow each other from 0 to the table's last `new_end`, and are made from its rows. A worker writes each block that it's given once, just as it was made and at its own offset. The proof stops at the call that writes to the file, and at the table before it's printed.
-- **Cuts.** Every mark gets one cut, which is within reach of it, inside the chapter and no sooner than the end of the previous mark's. The finished table has one `retake` row for each mark, in order, which names that mark's retake and removes exactly that cut.
-- **Overlaps.** Marks that overlap or run past the chapter are refused, and none is dropped. Valid marks are accepted if they're in order.
+- **Cuts.** Every mark gets one cut, which is within the `--reach` that you gave, inside the chapter and no sooner than the end of the previous mark's. The finished table has one `retake` row for each mark, in order, which names that mark's retake and removes exactly that cut.
+- **Overlaps.** Of the marks that were read, those that overlap or run past the chapter are refused, and none is dropped. Valid marks are accepted if they're in order.
 - **Clipping.** The whole of a retake's file is measured, and its gain takes none of those samples past full scale. That gain is the one in the table, and is only applied to samples fresh from the retake. Where two loud sounds add up in a fade, or room sound is added, the sum stops at full scale.
+- **Gain.** A gain takes the retake's measured level to within one step of its target, unless that would clip or is out of range. Measuring the level and choosing the target are only tested.
 - **SIMD.** The code that applies gains, crossfades, and loops and mixes the room sound gives exactly the samples that its plain version does (src/plain.stet). The code that measures sound gives exactly the plain energy, frame powers and peak, however the sound is divided into pieces. The search for a cut finds the quietest stretch of the samples that it's given, with ties settled as NOTES.md says.
 - **Inputs.** Only the save changes a file, and it only starts once the system has said that the output is none of the inputs. A retake is checked for changes after each piece is mixed from it. The chapter and the room are checked after all the work and before the output is replaced, even if that's a link.
+- **Saving.** Saving a draft only succeeds if the system has put it in the output's place. After any earlier failure, the system is asked to remove it. A link is saved by Stet's library instead.
 
 ## What's checked as it runs
 A proof can't follow a value from one core to another, so three hand-overs are tested on every run. Only a bug could fail one, and that stops the program before the output is replaced.
@@ -55,9 +57,9 @@ A proof can't follow a value from one core to another, so three hand-overs are t
 A changed input is noticed by its size, its identity, and the times that the system keeps of its last change. So one that moves none of those is missed, as on a disk with a coarse clock, or through a memory mapping.
 
 ## What's only tested
-- Turning the marks' times into samples, accepting marks that aren't in order, and printing the table.
-- The saved file as a whole agrees with the printed table. That includes an output that's a link or a device, where the blocks are appended and not written by offset.
-- What's inside a retake's part: levels match, the pauses and fades are where they should be, and the audio is the same however it's divided among blocks and cores. The built program is compared with a plain splicer in Python, sample for sample. All of the test audio is synthetic.
+- Reading every row of the marks, turning their times into samples, accepting marks that aren't in order, and printing the table.
+- The saved file as a whole agrees with the printed table. That includes an output that's a link, where the blocks are appended and not written by offset.
+- What's inside a retake's part: speech is told from pauses, breaths and clicks, levels match, the words are kept, the pauses and fades are where they should be, and the audio is the same however it's divided among blocks and cores. The built program is compared with a plain splicer in Python, sample for sample. All of the test audio is synthetic.
 - The search for a cut is given the right stretch of the chapter, so each cut is the quietest that's allowed.
 - A run finishes, whatever order its workers go in.
 - A crash, a full disk or a signal leaves the old output or the new one, and a failure or a signal removes the draft.
