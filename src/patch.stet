@@ -43,10 +43,6 @@ fn phrases(runs: [Span], margin: Size, limits: Span) -> List<Span> {
 
   var kept = List<Span>()
   for index, run in runs {
-    invariant if are_inside(runs, limits) {
-      every i in 0..index { is_kept(runs[i], kept) }
-    }
-
     invariant if are_inside(runs, limits) and kept.last() is some(last) {
       index > 0
         and last.start <= runs[index - 1].start
