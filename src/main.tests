@@ -380,3 +380,113 @@ test "the table accounts for every sample, and the cuts are within reach" (
     expect (old_at, new_at, retakes_seen) == (chapter.size, out.size, marked.size)
   })
 }
+
+// At this rate a sample is a frame.
+const coarse_command = command.replace("1000", "100")
+
+// Saves a recording in which each value is held for a number of samples.
+fn write_steps(path: Str, steps: [(i16, Size)]) {
+  write_file(path, pcm.encode(steps.flat_map(((value, size)) => List.filled(size, value))))
+}
+
+fn with_coarse_studio(scene: fn()) {
+  scenarios.run(main, autostart: false, () => {
+    write_steps("chapter.raw", [(2048, 100), (10, 60), (2048, 100), (10, 60), (2048, 100)])
+    write_steps("takes/fix.raw", [(10, 30), (1024, 80), (10, 30)])
+    write_steps("room.raw", [(10, 100)])
+    write_marks("1.5,2.7,fix.raw\n")
+    scene()
+  })
+}
+
+fn expect_table(rows: [Str]) {
+  header = "part,old_start,old_end,new_start,new_end,moved,old_time,new_time,gain_db,retake"
+  stdout = "{header}\n{rows.join("\n")}\n"
+  expect run_command(coarse_command) == CommandResult { exit_code: 0, stdout }
+}
+
+test "a short word after the end mark isn't lost" with scenarios {
+  with_coarse_studio(() => {
+    write_steps("chapter.raw", [
+      (2048, 100),
+      (10, 60),
+      (2048, 100),
+      (10, 30),
+      (2048, 7),
+      (8, 15),
+      (2048, 100),
+    ])
+    write_marks("1.5,2.88,fix.raw\n")
+    expect_table([
+      "chapter,0,150,0,150,0,0:00:00.000,0:00:00.000,,",
+      "retake,150,288,150,268,0,0:00:01.500,0:00:01.500,6.02,fix.raw",
+      "chapter,288,412,268,392,-20,0:00:02.880,0:00:02.680,,",
+    ])
+  })
+}
+
+test "a short word at the start mark isn't heard twice" with scenarios {
+  with_coarse_studio(() => {
+    write_steps("chapter.raw", [
+      (2048, 100),
+      (10, 60),
+      (2048, 7),
+      (8, 10),
+      (2048, 83),
+      (10, 60),
+      (2048, 100),
+    ])
+    write_marks("1.62,2.7,fix.raw\n")
+    expect_table([
+      "chapter,0,158,0,158,0,0:00:00.000,0:00:00.000,,",
+      "retake,158,270,158,250,0,0:00:01.580,0:00:01.580,6.02,fix.raw",
+      "chapter,270,420,250,400,-20,0:00:02.700,0:00:02.500,,",
+    ])
+  })
+}
+
+test "a tie between pauses goes to the earlier, and four frames aren't a pause" with scenarios {
+  with_coarse_studio(() => {
+    write_steps("chapter.raw", [
+      (2048, 100),
+      (10, 60),
+      (2048, 8),
+      (8, 10),
+      (2048, 72),
+      (12, 4),
+      (2048, 6),
+      (14, 5),
+      (2048, 4),
+      (10, 60),
+      (2048, 100),
+    ])
+    write_marks("1.64,2.52,fix.raw\n")
+    expect_table([
+      "chapter,0,158,0,158,0,0:00:00.000,0:00:00.000,,",
+      "retake,158,262,158,242,0,0:00:01.580,0:00:01.580,6.02,fix.raw",
+      "chapter,262,429,242,409,-20,0:00:02.620,0:00:02.420,,",
+    ])
+  })
+}
+
+test "marks that touch before a short word share a cut there" with scenarios {
+  with_coarse_studio(() => {
+    write_steps("chapter.raw", [
+      (2048, 100),
+      (10, 60),
+      (2048, 100),
+      (10, 30),
+      (2048, 7),
+      (8, 15),
+      (2048, 100),
+      (10, 60),
+    ])
+    write_marks("1.5,2.88,fix.raw\n2.88,4.2,fix.raw\n")
+    expect_table([
+      "chapter,0,150,0,150,0,0:00:00.000,0:00:00.000,,",
+      "retake,150,288,150,268,0,0:00:01.500,0:00:01.500,6.02,fix.raw",
+      "retake,288,420,268,358,-20,0:00:02.880,0:00:02.680,6.02,fix.raw",
+      "chapter,420,472,358,410,-62,0:00:04.200,0:00:03.580,,",
+    ])
+  })
+}
