@@ -5,6 +5,7 @@ The other tests run the SIMD code a lane at a time, and this runs its real instr
 splicer follows README.md and NOTES.md, and works out each sample by itself.
 """
 import csv
+import itertools
 import math
 import os
 import random
@@ -54,11 +55,24 @@ def listen(samples, floor):
     return positions, sum(counted) // len(counted), unspoken[len(unspoken) // 2]
 
 
-def cut_near(chapter, mark, earliest, latest, reach, fade):
+def find_pauses(chapter, floor):
+    """Returns the points of each pause in the whole chapter."""
+    def is_quiet(at):
+        return energy(chapter[at:at + FRAME]) // FRAME <= floor * 10
+
+    groups = itertools.groupby(range(0, len(chapter), FRAME), is_quiet)
+    runs = [list(frames) for quiet, frames in groups if quiet]
+    return [range(run[0], run[-1] + FRAME + 1) for run in runs if len(run) >= 5]
+
+
+def cut_near(chapter, pauses, mark, earliest, latest, reach, fade):
     def rank(at):
         return energy(chapter[max(at - fade - FRAME, 0):at + fade + FRAME]), abs(at - mark), at
 
-    return min((at for at in range(earliest, latest + 1) if abs(at - mark) <= reach), key=rank)
+    allowed = [at for at in range(earliest, latest + 1) if abs(at - mark) <= reach]
+    paused = [(abs(at - mark), at, pause) for pause in pauses for at in allowed if at in pause]
+    nearest = min(paused)[2] if paused else allowed
+    return min((at for at in allowed if at in nearest), key=rank)
 
 
 def make_patch(chapter, start, end, retake, room, fade):
@@ -117,10 +131,11 @@ def make_patch(chapter, start, end, retake, room, fade):
 
 def splice(chapter, marks, retakes, room, reach, fade):
     middles = [(start + end) // 2 for start, end in marks] + [len(chapter)]
+    pauses = find_pauses(chapter, steady_power(room))
     out, done = [], 0
     for i, (start, end) in enumerate(marks):
-        cut_in = cut_near(chapter, start, done, middles[i], reach, fade)
-        cut_out = cut_near(chapter, end, middles[i], middles[i + 1], reach, fade)
+        cut_in = cut_near(chapter, pauses, start, done, middles[i], reach, fade)
+        cut_out = cut_near(chapter, pauses, end, middles[i], middles[i + 1], reach, fade)
         out += chapter[done:cut_in] + make_patch(chapter, cut_in, cut_out, retakes[i], room, fade)
         done = cut_out
     return out + chapter[done:]
@@ -138,18 +153,28 @@ def any_speech(words):
     return samples
 
 
+def hurried_speech(words):
+    """Short words, with gaps that are barely long or quiet enough to be pauses, or not quite."""
+    samples = []
+    for _ in range(words):
+        samples += noise(random.randint(5, 90), random.choice([100, 3000]))
+        samples += noise(random.randint(35, 80), random.choice([5, 20, 40]))
+    return samples[::random.choice([1, -1])]
+
+
 def save(path, samples):
     with open(path, "wb") as file:
         file.write(struct.pack(f"<{len(samples)}h", *samples))
 
 
 os.mkdir("takes")
-for seed in range(153):
+for seed in range(303):
     random.seed(seed)
 
-    # The last few are long enough for several blocks and cores, and for a room that isn't held.
-    is_long = seed >= 150
-    chapter = any_speech(600 if is_long else random.randint(1, 16))
+    # A few are long enough for several blocks and cores, and for a room that isn't held.
+    is_long = 150 <= seed < 153
+    reading = any_speech if seed < 153 else hurried_speech
+    chapter = reading(600 if is_long else random.randint(1, 16))
     room = noise(40000 if is_long else random.choice([1, 33, 700]), 15)
     reach, fade = random.choice([0, 15, 200]), random.choice([0, 1, 10, 67, 150])
     points = sorted({0, len(chapter), *random.sample(range(len(chapter)), 40 if is_long else 4)})
