@@ -4,7 +4,6 @@
 - **Which raw format?** SPEC.md doesn't say. All audio is taken to be mono, signed 16-bit and little-endian, at one rate, which the engineer has to give. A studio that records 24 bits has to convert first.
 - **What does a retake's level match?** It's taken to be the sentence that it replaces, so that a whispered line stays a whisper.
 - **Which pauses are filled?** Both those around a retake and the long ones inside it. Pauses in the rest of the chapter are copied as they are.
-- **May a cut jump over a word?** It takes the quietest point in reach, even past a word as short as "a". That word is then lost, or heard twice. The alternative is to stop at the pause nearest the mark. For now, use a smaller `--reach` there.
 - **Should a cough in the mistake count toward its level?** A loud noise that covers more than ten 10 ms frames does, since loudness can't tell it from a shouted word. A cough can make the retake 9 dB too loud. The alternative is to match the reading around the cut, or to warn when the two differ.
 - **Should faulty recordings be refused or repaired?** They're used as they are, with no warning:
   - A DC offset counts as background, so a large one makes a retake's soft words pass for pauses, and they're removed.
@@ -21,11 +20,14 @@
 5. The gain that matches a retake's level never makes it clip.
 6. The SIMD code makes exactly the audio that the plain version does.
 7. My recordings are never overwritten, and a run that fails, or that I stop with Ctrl-C, leaves no half-written chapter.
+8. If my mark is in a pause and a cut is allowed there, the cut stays in that pause.
 
 ## Other rules
 - A mark's time is rounded to the nearest sample, and `--reach` and `--fade` are rounded down.
 - A mark has to end after it starts. Marks may touch, and a cut may pass the point where they do, so that they can share one.
-- A cut goes where there's the least energy within a fade plus 10 ms on each side. Ties go to the point nearest the mark, and then to the earlier one. No cut passes the middle of a marked stretch.
+- For cutting, a pause is an unbroken run of five or more 10 ms frames, counted from the chapter's start, none more than 10 dB above the room. It includes the points at both its ends, and may extend beyond reach. A short frame at the chapter's end counts, as if the rest of it were silent.
+- A cut goes in the pause that has the nearest allowed point to the mark, the earlier on a tie. If no allowed point is in a pause, it may go at any of them.
+- Of those points, a cut goes where there's the least energy within a fade plus 10 ms on each side. Ties go to the point nearest the mark, and then to the earlier one. No cut passes the middle of a marked stretch.
 - The room's level is its mean power, leaving out frames that are over 10 dB above three quarters of the others. Such a noise is still played wherever that stretch of the room is used.
 - Speech is any 10 ms frame that's more than 10 dB above the room and less than 40 dB below the loudest frame that isn't a click. So a click or a loud breath in a retake counts as speech, and is kept.
 - A retake that's turned up also keeps what its gain brings to 10 dB above the room, if that's 13 dB above its own background. That's the median of its pauses, so a very quiet retake needs to have more pause in it than soft words.

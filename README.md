@@ -1,6 +1,6 @@
 # Audiobook Retake Splicer
 
-`splice` drops rerecorded sentences into a chapter. It moves each rough mark to a quiet point, brings the retake to the level of the sentence that it replaces, keeps the narrator's pauses and fills them with the studio's own background sound. It saves the finished chapter, and prints a table of how the timings moved.
+`splice` drops rerecorded sentences into a chapter. It moves each rough mark to a quiet point in the nearest pause, brings the retake to the level of the sentence that it replaces, keeps the narrator's pauses and fills them with the studio's own background sound. It saves the finished chapter, and prints a table of how the timings moved.
 
 ## Try it
 
@@ -25,6 +25,8 @@ All audio is raw: **mono, signed 16-bit, little-endian**, at the one rate that y
     chapter,537109,705600,552544,721035,15435,0:00:12.179,0:00:12.529,,
 
 Positions count samples from 0, and an end is the first sample after its part. `moved` is how many samples later the part now starts, and the two times are its start. A `chapter` row is an exact copy, since the fades are inside the `retake` rows. The last `new_end` is the length of the finished chapter.
+
+A cut goes in the nearest pause of 50 ms or more that's in reach, or at the quietest point in reach if there's none. So put each mark in a pause: **a mark deep in a word, or in a shorter gap, can still go the wrong way,** and a word is then lost or heard twice.
 
 It exits with 1 if the marks or a recording are refused, and with 2 for a bad option or a file that can't be read or written. With 3, the chapter was saved but the table couldn't be printed. A disk that fails at the very last step gives 2, with the new chapter in place and no table. NOTES.md has the finer rules.
 
@@ -60,6 +62,6 @@ A changed input is noticed by its size, its identity, and the times that the sys
 - Reading every row of the marks, turning their times into samples, accepting marks that aren't in order, and printing the table.
 - The saved file as a whole agrees with the printed table. That includes an output that's a link, where the blocks are appended and not written by offset.
 - What's inside a retake's part: speech is told from pauses, breaths and clicks, levels match, the words are kept, the pauses and fades are where they should be, and the audio is the same however it's divided among blocks and cores. The built program is compared with a plain splicer in Python, sample for sample. All of the test audio is synthetic.
-- The search for a cut is given the right stretch of the chapter, so each cut is the quietest that's allowed.
+- The search for a cut is given the right stretch of the chapter, so each cut is the quietest that's allowed in the nearest pause.
 - A run finishes, whatever order its workers go in.
 - A crash, a full disk or a signal leaves the old output or the new one, and a failure or a signal removes the draft.

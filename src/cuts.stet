@@ -1,10 +1,11 @@
-// Moves each rough mark to the quietest point within reach.
+// Moves each rough mark to the quietest point of the nearest pause within reach.
 
 part cuts_proof
 
 import ./audio { Span, Tuning }
 import ./marks { Mark, Marks }
-import ./meter
+import ./meter { Power }
+import ./pauses
 import ./pcm
 import ./plain
 import ./recording { Recording }
@@ -100,15 +101,29 @@ simd fn quietest(sound: [u8], width: Size, mark: Int) -> Size {
   best
 }
 
-// Returns the quietest point that's within reach of `mark`, and from `earliest` to `latest`.
-fn cut_near(chapter: Recording, mark: Size, earliest: Size, latest: Size, tuning: Tuning) -> Size {
+// Returns a point that's within reach of `mark`, and from `earliest` to `latest`. It's the quietest
+// of those in the nearest pause, or of them all if none is in a pause.
+fn cut_near(
+  chapter: Recording,
+  mark: Size,
+  earliest: Size,
+  latest: Size,
+  tuning: Tuning,
+  room: Power,
+) -> Size {
   proved require earliest <= latest <= chapter.size
   proved require earliest <= mark + tuning.reach, mark - tuning.reach <= latest
   claim if succeeds {
     earliest <= result <= latest and (result - mark).abs() <= tuning.reach
   }
 
-  (first, last) = (max(mark - tuning.reach, earliest), min(mark + tuning.reach, latest))
+  allowed = Span {
+    start: max(mark - tuning.reach, earliest),
+    end: min(mark + tuning.reach, latest),
+  }
+
+  in_reach = pauses.within(chapter, allowed, room, tuning.frame_size())
+  Span { start: first, end: last } = (pauses.nearest(in_reach, mark) else allowed)
 
   // Looking a frame past the fade keeps a fade off the edge of a word.
   radius = min(tuning.fade + tuning.frame_size(), chapter.size)
@@ -132,7 +147,14 @@ fn leaves_room(earliest: Size, marked: Span, reach: Size) -> Bool {
 // A cut never passes the middle of a marked stretch, or both cuts of a short word could land in the
 // same pause and leave the word in. But it may pass the point where two marks touch, so that they
 // share a cut and no scrap is left between them.
-fn choose(chapter: Recording, marks: Marks, index: Size, earliest: Size, tuning: Tuning) -> Span {
+fn choose(
+  chapter: Recording,
+  marks: Marks,
+  index: Size,
+  earliest: Size,
+  tuning: Tuning,
+  room: Power,
+) -> Span {
   proved require marks.chapter_size == chapter.size, index < marks.all.size
   proved require leaves_room(earliest, marks.all[index].span, tuning.reach)
   claim if succeeds {
@@ -147,8 +169,8 @@ fn choose(chapter: Recording, marks: Marks, index: Size, earliest: Size, tuning:
 
   span = marks.all[index].span
   latest = if marks.all.get(index + 1) is some(next) { middle(next.span) } else { chapter.size }
-  start = cut_near(chapter, span.start, earliest, middle(span), tuning)
-  end = cut_near(chapter, span.end, middle(span), latest, tuning)
+  start = cut_near(chapter, span.start, earliest, middle(span), tuning, room)
+  end = cut_near(chapter, span.end, middle(span), latest, tuning, room)
   Span { start, end }
 }
 
@@ -190,7 +212,7 @@ pub fn Cutter.request(self) -> Request {
 }
 
 // Cuts this mark, and returns the next one's turn too, unless it's the last.
-pub fn Cutter.cut(take self, chapter: Recording) -> (Cut, Cutter?) {
+pub fn Cutter.cut(take self, chapter: Recording, room: Power) -> (Cut, Cutter?) {
   require chapter.size == @marks.chapter_size
 
   // So every mark gets one cut, which starts no sooner than the one before it ends.
@@ -203,7 +225,7 @@ pub fn Cutter.cut(take self, chapter: Recording) -> (Cut, Cutter?) {
       and next.tuning == @tuning
   }
 
-  span = choose(chapter, @marks, @index, @earliest, @tuning)
+  span = choose(chapter, @marks, @index, @earliest, @tuning, room)
   cut = Cut { request: @request(), span }
   if @index + 1 == @marks.all.size { return (cut, none) }
   (cut, Cutter { marks: @marks, tuning: @tuning, index: @index + 1, earliest: span.end })

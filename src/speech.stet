@@ -5,7 +5,7 @@ import ./meter { Meter, Power }
 
 // Speech is more than 10 dB above the room, and less than 40 dB below the voice's loudest frame.
 // The second test finds the pauses of a retake that has more background than the room has.
-const ratio_above_room = 10
+pub const ratio_above_room = 10
 const ratio_below_loudest = 10_000
 
 // Frames that are more than 10 dB below the average, such as breaths, don't count toward a level.

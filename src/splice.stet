@@ -95,7 +95,7 @@ fn Job.plan(self, take cutter: Cutter, edit buffer: [u8]) -> Plan {
     }
   }
 
-  (chosen, next_cutter) = cutter.cut(@chapter)
+  (chosen, next_cutter) = cutter.cut(@chapter, @room.power)
   if take next_cutter is some(next) { Work.pass_on(next) }
 
   cut = chosen.span
