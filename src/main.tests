@@ -490,3 +490,23 @@ test "marks that touch before a short word share a cut there" with scenarios {
     ])
   })
 }
+
+const offset_refusal = `"room.raw": it has a DC offset, which would make soft words pass for pauses`
+
+test "a room with a DC offset is refused" with scenarios {
+  with_coarse_studio(() => {
+    write_file("room.raw", pcm.encode(tone(100, -10).map(sample => sample + 300)))
+    expect_refusal(coarse_command, 1, offset_refusal)
+  })
+}
+
+test "a room that's 32 from zero is accepted" with scenarios {
+  with_coarse_studio(() => {
+    write_steps("room.raw", [(each(32, -32), 100)])
+    expect_table([
+      "chapter,0,150,0,150,0,0:00:00.000,0:00:00.000,,",
+      "retake,150,270,150,250,0,0:00:01.500,0:00:01.500,6.02,fix.raw",
+      "chapter,270,420,250,400,-20,0:00:02.700,0:00:02.500,,",
+    ])
+  })
+}
