@@ -6,7 +6,6 @@
 - **Which pauses are filled?** Both those around a retake and the long ones inside it. Pauses in the rest of the chapter are copied as they are.
 - **Should a cough in the mistake count toward its level?** A loud noise that covers more than ten 10 ms frames does, since loudness can't tell it from a shouted word. A cough can make the retake 9 dB too loud. The alternative is to match the reading around the cut, or to warn when the two differ.
 - **Should faulty recordings be refused or repaired?** They're used as they are, with no warning:
-  - A DC offset counts as background, so a large one makes a retake's soft words pass for pauses, and they're removed.
   - A retake's hiss counts as speech if it's 10 dB above the room and within 40 dB of the voice, so its whole lead-in is kept.
   - If there's only a breath or such hiss within 5 s of a cut, the retake is matched to that.
 - **Should the table be saved as a file?** It's printed after the save, so a signal or a disk error between the two leaves the new chapter without one.
@@ -29,6 +28,7 @@
 - A cut goes in the pause that has the nearest allowed point to the mark, the earlier on a tie. If no allowed point is in a pause, it may go at any of them.
 - Of those points, a cut goes where there's the least energy within a fade plus 10 ms on each side. Ties go to the point nearest the mark, and then to the earlier one. No cut passes the middle of a marked stretch.
 - The room's level is its mean power, leaving out frames that are over 10 dB above three quarters of the others. Such a noise is still played wherever that stretch of the room is used.
+- A room recording has a DC offset, and is refused, if the mean of all its samples is more than 32 from zero, and that mean squared is more than half the mean of their squares. That's checked after the marks and the output's name, and before any retake is opened.
 - Speech is any 10 ms frame that's more than 10 dB above the room and less than 40 dB below the loudest frame that isn't a click. So a click or a loud breath in a retake counts as speech, and is kept.
 - A retake that's turned up also keeps what its gain brings to 10 dB above the room, if that's 13 dB above its own background. That's the median of its pauses, so a very quiet retake needs to have more pause in it than soft words.
 - A level is the mean power of the speech, leaving out clicks, and then frames that are more than 10 dB below its average. In half a second of sound or more, a click is any frame that's over 10 dB above all but the loudest 100 ms.

@@ -28,6 +28,8 @@ Positions count samples from 0, and an end is the first sample after its part. `
 
 A cut goes in the nearest pause of 50 ms or more that's in reach, or at the quietest point in reach if there's none. So put each mark in a pause: **a mark deep in a word, or in a shorter gap, can still go the wrong way,** and a word is then lost or heard twice.
 
+A room recording with a DC offset is refused, since soft words would pass for pauses. Chapters and retakes aren't checked, so remove the offset from the whole session.
+
 It exits with 1 if the marks or a recording are refused, and with 2 for a bad option or a file that can't be read or written. With 3, the chapter was saved but the table couldn't be printed. A disk that fails at the very last step gives 2, with the new chapter in place and no table. NOTES.md has the finer rules.
 
 The chapter is written to a hidden draft beside the output, which takes its place once it's whole. Ctrl-C, SIGTERM and SIGHUP stop the run and remove the draft. If one comes at the very end, the whole chapter may be saved without its table. After `kill -9`, a crash, a power cut, a second Ctrl-C or a disk that stalls for 30 s after the signal, the draft (`.NAME.….saving~`) stays until the next run to that output, and is safe to delete.

@@ -9,6 +9,7 @@ import system
 import ./audio { Rate, Tuning }
 import ./fades { Fader }
 import ./marks
+import ./offset
 import ./recording { BadRecording, Recording }
 import ./room { Room }
 import ./splice { Job }
@@ -144,6 +145,9 @@ fn run(options: Options) -> Timeline {
 
   job = load_job(options)
   if would_overwrite_input(options, job) { fail BadOption.output_is_input }
+
+  // Bad marks are reported first, and their retakes' names have only just been checked.
+  if offset.is_found_in(job.room.file) { fail job.room.file.refusal(:dc_offset) }
   timeline = save_unless_stopped(job, options.out.path())
   warn_of_quiet_retakes(timeline)
   timeline

@@ -10,9 +10,6 @@ import ./speech { ratio_above_room }
 // A shorter gap may be inside a word.
 const fewest_frames = 5
 
-// How many samples are read at once.
-const piece_size = 1 << 15
-
 // Returns the pauses among some frames, in order. These spans count frames.
 fn quiet_runs(powers: [Power], room: Power) -> List<Span> {
   var runs = List<Span>(), start: Size = 0
@@ -33,7 +30,7 @@ pub fn within(chapter: Recording, allowed: Span, room: Power, frame_size: Size) 
   first = max(allowed.start / frame_size - fewest_frames, 0)
   past = allowed.end / frame_size + fewest_frames
   around = Span { start: first * frame_size, end: min(past * frame_size, chapter.size) }
-  var buffer = pcm.silence(piece_size)
+  var buffer = pcm.silence(recording.piece_size)
   quiet_runs(chapter.measure(around, frame_size, edit buffer).powers(), room)
     .map(run => Span {
       start: (first + run.start) * frame_size,

@@ -9,6 +9,9 @@ import ./meter { Meter }
 import ./pcm { sample_bytes }
 import ./plain
 
+// A good number of samples to read at once.
+pub const piece_size = 1 << 15
+
 // What shows that a file has changed. An io.Stat lacks `changed`, which no program can put back,
 // and which also moves when another file takes this one's name.
 pub data Stamp {
@@ -48,6 +51,7 @@ pub table Flaw | message: LogLine {
   has_header   | "it's a WAV file, and not raw samples"
   empty        | "it's empty"
   no_speech    | "nothing in it is 10 dB louder than the room, so it has no speech"
+  dc_offset    | "it has a DC offset, which would make soft words pass for pauses"
 }
 
 pub data BadRecording { name: Text, flaw: Flaw }

@@ -19,7 +19,7 @@ expect_text() {
 
 mkdir takes
 seq 100000 199999 > chapter.raw  # Any bytes are samples. These fill several copy buffers.
-seq 1000 1999 > room.raw
+head -c 5000 /dev/zero > room.raw
 echo start,end,retake > marks.csv
 options='--retakes takes --room room.raw --rate 44100'
 
