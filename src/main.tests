@@ -399,10 +399,10 @@ fn with_coarse_studio(scene: fn()) {
   })
 }
 
-fn expect_table(rows: [Str]) {
+fn expect_table(rows: [Str], stderr: Str = "") {
   header = "part,old_start,old_end,new_start,new_end,moved,old_time,new_time,gain_db,retake"
   stdout = "{header}\n{rows.join("\n")}\n"
-  expect run_command(coarse_command) == CommandResult { exit_code: 0, stdout }
+  expect run_command(coarse_command) == CommandResult { exit_code: 0, stdout, stderr }
 }
 
 test "a short word after the end mark isn't lost" with scenarios {
@@ -552,5 +552,31 @@ test "bad marks are reported before an offset is" with scenarios {
     refusal = run_command(command)
     write_steps("room.raw", [(300, 100)])
     expect refusal.stderr.contains("marks.csv") and run_command(command) == refusal
+  })
+}
+
+fn louder_warning(name: Str, time: Str) -> Text {
+  "splice: warning: {name} at {time} is matched to a sound much louder than the reading nearby\n"
+}
+
+test "a cough in the mistake keeps its gain, with a warning" with scenarios {
+  with_coarse_studio(() => {
+    write_steps("chapter.raw", [
+      (2048, 100),
+      (10, 60),
+      (2048, 35),
+      (8192, 30),
+      (2048, 35),
+      (10, 60),
+      (2048, 100),
+    ])
+    expect_table(
+      [
+        "chapter,0,150,0,150,0,0:00:00.000,0:00:00.000,,",
+        "retake,150,270,150,250,0,0:00:01.500,0:00:01.500,13.42,fix.raw",
+        "chapter,270,420,250,400,-20,0:00:02.700,0:00:02.500,,",
+      ],
+      louder_warning("fix.raw", "0:00:01.500"),
+    )
   })
 }
