@@ -580,3 +580,40 @@ test "a cough in the mistake keeps its gain, with a warning" with scenarios {
     )
   })
 }
+
+test "a retake is called louder if it's matched to over twice each side that speaks" (seed: u16)
+    with scenarios {
+  var rng = random.new(seed)
+  (amplitudes, pause) = ([i16(10), 999, 1000, 3000], tone(200, 10))
+  (before, after) = (amplitudes[rng.below(4)], amplitudes[rng.below(4)])
+  mistake = [i16(2000), 2001, 9000][rng.below(3)]
+
+  // Each side speaks only at the far end of its 5 s, and there's a shout just beyond that.
+  lead = tone(100, 30_000) + tone(10, before) + tone(4990, 10)
+  tail = tone(4990, 10) + tone(10, after) + tone(100, 30_000)
+  with_studio(() => {
+    write_file("chapter.raw", pcm.encode(lead + pause + tone(600, mistake) + pause + tail))
+    write_marks("5.1,6.1,a.raw\n")
+    is_louder = max(before, after) > 10 and mistake > 2 * max(before, after)
+    outcome = run_command(command)
+    expect outcome.exit_code == 0
+    expect outcome.stderr == if is_louder { louder_warning("a.raw", "0:00:05.100") } else { "" }
+    expect finished()[5300..6200] == tone(900, mistake)
+  })
+}
+
+test "no noise in a mistake makes its retake twice as loud without a warning" (seed: u16)
+    with scenarios {
+  var rng = random.new(seed)
+
+  // With under half a second of sound, the retake is matched to the noise and the reading together.
+  mistake = tone(rng.below(600), 2000) + tone(rng.below(400), i16(2000 + rng.below(18_000)))
+  side = tone(1000, 2000) + tone(400, 10)
+  with_studio(() => {
+    write_file("chapter.raw", pcm.encode(side + mistake + side.reversed()))
+    write_marks("1.2,{seconds(1600 + mistake.size)},a.raw\n")
+    is_warned = run_command(command).stderr.contains("louder")
+    peak = finished().max() else panic("the chapter has samples")
+    expect if is_warned { peak >= 4000 } else { peak <= 4000 }  // A gain is rounded down.
+  })
+}
