@@ -4,7 +4,6 @@
 - **Which raw format?** SPEC.md doesn't say. All audio is taken to be mono, signed 16-bit and little-endian, at one rate, which the engineer has to give. A studio that records 24 bits has to convert first.
 - **What does a retake's level match?** It's taken to be the sentence that it replaces, so that a whispered line stays a whisper.
 - **Which pauses are filled?** Both those around a retake and the long ones inside it. Pauses in the rest of the chapter are copied as they are.
-- **Should a cough in the mistake count toward its level?** A loud noise that covers more than ten 10 ms frames does, since loudness can't tell it from a shouted word. A cough can make the retake 9 dB too loud. The alternative is to match the reading around the cut, or to warn when the two differ.
 - **Should faulty recordings be refused or repaired?** They're used as they are, with no warning:
   - A retake's hiss counts as speech if it's 10 dB above the room and within 40 dB of the voice, so its whole lead-in is kept.
   - If there's only a breath or such hiss within 5 s of a cut, the retake is matched to that.
@@ -35,6 +34,8 @@
 - If less than half a second of speech is removed, the retake matches the reading from 5 s before the cut to 5 s after. If there's no speech there either, it keeps its own level.
 - A removed sound that's more than 10 dB below both the retake and that reading is taken for a breath or hiss, and counts as silence.
 - A gain is from -72 dB to +24 dB, and stops short of clipping. If that leaves a retake more than 5% too quiet, there's a warning, and the run still succeeds.
+- A cough or another noise that's longer than a click counts toward a level, since it could be a shouted word.
+- For the "louder" warning, each side's level is measured by itself, in the original chapter. What's compared with them is the level that the retake is matched to, even if its gain falls short of that. A retake that keeps its own level isn't compared.
 - The retake's first word comes as long after the cut as the old one did, and likewise at its end, to within a frame. Each of those pauses is at least a fade long. If only silence is removed, it's split evenly around the retake.
 - Of a retake's own pauses, only 100 ms and a fade are kept beside its speech. The rest is replaced with room sound, and a pause inside the retake keeps its length.
 - If a retake's background is quieter than the room, room sound is added to what's kept of its pauses. A louder background isn't reduced.

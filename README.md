@@ -34,6 +34,11 @@ It exits with 1 if the marks or a recording are refused, and with 2 for a bad op
 
 The chapter is written to a hidden draft beside the output, which takes its place once it's whole. Ctrl-C, SIGTERM and SIGHUP stop the run and remove the draft. If one comes at the very end, the whole chapter may be saved without its table. After `kill -9`, a crash, a power cut, a second Ctrl-C or a disk that stalls for 30 s after the signal, the draft (`.NAME.….saving~`) stays until the next run to that output, and is safe to delete.
 
+## Warnings
+A warning is a line on standard error, and changes neither the audio, the table nor the exit code. Warnings come in chapter order. One says that a retake can't take all the gain that it needs. The rest name a retake and its `new_time`, so that you can listen there:
+
+- **"louder":** the level that the retake is matched to has over four times the power (6 dB) of both the 5 s before the removed stretch and the 5 s after it. A side with no speech is ignored. The mistake may hold a cough or a clap, but the gain is kept, since it could be a shout. This misses a noise that adds 6 dB or less, a noise with something loud on either side, such as a second cough, and a retake with no speech on either side.
+
 ## Speed
 A ten-hour book at 44.1 kHz with 2,000 retakes (3 GB, from bench/make_book.py) takes about 1.3 s and 5 MB on four cores, with its files in the system's cache. That's as long as a bare copy of the chapter takes, since the system lets only one core write to a file at a time. Replacing an earlier output adds about 0.7 s.
 

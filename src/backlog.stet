@@ -17,9 +17,10 @@ pub spec fn is_row(stretch: Stretch, row: Part) -> Bool {
 }
 
 pub spec fn is_row_for(plan: Plan, row: Part) -> Bool {
-  row.source is :retake(name, level)
+  row.source is :retake(name, level, doubts)
     and name == plan.cut.request.mark.retake
     and level == plan.level
+    and doubts == plan.doubts
     and row.before == plan.cut.span
     and row.after.size() == plan.patch.size
 }
@@ -96,7 +97,7 @@ pub fn Backlog.replace(edit self, take plan: Plan) {
 
   start = @timeline.new_size
   name = plan.cut.request.mark.retake
-  @timeline.replace_until(plan.cut.span.end, plan.patch.size, name, plan.level)
+  @timeline.replace_until(plan.cut.span.end, plan.patch.size, name, plan.level, plan.doubts)
   span = Span { start, end: @timeline.new_size }
   @unwritten.push_back(Stretch { span, source: :retake(Frozen.of(plan)) })
 }

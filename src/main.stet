@@ -4,6 +4,7 @@ import cli
 import cores
 import csv
 import io
+import printf
 import sockets
 import system
 import ./audio { Rate, Tuning }
@@ -13,6 +14,7 @@ import ./offset
 import ./recording { BadRecording, Recording }
 import ./room { Room }
 import ./splice { Job }
+import ./timecode
 import ./timeline { Timeline, decibels }
 
 // Drops rerecorded sentences into a chapter, and prints a table of how its timings moved.
@@ -110,13 +112,20 @@ fn would_overwrite_input(options: Options, job: Job) -> Bool {
     or job.marks.all.any(mark => io.is_same_file(out, job.retake_path(mark)))
 }
 
-fn warn_of_quiet_retakes(timeline: Timeline) {
+fn print_warnings(timeline: Timeline, rate: Rate) {
   for part in timeline.parts {
-    if part.source is :retake(name, level) and level.falls_short() {
+    :retake(name, level, doubts) = part.source else continue
+    if level.falls_short() {
       (wanted, given) = (decibels(level.wanted), decibels(level.gain))
       io.print_error(
         "splice: warning: {name} needs a gain of {wanted} dB, but can only take {given} dB"
       )
+    }
+
+    for doubt in doubts {
+      // A name may have a line break in it.
+      (shown, time) = (printf.replace_control_chars(name), timecode.format(part.after.start, rate))
+      io.print_error("splice: warning: {shown} at {time} {doubt.message}")
     }
   }
 }
@@ -149,7 +158,7 @@ fn run(options: Options) -> Timeline {
   // Bad marks are reported first, and their retakes' names have only just been checked.
   if offset.is_found_in(job.room.file) { fail job.room.file.refusal(:dc_offset) }
   timeline = save_unless_stopped(job, options.out.path())
-  warn_of_quiet_retakes(timeline)
+  print_warnings(timeline, options.rate)
   timeline
 }
 

@@ -1,6 +1,7 @@
 // All that's decided about one mark before its audio is made.
 
 import ./cuts { Cut }
+import ./doubt { Doubt }
 import ./level { Match }
 import ./meter { Meter }
 import ./patch { Patch }
@@ -14,6 +15,7 @@ pub type Plan {
   pub readonly retake_samples: ProofOnly<List<i16>>,
   pub readonly level: Match,
   pub readonly patch: Patch,
+  pub readonly doubts: List<Doubt>,
 }
   claim @patch.cut == @cut.span
   // The gain that's applied is the one in the table, and it clips no sample of the whole retake.
@@ -27,9 +29,10 @@ pub fn Plan.new(
   heard: Meter,
   level: Match,
   take patch: Patch,
+  take doubts: List<Doubt>,
 ) -> Plan {
   proved require patch.cut == cut.span and patch.gain == level.gain
   proved require heard.size == retake.size and plain.never_clips(heard.samples, patch.gain)
 
-  Plan { cut, retake_stamp: retake.stamp, retake_samples: heard.samples, level, patch }
+  Plan { cut, retake_stamp: retake.stamp, retake_samples: heard.samples, level, patch, doubts }
 }

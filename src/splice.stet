@@ -6,6 +6,7 @@ import system { Disk }
 import ./audio { Span, Tuning }
 import ./backlog { Block, Stretch }
 import ./cuts { Cutter }
+import ./doubt { Doubt }
 import ./draft { Draft }
 import ./fades { Fader }
 import ./kernels
@@ -49,10 +50,20 @@ fn Job.speech_in_chapter(self, span: Span, edit buffer: [u8]) -> Speech? {
   speech.find(@chapter.measure(span, @tuning.frame_size(), edit buffer), @room.power)
 }
 
-fn Job.level_around(self, cut: Span, edit buffer: [u8]) -> Power? {
+fn Job.with_context(self, cut: Span) -> Span {
   context = context_seconds * @tuning.rate
-  around = Span { start: max(cut.start - context, 0), end: min(cut.end + context, @chapter.size) }
-  @speech_in_chapter(around, edit buffer)?.level
+  Span { start: max(cut.start - context, 0), end: min(cut.end + context, @chapter.size) }
+}
+
+fn Job.level_around(self, cut: Span, edit buffer: [u8]) -> Power? {
+  @speech_in_chapter(@with_context(cut), edit buffer)?.level
+}
+
+// Returns the level of each side of `cut` that has speech.
+fn Job.levels_beside(self, cut: Span, edit buffer: [u8]) -> List<Power> {
+  around = @with_context(cut)
+  sides = [Span { start: around.start, end: cut.start }, Span { start: cut.end, end: around.end }]
+  sides.filter_map(side => @speech_in_chapter(side, edit buffer)?.level)
 }
 
 // Returns what was said in `cut`. A sound that's faint beside both the retake and the reading is a
@@ -103,7 +114,8 @@ fn Job.plan(self, take cutter: Cutter, edit buffer: [u8]) -> Plan {
   heard = retake.measure(retake.whole(), @tuning.frame_size(), edit buffer)
   spoken = speech.find(heard, @room.power) else fail retake.refusal(:no_speech)
   removed = @sentence_in(cut, spoken.level, edit buffer)
-  matched = level.matching(heard.peak, spoken.level, @target_level(cut, removed, edit buffer))
+  target = @target_level(cut, removed, edit buffer)
+  matched = level.matching(heard.peak, spoken.level, target)
 
   // The gain may bring out words that were too soft to tell from the room.
   words = speech.find(heard, @room.floor_for(spoken.background, matched.gain))
@@ -112,7 +124,13 @@ fn Job.plan(self, take cutter: Cutter, edit buffer: [u8]) -> Plan {
   (opening, closing) = @edges(cut, removed)
   leveled = Take { size: retake.size, speech: words, gain: matched.gain, top_up }
   laid_out = Patch(leveled, cut, opening, closing, @tuning)
-  Plan(chosen, retake, heard, matched, laid_out)
+
+  var doubts = List<Doubt>()
+  if target is some(goal) and doubt.is_louder(goal, @levels_beside(cut, edit buffer)) {
+    doubts.push(:louder)
+  }
+
+  Plan(chosen, retake, heard, matched, laid_out, doubts)
 }
 
 // Whether the file that was opened as `stamp` has been found unchanged.

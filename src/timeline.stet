@@ -2,10 +2,11 @@
 
 import csv
 import ./audio { Rate, Span, unity_gain }
+import ./doubt { Doubt }
 import ./level { Match }
 import ./timecode
 
-pub type Source = chapter | retake(name: Text, level: Match)
+pub type Source = chapter | retake(name: Text, level: Match, doubts: List<Doubt>)
 
 // `before` is a stretch of the original, and `after` is what stands for it in the finished chapter.
 pub data Part { source: Source, before: Span, after: Span }
@@ -61,13 +62,20 @@ pub fn Timeline.keep_until(edit self, end: Size) -> Span {
 }
 
 // Replaces the original up to `end` with `size` samples that were made from a retake.
-pub fn Timeline.replace_until(edit self, end: Size, size: Size, name: Str, level: Match) {
+pub fn Timeline.replace_until(
+  edit self,
+  end: Size,
+  size: Size,
+  name: Str,
+  level: Match,
+  doubts: [Doubt],
+) {
   require end >= @old_size
   claim @old_size == end and @new_size == old @new_size + size
 
   before = Span { start: @old_size, end }
   after = Span { start: @new_size, end: @new_size + size }
-  @parts.push(Part { source: :retake(name, level), before, after })
+  @parts.push(Part { source: :retake(name, level, doubts), before, after })
   (@old_size, @new_size) = (before.end, after.end)
 }
 
@@ -97,8 +105,8 @@ pub fn Timeline.write_csv<E>(
 
     writer.write_cell("{after.start - before.start}")
     for at in [before.start, after.start] { writer.write_cell(timecode.format(at, rate)) }
-    writer.write_cell(if part.source is :retake(_, level) { decibels(level.gain) } else { "" })
-    writer.write_cell(if part.source is :retake(name, _) { name } else { "" })
+    writer.write_cell(if part.source is :retake(_, level, _) { decibels(level.gain) } else { "" })
+    writer.write_cell(if part.source is :retake(name, _, _) { name } else { "" })
     writer.end_row()
     if writer.pending_bytes() >= piece_bytes { write(writer.take_text()) }
   }
@@ -109,9 +117,9 @@ pub fn Timeline.write_csv<E>(
 test "the table lists each part, and leaves out empty stretches of the chapter" {
   var timeline = Timeline()
   _ = timeline.keep_until(0)
-  timeline.replace_until(100, 250, "a.raw", Match { gain: 8192, wanted: 9000 })
+  timeline.replace_until(100, 250, "a.raw", Match { gain: 8192, wanted: 9000 }, [:louder])
   expect timeline.keep_until(1000) == Span { start: 100, end: 1000 }
-  timeline.replace_until(2000, 500, "b, again.raw", Match { gain: 4096, wanted: 4096 })
+  timeline.replace_until(2000, 500, "b, again.raw", Match { gain: 4096, wanted: 4096 }, [])
   _ = timeline.keep_until(61_000)
   var text = ""
   timeline.write_csv(1000, each(1, 100, 1000), piece => text.add(piece))
