@@ -617,3 +617,21 @@ test "no noise in a mistake makes its retake twice as loud without a warning" (s
     expect if is_warned { peak >= 4000 } else { peak <= 4000 }  // A gain is rounded down.
   })
 }
+
+fn faint_warning(name: Str, time: Str) -> Text {
+  "splice: warning: {name} at {time} starts or ends with a faint sound, which may be hiss\n"
+}
+
+test "a hissy retake keeps its lead-in and tail, with one warning" with scenarios {
+  with_coarse_studio(() => {
+    write_steps("takes/fix.raw", [(40, 100), (1024, 80), (40, 100)])
+    expect_table(
+      [
+        "chapter,0,150,0,150,0,0:00:00.000,0:00:00.000,,",
+        "retake,150,270,150,450,0,0:00:01.500,0:00:01.500,6.02,fix.raw",
+        "chapter,270,420,450,600,180,0:00:02.700,0:00:04.500,,",
+      ],
+      faint_warning("fix.raw", "0:00:01.500"),
+    )
+  })
+}
