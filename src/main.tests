@@ -635,3 +635,47 @@ test "a hissy retake keeps its lead-in and tail, with one warning" with scenario
     )
   })
 }
+
+test "no retake brings in half a second of hiss without a warning" (seed: u16) with scenarios {
+  var rng = random.new(seed)
+  (voice, hiss) = (i16(800 + rng.below(8000)), i16(rng.below(80)))
+  (lead, tail) = (rng.below(2) * (500 + rng.below(900)), rng.below(2) * (510 + rng.below(900)))
+  with_studio(() => {
+    write_file("takes/a.raw", pcm.encode(tone(lead, hiss) + tone(800, voice) + tone(tail, hiss)))
+    warnings = run_command(command).stderr
+    has_hiss = finished().size >= reading().size + 500
+    expect warnings == if has_hiss { faint_warning("a.raw", "0:00:01.200") } else { "" }
+  })
+}
+
+test "an end is faint if 50 kept frames average over 20 dB below the level" with scenarios {
+  (opening, is_faint) = each(
+    (tone(50, 100), false),
+    (tone(49, 100) + [99], true),
+    (tone(49, 40), false),
+    (tone(1, 700) + tone(49, 0), true),  // The pause after a breath counts.
+    (tone(50, 20), true),                // It's only kept once it's turned up.
+    (tone(50, 15), false),               // It isn't kept.
+  )
+
+  retake = tone(100, 0) + opening + tone(80, 1000) + tone(100, 0)
+  with_coarse_studio(() => {
+    write_file("takes/fix.raw", pcm.encode(each(retake, retake.reversed())))
+    expect run_command(coarse_command).stderr
+      == if is_faint { faint_warning("fix.raw", "0:00:01.500") } else { "" }
+  })
+}
+
+test "each warning is one line with the retake's new time, in chapter order" with scenarios {
+  with_coarse_studio(() => {
+    scene: List<(i16, Size)> = [(2048, 500), (10, 60), (8192, 100), (10, 60)]
+    write_steps("chapter.raw", scene + scene)
+    for name in ["fix.raw", "a\nb.raw"] { write_steps("takes/{name}", [(40, 100), (1024, 80)]) }
+    write_marks("12.7,13.9,\"a\nb.raw\"\n5.5,6.7,fix.raw\n")
+    expect run_command(coarse_command).stderr
+      == louder_warning("fix.raw", "0:00:05.500")
+        + faint_warning("fix.raw", "0:00:05.500")
+        + louder_warning("a\u{fffd}b.raw", "0:00:13.500")
+        + faint_warning("a\u{fffd}b.raw", "0:00:13.500")
+  })
+}

@@ -9,8 +9,10 @@ import itertools
 import math
 import os
 import random
+import re
 import struct
 import subprocess
+from fractions import Fraction
 
 RATE = 1000
 FRAME = 10
@@ -75,7 +77,20 @@ def cut_near(chapter, pauses, mark, earliest, latest, reach, fade):
     return min((at for at in allowed if at in nearest), key=rank)
 
 
+def is_louder(target, chapter, start, end, floor):
+    sides = chapter[max(start - 5 * RATE, 0):start], chapter[end:end + 5 * RATE]
+    levels = [level for side in sides if (level := listen(side, floor)[1])]
+    return target and levels and all(target > 4 * level for level in levels)
+
+
+def has_faint_end(kept, level):
+    powers = [energy(kept[at:at + FRAME]) // FRAME for at in range(0, len(kept), FRAME)]
+    ends = powers[:50], powers[-50:]
+    return len(powers) >= 50 and any(Fraction(sum(end), 50) * 100 < level for end in ends)
+
+
 def make_patch(chapter, start, end, retake, room, fade):
+    """Returns the samples, and the word of each warning that names the retake's time."""
     room_power = steady_power(room)
     _, own, background = listen(retake, room_power)
     old_words, target, _ = listen(chapter[start:end], room_power)
@@ -83,11 +98,14 @@ def make_patch(chapter, start, end, retake, room, fade):
     if old_words and reading and target * 10 < min(own, reading):
         old_words = []
     if len(old_words) < RATE / 2:
-        target = reading or own
+        target = reading
     safe = 32767 * 4096 // max(abs(sample) for sample in retake)
-    gain = max(min(math.isqrt(target * 4096**2 // own), safe, 65535), 1)
+    gain = max(min(math.isqrt((target or own) * 4096**2 // own), safe, 65535), 1)
     floor = min(room_power, max(room_power * 4096**2 // gain**2, 2 * background))
     words, _, background = listen(retake, floor)
+
+    doubts = ["louder"] if is_louder(target, chapter, start, end, room_power) else []
+    doubts += ["faint"] if has_faint_end(retake[words[0]:words[-1] + 1], own) else []
 
     removed = end - start
     before = old_words[0] if old_words else removed // 2
@@ -126,19 +144,21 @@ def make_patch(chapter, start, end, retake, room, fade):
         patch[i] = blend(chapter[start + i], patch[i], i, first_fade)
     for i in range(last_fade):
         patch[i - last_fade] = blend(patch[i - last_fade], chapter[end - last_fade + i], i, last_fade)
-    return patch
+    return patch, doubts
 
 
 def splice(chapter, marks, retakes, room, reach, fade):
     middles = [(start + end) // 2 for start, end in marks] + [len(chapter)]
     pauses = find_pauses(chapter, steady_power(room))
-    out, done = [], 0
+    out, warnings, done = [], [], 0
     for i, (start, end) in enumerate(marks):
         cut_in = cut_near(chapter, pauses, start, done, middles[i], reach, fade)
         cut_out = cut_near(chapter, pauses, end, middles[i], middles[i + 1], reach, fade)
-        out += chapter[done:cut_in] + make_patch(chapter, cut_in, cut_out, retakes[i], room, fade)
+        patch, doubts = make_patch(chapter, cut_in, cut_out, retakes[i], room, fade)
+        out += chapter[done:cut_in] + patch
+        warnings += [(f"{i}.raw", word) for word in doubts]
         done = cut_out
-    return out + chapter[done:]
+    return out + chapter[done:], warnings
 
 
 def noise(size, amplitude):
@@ -194,8 +214,12 @@ for seed in range(303):
     run = subprocess.run(command, capture_output=True, text=True)
     assert run.returncode == 0, f"seed {seed}: {run.stderr}"
 
-    expected = splice(chapter, marks, retakes, room, reach, fade)
+    expected, warnings = splice(chapter, marks, retakes, room, reach, fade)
     with open("out.raw", "rb") as file:
         assert file.read() == struct.pack(f"<{len(expected)}h", *expected), f"seed {seed}: audio"
-    last_row = list(csv.DictReader(run.stdout.splitlines()))[-1]
-    assert int(last_row["new_end"]) == len(expected), f"seed {seed}: length"
+    rows = list(csv.DictReader(run.stdout.splitlines()))
+    assert int(rows[-1]["new_end"]) == len(expected), f"seed {seed}: length"
+
+    times = {row["retake"]: row["new_time"] for row in rows}
+    printed = re.findall(r"warning: (\S+) at (\S+) .*(louder|faint)", run.stderr)
+    assert printed == [(name, times[name], word) for name, word in warnings], f"seed {seed}: doubts"
