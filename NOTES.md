@@ -5,7 +5,6 @@
 - **What does a retake's level match?** It's taken to be the sentence that it replaces, so that a whispered line stays a whisper.
 - **Which pauses are filled?** Both those around a retake and the long ones inside it. Pauses in the rest of the chapter are copied as they are.
 - **Should faulty recordings be refused or repaired?** They're used as they are, with no warning:
-  - A retake's hiss counts as speech if it's 10 dB above the room and within 40 dB of the voice, so its whole lead-in is kept.
   - If there's only a breath or such hiss within 5 s of a cut, the retake is matched to that.
 - **Should the table be saved as a file?** It's printed after the save, so a signal or a disk error between the two leaves the new chapter without one.
 - **May the output replace a retake that no mark names?** It may, since only this run's inputs are protected. The alternative is to refuse any output in the retakes' folder.
@@ -36,6 +35,8 @@
 - A gain is from -72 dB to +24 dB, and stops short of clipping. If that leaves a retake more than 5% too quiet, there's a warning, and the run still succeeds.
 - A cough or another noise that's longer than a click counts toward a level, since it could be a shouted word.
 - For the "louder" warning, each side's level is measured by itself, in the original chapter. What's compared with them is the level that the retake is matched to, even if its gain falls short of that. A retake that keeps its own level isn't compared.
+- A retake's hiss counts as speech if it's over 10 dB above the room and within 40 dB of the voice, so its whole lead-in and tail are kept.
+- For the "faint" warning, what's kept includes whatever the gain brings out, and the retake's level is the one that its gain is worked out from.
 - The retake's first word comes as long after the cut as the old one did, and likewise at its end, to within a frame. Each of those pauses is at least a fade long. If only silence is removed, it's split evenly around the retake.
 - Of a retake's own pauses, only 100 ms and a fade are kept beside its speech. The rest is replaced with room sound, and a pause inside the retake keeps its length.
 - If a retake's background is quieter than the room, room sound is added to what's kept of its pauses. A louder background isn't reduced.

@@ -1,9 +1,11 @@
 // The reasons to ask the engineer to listen to a retake. None of them changes the audio.
 
-import ./meter { Power }
+import ./audio { Span }
+import ./meter { Meter, Power }
 
 pub table Doubt | message: Str {
   louder        | "is matched to a sound much louder than the reading nearby"
+  faint         | "starts or ends with a faint sound, which may be hiss"
 }
 
 // Four times the power is about 6 dB.
@@ -12,4 +14,20 @@ const ratio_above_sides = 4
 // `sides` has the level of each side of the cut that has speech.
 pub fn is_louder(target: Power, sides: [Power]) -> Bool {
   sides.max() is some(loudest) and target > loudest * ratio_above_sides
+}
+
+// An end is half a second, and is faint if it's over 20 dB below the retake's level.
+const end_frames = 50
+const ratio_below_level = 100
+
+// `kept` is from the first of the retake's speech that's kept to the last.
+pub fn has_faint_end(heard: Meter, kept: Span, level: Power) -> Bool {
+  powers = heard.powers()
+  frames = powers[kept.start / heard.frame_size..kept.end.ceil_div(heard.frame_size)]
+  if frames.size < end_frames { return false }
+
+  // This compares totals, since a mean would be rounded.
+  [frames.first_items(end_frames), frames.last_items(end_frames)].any(
+    end => end.sum(frame_power => Int(frame_power)) * ratio_below_level < level * end_frames
+  )
 }

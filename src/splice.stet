@@ -130,6 +130,7 @@ fn Job.plan(self, take cutter: Cutter, edit buffer: [u8]) -> Plan {
     doubts.push(:louder)
   }
 
+  if doubt.has_faint_end(heard, words.extent(), spoken.level) { doubts.push(:faint) }
   Plan(chosen, retake, heard, matched, laid_out, doubts)
 }
 
