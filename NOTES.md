@@ -1,13 +1,7 @@
 # Notes
 
 ## Open questions
-- **Which raw format?** SPEC.md doesn't say. All audio is taken to be mono, signed 16-bit and little-endian, at one rate, which the engineer has to give. A studio that records 24 bits has to convert first.
-- **What does a retake's level match?** It's taken to be the sentence that it replaces, so that a whispered line stays a whisper.
-- **Which pauses are filled?** Both those around a retake and the long ones inside it. Pauses in the rest of the chapter are copied as they are.
-- **Should faulty recordings be refused or repaired?** They're used as they are, with no warning:
-  - If there's only a breath or such hiss within 5 s of a cut, the retake is matched to that.
-- **Should the table be saved as a file?** It's printed after the save, so a signal or a disk error between the two leaves the new chapter without one.
-- **May the output replace a retake that no mark names?** It may, since only this run's inputs are protected. The alternative is to refuse any output in the retakes' folder.
+None.
 
 ## Rules that must always hold
 1. Whatever I didn't ask to replace is copied exactly, sample for sample.
@@ -16,10 +10,12 @@
 4. Retakes that overlap are refused.
 5. The gain that matches a retake's level never makes it clip.
 6. The SIMD code makes exactly the audio that the plain version does.
-7. My recordings are never overwritten, and a run that fails, or that I stop with Ctrl-C, leaves no half-written chapter.
+7. This run's inputs are never overwritten, and a run that fails, or that I stop with Ctrl-C, leaves no half-written chapter.
 8. If my mark is in a pause and a cut is allowed there, the cut stays in that pause.
+9. A warning changes neither the audio, the table nor the exit code.
 
 ## Other rules
+- All audio is mono, signed 16-bit and little-endian, at one rate. A studio that records 24 bits has to convert first.
 - A mark's time is rounded to the nearest sample, and `--reach` and `--fade` are rounded down.
 - A mark has to end after it starts. Marks may touch, and a cut may pass the point where they do, so that they can share one.
 - For cutting, a pause is an unbroken run of five or more 10 ms frames, counted from the chapter's start, none more than 10 dB above the room. It includes the points at both its ends, and may extend beyond reach. A short frame at the chapter's end counts, as if the rest of it were silent.
@@ -30,17 +26,21 @@
 - Speech is any 10 ms frame that's more than 10 dB above the room and less than 40 dB below the loudest frame that isn't a click. So a click or a loud breath in a retake counts as speech, and is kept.
 - A retake that's turned up also keeps what its gain brings to 10 dB above the room, if that's 13 dB above its own background. That's the median of its pauses, so a very quiet retake needs to have more pause in it than soft words.
 - A level is the mean power of the speech, leaving out clicks, and then frames that are more than 10 dB below its average. In half a second of sound or more, a click is any frame that's over 10 dB above all but the loudest 100 ms.
+- A retake matches the level of the sentence that it replaces, so that a whispered line stays a whisper.
 - If less than half a second of speech is removed, the retake matches the reading from 5 s before the cut to 5 s after. If there's no speech there either, it keeps its own level.
-- A removed sound that's more than 10 dB below both the retake and that reading is taken for a breath or hiss, and counts as silence.
+- A removed sound that's more than 10 dB below both the retake and that reading is taken for a breath or hiss, and counts as silence. But if there's only a breath or hiss within 5 s of the cut, the retake is matched to that.
 - A gain is from -72 dB to +24 dB, and stops short of clipping. If that leaves a retake more than 5% too quiet, there's a warning, and the run still succeeds.
 - A cough or another noise that's longer than a click counts toward a level, since it could be a shouted word.
 - For the "louder" warning, each side's level is measured by itself, in the original chapter. What's compared with them is the level that the retake is matched to, even if its gain falls short of that. A retake that keeps its own level isn't compared.
 - A retake's hiss counts as speech if it's over 10 dB above the room and within 40 dB of the voice, so its whole lead-in and tail are kept.
 - For the "faint" warning, what's kept includes whatever the gain brings out, and the retake's level is the one that its gain is worked out from.
 - The retake's first word comes as long after the cut as the old one did, and likewise at its end, to within a frame. Each of those pauses is at least a fade long. If only silence is removed, it's split evenly around the retake.
+- The pauses around a retake are filled, and so are the long ones inside it. Pauses in the rest of the chapter are copied as they are.
 - Of a retake's own pauses, only 100 ms and a fade are kept beside its speech. The rest is replaced with room sound, and a pause inside the retake keeps its length.
 - If a retake's background is quieter than the room, room sound is added to what's kept of its pauses. A louder background isn't reduced.
 - Fades are equal-power, and are shortened where there are too few samples for them. The room recording repeats, with a fade at its seam.
 - If another program changes the chapter or the room recording during a run, or a retake while it's in use, the run fails and saves nothing. Replacing, moving or removing the file counts, and so does changing its permissions.
+- The table is printed after the save, and isn't saved. If a signal or a disk error between the two loses it, running again gives the same one.
+- The output may replace any file but this run's inputs, including a retake that no mark names.
 - If several retakes can't be used, the earliest in the chapter is the one that's reported. But all of their names are checked first.
 - These are refused: a retake with no speech, an empty room recording, a WAV file, a file with an odd number of bytes, and a retake that's outside its folder. Recordings and the output have to be files, and not pipes or devices, though the output may be /dev/null.

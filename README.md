@@ -32,6 +32,8 @@ A room recording with a DC offset is refused, since soft words would pass for pa
 
 It exits with 1 if the marks or a recording are refused, and with 2 for a bad option or a file that can't be read or written. With 3, the chapter was saved but the table couldn't be printed. A disk that fails at the very last step gives 2, with the new chapter in place and no table. NOTES.md has the finer rules.
 
+The output may replace any file but this run's inputs. **That includes a retake that no mark names.**
+
 The chapter is written to a hidden draft beside the output, which takes its place once it's whole. Ctrl-C, SIGTERM and SIGHUP stop the run and remove the draft. If one comes at the very end, the whole chapter may be saved without its table. After `kill -9`, a crash, a power cut, a second Ctrl-C or a disk that stalls for 30 s after the signal, the draft (`.NAME.….saving~`) stays until the next run to that output, and is safe to delete.
 
 ## Warnings

@@ -240,6 +240,14 @@ test "no input is overwritten" with scenarios {
   })
 }
 
+test "the output may replace a retake that no mark names" with scenarios {
+  with_studio(() => {
+    write_file("takes/unused.raw", pcm.encode(tone(900, 2000)))
+    expect run_command("{inputs} -o takes/unused.raw") == run_command(command)
+    expect read_file_bytes("takes/unused.raw") == pcm.encode(finished())
+  })
+}
+
 test "whatever fails, the output is the old one or the new one" with scenarios {
   with_studio(() => {
     write_file("out.raw", "an earlier version")
