@@ -53,6 +53,7 @@ What's said of a recording's samples assumes that no other program changes it du
 - **Exact copies.** In each block of the finished chapter, the part that a `chapter` row covers is the original's own samples, from where the row says. A retake's part is what was mixed for that stretch of it.
 - **The length and the places.** The table's rows follow each other from 0 with no gap, in the old chapter and the new, and never change once they're added. The blocks follow each other from 0 to the table's last `new_end`, and are made from its rows. A worker writes each block that it's given once, just as it was made and at its own offset. The proof stops at the call that writes to the file, and at the table before it's printed.
 - **Cuts.** Every mark gets one cut, which is within the `--reach` that you gave, inside the chapter and no sooner than the end of the previous mark's. The finished table has one `retake` row for each mark, in order, which names that mark's retake and removes exactly that cut.
+- **Pauses.** If a mark is in a pause and a cut is allowed there, the cut stays in that pause. Measuring the room's level, by which a pause is judged, is only tested.
 - **Overlaps.** Of the marks that were read, those that overlap or run past the chapter are refused, and none is dropped. Valid marks are accepted if they're in order.
 - **Clipping.** The whole of a retake's file is measured, and its gain takes none of those samples past full scale. That gain is the one in the table, and is only applied to samples fresh from the retake. Where two loud sounds add up in a fade, or room sound is added, the sum stops at full scale.
 - **Gain.** A gain takes the retake's measured level to within one step of its target, unless that would clip or is out of range. Measuring the level and choosing the target are only tested.

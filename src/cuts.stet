@@ -101,6 +101,27 @@ simd fn quietest(sound: [u8], width: Size, mark: Int) -> Size {
   best
 }
 
+// Whether `cut` is in the same pause as `mark`, if that's in one that has any point from `earliest`
+// to `latest`.
+spec fn stays_in_pause(
+  chapter: [u8],
+  room: Int,
+  tuning: Tuning,
+  mark: Int,
+  earliest: Int,
+  latest: Int,
+  cut: Int,
+) -> Bool {
+  every from: Int, to: Int {
+    (start, end) = (from * tuning.frame_size(), to * tuning.frame_size())
+    if pauses.is_pause(plain.samples(chapter), room, tuning.frame_size(), from, to)
+        and start <= min(mark, latest)
+        and max(mark, earliest) <= end {
+      start <= cut <= end
+    }
+  }
+}
+
 // Returns a point that's within reach of `mark`, and from `earliest` to `latest`. It's the quietest
 // of those in the nearest pause, or of them all if none is in a pause.
 fn cut_near(
@@ -115,6 +136,12 @@ fn cut_near(
   proved require earliest <= mark + tuning.reach, mark - tuning.reach <= latest
   claim if succeeds {
     earliest <= result <= latest and (result - mark).abs() <= tuning.reach
+  }
+
+  claim every contents: List<u8> {
+    if succeeds and chapter.holds(contents) {
+      stays_in_pause(contents, room, tuning, mark, earliest, latest, result)
+    }
   }
 
   allowed = Span {
@@ -223,6 +250,23 @@ pub fn Cutter.cut(take self, chapter: Recording, room: Power) -> (Cut, Cutter?) 
       and next.earliest == result.0.span.end
       and next.marks == @marks
       and next.tuning == @tuning
+  }
+
+  // If a mark is in a pause and a cut is allowed there, the cut stays in that pause.
+  claim never uses files except [files.read]
+  claim every contents: List<u8> {
+    if succeeds and chapter.holds(contents) {
+      marked = @marks.all[@index].span
+      latest = if @marks.all.get(@index + 1) is some(next) {
+        middle(next.span)
+      } else {
+        chapter.size
+      }
+
+      Span { start, end } = result.0.span
+      stays_in_pause(contents, room, @tuning, marked.start, @earliest, middle(marked), start)
+        and stays_in_pause(contents, room, @tuning, marked.end, middle(marked), latest, end)
+    }
   }
 
   span = choose(chapter, @marks, @index, @earliest, @tuning, room)

@@ -1,9 +1,12 @@
 // Finds the pause of the chapter in which a cut belongs. A cut is a point between two samples, so
 // a span has the points at both of its ends.
 
+part pauses_proof
+
 import ./audio { Span }
 import ./meter { Power }
 import ./pcm
+import ./plain
 import ./recording { Recording }
 import ./speech { ratio_above_room }
 
@@ -12,8 +15,24 @@ const fewest_frames = 5
 
 // Returns the pauses among some frames, in order. These spans count frames.
 fn quiet_runs(powers: [Power], room: Power) -> List<Span> {
+  claim every run in result { is_run(powers, room, run.start, run.end) }
+  claim every first: Int, past: Int {
+    if is_run(powers, room, first, past) {
+      any run in result { run.start == first and run.end == past }
+    }
+  }
+
   var runs = List<Span>(), start: Size = 0
   for end in 0..powers.size + 1 {
+    invariant start <= end and (start == 0 or start > powers.size or powers[start - 1] > 10 * room)
+    invariant every frame in start..end { frame < powers.size and powers[frame] <= 10 * room }
+    invariant every run in runs { is_run(powers, room, run.start, run.end) }
+    invariant every first: Int, past: Int {
+      if past < end and is_run(powers, room, first, past) {
+        any run in runs { run.start == first and run.end == past }
+      }
+    }
+
     if end < powers.size and powers[end] <= room * ratio_above_room { continue }
     if end - start >= fewest_frames { runs.push(Span { start, end }) }
     start = end + 1
@@ -22,22 +41,81 @@ fn quiet_runs(powers: [Power], room: Power) -> List<Span> {
   runs
 }
 
+// Returns the powers of the frames from `first` up to `past`, or to the chapter's end.
+fn frame_powers(chapter: Recording, first: Size, past: Int, frame_size: Size) -> List<Power> {
+  require frame_size > 0, first <= past, first * frame_size <= chapter.size
+  claim if succeeds {
+    first + result.size == min(past, chapter.size.ceil_div(frame_size))
+  }
+
+  claim every contents: List<u8>, room: Int {
+    if succeeds and chapter.holds(contents) {
+      shows(result, first, plain.samples(contents), room, frame_size)
+    }
+  }
+
+  var buffer = pcm.silence(recording.piece_size)
+  span = Span { start: first * frame_size, end: min(past * frame_size, chapter.size) }
+  chapter.measure(span, frame_size, edit buffer).powers()
+}
+
 // Returns the part of each pause that's in `allowed`, in order. It may be a single point.
 pub fn within(chapter: Recording, allowed: Span, room: Power, frame_size: Size) -> List<Span> {
   require allowed.end <= chapter.size, frame_size > 0
+  claim never uses files except [files.read]
+  claim every contents: List<u8>, from: Int, to: Int {
+    if succeeds
+        and chapter.holds(contents)
+        and is_pause(plain.samples(contents), room, frame_size, from, to)
+        and from * frame_size <= allowed.end
+        and allowed.start <= to * frame_size {
+      is_found(result, allowed, from * frame_size, to * frame_size)
+    }
+  }
 
   // These frames are enough to recognize a pause that only just reaches what's allowed.
   first = max(allowed.start / frame_size - fewest_frames, 0)
   past = allowed.end / frame_size + fewest_frames
-  around = Span { start: first * frame_size, end: min(past * frame_size, chapter.size) }
-  var buffer = pcm.silence(recording.piece_size)
-  quiet_runs(chapter.measure(around, frame_size, edit buffer).powers(), room)
-    .map(run => Span {
-      start: (first + run.start) * frame_size,
-      end: (first + run.end) * frame_size,
-    })
-    .filter(pause => pause.start <= allowed.end and allowed.start <= pause.end)
-    .map(pause => pause.within(allowed))
+  powers = frame_powers(chapter, first, past, frame_size)
+  runs = quiet_runs(powers, room)
+  found = runs.filter_map(run => {
+    pause = Span { start: (first + run.start) * frame_size, end: (first + run.end) * frame_size }
+    if pause.end < allowed.start or allowed.end < pause.start {
+      none
+    } else {
+      pause.within(allowed)
+    }
+  })
+
+  prove every contents: List<u8>, from: Int, to: Int {
+    if chapter.holds(contents)
+        and is_pause(plain.samples(contents), room, frame_size, from, to)
+        and from * frame_size <= allowed.end
+        and allowed.start <= to * frame_size {
+      is_found(found, allowed, from * frame_size, to * frame_size)
+    }
+  } by {
+    prove is_quiet(plain.samples(contents), room, frame_size, from)
+    prove is_quiet(plain.samples(contents), room, frame_size, to - 1)
+    prove 0 <= from and (to - 1) * frame_size < chapter.size
+    prove to <= chapter.size.ceil_div(frame_size)
+    prove from <= allowed.end / frame_size and allowed.start / frame_size <= to
+    pause_is_run(powers, first, plain.samples(contents), room, frame_size, from, to)
+    prove first * frame_size <= allowed.start and allowed.end <= (first + powers.size) * frame_size
+    prove any run in runs {
+      max((first + run.start) * frame_size, allowed.start) == max(from * frame_size, allowed.start)
+        and min((first + run.end) * frame_size, allowed.end) == min(to * frame_size, allowed.end)
+    }
+
+    prove every run in runs {
+      (first + run.end) * frame_size < from * frame_size
+        or to * frame_size < (first + run.start) * frame_size
+        or (from * frame_size <= (first + run.start) * frame_size
+          and (first + run.end) * frame_size <= to * frame_size)
+    }
+  }
+
+  found
 }
 
 // Returns the pause that has the nearest point to `mark`, or the first of two.

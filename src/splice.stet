@@ -106,6 +106,8 @@ fn Job.plan(self, take cutter: Cutter, edit buffer: [u8]) -> Plan {
     }
   }
 
+  claim before Cutter.cut(_, _, room) { room == @room.power }
+
   (chosen, next_cutter) = cutter.cut(@chapter, @room.power)
   if take next_cutter is some(next) { Work.pass_on(next) }
 
