@@ -55,6 +55,7 @@ What's said of a recording's samples assumes that no other program changes it du
 - **Cuts.** Every mark gets one cut, which is within the `--reach` that you gave, inside the chapter and no sooner than the end of the previous mark's. The finished table has one `retake` row for each mark, in order, which names that mark's retake and removes exactly that cut.
 - **Pauses.** If a mark is in a pause and a cut is allowed there, the cut stays in that pause. Measuring the room's level, by which a pause is judged, is only tested.
 - **Overlaps.** Of the marks that were read, those that overlap or run past the chapter are refused, and none is dropped. Valid marks are accepted if they're in order.
+- **DC offset.** The room recording is judged by exactly the rule in NOTES.md, on all of its samples, and nothing is saved unless it passes.
 - **Clipping.** The whole of a retake's file is measured, and its gain takes none of those samples past full scale. That gain is the one in the table, and is only applied to samples fresh from the retake. Where two loud sounds add up in a fade, or room sound is added, the sum stops at full scale.
 - **Gain.** A gain takes the retake's measured level to within one step of its target, unless that would clip or is out of range. Measuring the level and choosing the target are only tested.
 - **SIMD.** The code that applies gains, crossfades, and loops and mixes the room sound gives exactly the samples that its plain version does (src/plain.stet). The code that measures sound gives exactly the plain energy, frame powers and peak, however the sound is divided into pieces. The search for a cut finds the quietest stretch of the samples that it's given, with ties settled as NOTES.md says.

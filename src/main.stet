@@ -152,6 +152,10 @@ fn run(options: Options) -> Timeline {
     job.tuning.reach == options.reach.micros() * options.rate / 1_000_000
   }
 
+  claim before Job.save(job, _, _) {
+    any offset.is_found_in(checked) returned false { checked.stamp == job.room.file.stamp }
+  }
+
   job = load_job(options)
   if would_overwrite_input(options, job) { fail BadOption.output_is_input }
 
