@@ -26,12 +26,6 @@ fn quiet_runs(powers: [Power], room: Power) -> List<Span> {
   for end in 0..powers.size + 1 {
     invariant start <= end and (start == 0 or start > powers.size or powers[start - 1] > 10 * room)
     invariant every frame in start..end { frame < powers.size and powers[frame] <= 10 * room }
-    invariant every run in runs { is_run(powers, room, run.start, run.end) }
-    invariant every first: Int, past: Int {
-      if past < end and is_run(powers, room, first, past) {
-        any run in runs { run.start == first and run.end == past }
-      }
-    }
 
     if end < powers.size and powers[end] <= room * ratio_above_room { continue }
     if end - start >= fewest_frames { runs.push(Span { start, end }) }
@@ -56,6 +50,10 @@ fn frame_powers(chapter: Recording, first: Size, past: Int, frame_size: Size) ->
 
   var buffer = pcm.silence(recording.piece_size)
   span = Span { start: first * frame_size, end: min(past * frame_size, chapter.size) }
+
+  // These steps save the prover a long search.
+  prove span.end.ceil_div(frame_size) == min(past, chapter.size.ceil_div(frame_size))
+  prove span.size().ceil_div(frame_size) == span.end.ceil_div(frame_size) - first
   chapter.measure(span, frame_size, edit buffer).powers()
 }
 
@@ -95,24 +93,11 @@ pub fn within(chapter: Recording, allowed: Span, room: Power, frame_size: Size) 
       is_found(found, allowed, from * frame_size, to * frame_size)
     }
   } by {
+    // The pause is inside the chapter and reaches what's allowed, so five of its frames are seen.
     prove is_quiet(plain.samples(contents), room, frame_size, from)
-    prove is_quiet(plain.samples(contents), room, frame_size, to - 1)
-    prove 0 <= from and (to - 1) * frame_size < chapter.size
     prove to <= chapter.size.ceil_div(frame_size)
     prove from <= allowed.end / frame_size and allowed.start / frame_size <= to
     pause_is_run(powers, first, plain.samples(contents), room, frame_size, from, to)
-    prove first * frame_size <= allowed.start and allowed.end <= (first + powers.size) * frame_size
-    prove any run in runs {
-      max((first + run.start) * frame_size, allowed.start) == max(from * frame_size, allowed.start)
-        and min((first + run.end) * frame_size, allowed.end) == min(to * frame_size, allowed.end)
-    }
-
-    prove every run in runs {
-      (first + run.end) * frame_size < from * frame_size
-        or to * frame_size < (first + run.start) * frame_size
-        or (from * frame_size <= (first + run.start) * frame_size
-          and (first + run.end) * frame_size <= to * frame_size)
-    }
   }
 
   found

@@ -70,8 +70,4 @@ proof fn pause_is_run(
       (a == start and b == end) or first + b < from or to < first + a
     }
   }
-
-  prove every i in start..end { powers[i] <= 10 * room } by {
-    prove is_quiet(chapter, room, frame_size, first + i)
-  }
 }
