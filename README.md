@@ -43,7 +43,7 @@ A warning is a line on standard error, and changes neither the audio, the table 
 - **"faint":** from the retake's first frame that's kept as speech to its last, the first or the last half second is on average over 20 dB below its level. That may be a hissy lead-in or tail, or just soft words, and the audio is kept. This misses hiss that lasts under half a second, hiss within 20 dB of the voice or with a click in it, and hiss in the middle of a retake.
 
 ## Speed
-A ten-hour book at 44.1 kHz with 2,000 retakes (3 GB, from bench/make_book.py) takes about 1.3 s and 5 MB on four cores, with its files in the system's cache. That's as long as a bare copy of the chapter takes, since the system lets only one core write to a file at a time. Replacing an earlier output adds about 0.7 s.
+A ten-hour book at 44.1 kHz with 2,000 retakes (3 GB, from bench/make_book.py) takes 2 to 2.5 s and 6 MB on four cores, with its files in the system's cache. Most of that is the writing, since the system lets only one core write to a file at a time. Replacing an earlier output adds about 0.7 s.
 
 No recording is held in memory. Memory grows slowly with the number of retakes and the lengths of the longest and of the room recording, and with `--reach` and `--fade`. An output that's a link or /dev/null is written by one core.
 
@@ -74,6 +74,7 @@ A changed input is noticed by its size, its identity, and the times that the sys
 - Reading every row of the marks, turning their times into samples, accepting marks that aren't in order, and printing the table.
 - The saved file as a whole agrees with the printed table. That includes an output that's a link, where the blocks are appended and not written by offset.
 - What's inside a retake's part: speech is told from pauses, breaths and clicks, levels match, the words are kept, the pauses and fades are where they should be, and the audio is the same however it's divided among blocks and cores. The built program is compared with a plain splicer in Python, sample for sample. All of the test audio is synthetic.
-- The search for a cut is given the right stretch of the chapter, so each cut is the quietest that's allowed in the nearest pause.
+- The search for a cut is given the right stretch of the chapter, so each cut is the quietest that's allowed in its pause. That's the nearest one, for a mark that isn't in a pause.
+- Warnings come just when they should, in order, and change nothing else, even if they can't be printed.
 - A run finishes, whatever order its workers go in.
 - A crash, a full disk or a signal leaves the old output or the new one, and a failure or a signal removes the draft.
