@@ -6,21 +6,26 @@ None.
 ## Rules that must always hold
 1. Whatever I didn't ask to replace is copied exactly, sample for sample.
 2. The finished chapter is as long as the table says, and each part is where the table says.
-3. No cut is further from my mark than I allowed.
+3. No cut, in the chapter or in a retake's file, is further from my mark than I allowed.
 4. Retakes that overlap are refused.
 5. The gain that matches a retake's level never makes it clip.
 6. The SIMD code makes exactly the audio that the plain version does.
 7. This run's inputs are never overwritten, and a run that fails, or that I stop with Ctrl-C, leaves no half-written chapter.
-8. If my mark is in a pause and a cut is allowed there, the cut stays in that pause.
+8. If my mark, in the chapter or in a retake's file, is in a pause and a cut is allowed there, the cut stays in that pause.
 9. A warning changes neither the audio, the table nor the exit code.
+10. The finished chapter is exactly what I'd get by saving each stretch in the table as a file of its own, and naming those files instead.
+11. Marks without a `from` or a `to` column give the same audio, table and exit code as they did before there were such columns.
 
 ## Other rules
 - All audio is mono, signed 16-bit and little-endian, at one rate. A studio that records 24 bits has to convert first.
-- A mark's time is rounded to the nearest sample, and `--reach` and `--fade` are rounded down.
+- A mark's times, including `from` and `to`, are rounded to the nearest sample, and `--reach` and `--fade` are rounded down.
 - A mark has to end after it starts. Marks may touch, and a cut may pass the point where they do, so that they can share one.
-- For cutting, a pause is an unbroken run of five or more 10 ms frames, counted from the chapter's start, none more than 10 dB above the room. It includes the points at both its ends, and may extend beyond reach. A short frame at the chapter's end counts, as if the rest of it were silent.
+- For cutting, a pause is an unbroken run of five or more 10 ms frames, counted from the recording's start, none more than 10 dB above the room. It includes the points at both its ends, and may extend beyond reach. A short frame at the recording's end counts, as if the rest of it were silent.
 - A cut goes in the pause that has the nearest allowed point to the mark, the earlier on a tie. If no allowed point is in a pause, it may go at any of them.
-- Of those points, a cut goes where there's the least energy within a fade plus 10 ms on each side. Ties go to the point nearest the mark, and then to the earlier one. No cut passes the middle of a marked stretch.
+- Of those points, a cut goes where there's the least energy within a fade plus 10 ms on each side. Ties go to the point nearest the mark, and then to the earlier one. No cut passes the middle of a marked stretch, rounded down.
+- A `from` or a `to` is cut by those same rules, in the retake's file, whatever the other rows say. The search listens past both. One that's empty or absent is that end of the file, counts as that in finding the middle, and never moves. A `from` of 0 is a time like any other, and may move.
+- The retake is the stretch between those two cuts. Every rule about its sound treats it as a file that holds only those samples, so its frames count from its own start.
+- The "split" warning comes once, after a retake's others, if any of its cuts is neither in a pause nor at an end of its recording.
 - The room's level is its mean power, leaving out frames that are over 10 dB above three quarters of the others. Such a noise is still played wherever that stretch of the room is used.
 - A room recording has a DC offset, and is refused, if the mean of all its samples is more than 32 from zero, and that mean squared is more than half the mean of their squares. That's checked after the marks and the output's name, and before any retake is opened.
 - Speech is any 10 ms frame that's more than 10 dB above the room and less than 40 dB below the loudest frame that isn't a click. So a click or a loud breath in a retake counts as speech, and is kept.
@@ -39,8 +44,10 @@ None.
 - Of a retake's own pauses, only 100 ms and a fade are kept beside its speech. The rest is replaced with room sound, and a pause inside the retake keeps its length.
 - If a retake's background is quieter than the room, room sound is added to what's kept of its pauses. A louder background isn't reduced.
 - Fades are equal-power, and are shortened where there are too few samples for them. The room recording repeats, with a fade at its seam.
-- If another program changes the chapter or the room recording during a run, or a retake while it's in use, the run fails and saves nothing. Replacing, moving or removing the file counts, and so does changing its permissions.
+- If another program changes the chapter or the room recording during a run, or a retake while it's in use, the run fails and saves nothing. If the marks have a `from` or a `to` column, a file is in use from the first row that names it to the last. Replacing, moving or removing the file counts, and so does changing its permissions.
 - The table is printed after the save, and isn't saved. If a signal or a disk error between the two loses it, running again gives the same one.
 - The output may replace any file but this run's inputs, including a retake that no mark names.
+- A `from` or a `to` that isn't a time, or a `to` that isn't after `from` once rounded, is refused with the marks' other faults. That includes a `to` of 0 with no `from`.
+- A `from` at or past its file's end, a `to` past it, or a stretch with no speech makes a retake that can't be used. The refusal names the row's line and the file, even if the stretch is the whole file.
 - If several retakes can't be used, the earliest in the chapter is the one that's reported. But all of their names are checked first.
-- These are refused: a retake with no speech, an empty room recording, a WAV file, a file with an odd number of bytes, and a retake that's outside its folder. Recordings and the output have to be files, and not pipes or devices, though the output may be /dev/null.
+- These are refused: an empty room recording, a WAV file, a file with an odd number of bytes, and a retake that's outside its folder. It's a retake's whole file that's judged for those, and not its stretch. Recordings and the output have to be files, and not pipes or devices, though the output may be /dev/null.
