@@ -37,8 +37,9 @@ The output may replace any file but this run's inputs. **That includes a retake 
 The chapter is written to a hidden draft beside the output, which takes its place once it's whole. Ctrl-C, SIGTERM and SIGHUP stop the run and remove the draft. If one comes at the very end, the whole chapter may be saved without its table. After `kill -9`, a crash, a power cut, a second Ctrl-C or a disk that stalls for 30 s after the signal, the draft (`.NAME.….saving~`) stays until the next run to that output, and is safe to delete.
 
 ## Warnings
-A warning is a line on standard error, and changes neither the audio, the table nor the exit code. Warnings come in chapter order. One says that a retake can't take all the gain that it needs. The rest name a retake and its `new_time`, so that you can listen there:
+A warning is a line on standard error, and changes neither the audio, the table nor the exit code. Each names a retake's file and its `new_time`, so that you can listen there. They come in chapter order, and for one retake in this order:
 
+- **"gain":** the retake can't take all the gain that it needs.
 - **"louder":** the level that the retake is matched to has over four times the power (6 dB) of both the 5 s before the removed stretch and the 5 s after it. A side with no speech is ignored. The mistake may hold a cough or a clap, but the gain is kept, since it could be a shout. This misses a noise that adds 6 dB or less, a noise with something loud on either side, such as a second cough, and a retake with no speech on either side.
 - **"faint":** from the retake's first frame that's kept as speech to its last, the first or the last half second is on average over 20 dB below its level. That may be a hissy lead-in or tail, or just soft words, and the audio is kept. This misses hiss that lasts under half a second, hiss within 20 dB of the voice or with a click in it, and hiss in the middle of a retake.
 

@@ -115,18 +115,16 @@ fn would_overwrite_input(options: Options, job: Job) -> Bool {
 fn print_warnings(timeline: Timeline, rate: Rate) {
   for part in timeline.parts {
     :retake(name, level, doubts) = part.source else continue
+
+    // A name may have a line break in it.
+    (shown, time) = (printf.replace_control_chars(name), timecode.format(part.after.start, rate))
+    opening = "splice: warning: {shown} at {time}"
     if level.falls_short() {
       (wanted, given) = (decibels(level.wanted), decibels(level.gain))
-      io.print_error(
-        "splice: warning: {name} needs a gain of {wanted} dB, but can only take {given} dB"
-      )
+      io.print_error("{opening} needs a gain of {wanted} dB, but can only take {given} dB")
     }
 
-    for doubt in doubts {
-      // A name may have a line break in it.
-      (shown, time) = (printf.replace_control_chars(name), timecode.format(part.after.start, rate))
-      io.print_error("splice: warning: {shown} at {time} {doubt.message}")
-    }
+    for doubt in doubts { io.print_error("{opening} {doubt.message}") }
   }
 }
 

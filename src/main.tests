@@ -125,7 +125,7 @@ test "a retake that would clip is left quieter, with a warning" with scenarios {
     outcome = run_command(command)
     expect outcome.exit_code == 0
     expect outcome.stderr
-      == "splice: warning: a.raw needs a gain of 11.97 dB, but can only take 6.23 dB\n"
+      == "splice: warning: a.raw at 0:00:01.200 needs a gain of 11.97 dB, but can only take 6.23 dB\n"
     expect finished().max() == 32_766
   })
 }
@@ -685,5 +685,15 @@ test "each warning is one line with the retake's new time, in chapter order" wit
         + faint_warning("fix.raw", "0:00:05.500")
         + louder_warning("a\u{fffd}b.raw", "0:00:13.500")
         + faint_warning("a\u{fffd}b.raw", "0:00:13.500")
+  })
+}
+
+test "the warning about gain is one line too, with the retake's new time" with scenarios {
+  with_coarse_studio(() => {
+    write_steps("takes/a\nb.raw", [(1024, 40), (30_720, 1), (1024, 39)])
+    write_marks("0,1.1,fix.raw\n1.5,2.7,\"a\nb.raw\"\n")
+    expect run_command(coarse_command).stderr
+      == "splice: warning: a\u{fffd}b.raw at 0:00:01.310 "
+        + "needs a gain of 6.02 dB, but can only take 0.56 dB\n"
   })
 }
