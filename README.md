@@ -42,6 +42,7 @@ A warning is a line on standard error, and changes neither the audio, the table 
 - **"gain":** the retake can't take all the gain that it needs.
 - **"louder":** the level that the retake is matched to has over four times the power (6 dB) of both the 5 s before the removed stretch and the 5 s after it. A side with no speech is ignored. The mistake may hold a cough or a clap, but the gain is kept, since it could be a shout. This misses a noise that adds 6 dB or less, a noise with something loud on either side, such as a second cough, and a retake with no speech on either side.
 - **"faint":** from the retake's first frame that's kept as speech to its last, the first or the last half second is on average over 20 dB below its level. That may be a hissy lead-in or tail, or just soft words, and the audio is kept. This misses hiss that lasts under half a second, hiss within 20 dB of the voice or with a click in it, and hiss in the middle of a retake.
+- **"split":** one of the retake's cuts is neither in a pause nor at an end of its recording, so it may go through a word. This misses a cut that's in the wrong pause, and one in a sound that's too soft to tell from the room.
 
 ## Speed
 A ten-hour book at 44.1 kHz with 2,000 retakes (3 GB, from bench/make_book.py) takes 2 to 2.5 s and 6 MB on four cores, with its files in the system's cache. Most of that is the writing, since the system lets only one core write to a file at a time. Replacing an earlier output adds about 0.7 s.

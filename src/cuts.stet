@@ -122,6 +122,9 @@ spec fn stays_in_pause(
   }
 }
 
+// A cut may split a word if it's neither in a pause nor at an end of its recording.
+data Point { at: Size, may_split: Bool }
+
 // Returns a point that's within reach of `mark`, and from `earliest` to `latest`. It's the quietest
 // of those in the nearest pause, or of them all if none is in a pause.
 fn cut_near(
@@ -131,16 +134,16 @@ fn cut_near(
   latest: Size,
   tuning: Tuning,
   room: Power,
-) -> Size {
+) -> Point {
   proved require earliest <= latest <= chapter.size
   proved require earliest <= mark + tuning.reach, mark - tuning.reach <= latest
   claim if succeeds {
-    earliest <= result <= latest and (result - mark).abs() <= tuning.reach
+    earliest <= result.at <= latest and (result.at - mark).abs() <= tuning.reach
   }
 
   claim every contents: List<u8> {
     if succeeds and chapter.holds(contents) {
-      stays_in_pause(contents, room, tuning, mark, earliest, latest, result)
+      stays_in_pause(contents, room, tuning, mark, earliest, latest, result.at)
     }
   }
 
@@ -160,7 +163,18 @@ fn cut_near(
   origin = first - radius
   (start, end) = (max(origin, 0), min(last + radius, chapter.size))
   chapter.read_into(start, edit pcm.part(edit around, start - origin, end - origin))
-  first + quietest(around, 2 * radius, mark - first)
+  at = first + quietest(around, 2 * radius, mark - first)
+  Point { at, may_split: in_reach.is_empty() and 0 < at < chapter.size }
+}
+
+// What lies between two cuts, and whether either of them may split a word.
+pub data Excerpt { span: Span, may_split: Bool }
+
+fn between(start: Point, end: Point) -> Excerpt {
+  require start.at <= end.at
+
+  span = Span { start: start.at, end: end.at }
+  Excerpt { span, may_split: start.may_split or end.may_split }
 }
 
 fn middle(span: Span) -> Size { span.start + span.size() / 2 }
@@ -181,24 +195,24 @@ fn choose(
   earliest: Size,
   tuning: Tuning,
   room: Power,
-) -> Span {
+) -> Excerpt {
   proved require marks.chapter_size == chapter.size, index < marks.all.size
   proved require leaves_room(earliest, marks.all[index].span, tuning.reach)
   claim if succeeds {
-    is_near(result, marks.all[index].span, tuning.reach)
-      and earliest <= result.start
-      and result.end <= chapter.size
+    is_near(result.span, marks.all[index].span, tuning.reach)
+      and earliest <= result.span.start
+      and result.span.end <= chapter.size
   }
 
   claim if succeeds and index + 1 < marks.all.size {
-    leaves_room(result.end, marks.all[index + 1].span, tuning.reach)
+    leaves_room(result.span.end, marks.all[index + 1].span, tuning.reach)
   }
 
   span = marks.all[index].span
   latest = if marks.all.get(index + 1) is some(next) { middle(next.span) } else { chapter.size }
   start = cut_near(chapter, span.start, earliest, middle(span), tuning, room)
   end = cut_near(chapter, span.end, middle(span), latest, tuning, room)
-  Span { start, end }
+  between(start, end)
 }
 
 pub spec fn is_near(cut: Span, marked: Span, reach: Int) -> Bool {
@@ -209,7 +223,11 @@ pub spec fn is_near(cut: Span, marked: Span, reach: Int) -> Bool {
 pub data Request { mark: Mark, earliest: Size, reach: Size, chapter_size: Size }
 
 // The stretch of the chapter that's removed for a mark. Only a Cutter can make one.
-pub type Cut { pub readonly request: Request, pub readonly span: Span }
+pub type Cut {
+  pub readonly request: Request,
+  pub readonly span: Span,
+  pub readonly may_split: Bool,
+}
   claim is_near(@span, @request.mark.span, @request.reach)
   claim @request.earliest <= @span.start and @span.end <= @request.chapter_size
 
@@ -269,8 +287,8 @@ pub fn Cutter.cut(take self, chapter: Recording, room: Power) -> (Cut, Cutter?) 
     }
   }
 
-  span = choose(chapter, @marks, @index, @earliest, @tuning, room)
-  cut = Cut { request: @request(), span }
+  Excerpt { span, may_split } = choose(chapter, @marks, @index, @earliest, @tuning, room)
+  cut = Cut { request: @request(), span, may_split }
   if @index + 1 == @marks.all.size { return (cut, none) }
   (cut, Cutter { marks: @marks, tuning: @tuning, index: @index + 1, earliest: span.end })
 }

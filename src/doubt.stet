@@ -6,6 +6,7 @@ import ./meter { Meter, Power }
 pub table Doubt | message: Str {
   louder        | "is matched to a sound much louder than the reading nearby"
   faint         | "starts or ends with a faint sound, which may be hiss"
+  split         | "has a cut that isn't in a pause, and may split a word"
 }
 
 // Four times the power is about 6 dB.

@@ -697,3 +697,71 @@ test "the warning about gain is one line too, with the retake's new time" with s
         + "needs a gain of 6.02 dB, but can only take 0.56 dB\n"
   })
 }
+
+// Four sentences of a second each, which start 1.6 s apart, and a session that has a slate, two
+// takes and a shout.
+fn with_pickups(scene: fn()) {
+  with_coarse_studio(() => {
+    sentence: List<(i16, Size)> = [(2048, 100), (10, 60)]
+    write_steps("chapter.raw", sentence + sentence + sentence + [(2048, 100)])
+    write_steps("takes/pickups.raw", [
+      (10, 30),
+      (4096, 40),
+      (10, 50),
+      (1024, 80),
+      (10, 50),
+      (512, 60),
+      (10, 40),
+      (30_720, 20),
+      (10, 30),
+    ])
+    scene()
+  })
+}
+
+fn split_warning(name: Str, time: Str) -> Text {
+  "splice: warning: {name} at {time} has a cut that isn't in a pause, and may split a word\n"
+}
+
+test "a mark deep in a sentence of the chapter brings a warning" with scenarios {
+  with_pickups(() => {
+    write_steps("takes/fix.raw", [(10, 20), (1024, 80), (10, 20)])
+    write_marks("1.9,2.9,fix.raw\n")
+    expect_table(
+      [
+        "chapter,0,190,0,190,0,0:00:00.000,0:00:00.000,,",
+        "retake,190,290,190,301,0,0:00:01.900,0:00:01.900,6.02,fix.raw",
+        "chapter,290,580,301,591,11,0:00:02.900,0:00:03.010,,",
+      ],
+      split_warning("fix.raw", "0:00:01.900"),
+    )
+  })
+}
+
+test "no cut splits a word if it's at the edge of a pause, or of the chapter" with scenarios {
+  (times, split_at) = each(
+    ("0,5.8", ""),
+    ("1.8,2.4", ""),
+    ("0.2,5.6", ""),              // These move to the chapter's ends.
+    ("1.81,2.4", "0:00:01.610"),  // This gets to within a sample of the pause.
+    ("1.3,2.39", "0:00:01.300"),
+    ("0.5,2.1", "0:00:00.500"),  // Two such cuts bring one warning.
+  )
+
+  with_pickups(() => {
+    write_marks("{times},fix.raw\n")
+    expect run_command(coarse_command).stderr
+      == if split_at == "" { "" } else { split_warning("fix.raw", split_at) }
+  })
+}
+
+test "a retake's warnings come in one order, with split last" with scenarios {
+  with_coarse_studio(() => {
+    write_steps("chapter.raw", [(2048, 500), (8192, 100), (10, 60)])
+    write_steps("takes/fix.raw", [(40, 100), (1024, 40), (30_720, 1), (1024, 39)])
+    write_marks("4.7,6.3,fix.raw\n")
+    warnings = run_command(coarse_command).stderr.lines()
+    expect warnings.size == 4
+    for i, word in ["gain", "louder", "faint", "split"] { expect warnings[i].contains(word) }
+  })
+}

@@ -133,6 +133,7 @@ fn Job.plan(self, take cutter: Cutter, edit buffer: [u8]) -> Plan {
   }
 
   if doubt.has_faint_end(heard, words.extent(), spoken.level) { doubts.push(:faint) }
+  if chosen.may_split { doubts.push(:split) }
   Plan(chosen, retake, heard, matched, laid_out, doubts)
 }
 

@@ -77,6 +77,10 @@ def cut_near(chapter, pauses, mark, earliest, latest, reach, fade):
     return min((at for at in allowed if at in nearest), key=rank)
 
 
+def may_split(samples, pauses, cuts):
+    return any(0 < at < len(samples) and not any(at in pause for pause in pauses) for at in cuts)
+
+
 def is_louder(target, chapter, start, end, floor):
     sides = chapter[max(start - 5 * RATE, 0):start], chapter[end:end + 5 * RATE]
     levels = [level for side in sides if (level := listen(side, floor)[1])]
@@ -90,7 +94,7 @@ def has_faint_end(kept, level):
 
 
 def make_patch(chapter, start, end, retake, room, fade):
-    """Returns the samples, and the word of each warning that names the retake's time."""
+    """Returns the samples, and the word of each warning about their sound."""
     room_power = steady_power(room)
     _, own, background = listen(retake, room_power)
     old_words, target, _ = listen(chapter[start:end], room_power)
@@ -100,11 +104,13 @@ def make_patch(chapter, start, end, retake, room, fade):
     if len(old_words) < RATE / 2:
         target = reading
     safe = 32767 * 4096 // max(abs(sample) for sample in retake)
-    gain = max(min(math.isqrt((target or own) * 4096**2 // own), safe, 65535), 1)
+    wanted = max(math.isqrt((target or own) * 4096**2 // own), 1)
+    gain = min(wanted, safe, 65535)
     floor = min(room_power, max(room_power * 4096**2 // gain**2, 2 * background))
     words, _, background = listen(retake, floor)
 
-    doubts = ["louder"] if is_louder(target, chapter, start, end, room_power) else []
+    doubts = ["gain"] if gain < wanted * Fraction(95, 100) else []
+    doubts += ["louder"] if is_louder(target, chapter, start, end, room_power) else []
     doubts += ["faint"] if has_faint_end(retake[words[0]:words[-1] + 1], own) else []
 
     removed = end - start
@@ -155,6 +161,7 @@ def splice(chapter, marks, retakes, room, reach, fade):
         cut_in = cut_near(chapter, pauses, start, done, middles[i], reach, fade)
         cut_out = cut_near(chapter, pauses, end, middles[i], middles[i + 1], reach, fade)
         patch, doubts = make_patch(chapter, cut_in, cut_out, retakes[i], room, fade)
+        doubts += ["split"] if may_split(chapter, pauses, (cut_in, cut_out)) else []
         out += chapter[done:cut_in] + patch
         warnings += [(f"{i}.raw", word) for word in doubts]
         done = cut_out
@@ -221,5 +228,5 @@ for seed in range(303):
     assert int(rows[-1]["new_end"]) == len(expected), f"seed {seed}: length"
 
     times = {row["retake"]: row["new_time"] for row in rows}
-    printed = re.findall(r"warning: (\S+) at (\S+) .*(louder|faint)", run.stderr)
+    printed = re.findall(r"warning: (\S+) at (\S+) .*(gain|louder|faint|split)", run.stderr)
     assert printed == [(name, times[name], word) for name, word in warnings], f"seed {seed}: doubts"
