@@ -104,7 +104,7 @@ simd fn quietest(sound: [u8], width: Size, mark: Int) -> Size {
 // Whether `cut` is in the same pause as `mark`, if that's in one that has any point from `earliest`
 // to `latest`.
 spec fn stays_in_pause(
-  chapter: [u8],
+  contents: [u8],
   room: Int,
   tuning: Tuning,
   mark: Int,
@@ -114,7 +114,7 @@ spec fn stays_in_pause(
 ) -> Bool {
   every from: Int, to: Int {
     (start, end) = (from * tuning.frame_size(), to * tuning.frame_size())
-    if pauses.is_pause(plain.samples(chapter), room, tuning.frame_size(), from, to)
+    if pauses.is_pause(plain.samples(contents), room, tuning.frame_size(), from, to)
         and start <= min(mark, latest)
         and max(mark, earliest) <= end {
       start <= cut <= end
@@ -128,21 +128,21 @@ data Point { at: Size, may_split: Bool }
 // Returns a point that's within reach of `mark`, and from `earliest` to `latest`. It's the quietest
 // of those in the nearest pause, or of them all if none is in a pause.
 fn cut_near(
-  chapter: Recording,
+  file: Recording,
   mark: Size,
   earliest: Size,
   latest: Size,
   tuning: Tuning,
   room: Power,
 ) -> Point {
-  proved require earliest <= latest <= chapter.size
+  proved require earliest <= latest <= file.size
   proved require earliest <= mark + tuning.reach, mark - tuning.reach <= latest
   claim if succeeds {
     earliest <= result.at <= latest and (result.at - mark).abs() <= tuning.reach
   }
 
   claim every contents: List<u8> {
-    if succeeds and chapter.holds(contents) {
+    if succeeds and file.holds(contents) {
       stays_in_pause(contents, room, tuning, mark, earliest, latest, result.at)
     }
   }
@@ -152,19 +152,19 @@ fn cut_near(
     end: min(mark + tuning.reach, latest),
   }
 
-  in_reach = pauses.within(chapter, allowed, room, tuning.frame_size())
+  in_reach = pauses.within(file, allowed, room, tuning.frame_size())
   Span { start: first, end: last } = (pauses.nearest(in_reach, mark) else allowed)
 
   // Looking a frame past the fade keeps a fade off the edge of a word.
-  radius = min(tuning.fade + tuning.frame_size(), chapter.size)
+  radius = min(tuning.fade + tuning.frame_size(), file.size)
 
-  // All is silent beyond the chapter's ends.
+  // All is silent beyond the recording's ends.
   var around = pcm.silence(last - first + 2 * radius)
   origin = first - radius
-  (start, end) = (max(origin, 0), min(last + radius, chapter.size))
-  chapter.read_into(start, edit pcm.part(edit around, start - origin, end - origin))
+  (start, end) = (max(origin, 0), min(last + radius, file.size))
+  file.read_into(start, edit pcm.part(edit around, start - origin, end - origin))
   at = first + quietest(around, 2 * radius, mark - first)
-  Point { at, may_split: in_reach.is_empty() and 0 < at < chapter.size }
+  Point { at, may_split: in_reach.is_empty() and 0 < at < file.size }
 }
 
 // What lies between two cuts, and whether either of them may split a word.

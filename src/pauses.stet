@@ -1,4 +1,4 @@
-// Finds the pause of the chapter in which a cut belongs. A cut is a point between two samples, so
+// Finds the pause of a recording in which a cut belongs. A cut is a point between two samples, so
 // a span has the points at both of its ends.
 
 part pauses_proof
@@ -35,35 +35,35 @@ fn quiet_runs(powers: [Power], room: Power) -> List<Span> {
   runs
 }
 
-// Returns the powers of the frames from `first` up to `past`, or to the chapter's end.
-fn frame_powers(chapter: Recording, first: Size, past: Int, frame_size: Size) -> List<Power> {
-  require frame_size > 0, first <= past, first * frame_size <= chapter.size
+// Returns the powers of the frames from `first` up to `past`, or to the recording's end.
+fn frame_powers(file: Recording, first: Size, past: Int, frame_size: Size) -> List<Power> {
+  require frame_size > 0, first <= past, first * frame_size <= file.size
   claim if succeeds {
-    first + result.size == min(past, chapter.size.ceil_div(frame_size))
+    first + result.size == min(past, file.size.ceil_div(frame_size))
   }
 
   claim every contents: List<u8>, room: Int {
-    if succeeds and chapter.holds(contents) {
+    if succeeds and file.holds(contents) {
       shows(result, first, plain.samples(contents), room, frame_size)
     }
   }
 
   var buffer = pcm.silence(recording.piece_size)
-  span = Span { start: first * frame_size, end: min(past * frame_size, chapter.size) }
+  span = Span { start: first * frame_size, end: min(past * frame_size, file.size) }
 
   // These steps save the prover a long search.
-  prove span.end.ceil_div(frame_size) == min(past, chapter.size.ceil_div(frame_size))
+  prove span.end.ceil_div(frame_size) == min(past, file.size.ceil_div(frame_size))
   prove span.size().ceil_div(frame_size) == span.end.ceil_div(frame_size) - first
-  chapter.measure(span, frame_size, edit buffer).powers()
+  file.measure(span, frame_size, edit buffer).powers()
 }
 
 // Returns the part of each pause that's in `allowed`, in order. It may be a single point.
-pub fn within(chapter: Recording, allowed: Span, room: Power, frame_size: Size) -> List<Span> {
-  require allowed.end <= chapter.size, frame_size > 0
+pub fn within(file: Recording, allowed: Span, room: Power, frame_size: Size) -> List<Span> {
+  require allowed.end <= file.size, frame_size > 0
   claim never uses files except [files.read]
   claim every contents: List<u8>, from: Int, to: Int {
     if succeeds
-        and chapter.holds(contents)
+        and file.holds(contents)
         and is_pause(plain.samples(contents), room, frame_size, from, to)
         and from * frame_size <= allowed.end
         and allowed.start <= to * frame_size {
@@ -74,7 +74,7 @@ pub fn within(chapter: Recording, allowed: Span, room: Power, frame_size: Size) 
   // These frames are enough to recognize a pause that only just reaches what's allowed.
   first = max(allowed.start / frame_size - fewest_frames, 0)
   past = allowed.end / frame_size + fewest_frames
-  powers = frame_powers(chapter, first, past, frame_size)
+  powers = frame_powers(file, first, past, frame_size)
   runs = quiet_runs(powers, room)
   found = runs.filter_map(run => {
     pause = Span { start: (first + run.start) * frame_size, end: (first + run.end) * frame_size }
@@ -86,16 +86,16 @@ pub fn within(chapter: Recording, allowed: Span, room: Power, frame_size: Size) 
   })
 
   prove every contents: List<u8>, from: Int, to: Int {
-    if chapter.holds(contents)
+    if file.holds(contents)
         and is_pause(plain.samples(contents), room, frame_size, from, to)
         and from * frame_size <= allowed.end
         and allowed.start <= to * frame_size {
       is_found(found, allowed, from * frame_size, to * frame_size)
     }
   } by {
-    // The pause is inside the chapter and reaches what's allowed, so five of its frames are seen.
+    // The pause is inside the recording and reaches what's allowed, so five of its frames are seen.
     prove is_quiet(plain.samples(contents), room, frame_size, from)
-    prove to <= chapter.size.ceil_div(frame_size)
+    prove to <= file.size.ceil_div(frame_size)
     prove from <= allowed.end / frame_size and allowed.start / frame_size <= to
     pause_is_run(powers, first, plain.samples(contents), room, frame_size, from, to)
   }

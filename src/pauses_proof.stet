@@ -4,21 +4,21 @@
 part of pauses
 
 // Whether the frame with this number exists, and is no more than 10 dB above the room.
-spec fn is_quiet(chapter: [i16], room: Int, frame_size: Int, frame: Int) -> Bool {
+spec fn is_quiet(heard: [i16], room: Int, frame_size: Int, frame: Int) -> Bool {
   opaque
 
   frame_size > 0
     and 0 <= frame
-    and frame * frame_size < chapter.size
-    and plain.power(chapter, frame * frame_size, frame_size) <= 10 * room
+    and frame * frame_size < heard.size
+    and plain.power(heard, frame * frame_size, frame_size) <= 10 * room
 }
 
 // Whether the frames from `first` up to `past` are the whole of a pause.
-pub spec fn is_pause(chapter: [i16], room: Int, frame_size: Int, first: Int, past: Int) -> Bool {
+pub spec fn is_pause(heard: [i16], room: Int, frame_size: Int, first: Int, past: Int) -> Bool {
   past - first >= 5
-    and not is_quiet(chapter, room, frame_size, first - 1)
-    and not is_quiet(chapter, room, frame_size, past)
-    and every frame in first..past { is_quiet(chapter, room, frame_size, frame) }
+    and not is_quiet(heard, room, frame_size, first - 1)
+    and not is_quiet(heard, room, frame_size, past)
+    and every frame in first..past { is_quiet(heard, room, frame_size, frame) }
 }
 
 // The same, as far as `powers` shows.
@@ -42,9 +42,9 @@ spec fn is_found(found: [Span], allowed: Span, start: Int, end: Int) -> Bool {
 }
 
 // Whether `powers` tells which of the frames from `first` on are quiet.
-spec fn shows(powers: [Power], first: Int, chapter: [i16], room: Int, frame_size: Int) -> Bool {
+spec fn shows(powers: [Power], first: Int, heard: [i16], room: Int, frame_size: Int) -> Bool {
   every i, power in powers {
-    (power <= 10 * room) == is_quiet(chapter, room, frame_size, first + i)
+    (power <= 10 * room) == is_quiet(heard, room, frame_size, first + i)
   }
 }
 
@@ -52,7 +52,7 @@ spec fn shows(powers: [Power], first: Int, chapter: [i16], room: Int, frame_size
 proof fn pause_is_run(
   powers: [Power],
   first: Int,
-  chapter: [i16],
+  heard: [i16],
   room: Int,
   frame_size: Int,
   from: Int,
@@ -61,8 +61,8 @@ proof fn pause_is_run(
   spec start = max(from - first, 0)
   spec end = min(to - first, powers.size)
 
-  require shows(powers, first, chapter, room, frame_size)
-  require is_pause(chapter, room, frame_size, from, to), end - start >= 5
+  require shows(powers, first, heard, room, frame_size)
+  require is_pause(heard, room, frame_size, from, to), end - start >= 5
 
   claim is_run(powers, room, start, end)
   claim every a: Int, b: Int {
