@@ -5,10 +5,20 @@ import ./audio { Rate, Span }
 import ./timecode
 
 // The stretch of the chapter that the file `retake` replaces, and the line that asked for it.
-pub data Mark { span: Span, retake: Text, line: Size }
+// `from` and `to` are roughly where the retake is in that file, and none is exactly that end of it.
+pub data Mark { span: Span, retake: Text, line: Size, from: Size? = none, to: Size? = none }
+  where is_forward(from, to)
+
+fn is_forward(from: Size?, to: Size?) -> Bool {
+  if to is some(end) { (from else 0) < end } else { true }
+}
 
 // Marks that can all be carried out, in the order that they're heard.
-pub type Marks { pub readonly all: List<Mark>, pub readonly chapter_size: Size }
+pub type Marks {
+  pub readonly all: List<Mark>,
+  pub readonly chapter_size: Size,
+  pub readonly has_take_columns: Bool,  // Whether there's a column for `from` or `to`.
+}
   claim every mark in @all { mark.span.start < mark.span.end <= @chapter_size }
   claim every i in 1..@all.size { @all[i - 1].span.end <= @all[i].span.start }
 
@@ -17,6 +27,7 @@ pub type BadMark =
   | bad_time(line: Size, time: Text)
   | bad_name(line: Size)
   | backward(line: Size)
+  | backward_take(line: Size)
   | past_end(line: Size)
   | overlap(line: Size, other_line: Size)
 
@@ -27,6 +38,7 @@ BadMark is Shown {
       :bad_time(line, time) => "line {line}: {time} isn't a time such as 83.25 or 1:23.25"
       :bad_name(line) => "line {line}: the retake has to be a file inside the folder of retakes"
       :backward(line) => "line {line}: the end has to be after the start"
+      :backward_take(line) => "line {line}: `to` has to be after `from`"
       :past_end(line) => "line {line}: the end is past the end of the chapter"
       :overlap(line, other_line) => "lines {line} and {other_line}: the retakes overlap"
     }
@@ -38,7 +50,7 @@ spec fn is_in_order(marks: [Mark]) -> Bool {
 }
 
 // Takes marks in any order. One may start exactly where another ends.
-pub fn Marks.new(listed: [Mark], chapter_size: Size) -> Marks {
+pub fn Marks.new(listed: [Mark], chapter_size: Size, has_take_columns: Bool = false) -> Marks {
   claim if succeeds {
     is_permutation(result.all, listed) and result.chapter_size == chapter_size
   }
@@ -58,27 +70,39 @@ pub fn Marks.new(listed: [Mark], chapter_size: Size) -> Marks {
     }
   }
 
-  Marks { all, chapter_size }
+  Marks { all, chapter_size, has_take_columns }
 }
 
-data Row { start: Text, end: Text, retake: Text }
+data Row { start: Text, end: Text, retake: Text, from: Text = "", to: Text = "" }
 
 Row is csv.Csv
 
-// Reads CSV that has the columns start, end and retake.
+const take_columns: [Str] = ["from", "to"]
+
+fn parse_time(cell: Str, rate: Rate, line: Size) -> Size {
+  timecode.parse(cell, rate) else fail BadMark.bad_time(line, cell)
+}
+
+fn parse_optional_time(cell: Str, rate: Rate, line: Size) -> Size? {
+  if cell.is_empty() { none } else { parse_time(cell, rate, line) }
+}
+
+// Reads CSV that has the columns start, end and retake, and may have from and to.
 pub fn parse(text: Str, rate: Rate, chapter_size: Size) -> Marks {
   var reader = csv.named_reader(text, ','), listed = List<Mark>()
   reader.rename_columns(name => name.trim().lower_ascii())
   if not ["start", "end", "retake"].all(name => reader.names.has(name)) { fail BadMark.no_header }
 
   while reader.next() {
-    row = reader.decode<Row>(csv.RecordOptions { trim_cells: true })
+    row = reader.decode<Row>(csv.RecordOptions { allow_missing: take_columns, trim_cells: true })
     line = reader.line
-    start = timecode.parse(row.start, rate) else fail BadMark.bad_time(line, row.start)
-    end = timecode.parse(row.end, rate) else fail BadMark.bad_time(line, row.end)
+    (start, end) = (parse_time(row.start, rate, line), parse_time(row.end, rate, line))
     if end < start { fail BadMark.backward(line) }
-    listed.push(Mark { span: Span { start, end }, retake: row.retake, line })
+    from = parse_optional_time(row.from, rate, line)
+    to = parse_optional_time(row.to, rate, line)
+    if not is_forward(from, to) { fail BadMark.backward_take(line) }
+    listed.push(Mark { span: Span { start, end }, retake: row.retake, line, from, to })
   }
 
-  Marks(listed, chapter_size)
+  Marks(listed, chapter_size, take_columns.any(name => reader.names.has(name)))
 }

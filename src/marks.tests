@@ -24,6 +24,40 @@ test "each mistake is refused with its line" {
   expect parse_rows("4,5,a\n20,21,b\n1,9,c\n") fails BadMark.overlap(4, 2)
 }
 
+// Reads one mark that has these columns too.
+fn parse_with(columns: Str, cells: Str) -> Marks {
+  parse("start,end,retake,{columns}\n1,2,a,{cells}\n", 10, 1000)
+}
+
+fn take_times(columns: Str, cells: Str) -> (Size?, Size?) {
+  mark = parse_with(columns, cells).all[0]
+  (mark.from, mark.to)
+}
+
+test take_times {
+  "from,to", "1.04,2:00.05" => (10, 1201)
+  " To ,FROM", " 2 , 0"     => (0, 20)
+  "from,to", " ,"           => (none, none)
+  "from", "3"               => (30, none)
+  "to", "0.1"               => (none, 1)
+  "note", "3"               => (none, none)
+}
+
+test "either column is noticed, even if nothing is in it" {
+  expect parse_with(each("from", "to"), "").has_take_columns
+  expect parse("start,end,retake,to\n", 10, 1000).has_take_columns
+  expect not parse_with("note", "3").has_take_columns
+}
+
+test "a from or a to has to be a time, and to has to be the later once they're rounded" {
+  expect parse_with("from,to", each("-1,2", "1,-1")) fails BadMark.bad_time(2, "-1")
+  expect parse_with(
+    "from,to",
+    each("2,1", "2,2", "1.96,2.04", ",0.04"),
+  ) fails BadMark.backward_take(2)
+  expect parse_with("to", "0") fails BadMark.backward_take(2)
+}
+
 type Start = Int where 0 <= it < 30
 type Length = Int where 1 <= it <= 6
 
