@@ -3,7 +3,7 @@
 part cuts_proof
 
 import ./audio { Span, Tuning }
-import ./marks { Mark, Marks }
+import ./marks { BadMark, Mark, Marks }
 import ./meter { Power }
 import ./pauses
 import ./pcm
@@ -212,6 +212,28 @@ fn choose(
   latest = if marks.all.get(index + 1) is some(next) { middle(next.span) } else { chapter.size }
   start = cut_near(chapter, span.start, earliest, middle(span), tuning, room)
   end = cut_near(chapter, span.end, middle(span), latest, tuning, room)
+  between(start, end)
+}
+
+// Returns the stretch of a retake's file that `mark` asks for.
+pub fn choose_take(file: Recording, mark: Mark, tuning: Tuning, room: Power) -> Excerpt {
+  if mark.from is some(from) and from >= file.size {
+    fail BadMark.from_past_end(mark.line, file.name())
+  }
+
+  if mark.to is some(to) and to > file.size { fail BadMark.to_past_end(mark.line, file.name()) }
+
+  halfway = middle(Span { start: mark.from else 0, end: mark.to else file.size })
+  start = match mark.from {
+    some(from) => cut_near(file, from, 0, halfway, tuning, room)
+    none => Point { at: 0, may_split: false }
+  }
+
+  end = match mark.to {
+    some(to) => cut_near(file, to, halfway, file.size, tuning, room)
+    none => Point { at: file.size, may_split: false }
+  }
+
   between(start, end)
 }
 

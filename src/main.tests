@@ -167,14 +167,15 @@ test "a gated retake leaves no dead silence in the chapter" with scenarios {
   })
 }
 
+fn no_speech_refusal(line: Int, name: Str) -> Text {
+  "marks.csv: line {line}: the take in takes/{name} has no speech, "
+    + "as none of it is 10 dB louder than the room"
+}
+
 test "a silent retake or an empty room is refused" with scenarios {
   with_studio(() => {
     write_file("takes/a.raw", pcm.encode(tone(each(0, 500), 20)))
-    expect_refusal(
-      command,
-      1,
-      `"takes/a.raw": nothing in it is 10 dB louder than the room, so it has no speech`,
-    )
+    expect_refusal(command, 1, no_speech_refusal(2, "a.raw"))
     write_file("room.raw", "")
     expect_refusal(command, 1, `"room.raw": it's empty`)
   })
@@ -763,5 +764,47 @@ test "a retake's warnings come in one order, with split last" with scenarios {
     warnings = run_command(coarse_command).stderr.lines()
     expect warnings.size == 4
     for i, word in ["gain", "louder", "faint", "split"] { expect warnings[i].contains(word) }
+  })
+}
+
+fn write_pickup_marks(rows: Str) { write_file("marks.csv", "start,end,retake,from,to\n{rows}") }
+
+test "only the marked take goes in, and a shout outside it leaves its gain alone" with scenarios {
+  with_pickups(() => {
+    write_pickup_marks("1.3,2.9,pickups.raw,1.0,2.2\n")
+    expect run_command(coarse_command).stderr == ""
+    expect finished().size == 560 and finished()[160..240] == List.filled(80, i16(2048))
+  })
+}
+
+test "a from or a to that's outside the file is refused" with scenarios {
+  (times, problem) = each(
+    ("3.3,4.01", "`to` is past the end"),
+    (",4.01", "`to` is past the end"),
+    ("4.0,", "`from` is at or past the end"),
+    ("5,6", "`from` is at or past the end"),
+  )
+
+  with_pickups(() => {
+    write_pickup_marks("1.3,2.9,pickups.raw,{times}\n")
+    expect_refusal(coarse_command, 1, "marks.csv: line 2: {problem} of takes/pickups.raw")
+  })
+}
+
+test "a stretch with no speech is refused, before a later retake's fault" with scenarios {
+  with_pickups(() => {
+    write_pickup_marks("3.0,4.5,pickups.raw,4.0,\n1.3,2.9,pickups.raw,2.1,2.4\n")
+    expect_refusal(coarse_command, 1, no_speech_refusal(3, "pickups.raw"))
+
+    // Both of these cuts go to the same point.
+    write_pickup_marks("1.3,2.9,pickups.raw,1.17,1.18\n")
+    expect_refusal(coarse_command, 1, no_speech_refusal(2, "pickups.raw"))
+  })
+}
+
+test "a bad from or to is reported before any retake is opened" with scenarios {
+  with_pickups(() => {
+    write_pickup_marks("1.3,2.9,missing.raw,,\n3.0,4.5,pickups.raw,2,1\n")
+    expect_refusal(coarse_command, 1, "marks.csv: line 3: `to` has to be after `from`")
   })
 }

@@ -30,6 +30,9 @@ pub type BadMark =
   | backward_take(line: Size)
   | past_end(line: Size)
   | overlap(line: Size, other_line: Size)
+  | from_past_end(line: Size, file: Text)
+  | to_past_end(line: Size, file: Text)
+  | no_speech(line: Size, file: Text)
 
 BadMark is Shown {
   fn text(self) -> LogLine {
@@ -41,6 +44,10 @@ BadMark is Shown {
       :backward_take(line) => "line {line}: `to` has to be after `from`"
       :past_end(line) => "line {line}: the end is past the end of the chapter"
       :overlap(line, other_line) => "lines {line} and {other_line}: the retakes overlap"
+      :from_past_end(line, file) => "line {line}: `from` is at or past the end of {file}"
+      :to_past_end(line, file) => "line {line}: `to` is past the end of {file}"
+      :no_speech(line, file) =>
+        "line {line}: the take in {file} has no speech, as none of it is 10 dB louder than the room"
     }
   }
 }

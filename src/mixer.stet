@@ -10,13 +10,15 @@ import ./plain
 import ./recording { Recording }
 import ./room { Room }
 
+// `excerpt` is the stretch of the file `retake` that the patch knows as the whole retake.
 pub data Mixer {
   patch: read Patch,
   chapter: read Recording,
   retake: read Recording,
+  excerpt: Span,
   room: read Room,
   fader: read Fader,
-}
+} where excerpt.end <= retake.size
 
 // `sound` holds the stretch `window` of the patch. This returns the place in it of `span`.
 inline fn place(sound: [u8], window: Span, span: Span) -> edit [u8] {
@@ -31,7 +33,11 @@ pub fn Mixer.render(self, window: Span, edit sound: [u8], edit scratch: [u8]) {
   claim never uses files except [files.read]
   claim before kernels.apply_gain(given, gain) {
     every contents: List<u8> {
-      if @retake.holds(contents) and plain.never_clips(plain.samples(contents), @patch.gain) {
+      if @retake.holds(contents)
+          and plain.never_clips(
+            plain.samples(contents)[@excerpt.start..@excerpt.end],
+            @patch.gain,
+          ) {
         gain == @patch.gain and plain.never_clips(plain.samples(given), gain)
       }
     }
@@ -62,8 +68,10 @@ fn Mixer.play_room(self, at: Size, edit sound: [u8]) {
 
 // Fills `sound` with the stretch `window` of a phrase, which fades from the room and back into it.
 fn Mixer.play_phrase(self, phrase: Span, window: Span, edit sound: [u8], edit scratch: [u8]) {
+  require window.end + @patch.origin <= @excerpt.size(), pcm.count(sound) == window.size()
+
   in_retake = window.moved_by(@patch.origin)
-  @retake.read_into(in_retake.start, edit sound)
+  @retake.read_into(@excerpt.start + in_retake.start, edit sound)
   kernels.apply_gain(edit sound, @patch.gain)
   @top_up(in_retake, edit sound, edit scratch)
 

@@ -40,8 +40,8 @@ fn patched(samples: [i16], pauses: (Size, Size), fade: Size, tops_up: Bool = fal
   )
 
   (reading, retake) = (recorded("chapter", flat(fade, chapter)), recorded("retake", samples))
-  fader = Fader(fade)
-  Mixer { patch: planned, chapter: reading, retake, room, fader }.render_all(1000)
+  (excerpt, fader) = (Span { start: 0, end: samples.size }, Fader(fade))
+  Mixer { patch: planned, chapter: reading, retake, excerpt, room, fader }.render_all(1000)
 }
 
 test "a retake's pauses get as much of the room as they lack" {
@@ -105,10 +105,13 @@ test "a patch is the same as the plain one, wherever its windows end" (seed: u32
   }
 
   planned = Patch(leveled, cut, opening, closing, tuning)
-  (reading_file, retake) = (recorded("chapter", reading), recorded("retake", samples))
+  (before, after) = (any_size(edit rng, 50), any_size(edit rng, 50))
+  session = harsh_noise(edit rng, before) + samples + harsh_noise(edit rng, after)
+  excerpt = Span { start: before, end: before + samples.size }
+  (reading_file, retake) = (recorded("chapter", reading), recorded("retake", session))
   room = Room.of(recorded("room", background), tuning, longest_held: rng.below(300))
   fader = Fader(tuning.fade)
-  mixer = Mixer { patch: planned, chapter: reading_file, retake, room, fader }
+  mixer = Mixer { patch: planned, chapter: reading_file, retake, excerpt, room, fader }
   expect mixer.render_all(1 + any_size(edit rng, 300))
     == plain_patch.build(samples, leveled, reading, cut, (opening, closing), background, tuning)
 }

@@ -50,7 +50,6 @@ pub table Flaw | message: LogLine {
   half_sample  | "it ends in half a sample, so it isn't 16-bit audio"
   has_header   | "it's a WAV file, and not raw samples"
   empty        | "it's empty"
-  no_speech    | "nothing in it is 10 dB louder than the room, so it has no speech"
   dc_offset    | "it has a DC offset, which would make soft words pass for pauses"
 }
 
@@ -85,9 +84,9 @@ fn Recording.has_wav_header(self) -> Bool {
   @file.read_exact(0, 12) is some(head) and head.starts_with("RIFF") and head.ends_with("WAVE")
 }
 
-pub fn Recording.refusal(self, flaw: Flaw) -> BadRecording {
-  BadRecording { name: @file.name, flaw }
-}
+pub fn Recording.name(self) -> Text { @file.name }
+
+pub fn Recording.refusal(self, flaw: Flaw) -> BadRecording { BadRecording { name: @name(), flaw } }
 
 // Fills `sound` with the samples from `start` on.
 pub fn Recording.read_into(self, start: Size, edit sound: [u8]) {
@@ -121,8 +120,6 @@ pub fn Recording.measure(self, span: Span, frame_size: Size, edit buffer: [u8]) 
 
   heard
 }
-
-pub fn Recording.whole(self) -> Span { Span { start: 0, end: @size } }
 
 // Fails if another program has changed the file since it was opened. Call it after the last read.
 pub fn Recording.check_unchanged(self) {

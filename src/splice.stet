@@ -11,7 +11,7 @@ import ./draft { Draft }
 import ./fades { Fader }
 import ./kernels
 import ./level
-import ./marks { Mark, Marks }
+import ./marks { BadMark, Mark, Marks }
 import ./meter { Power }
 import ./mixer { Mixer }
 import ./patch { Edge, Patch, Take }
@@ -43,7 +43,7 @@ pub data Job {
 } where marks.chapter_size == chapter.size
 
 pub fn Job.retake_path(self, mark: Mark) -> Path {
-  @retake_folder.inside(mark.retake) else fail marks.BadMark.bad_name(mark.line)
+  @retake_folder.inside(mark.retake) else fail BadMark.bad_name(mark.line)
 }
 
 fn Job.speech_in_chapter(self, span: Span, edit buffer: [u8]) -> Speech? {
@@ -96,12 +96,14 @@ fn Job.edges(self, cut: Span, removed: Speech?) -> (Edge, Edge) {
 
 // Chooses a mark's cuts and its retake's gain, and lays out the patch.
 fn Job.plan(self, take cutter: Cutter, edit buffer: [u8]) -> Plan {
-  // The plan's samples, which its gain can't clip, are all of those in the retake's file.
+  // The plan's samples, which its gain can't clip, are all of those in its stretch of the file.
   claim never uses files except [files.read]
   claim if succeeds {
     any Recording.open(_) returned retake {
       result.retake_stamp == retake.stamp and every contents: List<u8> {
-        if retake.holds(contents) { result.retake_samples == plain.samples(contents) }
+        if retake.holds(contents) {
+          result.retake_samples == plain.samples(contents)[result.excerpt.start..result.excerpt.end]
+        }
       }
     }
   }
@@ -111,10 +113,11 @@ fn Job.plan(self, take cutter: Cutter, edit buffer: [u8]) -> Plan {
   (chosen, next_cutter) = cutter.cut(@chapter, @room.power)
   if take next_cutter is some(next) { Work.pass_on(next) }
 
-  cut = chosen.span
-  retake = Recording.open(@retake_path(chosen.request.mark))
-  heard = retake.measure(retake.whole(), @tuning.frame_size(), edit buffer)
-  spoken = speech.find(heard, @room.power) else fail retake.refusal(:no_speech)
+  (cut, mark) = (chosen.span, chosen.request.mark)
+  retake = Recording.open(@retake_path(mark))
+  excerpt = cuts.choose_take(retake, mark, @tuning, @room.power)
+  heard = retake.measure(excerpt.span, @tuning.frame_size(), edit buffer)
+  spoken = speech.find(heard, @room.power) else fail BadMark.no_speech(mark.line, retake.name())
   removed = @sentence_in(cut, spoken.level, edit buffer)
   target = @target_level(cut, removed, edit buffer)
   matched = level.matching(heard.peak, spoken.level, target)
@@ -124,7 +127,7 @@ fn Job.plan(self, take cutter: Cutter, edit buffer: [u8]) -> Plan {
     else panic("a lower floor finds no less speech")
   top_up = @room.top_up(words.background, matched.gain)
   (opening, closing) = @edges(cut, removed)
-  leveled = Take { size: retake.size, speech: words, gain: matched.gain, top_up }
+  leveled = Take { size: heard.size, speech: words, gain: matched.gain, top_up }
   laid_out = Patch(leveled, cut, opening, closing, @tuning)
 
   var doubts = List<Doubt>()
@@ -133,8 +136,8 @@ fn Job.plan(self, take cutter: Cutter, edit buffer: [u8]) -> Plan {
   }
 
   if doubt.has_faint_end(heard, words.extent(), spoken.level) { doubts.push(:faint) }
-  if chosen.may_split { doubts.push(:split) }
-  Plan(chosen, retake, heard, matched, laid_out, doubts)
+  if chosen.may_split or excerpt.may_split { doubts.push(:split) }
+  Plan(chosen, retake, excerpt.span, heard, matched, laid_out, doubts)
 }
 
 // Whether the file that was opened as `stamp` has been found unchanged.
@@ -149,7 +152,9 @@ fn Job.render_patch(self, plan: Plan, window: Span, edit sound: [u8], edit scrat
   claim before kernels.apply_gain(given, gain) {
     any Recording.reopen(_, _) returned retake {
       retake.stamp == plan.retake_stamp and gain == plan.level.gain and every contents: List<u8> {
-        if retake.holds(contents) and plain.samples(contents) == plan.retake_samples {
+        if retake.holds(contents)
+            and plain.samples(contents)[plan.excerpt.start..plan.excerpt.end]
+              == plan.retake_samples {
           plain.never_clips(plain.samples(given), gain)
         }
       }
@@ -162,7 +167,15 @@ fn Job.render_patch(self, plan: Plan, window: Span, edit sound: [u8], edit scrat
   }
 
   retake = Recording.reopen(@retake_path(plan.cut.request.mark), plan.retake_stamp)
-  mixer = Mixer { patch: plan.patch, chapter: @chapter, retake, room: @room, fader: @fader }
+  mixer = Mixer {
+    patch: plan.patch,
+    chapter: @chapter,
+    retake,
+    excerpt: plan.excerpt,
+    room: @room,
+    fader: @fader,
+  }
+
   mixer.render(window, edit sound, edit scratch)
   retake.check_unchanged()
 }

@@ -1,7 +1,6 @@
 import file_details
 import random
 import system { FakeDisk }
-import ./recording { BadRecording }
 import ./sounds { any_speech, recorded, tone }
 
 with Fs, Disk, FileInfo, FileControl = FakeDisk.new()
@@ -129,7 +128,7 @@ test "of several bad retakes, the earliest is reported, and nothing is left behi
   _ = recorded("0", tone(100, 2000))
   _ = recorded("1", tone(5000, 0))
   job = job_for(tone(1000, 5000), evenly_spaced(4), 16)
-  expect job.save("out", 4) fails BadRecording { flaw: :no_speech, .. }
+  expect job.save("out", 4) fails BadMark.no_speech(1, _)
   expect io.list_names(".") == ["0", "1", "chapter", "room"]
 }
 
