@@ -114,7 +114,7 @@ fn would_overwrite_input(options: Options, job: Job) -> Bool {
 
 fn print_warnings(timeline: Timeline, rate: Rate) {
   for part in timeline.parts {
-    :retake(name, level, doubts) = part.source else continue
+    :retake(name, _, level, doubts) = part.source else continue
 
     // A name may have a line break in it.
     (shown, time) = (printf.replace_control_chars(name), timecode.format(part.after.start, rate))
@@ -137,8 +137,8 @@ fn save_unless_stopped(job: Job, out: Path) -> Timeline {
   timeline
 }
 
-// Saves the finished chapter, and returns the table.
-fn run(options: Options) -> Timeline {
+// Saves the finished chapter, and returns the table and whether to print its take columns.
+fn run(options: Options) -> (Timeline, Bool) {
   claim before Job.save(job, out, _) {
     out == options.out.path() and any would_overwrite_input(asked, checked) returned false {
       asked == options and checked.marks == job.marks and checked.retake_folder == job.retake_folder
@@ -161,7 +161,7 @@ fn run(options: Options) -> Timeline {
   if offset.is_found_in(job.room.file) { fail job.room.file.refusal(:dc_offset) }
   timeline = save_unless_stopped(job, options.out.path())
   print_warnings(timeline, options.rate)
-  timeline
+  (timeline, job.marks.has_take_columns)
 }
 
 fn refuse_marks(options: Options, problem: LogLine) -> u8 {
@@ -170,7 +170,7 @@ fn refuse_marks(options: Options, problem: LogLine) -> u8 {
 
 fn main() -> u8 {
   options = cli.read<Options>("splice") catch e { return cli.report(e) }
-  edit_table = run(options) catch e {
+  (edit_table, has_take_columns) = run(options) catch e {
     return match e {
       marks.BadMark(problem) => refuse_marks(options, problem.text())
       csv.ParseError(problem) => refuse_marks(options, system.unquoted_line(problem.text()))
@@ -182,7 +182,11 @@ fn main() -> u8 {
     }
   }
 
-  edit_table.write_csv(options.rate, write: piece => io.write_stdout(piece)) catch e {
+  edit_table.write_csv(
+    options.rate,
+    has_take_columns,
+    write: piece => io.write_stdout(piece),
+  ) catch e {
     return io.report(table_lost, "splice: the chapter was saved, but its table was lost: {e}")
   }
 

@@ -408,9 +408,9 @@ fn with_coarse_studio(scene: fn()) {
   })
 }
 
-fn expect_table(rows: [Str], stderr: Str = "") {
+fn expect_table(rows: [Str], stderr: Str = "", more_columns: Str = "") {
   header = "part,old_start,old_end,new_start,new_end,moved,old_time,new_time,gain_db,retake"
-  stdout = "{header}\n{rows.join("\n")}\n"
+  stdout = "{header}{more_columns}\n{rows.join("\n")}\n"
   expect run_command(coarse_command) == CommandResult { exit_code: 0, stdout, stderr }
 }
 
@@ -769,10 +769,18 @@ test "a retake's warnings come in one order, with split last" with scenarios {
 
 fn write_pickup_marks(rows: Str) { write_file("marks.csv", "start,end,retake,from,to\n{rows}") }
 
+fn expect_pickup_table(rows: [Str], stderr: Str = "") {
+  expect_table(rows, stderr, ",take_start,take_end")
+}
+
 test "only the marked take goes in, and a shout outside it leaves its gain alone" with scenarios {
   with_pickups(() => {
     write_pickup_marks("1.3,2.9,pickups.raw,1.0,2.2\n")
-    expect run_command(coarse_command).stderr == ""
+    expect_pickup_table([
+      "chapter,0,130,0,130,0,0:00:00.000,0:00:00.000,,,,",
+      "retake,130,290,130,270,0,0:00:01.300,0:00:01.300,6.02,pickups.raw,100,220",
+      "chapter,290,580,270,560,-20,0:00:02.900,0:00:02.700,,,,",
+    ])
     expect finished().size == 560 and finished()[160..240] == List.filled(80, i16(2048))
   })
 }
@@ -806,5 +814,86 @@ test "a bad from or to is reported before any retake is opened" with scenarios {
   with_pickups(() => {
     write_pickup_marks("1.3,2.9,missing.raw,,\n3.0,4.5,pickups.raw,2,1\n")
     expect_refusal(coarse_command, 1, "marks.csv: line 3: `to` has to be after `from`")
+  })
+}
+
+test "rows share a file in any order, and their rough times move to its pauses" with scenarios {
+  with_pickups(() => {
+    rows = "pickups.raw,1.95,1.25,2.9,4.5\npickups.raw,0:03.05,0:02.3,1.3,2.9\n"
+    write_file("marks.csv", "retake,to,from,start,end\n{rows}")
+    expect_pickup_table([
+      "chapter,0,130,0,130,0,0:00:00.000,0:00:00.000,,,,",
+      "retake,130,290,130,250,0,0:00:01.300,0:00:01.300,12.04,pickups.raw,230,312",
+      "retake,290,450,250,390,-40,0:00:02.900,0:00:02.500,6.02,pickups.raw,118,202",
+      "chapter,450,580,390,520,-60,0:00:04.500,0:00:03.900,,,,",
+    ])
+  })
+}
+
+test "a missing time is that end of the file, and only what's used can be faint" with scenarios {
+  with_pickups(() => {
+    write_steps("takes/fix.raw", [(10, 10), (100, 30), (10, 20), (1024, 80), (10, 20)])
+    write_file("marks.csv", "start,end,retake,from\n1.3,2.9,fix.raw,0.5\n3.0,4.5,fix.raw,\n")
+    expect_pickup_table(
+      [
+        "chapter,0,130,0,130,0,0:00:00.000,0:00:00.000,,,,",
+        "retake,130,290,130,270,0,0:00:01.300,0:00:01.300,6.02,fix.raw,50,160",
+        "chapter,290,300,270,280,-20,0:00:02.900,0:00:02.700,,,,",
+        "retake,300,450,280,460,-20,0:00:03.000,0:00:02.800,6.02,fix.raw,0,160",
+        "chapter,450,580,460,590,10,0:00:04.500,0:00:04.600,,,,",
+      ],
+      faint_warning("fix.raw", "0:00:02.800"),
+    )
+  })
+}
+
+test "a mark deep in a sentence of the session brings a warning" with scenarios {
+  with_pickups(() => {
+    write_pickup_marks("1.3,2.9,pickups.raw,1.45,2.2\n")
+    expect_pickup_table(
+      [
+        "chapter,0,130,0,130,0,0:00:00.000,0:00:00.000,,,,",
+        "retake,130,290,130,245,0,0:00:01.300,0:00:01.300,6.02,pickups.raw,145,220",
+        "chapter,290,580,245,535,-45,0:00:02.900,0:00:02.450,,,,",
+      ],
+      split_warning("pickups.raw", "0:00:01.300"),
+    )
+  })
+}
+
+test "a click holds back the gain of just the row whose stretch it's in" with scenarios {
+  with_pickups(() => {
+    var session = pcm.decode(read_file_bytes("takes/pickups.raw") else panic("it's an input"))
+    session[160] = 30_720
+    write_file("takes/pickups.raw", pcm.encode(session))
+    write_pickup_marks("1.3,2.9,pickups.raw,,0.9\n3.0,4.5,pickups.raw,1.0,2.2\n")
+    expect_pickup_table(
+      [
+        "chapter,0,130,0,130,0,0:00:00.000,0:00:00.000,,,,",
+        "retake,130,290,130,230,0,0:00:01.300,0:00:01.300,-6.02,pickups.raw,0,90",
+        "chapter,290,300,230,240,-60,0:00:02.900,0:00:02.300,,,,",
+        "retake,300,450,240,370,-60,0:00:03.000,0:00:02.400,0.56,pickups.raw,100,220",
+        "chapter,450,580,370,500,-80,0:00:04.500,0:00:03.700,,,,",
+      ],
+      "splice: warning: pickups.raw at 0:00:02.400 "
+        + "needs a gain of 6.02 dB, but can only take 0.56 dB\n",
+    )
+  })
+}
+
+test "a time at an end of the file may move, and a missing one doesn't" with scenarios {
+  (times, used) = each(("0,1.2", "7,113"), (",", "0,120"), ("0,", "7,120"), (",1.2", "0,113"))
+  with_pickups(() => {
+    write_steps("takes/fix.raw", [(900, 5), (10, 20), (1024, 70), (10, 20), (900, 5)])
+    write_pickup_marks("1.3,2.9,fix.raw,{times}\n")
+    outcome = run_command(coarse_command)
+    expect outcome.stdout.lines()[2].ends_with(",fix.raw,{used}") and outcome.stderr == ""
+  })
+}
+
+test "the take columns are there even if no row is" with scenarios {
+  with_pickups(() => {
+    write_file("marks.csv", "start,end,retake,{each("from", "to")}\n")
+    expect_pickup_table(["chapter,0,580,0,580,0,0:00:00.000,0:00:00.000,,,,"])
   })
 }

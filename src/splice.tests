@@ -64,7 +64,7 @@ test "a retake's loudest sample limits its gain, whichever block it's in" {
   retake[each(0, 63, 64, 200, 299)] = each(i16(16_000), -16_000)
   _ = recorded("0", retake)
   timeline = job_for(tone(1000, 20_000), evenly_spaced(1), 64).save("out", 1)
-  expect timeline.parts[1].source is :retake(_, matched, _)
+  expect timeline.parts[1].source is :retake(_, _, matched, _)
     and matched.gain == 32_767 * 4096 / 16_000
 }
 

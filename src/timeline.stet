@@ -6,7 +6,8 @@ import ./doubt { Doubt }
 import ./level { Match }
 import ./timecode
 
-pub type Source = chapter | retake(name: Text, level: Match, doubts: List<Doubt>)
+// `excerpt` is the stretch of the file `name` that was used.
+pub type Source = chapter | retake(name: Text, excerpt: Span, level: Match, doubts: List<Doubt>)
 
 // `before` is a stretch of the original, and `after` is what stands for it in the finished chapter.
 pub data Part { source: Source, before: Span, after: Span }
@@ -67,6 +68,7 @@ pub fn Timeline.replace_until(
   end: Size,
   size: Size,
   name: Str,
+  excerpt: Span,
   level: Match,
   doubts: [Doubt],
 ) {
@@ -75,7 +77,7 @@ pub fn Timeline.replace_until(
 
   before = Span { start: @old_size, end }
   after = Span { start: @new_size, end: @new_size + size }
-  @parts.push(Part { source: :retake(name, level, doubts), before, after })
+  @parts.push(Part { source: :retake(name, excerpt, level, doubts), before, after })
   (@old_size, @new_size) = (before.end, after.end)
 }
 
@@ -91,10 +93,11 @@ const header = "part,old_start,old_end,new_start,new_end,moved,old_time,new_time
 pub fn Timeline.write_csv<E>(
   self,
   rate: Rate,
+  has_take_columns: Bool,
   piece_bytes: Size = 1 << 13,
   write: fn(Str) fails E,
 ) {
-  write("{header}\n")
+  write(if has_take_columns { "{header},take_start,take_end\n" } else { "{header}\n" })
   var writer = csv.Writer.for_programs(',', line_ending: :lf)
   for part in @parts {
     (before, after) = (part.before, part.after)
@@ -105,8 +108,17 @@ pub fn Timeline.write_csv<E>(
 
     writer.write_cell("{after.start - before.start}")
     for at in [before.start, after.start] { writer.write_cell(timecode.format(at, rate)) }
-    writer.write_cell(if part.source is :retake(_, level, _) { decibels(level.gain) } else { "" })
-    writer.write_cell(if part.source is :retake(name, _, _) { name } else { "" })
+    match part.source {
+      :chapter => for _ in 0..(if has_take_columns { 4 } else { 2 }) { writer.write_cell("") }
+      :retake(name, excerpt, level, _) => {
+        writer.write_cell(decibels(level.gain))
+        writer.write_cell(name)
+        if has_take_columns {
+          for at in [excerpt.start, excerpt.end] { writer.write_cell("{at}") }
+        }
+      }
+    }
+
     writer.end_row()
     if writer.pending_bytes() >= piece_bytes { write(writer.take_text()) }
   }
@@ -116,13 +128,14 @@ pub fn Timeline.write_csv<E>(
 
 test "the table lists each part, and leaves out empty stretches of the chapter" {
   var timeline = Timeline()
+  used = Span { start: 0, end: 200 }
   _ = timeline.keep_until(0)
-  timeline.replace_until(100, 250, "a.raw", Match { gain: 8192, wanted: 9000 }, [:louder])
+  timeline.replace_until(100, 250, "a.raw", used, Match { gain: 8192, wanted: 9000 }, [:louder])
   expect timeline.keep_until(1000) == Span { start: 100, end: 1000 }
-  timeline.replace_until(2000, 500, "b, again.raw", Match { gain: 4096, wanted: 4096 }, [])
+  timeline.replace_until(2000, 500, "b, again.raw", used, Match { gain: 4096, wanted: 4096 }, [])
   _ = timeline.keep_until(61_000)
   var text = ""
-  timeline.write_csv(1000, each(1, 100, 1000), piece => text.add(piece))
+  timeline.write_csv(1000, false, each(1, 100, 1000), piece => text.add(piece))
   expect text.lines() == [
     header,
     "retake,0,100,0,250,0,0:00:00.000,0:00:00.000,6.02,a.raw",
