@@ -897,3 +897,71 @@ test "the take columns are there even if no row is" with scenarios {
     expect_pickup_table(["chapter,0,580,0,580,0,0:00:00.000,0:00:00.000,,,,"])
   })
 }
+
+// Returns the take_start and take_end of each retake's row.
+fn takes_used(edit_table: Str) -> List<(Int, Int)> {
+  edit_table.lines().filter(row => row.starts_with("retake,")).map(row => {
+    [start, end] = row.split(',').list()[10..].filter_map(cell => cell.to_int())
+      else panic("a retake's row ends with two numbers")
+    (start, end)
+  })
+}
+
+test "a session gives the chapter that its stretches give as files of their own" (
+  seed: u16,
+  reach: u8,
+  fade: u8,
+) with scenarios {
+  var rng = random.new(seed), marked = List<(Int, Int)>()
+  session = any_speech(edit rng, 1 + rng.below(8))
+  for _ in 0..3 {
+    from = rng.below(session.size)
+    marked.push((from, from + 1 + rng.below(session.size - from)))
+  }
+
+  with_studio(() => {
+    write_file("takes/a.raw", pcm.encode(session))
+    rows = List.filled_by(3, i => "{i},{i}.9,a.raw,{seconds(marked[i].0)},{seconds(marked[i].1)}")
+    write_pickup_marks(rows.reversed().join("\n"))
+    arguments = "{command} --reach {reach}ms --fade {fade}ms"
+    outcome = run_command(arguments)
+    if outcome.exit_code != 0 {
+      // The plain splicer tests which stretches have no speech.
+      expect outcome.exit_code == 1 and outcome.stderr.contains("no speech")
+      return
+    }
+
+    from_session = finished()
+    for i, (start, end) in takes_used(outcome.stdout) {
+      expect (start - marked[i].0).abs() <= reach and (end - marked[i].1).abs() <= reach
+      write_file("takes/{i}.raw", pcm.encode(session[start..end]))
+    }
+
+    write_marks(List.filled_by(3, i => "{i},{i}.9,{i}.raw").join("\n"))
+    expect run_command(arguments).exit_code == 0
+    expect finished() == from_session
+  })
+}
+
+test "however quiet a session's other pauses are, a cut stays in the marked one" (seed: u16)
+    with scenarios {
+  var rng = random.new(seed), session = List<i16>(), pauses = List<(Int, Int)>()
+  for _ in 0..6 {
+    pauses.push((session.size, session.size + 50 + 10 * rng.below(3)))
+    session += tone(pauses[pauses.size - 1].1 - session.size, i16(rng.below(38)))
+    session += tone(90 + 10 * rng.below(2), 3000)
+  }
+
+  first = rng.below(5)
+  (opening, closing) = (pauses[first], pauses[first + 1 + rng.below(5 - first)])
+  from = opening.0 + rng.below(opening.1 - opening.0 + 1)
+  to = closing.0 + rng.below(closing.1 - closing.0 + 1)
+  with_studio(() => {
+    write_file("takes/a.raw", pcm.encode(session))
+    write_pickup_marks("1.2,2.5,a.raw,{seconds(from)},{seconds(to)}\n")
+    outcome = run_command(command)
+    (start, end) = takes_used(outcome.stdout)[0]
+    expect opening.0 <= start <= opening.1 and closing.0 <= end <= closing.1
+    expect outcome.stderr == ""
+  })
+}

@@ -81,6 +81,18 @@ def may_split(samples, pauses, cuts):
     return any(0 < at < len(samples) and not any(at in pause for pause in pauses) for at in cuts)
 
 
+def cut_take(session, first, last, floor, reach, fade):
+    """Returns the two cuts in a retake's file, and whether one may split a word."""
+    pauses = find_pauses(session, floor)
+    middle = ((first or 0) + (last or len(session))) // 2
+    start, end = 0, len(session)
+    if first is not None:
+        start = cut_near(session, pauses, first, 0, middle, reach, fade)
+    if last is not None:
+        end = cut_near(session, pauses, last, middle, len(session), reach, fade)
+    return start, end, may_split(session, pauses, (start, end))
+
+
 def is_louder(target, chapter, start, end, floor):
     sides = chapter[max(start - 5 * RATE, 0):start], chapter[end:end + 5 * RATE]
     levels = [level for side in sides if (level := listen(side, floor)[1])]
@@ -153,17 +165,19 @@ def make_patch(chapter, start, end, retake, room, fade):
     return patch, doubts
 
 
-def splice(chapter, marks, retakes, room, reach, fade):
+def splice(chapter, marks, takes, room, reach, fade):
+    """Each take is its samples, and whether one of the cuts in its file may split a word."""
     middles = [(start + end) // 2 for start, end in marks] + [len(chapter)]
     pauses = find_pauses(chapter, steady_power(room))
     out, warnings, done = [], [], 0
     for i, (start, end) in enumerate(marks):
         cut_in = cut_near(chapter, pauses, start, done, middles[i], reach, fade)
         cut_out = cut_near(chapter, pauses, end, middles[i], middles[i + 1], reach, fade)
-        patch, doubts = make_patch(chapter, cut_in, cut_out, retakes[i], room, fade)
-        doubts += ["split"] if may_split(chapter, pauses, (cut_in, cut_out)) else []
+        retake, is_split = takes[i]
+        patch, doubts = make_patch(chapter, cut_in, cut_out, retake, room, fade)
+        doubts += ["split"] if is_split or may_split(chapter, pauses, (cut_in, cut_out)) else []
         out += chapter[done:cut_in] + patch
-        warnings += [(f"{i}.raw", word) for word in doubts]
+        warnings += [(i, word) for word in doubts]
         done = cut_out
     return out + chapter[done:], warnings
 
@@ -189,44 +203,81 @@ def hurried_speech(words):
     return samples[::random.choice([1, -1])]
 
 
+def any_times(session):
+    """Returns a `from` and a `to`. Either may be missing, or at its end of the session."""
+    first, last = sorted(random.sample(range(len(session) + 1), 2))
+    return (random.choice([first, first, first, None, 0]),
+            random.choice([last, last, last, None, len(session)]))
+
+
+def seconds(at):
+    return "" if at is None else at / RATE
+
+
 def save(path, samples):
     with open(path, "wb") as file:
         file.write(struct.pack(f"<{len(samples)}h", *samples))
 
 
 os.mkdir("takes")
-for seed in range(303):
+for seed in range(454):
     random.seed(seed)
 
     # A few are long enough for several blocks and cores, and for a room that isn't held.
-    is_long = 150 <= seed < 153
-    reading = any_speech if seed < 153 else hurried_speech
+    is_long = 150 <= seed < 153 or seed == 303
+    has_session = seed >= 303
+    reading = any_speech if seed < 153 or is_long else hurried_speech
     chapter = reading(600 if is_long else random.randint(1, 16))
     room = noise(40000 if is_long else random.choice([1, 33, 700]), 15)
     reach, fade = random.choice([0, 15, 200]), random.choice([0, 1, 10, 67, 150])
     points = sorted({0, len(chapter), *random.sample(range(len(chapter)), 40 if is_long else 4)})
     marks = [pair for pair in zip(points, points[1:]) if random.random() < 0.6]
-    retakes = [any_speech(random.randint(1, 3)) for _ in marks]
+    if has_session:
+        session = random.choice([any_speech, hurried_speech])(60 if is_long else random.randint(1, 8))
+        files = {"session.raw": session}
+        sources = [("session.raw", *any_times(session)) for _ in marks]
+    else:
+        files = {f"{i}.raw": any_speech(random.randint(1, 3)) for i in range(len(marks))}
+        sources = [(name, None, None) for name in files]
 
     save("chapter.raw", chapter)
     save("room.raw", room)
+    for name, samples in files.items():
+        save(f"takes/{name}", samples)
     with open("marks.csv", "w") as file:
-        print("start,end,retake", file=file)
-        for i, (start, end) in enumerate(marks):
-            save(f"takes/{i}.raw", retakes[i])
-            print(f"{start / RATE},{end / RATE},{i}.raw", file=file)
+        print("start,end,retake,from,to" if has_session else "start,end,retake", file=file)
+        for (start, end), (name, *times) in zip(marks, sources):
+            cells = map(seconds, times if has_session else [])
+            print(seconds(start), seconds(end), name, *cells, sep=",", file=file)
 
     options = f"--retakes takes --room room.raw --rate {RATE} --reach {reach}ms --fade {fade}ms"
     command = [os.environ["PROGRAM"], "chapter.raw", "marks.csv", "-o", "out.raw", *options.split()]
     run = subprocess.run(command, capture_output=True, text=True)
-    assert run.returncode == 0, f"seed {seed}: {run.stderr}"
 
-    expected, warnings = splice(chapter, marks, retakes, room, reach, fade)
+    floor, takes, stretches = steady_power(room), [], []
+    for name, first, last in sources:
+        start, end, is_split = cut_take(files[name], first, last, floor, reach, fade)
+        takes.append((files[name][start:end], is_split))
+        stretches.append((str(start), str(end)))
+
+    silent = [i for i, (samples, _) in enumerate(takes) if not listen(samples, floor)[0]]
+    assert run.returncode == (1 if silent else 0), f"seed {seed}: {run.stderr}"
+    if silent:
+        assert not is_long, f"seed {seed} has to be compared, since few are long"
+        assert f"line {silent[0] + 2}:" in run.stderr, f"seed {seed}: refusal"
+        continue
+
+    expected, warnings = splice(chapter, marks, takes, room, reach, fade)
     with open("out.raw", "rb") as file:
         assert file.read() == struct.pack(f"<{len(expected)}h", *expected), f"seed {seed}: audio"
     rows = list(csv.DictReader(run.stdout.splitlines()))
     assert int(rows[-1]["new_end"]) == len(expected), f"seed {seed}: length"
 
-    times = {row["retake"]: row["new_time"] for row in rows}
+    rows = [row for row in rows if row["part"] == "retake"]
+    if has_session:
+        used = [(row["take_start"], row["take_end"]) for row in rows]
+        assert used == stretches, f"seed {seed}: stretches"
+
+    places = [(row["retake"], row["new_time"]) for row in rows]
     printed = re.findall(r"warning: (\S+) at (\S+) .*(gain|louder|faint|split)", run.stderr)
-    assert printed == [(name, times[name], word) for name, word in warnings], f"seed {seed}: doubts"
+    assert printed == [(*places[i], word) for i, word in warnings], f"seed {seed}: doubts"
