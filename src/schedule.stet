@@ -7,6 +7,7 @@ import ./backlog { Backlog, Block }
 import ./cuts { Cutter, Request }
 import ./marks { Mark, Marks }
 import ./plan { Plan }
+import ./recording { Stamp }
 import ./timeline { Part, Timeline }
 
 // Planning this far ahead keeps the writers from waiting, while a retake is still in the system's
@@ -27,6 +28,7 @@ pub port type Schedule {
   marks_begun: Size = 0,
   marks_placed: Size = 0,
   cutter: Cutter?,  // This is none while a cut is being chosen, and after the last.
+  first_stamps: Map<Text, Stamp> = Map(),
 } where block_size > 0
   claim @marks_placed <= @marks.all.size
   claim has_rows_for(@backlog.timeline, @marks.all[..@marks_placed], @reach)
@@ -94,6 +96,11 @@ pub fn Schedule.next_task(edit self) -> Task? {
 pub fn Schedule.pass_on(edit self, take cutter: Cutter) {
   @cutter = cutter
   progress.wake_all()
+}
+
+// Returns how the file `name` was when a row first opened it, which may be now.
+pub fn Schedule.first_stamp(edit self, name: Str, now: Stamp) -> Stamp {
+  @first_stamps.get_or_insert(name, now)
 }
 
 pub fn Schedule.is_next_to_place(self, index: Size) -> Bool { @marks_placed == index }

@@ -46,6 +46,17 @@ pub fn Job.retake_path(self, mark: Mark) -> Path {
   @retake_folder.inside(mark.retake) else fail BadMark.bad_name(mark.line)
 }
 
+// All of the rows that give times in one file have to be cut from the same version of it.
+fn Job.open_retake(self, mark: Mark) -> Recording {
+  path = @retake_path(mark)
+  file = Recording.open(path)
+  if @marks.has_take_columns and Work.first_stamp(mark.retake, file.stamp) != file.stamp {
+    fail io.error(path, :changed)
+  }
+
+  file
+}
+
 fn Job.speech_in_chapter(self, span: Span, edit buffer: [u8]) -> Speech? {
   speech.find(@chapter.measure(span, @tuning.frame_size(), edit buffer), @room.power)
 }
@@ -114,7 +125,7 @@ fn Job.plan(self, take cutter: Cutter, edit buffer: [u8]) -> Plan {
   if take next_cutter is some(next) { Work.pass_on(next) }
 
   (cut, mark) = (chosen.span, chosen.request.mark)
-  retake = Recording.open(@retake_path(mark))
+  retake = @open_retake(mark)
   excerpt = cuts.choose_take(retake, mark, @tuning, @room.power)
   heard = retake.measure(excerpt.span, @tuning.frame_size(), edit buffer)
   spoken = speech.find(heard, @room.power) else fail BadMark.no_speech(mark.line, retake.name())

@@ -158,6 +158,19 @@ test "a retake that changes after it's measured isn't used" {
   expect Recording.reopen("0", measured.stamp) fails io.Error { reason: :changed, .. }
 }
 
+test "a session that changes between two of its rows fails the run" {
+  for name in ["session", "other"] { _ = recorded(name, tone(100, 2000)) }
+  text = "start,end,retake,from\n0,0.1,session,\n2,2.1,other,\n4,4.1,session,\n"
+  job = Job { ..job_for(tone(5000, 5000), [], 10), marks: Frozen.of(marks.parse(text, 1000, 5000)) }
+
+  // By then the first row has been written, and the last hasn't been planned.
+  with Work = Schedule(job.marks, job.tuning, job.block_size) {
+    expect job.work("out", (at, _) => {
+      if at == 2000 { io.save("session", pcm.encode(tone(200, 2000))) }
+    }) fails io.Error { reason: :changed, .. }
+  }
+}
+
 type Change = rewritten | rewritten_with_old_time | saved_anew | moved_aside | removed
 
 test "however a recording is changed, that's noticed" {
