@@ -217,6 +217,24 @@ fn choose(
 
 // Returns the stretch of a retake's file that `mark` asks for.
 pub fn choose_take(file: Recording, mark: Mark, tuning: Tuning, room: Power) -> Excerpt {
+  claim if succeeds { is_take_for(result.span, mark, tuning.reach, file.size) }
+
+  // If a time is in a pause, the cut stays in that pause.
+  claim never uses files except [files.read]
+  claim every contents: List<u8> {
+    if succeeds and file.holds(contents) {
+      center = ((mark.from else 0) + (mark.to else file.size)) / 2
+      Span { start, end } = result.span
+      start <= center <= end
+        and (if mark.from is some(from) {
+          stays_in_pause(contents, room, tuning, from, 0, center, start)
+        })
+        and (if mark.to is some(to) {
+          stays_in_pause(contents, room, tuning, to, center, file.size, end)
+        })
+    }
+  }
+
   if mark.from is some(from) and from >= file.size {
     fail BadMark.from_past_end(mark.line, file.name())
   }
@@ -239,6 +257,20 @@ pub fn choose_take(file: Recording, mark: Mark, tuning: Tuning, room: Power) -> 
 
 pub spec fn is_near(cut: Span, marked: Span, reach: Int) -> Bool {
   (cut.start - marked.start).abs() <= reach and (cut.end - marked.end).abs() <= reach
+}
+
+// Whether each end of `used` is within reach of the mark's time for it, if it has one.
+pub spec fn is_take_near(used: Span, mark: Mark, reach: Int) -> Bool {
+  (if mark.from is some(from) { (used.start - from).abs() <= reach })
+    and (if mark.to is some(to) { (used.end - to).abs() <= reach })
+}
+
+// Whether it's also inside the file, and goes right to any end that the mark has no time for.
+pub spec fn is_take_for(used: Span, mark: Mark, reach: Int, file_size: Int) -> Bool {
+  is_take_near(used, mark, reach)
+    and used.end <= file_size
+    and (if mark.from is none { used.start == 0 })
+    and (if mark.to is none { used.end == file_size })
 }
 
 // What a cut has to fit. `earliest` is where the cut before it ends.

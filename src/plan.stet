@@ -1,7 +1,7 @@
 // All that's decided about one mark before its audio is made.
 
 import ./audio { Span }
-import ./cuts { Cut }
+import ./cuts { Cut, is_take_for }
 import ./doubt { Doubt }
 import ./level { Match }
 import ./meter { Meter }
@@ -21,9 +21,10 @@ pub type Plan {
   pub readonly doubts: List<Doubt>,
 }
   claim @patch.cut == @cut.span
+  claim is_take_for(@excerpt, @cut.request.mark, @cut.request.reach, @retake_stamp.size / 2)
   // The gain that's applied is the one in the table, and it clips no sample of the whole retake.
   claim @patch.gain == @level.gain
-  claim @retake_samples.size == @excerpt.size() and @excerpt.end <= @retake_stamp.size / 2
+  claim @retake_samples.size == @excerpt.size()
   claim plain.never_clips(@retake_samples, @patch.gain)
 
 pub fn Plan.new(
@@ -36,7 +37,7 @@ pub fn Plan.new(
   take doubts: List<Doubt>,
 ) -> Plan {
   proved require patch.cut == cut.span and patch.gain == level.gain
-  proved require excerpt.end <= retake.size
+  proved require is_take_for(excerpt, cut.request.mark, cut.request.reach, retake.size)
   proved require heard.size == excerpt.size() and plain.never_clips(heard.samples, patch.gain)
 
   Plan {

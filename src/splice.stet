@@ -120,13 +120,22 @@ fn Job.plan(self, take cutter: Cutter, edit buffer: [u8]) -> Plan {
   }
 
   claim before Cutter.cut(_, _, room) { room == @room.power }
+  claim if succeeds {
+    any cuts.choose_take(file, asked, _, room) returned found {
+      found.span == result.excerpt
+        and file.stamp == result.retake_stamp
+        and asked == result.cut.request.mark
+        and room == @room.power
+    }
+  }
 
+  tuning = cutter.tuning  // The schedule tests the reach of this one.
   (chosen, next_cutter) = cutter.cut(@chapter, @room.power)
   if take next_cutter is some(next) { Work.pass_on(next) }
 
   (cut, mark) = (chosen.span, chosen.request.mark)
   retake = @open_retake(mark)
-  excerpt = cuts.choose_take(retake, mark, @tuning, @room.power)
+  excerpt = cuts.choose_take(retake, mark, tuning, @room.power)
   heard = retake.measure(excerpt.span, @tuning.frame_size(), edit buffer)
   spoken = speech.find(heard, @room.power) else fail BadMark.no_speech(mark.line, retake.name())
   removed = @sentence_in(cut, spoken.level, edit buffer)
