@@ -36,6 +36,26 @@ The output may replace any file but this run's inputs. **That includes a retake 
 
 The chapter is written to a hidden draft beside the output, which takes its place once it's whole. Ctrl-C, SIGTERM and SIGHUP stop the run and remove the draft. If one comes at the very end, the whole chapter may be saved without its table. After `kill -9`, a crash, a power cut, a second Ctrl-C or a disk that stalls for 30 s after the signal, the draft (`.NAME.….saving~`) stays until the next run to that output, and is safe to delete.
 
+## Pickup sessions
+If the fixes come as one long recording, with slates and false starts between the good takes, mark each take as roughly as you mark its mistake. `from` and `to` are times in that row's retake file. The demo's pickups.csv is:
+
+    start,end,retake,from,to
+    4.05,5.9,pickups.raw,4.3,6.3
+    0:09.7,0:12.3,pickups.raw,7,0:08.9
+
+With that in place of marks.csv, the same command prints:
+
+    part,old_start,old_end,new_start,new_end,moved,old_time,new_time,gain_db,retake,take_start,take_end
+    chapter,0,169870,0,169870,0,0:00:00.000,0:00:00.000,,,,
+    retake,169870,267295,169870,267295,0,0:00:03.851,0:00:03.851,6.16,pickups.raw,182103,286558
+    chapter,267295,423752,267295,423752,0,0:00:06.061,0:00:06.061,,,,
+    retake,423752,537109,423752,526525,0,0:00:09.608,0:00:09.608,3.52,pickups.raw,314222,396896
+    chapter,537109,705600,526525,695016,-10584,0:00:12.179,0:00:11.939,,,,
+
+Each time moves to a cut as a mark in the chapter does. Either column may be left out or empty, which means exactly that end of the file. Any number of rows may name one file, in any order, and their stretches may overlap. `take_start` and `take_end` are the stretch that was used, in samples of that file, and are only printed if the marks have `from` or `to`.
+
+The stretch between the two cuts is treated as a file of its own, so a shout outside it doesn't change its gain. But **a breath inside the stretch is still kept,** so put `from` in the pause after the breath.
+
 ## Warnings
 A warning is a line on standard error, and changes neither the audio, the table nor the exit code. Each names a retake's file and its `new_time`, so that you can listen there. They come in chapter order, and for one retake in this order:
 
@@ -45,7 +65,7 @@ A warning is a line on standard error, and changes neither the audio, the table 
 - **"split":** one of the retake's cuts is neither in a pause nor at an end of its recording, so it may go through a word. This misses a cut that's in the wrong pause, and one in a sound that's too soft to tell from the room.
 
 ## Speed
-A ten-hour book at 44.1 kHz with 2,000 retakes (3 GB, from bench/make_book.py) takes 2 to 2.5 s and 6 MB on four cores, with its files in the system's cache. Most of that is the writing, since the system lets only one core write to a file at a time. Replacing an earlier output adds about 0.7 s.
+A ten-hour book at 44.1 kHz with 2,000 retakes (3 GB, from bench/make_book.py) takes 2 to 2.5 s and 6 MB on four cores, with its files in the system's cache. Most of that is the writing, since the system lets only one core write to a file at a time. Replacing an earlier output adds about 0.7 s. Taking the same retakes from one session of 4.6 hours (bench/join_takes.py) needs about the same time and memory, since only each stretch and the sound near its marks are read.
 
 No recording is held in memory. Memory grows slowly with the number of retakes and the lengths of the longest and of the room recording, and with `--reach` and `--fade`. An output that's a link or /dev/null is written by one core.
 
@@ -54,11 +74,11 @@ What's said of a recording's samples assumes that no other program changes it du
 
 - **Exact copies.** In each block of the finished chapter, the part that a `chapter` row covers is the original's own samples, from where the row says. A retake's part is what was mixed for that stretch of it.
 - **The length and the places.** The table's rows follow each other from 0 with no gap, in the old chapter and the new, and never change once they're added. The blocks follow each other from 0 to the table's last `new_end`, and are made from its rows. A worker writes each block that it's given once, just as it was made and at its own offset. The proof stops at the call that writes to the file, and at the table before it's printed.
-- **Cuts.** Every mark gets one cut, which is within the `--reach` that you gave, inside the chapter and no sooner than the end of the previous mark's. The finished table has one `retake` row for each mark, in order, which names that mark's retake and removes exactly that cut.
-- **Pauses.** If a mark is in a pause and a cut is allowed there, the cut stays in that pause. Measuring the room's level, by which a pause is judged, is only tested.
+- **Cuts.** Every mark gets one cut, which is within the `--reach` that you gave, inside the chapter and no sooner than the end of the previous mark's. The finished table has one `retake` row for each mark, in order, which names that mark's retake and removes exactly that cut. The row's stretch of the retake's file is inside that file and within `--reach` of `from` and `to`, and goes right to any end that has no time.
+- **Pauses.** If a mark, in the chapter or in a retake's file, is in a pause and a cut is allowed there, the cut stays in that pause. Measuring the room's level, by which a pause is judged, is only tested.
 - **Overlaps.** Of the marks that were read, those that overlap or run past the chapter are refused, and none is dropped. Valid marks are accepted if they're in order.
 - **DC offset.** The room recording is judged by exactly the rule in NOTES.md, on all of its samples, and nothing is saved unless it passes.
-- **Clipping.** The whole of a retake's file is measured, and its gain takes none of those samples past full scale. That gain is the one in the table, and is only applied to samples fresh from the retake. Where two loud sounds add up in a fade, or room sound is added, the sum stops at full scale.
+- **Clipping.** The whole of the stretch that's used as a retake is measured, and its gain takes none of those samples past full scale. That gain is the one in the table, and is only applied to samples fresh from that stretch. Where two loud sounds add up in a fade, or room sound is added, the sum stops at full scale.
 - **Gain.** A gain takes the retake's measured level to within one step of its target, unless that would clip or is out of range. Measuring the level and choosing the target are only tested.
 - **SIMD.** The code that applies gains, crossfades, and loops and mixes the room sound gives exactly the samples that its plain version does (src/plain.stet). The code that measures sound gives exactly the plain energy, frame powers and peak, however the sound is divided into pieces. The search for a cut finds the quietest stretch of the samples that it's given, with ties settled as NOTES.md says.
 - **Inputs.** Only the save changes a file, and it only starts once the system has said that the output is none of the inputs. A retake is checked for changes after each piece is mixed from it. The chapter and the room are checked after all the work and before the output is replaced, even if that's a link.
@@ -70,13 +90,16 @@ A proof can't follow a value from one core to another, so three hand-overs are t
 - The plan that a worker hands in is for the next mark, and was cut with this run's reach from where the table ends.
 - Before the output is replaced, every mark is in the table and every block has been given to a worker.
 
+Each read of a retake for mixing is also tested to be inside its stretch.
+
 A changed input is noticed by its size, its identity, and the times that the system keeps of its last change. So one that moves none of those is missed, as on a disk with a coarse clock, or through a memory mapping.
 
 ## What's only tested
-- Reading every row of the marks, turning their times into samples, accepting marks that aren't in order, and printing the table.
+- Reading every row of the marks, turning their times into samples, accepting marks that aren't in order, refusing just the right `from` and `to` times, and printing the table.
 - The saved file as a whole agrees with the printed table. That includes an output that's a link, where the blocks are appended and not written by offset.
 - What's inside a retake's part: speech is told from pauses, breaths and clicks, levels match, the words are kept, the pauses and fades are where they should be, and the audio is the same however it's divided among blocks and cores. The built program is compared with a plain splicer in Python, sample for sample. All of the test audio is synthetic.
-- The search for a cut is given the right stretch of the chapter, so each cut is the quietest that's allowed in its pause. That's the nearest one, for a mark that isn't in a pause.
+- A stretch of a session gives just the audio that it would as a file of its own. A session that changes between two of its rows fails the run.
+- The search for a cut is given the right stretch of the chapter or the retake's file, so each cut is the quietest that's allowed in its pause. That's the nearest one, for a mark that isn't in a pause.
 - Warnings come just when they should, in order, and change nothing else, even if they can't be printed.
 - A run finishes, whatever order its workers go in.
 - A crash, a full disk or a signal leaves the old output or the new one, and a failure or a signal removes the draft.

@@ -2,6 +2,7 @@
 """Makes a short recording session in the current folder, with hummed notes in place of a voice.
 
 The chapter has five sentences, and two of them have retakes: one too quiet and one too loud.
+pickups.csv fixes the same two from one pickup session.
 """
 import array
 import math
@@ -49,3 +50,13 @@ record("takes/quiet.raw", silence(1.5) + halting + silence(2), hiss=5)
 record("takes/loud.raw", silence(0.3) + sentence(6, 15000) + silence(1), hiss=40)
 with open("marks.csv", "w") as file:
     file.write("start,end,retake\n4.05,5.9,quiet.raw\n0:09.7,0:12.3,loud.raw\n")
+
+# The session has a slate, a false start, the two good takes and a shout.
+pickups = silence(1)
+for syllables, loudness in (3, 9000), (2, 3000), (8, 3000), (7, 4000), (2, 20000):
+    pickups += sentence(syllables, loudness) + silence(1)
+
+record("takes/pickups.raw", pickups, hiss=20)
+with open("pickups.csv", "w") as file:
+    file.write("start,end,retake,from,to\n")
+    file.write("4.05,5.9,pickups.raw,4.3,6.3\n0:09.7,0:12.3,pickups.raw,7,0:08.9\n")
