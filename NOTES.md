@@ -8,13 +8,15 @@ None.
 2. The finished chapter is as long as the table says, and each part is where the table says.
 3. No cut, in the chapter or in a retake's file, is further from my mark than I allowed.
 4. Retakes that overlap are refused.
-5. The gain that matches a retake's level never makes it clip.
+5. A retake's gain never makes it clip, whatever its nudge.
 6. The SIMD code makes exactly the audio that the plain version does.
 7. This run's inputs are never overwritten, and a run that fails, or that I stop with Ctrl-C, leaves no half-written chapter.
 8. If my mark, in the chapter or in a retake's file, is in a pause and a cut is allowed there, the cut stays in that pause.
 9. A warning changes neither the audio, the table nor the exit code.
 10. The finished chapter is exactly what I'd get by saving each stretch in the table as a file of its own, and naming those files instead.
-11. Marks without a `from` or a `to` column give the same audio, table and exit code as they did before there were such columns.
+11. Marks with no nudge, and without a `from` or a `to` column, give the same audio, table and exit code as they did before there were such columns.
+12. A nudge moves no cut, and changes no other retake's gain, even one from the same file.
+13. With every nudge empty, absent or 0, the audio, table, warnings and exit code are as they were before there were nudges.
 
 ## Other rules
 - All audio is mono, signed 16-bit and little-endian, at one rate. A studio that records 24 bits has to convert first.
@@ -34,9 +36,10 @@ None.
 - A retake matches the level of the sentence that it replaces, so that a whispered line stays a whisper.
 - If less than half a second of speech is removed, the retake matches the reading from 5 s before the cut to 5 s after. If there's no speech there either, it keeps its own level.
 - A removed sound that's more than 10 dB below both the retake and that reading is taken for a breath or hiss, and counts as silence. But if there's only a breath or hiss within 5 s of the cut, the retake is matched to that.
-- A gain is from -72 dB to +24 dB, and stops short of clipping. If that leaves a retake more than 5% too quiet, there's a warning, and the run still succeeds.
+- What a retake is matched to doesn't depend on its nudge. The nudge is added to the gain that the match calls for, or to 0 dB if the retake keeps its own level, before that gain is rounded or limited. The soft sounds that are kept and the room sound that's added go by the gain that results. Room sound itself is never nudged.
+- A gain, with its nudge, is from -72 dB to +24 dB, and stops short of clipping. If that leaves a retake more than 5% quieter than the match and the nudge call for, there's a warning, and the run still succeeds.
 - A cough or another noise that's longer than a click counts toward a level, since it could be a shouted word.
-- For the "louder" warning, each side's level is measured by itself, in the original chapter. What's compared with them is the level that the retake is matched to, even if its gain falls short of that. A retake that keeps its own level isn't compared.
+- For the "louder" warning, each side's level is measured by itself, in the original chapter. What's compared with them is the level that the retake is matched to plus its nudge, even if its gain falls short of that. A retake that keeps its own level isn't compared, even if it's nudged.
 - A retake's hiss counts as speech if it's over 10 dB above the room and within 40 dB of the voice, so its whole lead-in and tail are kept.
 - For the "faint" warning, what's kept includes whatever the gain brings out, and the retake's level is the one that its gain is worked out from.
 - The retake's first word comes as long after the cut as the old one did, and likewise at its end, to within a frame. Each of those pauses is at least a fade long. If only silence is removed, it's split evenly around the retake.
@@ -48,6 +51,7 @@ None.
 - The table is printed after the save, and isn't saved. If a signal or a disk error between the two loses it, running again gives the same one.
 - The output may replace any file but this run's inputs, including a retake that no mark names.
 - A `from` or a `to` that isn't a time, or a `to` that isn't after `from` once rounded, is refused with the marks' other faults. That includes a `to` of 0 with no `from`.
+- A nudge is an optional `+` or `-`, digits, and optionally a point with one or two more digits, from -12 to +12 inclusive. Spaces and tabs around it are ignored, as in any cell. Anything else, such as `.5`, `1.` or `1.500`, is refused with the marks' other faults.
 - A `from` at or past its file's end, a `to` past it, or a stretch with no speech makes a retake that can't be used. The refusal names the row's line and the file, even if the stretch is the whole file.
 - If several retakes can't be used, the earliest in the chapter is the one that's reported. But all of their names are checked first.
 - These are refused: an empty room recording, a WAV file, a file with an odd number of bytes, and a retake that's outside its folder. It's a retake's whole file that's judged for those, and not its stretch. Recordings and the output have to be files, and not pipes or devices, though the output may be /dev/null.
