@@ -965,3 +965,19 @@ test "however quiet a session's other pauses are, a cut stays in the marked one"
     expect outcome.stderr == ""
   })
 }
+
+fn write_nudged_marks(rows: Str) { write_file("marks.csv", "start,end,retake,nudge_db\n{rows}") }
+
+test "a bad nudge is refused with its line, before any retake is opened" with scenarios {
+  (rows, line, cell) = each(
+    ("0.9,2.1,fix.raw,-12.00\n2.9,4.1,fix.raw,-12.01\n", 3, "-12.01"),
+    ("0.9,2.1,fix.raw,1.125\n", 2, "1.125"),
+    ("0.9,2.1,missing.raw,\n2.9,4.1,fix.raw,louder\n", 3, "louder"),
+  )
+
+  with_coarse_studio(() => {
+    write_nudged_marks(rows)
+    problem = "{cell} isn't a nudge from -12 to +12 dB, such as -1.5 or 0.25"
+    expect_refusal(coarse_command, 1, "marks.csv: line {line}: {problem}")
+  })
+}

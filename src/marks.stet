@@ -2,12 +2,19 @@
 
 import csv
 import ./audio { Rate, Span }
+import ./nudge { Nudge }
 import ./timecode
 
 // The stretch of the chapter that the file `retake` replaces, and the line that asked for it.
 // `from` and `to` are roughly where the retake is in that file, and none is exactly that end of it.
-pub data Mark { span: Span, retake: Text, line: Size, from: Size? = none, to: Size? = none }
-  where is_forward(from, to)
+pub data Mark {
+  span: Span,
+  retake: Text,
+  line: Size,
+  from: Size? = none,
+  to: Size? = none,
+  nudge: Nudge = 0,
+} where is_forward(from, to)
 
 fn is_forward(from: Size?, to: Size?) -> Bool {
   if to is some(end) { (from else 0) < end } else { true }
@@ -25,6 +32,7 @@ pub type Marks {
 pub type BadMark =
   | no_header
   | bad_time(line: Size, time: Text)
+  | bad_nudge(line: Size, cell: Text)
   | bad_name(line: Size)
   | backward(line: Size)
   | backward_take(line: Size)
@@ -39,6 +47,8 @@ BadMark is Shown {
     match self {
       :no_header => "the first line has to name the columns start, end and retake"
       :bad_time(line, time) => "line {line}: {time} isn't a time such as 83.25 or 1:23.25"
+      :bad_nudge(line, cell) =>
+        "line {line}: {cell} isn't a nudge from -12 to +12 dB, such as -1.5 or 0.25"
       :bad_name(line) => "line {line}: the retake has to be a file inside the folder of retakes"
       :backward(line) => "line {line}: the end has to be after the start"
       :backward_take(line) => "line {line}: `to` has to be after `from`"
@@ -80,11 +90,19 @@ pub fn Marks.new(listed: [Mark], chapter_size: Size, has_take_columns: Bool = fa
   Marks { all, chapter_size, has_take_columns }
 }
 
-data Row { start: Text, end: Text, retake: Text, from: Text = "", to: Text = "" }
+data Row {
+  start: Text,
+  end: Text,
+  retake: Text,
+  from: Text = "",
+  to: Text = "",
+  nudge_db: Text = "",
+}
 
 Row is csv.Csv
 
 const take_columns: [Str] = ["from", "to"]
+const optional_columns: [Str] = ["from", "to", "nudge_db"]
 
 fn parse_time(cell: Str, rate: Rate, line: Size) -> Size {
   timecode.parse(cell, rate) else fail BadMark.bad_time(line, cell)
@@ -94,21 +112,27 @@ fn parse_optional_time(cell: Str, rate: Rate, line: Size) -> Size? {
   if cell.is_empty() { none } else { parse_time(cell, rate, line) }
 }
 
-// Reads CSV that has the columns start, end and retake, and may have from and to.
+// Reads CSV that has the columns start, end and retake, and may have from, to and nudge_db.
 pub fn parse(text: Str, rate: Rate, chapter_size: Size) -> Marks {
   var reader = csv.named_reader(text, ','), listed = List<Mark>()
   reader.rename_columns(name => name.trim().lower_ascii())
   if not ["start", "end", "retake"].all(name => reader.names.has(name)) { fail BadMark.no_header }
 
   while reader.next() {
-    row = reader.decode<Row>(csv.RecordOptions { allow_missing: take_columns, trim_cells: true })
+    row = reader.decode<Row>(csv.RecordOptions {
+      allow_missing: optional_columns,
+      trim_cells: true,
+    })
+
     line = reader.line
     (start, end) = (parse_time(row.start, rate, line), parse_time(row.end, rate, line))
     if end < start { fail BadMark.backward(line) }
     from = parse_optional_time(row.from, rate, line)
     to = parse_optional_time(row.to, rate, line)
     if not is_forward(from, to) { fail BadMark.backward_take(line) }
-    listed.push(Mark { span: Span { start, end }, retake: row.retake, line, from, to })
+    nudge_db = nudge.parse(row.nudge_db) else fail BadMark.bad_nudge(line, row.nudge_db)
+    span = Span { start, end }
+    listed.push(Mark { span, retake: row.retake, line, from, to, nudge: nudge_db })
   }
 
   Marks(listed, chapter_size, take_columns.any(name => reader.names.has(name)))

@@ -58,6 +58,13 @@ test "a from or a to has to be a time, and to has to be the later once they're r
   expect parse_with("to", "0") fails BadMark.backward_take(2)
 }
 
+test "a nudge is read with or without from and to, and isn't a take column" {
+  expect parse_with(" Nudge_dB ", " -1.5 ").all[0].nudge == -1.5
+  expect parse_with("from,nudge_db,to", "1,+2,3").all[0].nudge == 2
+  expect parse_with(each("nudge_db", "note"), each("", " ")).all[0].nudge == 0
+  expect not parse_with("nudge_db", "3").has_take_columns
+}
+
 type Start = Int where 0 <= it < 30
 type Length = Int where 1 <= it <= 6
 
