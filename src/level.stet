@@ -1,7 +1,8 @@
 // Chooses the gain that brings a retake to the level of the reading.
 
-import ./audio { Gain, gain_bits, unity_gain }
+import ./audio { Gain, unity_gain }
 import ./meter { Power }
+import ./nudge { Nudge, power_ratio }
 
 // `gain` is less than `wanted` if that would clip, or is more than a Gain can hold.
 pub data Match { gain: Gain, wanted: Size }
@@ -9,9 +10,10 @@ pub data Match { gain: Gain, wanted: Size }
 // A shortfall of less than about half a decibel can't be heard.
 pub fn Match.falls_short(self) -> Bool { Int(@gain) * 100 < @wanted * 95 }
 
-// Returns the gain that takes a retake, whose speech has the level `own`, to the level `target`.
-// With no target, it stays as loud as it is. None of its samples is further from 0 than `peak`.
-pub fn matching(peak: u16, own: Power, target: Power?) -> Match {
+// Returns the gain that takes a retake, whose speech has the level `own`, to the level `target`
+// plus `nudge`. With no target, it's nudged from its own level. None of its samples is further from
+// 0 than `peak`.
+pub fn matching(peak: u16, own: Power, target: Power?, nudge: Nudge = 0) -> Match {
   require own > 0
 
   // No sample clips, and the retake is never muted.
@@ -21,14 +23,14 @@ pub fn matching(peak: u16, own: Power, target: Power?) -> Match {
 
   claim 1 <= result.gain <= result.wanted
 
-  // The retake is no louder than the target, and one more step would pass that, clip or not fit.
-  spec goal = (target else own) * 4096 * 4096
+  // The retake is no louder than its goal, and one more step would pass that, clip or not fit.
+  spec goal = (target else own) * power_ratio(nudge)
   claim result.gain == 1 or own * result.gain * result.gain <= goal
   claim own * (result.gain + 1) * (result.gain + 1) > goal
     or peak * (result.gain + 1) > 32_767 * 4096
     or result.gain == 65_535
 
-  wanted = max((((target else own) << (2 * gain_bits)) / own).isqrt(), 1)
+  wanted = max(((target else own) * power_ratio(nudge) / own).isqrt(), 1)
   loudest_safe = Int(i16.max_value()) * unity_gain / max(Int(peak), 1)
   Match { gain: Gain(min(wanted, min(loudest_safe, Int(Gain.max_value())))), wanted }
 }
@@ -43,6 +45,20 @@ test "a gain stops short of clipping, and at the ends of its range" {
   expect matching(16_384, 10_000, 160_000) == Match { gain: 8191, wanted: 4 * 4096 }
   expect matching(1, 1, 1 << 30) == Match { gain: 65_535, wanted: 1 << 27 }
   expect matching(32_767, 1 << 30, 1) == Match { gain: 1, wanted: 1 }
+}
+
+test "a nudge is added before the gain is rounded or limited" {
+  expect matching(16_384, 10_000, 160_000, -12) == Match { gain: 4115, wanted: 4115 }
+  expect matching(1, 1, 1024, -12) == Match { gain: 32_923, wanted: 32_923 }
+  expect matching(32_767, 1 << 30, 1, 12) == Match { gain: 1, wanted: 1 }
+  expect matching(32_767, 1 << 30, 144, 12) == Match { gain: 5, wanted: 5 }
+}
+
+test "a nudge takes no gain past clipping or the ends of its range" {
+  expect matching(16_384, 10_000, none, 12) == Match { gain: 8191, wanted: 16_306 }
+  expect matching(32_768, 1 << 30, 1 << 30, 12) == Match { gain: 4095, wanted: 16_306 }
+  expect matching(1, 1, 64, 12) == Match { gain: 65_535, wanted: 130_451 }
+  expect matching(32_767, 1 << 30, 100, -12) == Match { gain: 1, wanted: 1 }
 }
 
 expect Match { gain: 3800, wanted: 4096 }.falls_short()

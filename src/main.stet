@@ -21,7 +21,7 @@ import ./timeline { Timeline, decibels }
 // All audio is raw: mono, signed 16-bit and little-endian.
 data Options {
   chapter: cli.File,      // the original reading
-  marks: cli.File,        // CSV with the columns start, end and retake, and optionally from and to
+  marks: cli.File,        // CSV with start, end and retake, and optionally from, to and nudge_db
   retakes: cli.File,      // the folder that holds the retakes
   room: cli.File,         // a recording of the silent studio
   rate: Rate,             // samples in a second, in every recording

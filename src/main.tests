@@ -981,3 +981,101 @@ test "a bad nudge is refused with its line, before any retake is opened" with sc
     expect_refusal(coarse_command, 1, "marks.csv: line {line}: {problem}")
   })
 }
+
+// A sentence of a second at each of `levels`, with a second of pause before and after each.
+fn write_sentences(levels: [i16]) {
+  var steps: List<(i16, Size)> = [(10, 100)]
+  for level in levels { steps.extend([(level, 100), (10, 100)]) }
+  write_steps("chapter.raw", steps)
+}
+
+fn write_take(level: i16) {
+  write_steps("takes/a.raw", [(10, 50), (level, 100), (10, 50)])
+}
+
+test "a nudge is added to the gain that the match calls for" with scenarios {
+  with_coarse_studio(() => {
+    write_sentences([4096])
+    write_take(2048)
+    write_nudged_marks("0.9,2.1,a.raw,-1.5\n")
+    expect_table([
+      "chapter,0,90,0,90,0,0:00:00.000,0:00:00.000,,",
+      "retake,90,210,90,210,0,0:00:00.900,0:00:00.900,4.52,a.raw",
+      "chapter,210,300,210,300,0,0:00:02.100,0:00:02.100,,",
+    ])
+    expect finished()[100..200] == List.filled(100, i16(3446))
+  })
+}
+
+test "rows that share a file each have their own nudge" with scenarios {
+  with_coarse_studio(() => {
+    write_sentences([2048, 2048, 2048])
+    write_steps("takes/s.raw", [(10, 50), (1024, 100), (10, 100), (4096, 100), (10, 50)])
+    rows = "+2,0.9,2.1,s.raw,0.4,1.6\n,2.9,4.1,s.raw,0.4,1.6\n-0.0,4.9,6.1,s.raw,2.4,3.6\n"
+    write_file("marks.csv", "nudge_db,start,end,retake,from,to\n{rows}")
+    expect_pickup_table([
+      "chapter,0,90,0,90,0,0:00:00.000,0:00:00.000,,,,",
+      "retake,90,210,90,210,0,0:00:00.900,0:00:00.900,8.02,s.raw,40,160",
+      "chapter,210,290,210,290,0,0:00:02.100,0:00:02.100,,,,",
+      "retake,290,410,290,410,0,0:00:02.900,0:00:02.900,6.02,s.raw,40,160",
+      "chapter,410,490,410,490,0,0:00:04.100,0:00:04.100,,,,",
+      "retake,490,610,490,610,0,0:00:04.900,0:00:04.900,-6.02,s.raw,240,360",
+      "chapter,610,700,610,700,0,0:00:06.100,0:00:06.100,,,,",
+    ])
+  })
+}
+
+test "a nudge upward keeps the soft sounds that it brings out" with scenarios {
+  with_coarse_studio(() => {
+    write_sentences([1024, 1024])
+    write_steps("takes/a.raw", [(2, 50), (1024, 100), (25, 20), (2, 50)])
+    write_nudged_marks("0.9,2.1,a.raw,4\n2.9,4.1,a.raw,0\n")
+    expect_table([
+      "chapter,0,90,0,90,0,0:00:00.000,0:00:00.000,,",
+      "retake,90,210,90,230,0,0:00:00.900,0:00:00.900,4.00,a.raw",
+      "chapter,210,290,230,310,20,0:00:02.100,0:00:02.300,,",
+      "retake,290,410,310,430,20,0:00:02.900,0:00:03.100,0.00,a.raw",
+      "chapter,410,500,430,520,20,0:00:04.100,0:00:04.300,,",
+    ])
+  })
+}
+
+test "a retake that keeps its own level is nudged from that" with scenarios {
+  with_coarse_studio(() => {
+    write_steps("chapter.raw", [(10, 300)])
+    write_take(2048)
+    write_nudged_marks("1,2,a.raw,3.25\n")
+    expect_table([
+      "chapter,0,100,0,100,0,0:00:00.000,0:00:00.000,,",
+      "retake,100,200,100,300,0,0:00:01.000,0:00:01.000,3.25,a.raw",
+      "chapter,200,300,300,400,100,0:00:02.000,0:00:03.000,,",
+    ])
+  })
+}
+
+test "a nudge that would clip is held back, with a warning" with scenarios {
+  with_coarse_studio(() => {
+    write_sentences([16_000])
+    write_take(16_000)
+    write_nudged_marks("0.9,2.1,a.raw,9\n")
+    outcome = run_command(coarse_command)
+    expect outcome.exit_code == 0 and outcome.stdout.contains(",6.23,a.raw")
+    expect outcome.stderr
+      == "splice: warning: a.raw at 0:00:00.900 needs a gain of 9.00 dB, but can only take 6.23 dB\n"
+    expect finished().max() == 32_766
+  })
+}
+
+test "room sound is never nudged, and still fills a gated retake's pauses" with scenarios {
+  with_coarse_studio(() => {
+    write_steps("chapter.raw", [(10, 300)])
+    write_steps("takes/a.raw", [(0, 50), (2048, 100), (0, 50)])
+    write_nudged_marks("1,2,a.raw,{each("-12", "12")}\n")
+    expect run_command(coarse_command).exit_code == 0
+
+    // These leave out the fades, which are a sample each.
+    for pause in [finished()[101..139], finished()[140..150], finished()[250..260]] {
+      expect pause.all(sample => sample == 10)
+    }
+  })
+}

@@ -1,8 +1,21 @@
 // The engineer's correction to one retake's level.
 
+import ./audio { gain_bits }
+
 pub type Decibels = Decimal(2)
 
 pub type Nudge = Decibels where -12 <= it <= 12
+
+// A fixed-point factor on a power, in the units of a Gain squared. 12 dB is a factor of under 16.
+pub type Ratio = Int where 0 < it < 16 * unity_ratio
+
+pub const unity_ratio = 1 << (2 * gain_bits)
+
+// Returns the factor by which a nudge changes a level, rounded down.
+pub fn power_ratio(nudge: Nudge) -> Ratio {
+  factor = F64(10).pow(F64(nudge) / 10.0)
+  Ratio((factor * F64(unity_ratio)).to_int() else panic("a nudge is at most 12 dB"))
+}
 
 // Reads "-1.5", "+2" or "0.25". An empty text is no nudge.
 pub fn parse(text: Str) -> Nudge? {

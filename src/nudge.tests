@@ -26,3 +26,15 @@ test "every nudge reads back as it's written" {
     expect parse("-{text}")?.units == -hundredths
   }
 }
+
+test "no nudge changes nothing, and 10 dB is ten times the power" {
+  expect power_ratio(0) == unity_ratio
+  expect power_ratio(10) == 10 * unity_ratio and power_ratio(-10) == unity_ratio / 10
+}
+
+test "every nudge changes a level by its own number of decibels" {
+  for hundredths in -1200..=1200 {
+    factor = F64(power_ratio(Decibels.units(hundredths))) / F64(unity_ratio)
+    expect (1000.0 * factor.log10() - F64(hundredths)).abs() < 0.001
+  }
+}

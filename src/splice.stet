@@ -140,7 +140,7 @@ fn Job.plan(self, take cutter: Cutter, edit buffer: [u8]) -> Plan {
   spoken = speech.find(heard, @room.power) else fail BadMark.no_speech(mark.line, retake.name())
   removed = @sentence_in(cut, spoken.level, edit buffer)
   target = @target_level(cut, removed, edit buffer)
-  matched = level.matching(heard.peak, spoken.level, target)
+  matched = level.matching(heard.peak, spoken.level, target, mark.nudge)
 
   // The gain may bring out words that were too soft to tell from the room.
   words = speech.find(heard, @room.floor_for(spoken.background, matched.gain))
