@@ -2,6 +2,7 @@
 
 import ./audio { Span }
 import ./meter { Meter, Power }
+import ./nudge { Nudge, power_ratio, unity_ratio }
 
 pub table Doubt | message: Str {
   louder        | "is matched to a sound much louder than the reading nearby"
@@ -13,8 +14,9 @@ pub table Doubt | message: Str {
 const ratio_above_sides = 4
 
 // `sides` has the level of each side of the cut that has speech.
-pub fn is_louder(target: Power, sides: [Power]) -> Bool {
-  sides.max() is some(loudest) and target > loudest * ratio_above_sides
+pub fn is_louder(target: Power, nudge: Nudge, sides: [Power]) -> Bool {
+  sides.max() is some(loudest)
+    and target * power_ratio(nudge) > loudest * ratio_above_sides * unity_ratio
 }
 
 // An end is half a second, and is faint if it's over 20 dB below the retake's level.

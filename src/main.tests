@@ -1079,3 +1079,43 @@ test "room sound is never nudged, and still fills a gated retake's pauses" with 
     }
   })
 }
+
+test "a nudge that corrects a cough silences the warning about it" with scenarios {
+  with_coarse_studio(() => {
+    write_sentences([1024, 4096, 1024])
+    write_take(512)
+    write_nudged_marks("2.9,4.1,a.raw,-12\n")
+    expect_table([
+      "chapter,0,290,0,290,0,0:00:00.000,0:00:00.000,,",
+      "retake,290,410,290,410,0,0:00:02.900,0:00:02.900,6.06,a.raw",
+      "chapter,410,700,410,700,0,0:00:04.100,0:00:04.100,,",
+    ])
+  })
+}
+
+test "a large nudge upward brings the louder warning" with scenarios {
+  with_coarse_studio(() => {
+    write_sentences([2048, 2048, 2048])
+    write_take(2048)
+    write_nudged_marks("2.9,4.1,a.raw,12\n")
+    expect_table(
+      [
+        "chapter,0,290,0,290,0,0:00:00.000,0:00:00.000,,",
+        "retake,290,410,290,410,0,0:00:02.900,0:00:02.900,12.00,a.raw",
+        "chapter,410,700,410,700,0,0:00:04.100,0:00:04.100,,",
+      ],
+      louder_warning("a.raw", "0:00:02.900"),
+    )
+  })
+}
+
+test "a nudged level is louder from four times the power, even past full scale" with scenarios {
+  (nudge_db, is_louder) = each(("6.02", false), ("6.03", true))
+  level = each(i16(40), 2048, 32_000)
+  with_coarse_studio(() => {
+    write_sentences([level, level, level])
+    write_take(level)
+    write_nudged_marks("2.9,4.1,a.raw,{nudge_db}\n")
+    expect run_command(coarse_command).stderr.contains("louder") == is_louder
+  })
+}

@@ -151,7 +151,7 @@ fn Job.plan(self, take cutter: Cutter, edit buffer: [u8]) -> Plan {
   laid_out = Patch(leveled, cut, opening, closing, @tuning)
 
   var doubts = List<Doubt>()
-  if target is some(goal) and doubt.is_louder(goal, @levels_beside(cut, edit buffer)) {
+  if target is some(goal) and doubt.is_louder(goal, mark.nudge, @levels_beside(cut, edit buffer)) {
     doubts.push(:louder)
   }
 
