@@ -1119,3 +1119,42 @@ test "a nudged level is louder from four times the power, even past full scale" 
     expect run_command(coarse_command).stderr.contains("louder") == is_louder
   })
 }
+
+// Three marks, whose retakes are all the same file.
+fn write_three_nudges(nudges: [Text]) {
+  write_nudged_marks(List.filled_by(3, i => "{i},{i}.9,a.raw,{nudges[i]}").join("\n"))
+}
+
+fn any_nudge(edit rng: random.Rng) -> Text { (F64(rng.below(2401) - 1200) / 100.0).to_fixed(2) }
+
+// Returns the gain_db of each retake's row.
+fn gains_given() -> List<F64> {
+  rows = run_command(command).stdout.lines().filter(row => row.starts_with("retake,"))
+  rows.map(row => row.split(',').list()[8].to_float() else panic("a gain is a number"))
+}
+
+test "a nudge moves no cut, and changes no gain but its own" (seed: u16) with scenarios {
+  var rng = random.new(seed), nudges = List.filled_by(3, _ => any_nudge(edit rng))
+  with_studio(() => {
+    write_file("takes/a.raw", pcm.encode(any_speech(edit rng, 1 + rng.below(4))))
+    write_three_nudges(nudges)
+    (old_cuts, old_gains) = (cuts_made(command), gains_given())
+    changed = rng.below(3)
+    nudges[changed] = any_nudge(edit rng)
+    write_three_nudges(nudges)
+    expect old_cuts.size == 3 and cuts_made(command) == old_cuts
+    for i, gain in gains_given() { expect i == changed or gain == old_gains[i] }
+  })
+}
+
+test "nudges that are empty or 0 change nothing" (seed: u16) with scenarios {
+  var rng = random.new(seed)
+  with_studio(() => {
+    write_file("chapter.raw", pcm.encode(any_speech(edit rng, 8) + reading()))
+    write_file("takes/a.raw", pcm.encode(any_speech(edit rng, 1 + rng.below(4))))
+    write_marks("0,0.9,a.raw\n1,1.9,a.raw\n2,2.9,a.raw\n")
+    (outcome, samples) = (run_command(command), finished())
+    write_three_nudges(["", "0", "-0.00"])
+    expect run_command(command) == outcome and finished() == samples
+  })
+}

@@ -96,7 +96,7 @@ def cut_take(session, first, last, floor, reach, fade):
 def is_louder(target, chapter, start, end, floor):
     sides = chapter[max(start - 5 * RATE, 0):start], chapter[end:end + 5 * RATE]
     levels = [level for side in sides if (level := listen(side, floor)[1])]
-    return target and levels and all(target > 4 * level for level in levels)
+    return levels and all(target > 4 * level for level in levels)
 
 
 def has_faint_end(kept, level):
@@ -105,7 +105,12 @@ def has_faint_end(kept, level):
     return len(powers) >= 50 and any(Fraction(sum(end), 50) * 100 < level for end in ends)
 
 
-def make_patch(chapter, start, end, retake, room, fade):
+def nudged(level, nudge):
+    """`nudge` is a cell of the marks. Its factor is rounded down to the units of a gain squared."""
+    return level * Fraction(math.floor(10 ** (float(nudge or 0) / 10) * 4096**2), 4096**2)
+
+
+def make_patch(chapter, start, end, retake, nudge, room, fade):
     """Returns the samples, and the word of each warning about their sound."""
     room_power = steady_power(room)
     _, own, background = listen(retake, room_power)
@@ -116,13 +121,14 @@ def make_patch(chapter, start, end, retake, room, fade):
     if len(old_words) < RATE / 2:
         target = reading
     safe = 32767 * 4096 // max(abs(sample) for sample in retake)
-    wanted = max(math.isqrt((target or own) * 4096**2 // own), 1)
+    wanted = max(math.isqrt(nudged(target or own, nudge) * 4096**2 // own), 1)
     gain = min(wanted, safe, 65535)
     floor = min(room_power, max(room_power * 4096**2 // gain**2, 2 * background))
     words, _, background = listen(retake, floor)
 
     doubts = ["gain"] if gain < wanted * Fraction(95, 100) else []
-    doubts += ["louder"] if is_louder(target, chapter, start, end, room_power) else []
+    if target and is_louder(nudged(target, nudge), chapter, start, end, room_power):
+        doubts += ["louder"]
     doubts += ["faint"] if has_faint_end(retake[words[0]:words[-1] + 1], own) else []
 
     removed = end - start
@@ -165,7 +171,7 @@ def make_patch(chapter, start, end, retake, room, fade):
     return patch, doubts
 
 
-def splice(chapter, marks, takes, room, reach, fade):
+def splice(chapter, marks, takes, nudges, room, reach, fade):
     """Each take is its samples, and whether one of the cuts in its file may split a word."""
     middles = [(start + end) // 2 for start, end in marks] + [len(chapter)]
     pauses = find_pauses(chapter, steady_power(room))
@@ -174,7 +180,7 @@ def splice(chapter, marks, takes, room, reach, fade):
         cut_in = cut_near(chapter, pauses, start, done, middles[i], reach, fade)
         cut_out = cut_near(chapter, pauses, end, middles[i], middles[i + 1], reach, fade)
         retake, is_split = takes[i]
-        patch, doubts = make_patch(chapter, cut_in, cut_out, retake, room, fade)
+        patch, doubts = make_patch(chapter, cut_in, cut_out, retake, nudges[i], room, fade)
         doubts += ["split"] if is_split or may_split(chapter, pauses, (cut_in, cut_out)) else []
         out += chapter[done:cut_in] + patch
         warnings += [(i, word) for word in doubts]
@@ -210,6 +216,11 @@ def any_times(session):
             random.choice([last, last, last, None, len(session)]))
 
 
+def any_nudge():
+    decibels = random.uniform(-12, 12)
+    return random.choice(["", "0", "12", "-12", f"{decibels:+.1f}", *[f"{decibels:.2f}"] * 3])
+
+
 def seconds(at):
     return "" if at is None else at / RATE
 
@@ -220,13 +231,13 @@ def save(path, samples):
 
 
 os.mkdir("takes")
-for seed in range(454):
+for seed in range(534):
     random.seed(seed)
 
     # A few are long enough for several blocks and cores, and for a room that isn't held.
     is_long = 150 <= seed < 153 or seed == 303
-    has_session = seed >= 303
-    reading = any_speech if seed < 153 or is_long else hurried_speech
+    has_session, has_nudges = 303 <= seed < 494, seed >= 454
+    reading = any_speech if seed < 153 or seed >= 474 or is_long else hurried_speech
     chapter = reading(600 if is_long else random.randint(1, 16))
     room = noise(40000 if is_long else random.choice([1, 33, 700]), 15)
     reach, fade = random.choice([0, 15, 200]), random.choice([0, 1, 10, 67, 150])
@@ -239,15 +250,17 @@ for seed in range(454):
     else:
         files = {f"{i}.raw": any_speech(random.randint(1, 3)) for i in range(len(marks))}
         sources = [(name, None, None) for name in files]
+    nudges = [any_nudge() if has_nudges else "" for _ in marks]
 
     save("chapter.raw", chapter)
     save("room.raw", room)
     for name, samples in files.items():
         save(f"takes/{name}", samples)
     with open("marks.csv", "w") as file:
-        print("start,end,retake,from,to" if has_session else "start,end,retake", file=file)
-        for (start, end), (name, *times) in zip(marks, sources):
-            cells = map(seconds, times if has_session else [])
+        columns = ["from", "to"] * has_session + ["nudge_db"] * has_nudges
+        print("start,end,retake", *columns, sep=",", file=file)
+        for (start, end), (name, *times), nudge in zip(marks, sources, nudges):
+            cells = [*map(seconds, times)] * has_session + [nudge] * has_nudges
             print(seconds(start), seconds(end), name, *cells, sep=",", file=file)
 
     options = f"--retakes takes --room room.raw --rate {RATE} --reach {reach}ms --fade {fade}ms"
@@ -267,7 +280,7 @@ for seed in range(454):
         assert f"line {silent[0] + 2}:" in run.stderr, f"seed {seed}: refusal"
         continue
 
-    expected, warnings = splice(chapter, marks, takes, room, reach, fade)
+    expected, warnings = splice(chapter, marks, takes, nudges, room, reach, fade)
     with open("out.raw", "rb") as file:
         assert file.read() == struct.pack(f"<{len(expected)}h", *expected), f"seed {seed}: audio"
     rows = list(csv.DictReader(run.stdout.splitlines()))
