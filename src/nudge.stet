@@ -13,6 +13,9 @@ pub const unity_ratio = 1 << (2 * gain_bits)
 
 // Returns the factor by which a nudge changes a level, rounded down.
 pub fn power_ratio(nudge: Nudge) -> Ratio {
+  claim if nudge == 0 { result == 4096 * 4096 }
+
+  if nudge == 0 { return unity_ratio }  // This has to be exact, however `pow` rounds.
   factor = F64(10).pow(F64(nudge) / 10.0)
   Ratio((factor * F64(unity_ratio)).to_int() else panic("a nudge is at most 12 dB"))
 }

@@ -129,6 +129,13 @@ fn Job.plan(self, take cutter: Cutter, edit buffer: [u8]) -> Plan {
     }
   }
 
+  // The gain is worked out with this mark's own nudge.
+  claim if succeeds {
+    any level.matching(_, _, _, nudge) returned found {
+      found == result.level and nudge == result.cut.request.mark.nudge
+    }
+  }
+
   tuning = cutter.tuning  // The schedule tests the reach of this one.
   (chosen, next_cutter) = cutter.cut(@chapter, @room.power)
   if take next_cutter is some(next) { Work.pass_on(next) }
