@@ -56,11 +56,26 @@ Each time moves to a cut as a mark in the chapter does. Either column may be lef
 
 The stretch between the two cuts is treated as a file of its own, so a shout outside it doesn't change its gain. But **a breath inside the stretch is still kept,** so put `from` in the pause after the breath.
 
+## Nudging a retake
+If a matched retake still sounds too loud or too soft, correct it in a `nudge_db` column, with or without `from` and `to`. Changing the retake's file doesn't help, since matching undoes that. The demo's nudged.csv is:
+
+    start,end,retake,nudge_db
+    4.05,5.9,quiet.raw,-1.5
+    0:09.7,0:12.3,loud.raw,
+
+With that in place of marks.csv, the first retake's `gain_db` is 4.75 and not 6.25:
+
+    retake,169870,267295,169870,304780,0,0:00:03.851,0:00:03.851,4.75,quiet.raw
+
+A nudge is decibels from -12 to +12, with at most two decimal places, as in `-1.5`, `+2` or `0.25`. Empty means 0. It's added to the gain that the match calls for, and moves no cut and no other retake's gain. Room sound isn't nudged. A nudge can change which soft sounds are kept, and so the retake's length.
+
+**The gain still stops short of clipping,** and at +24 dB, so a nudge upward may be held back. That brings the "gain" warning if it leaves the retake more than 5% too quiet.
+
 ## Warnings
 A warning is a line on standard error, and changes neither the audio, the table nor the exit code. Each names a retake's file and its `new_time`, so that you can listen there. They come in chapter order, and for one retake in this order:
 
-- **"gain":** the retake can't take all the gain that it needs.
-- **"louder":** the level that the retake is matched to has over four times the power (6 dB) of both the 5 s before the removed stretch and the 5 s after it. A side with no speech is ignored. The mistake may hold a cough or a clap, but the gain is kept, since it could be a shout. This misses a noise that adds 6 dB or less, a noise with something loud on either side, such as a second cough, and a retake with no speech on either side.
+- **"gain":** the retake can't take all the gain that its match and its nudge call for.
+- **"louder":** the level that the retake is matched to, plus its nudge, has over four times the power (6 dB) of both the 5 s before the removed stretch and the 5 s after it. A side with no speech is ignored. The mistake may hold a cough or a clap, but the gain is kept, since it could be a shout. If it's a cough, a nudge downward corrects the retake and silences the warning. A large nudge upward can bring it. This misses a noise that adds 6 dB or less, a noise with something loud on either side, such as a second cough, and a retake with no speech on either side.
 - **"faint":** from the retake's first frame that's kept as speech to its last, the first or the last half second is on average over 20 dB below its level. That may be a hissy lead-in or tail, or just soft words, and the audio is kept. This misses hiss that lasts under half a second, hiss within 20 dB of the voice or with a click in it, and hiss in the middle of a retake.
 - **"split":** one of the retake's cuts is neither in a pause nor at an end of its recording, so it may go through a word. This misses a cut that's in the wrong pause, and one in a sound that's too soft to tell from the room.
 
@@ -78,8 +93,8 @@ What's said of a recording's samples assumes that no other program changes it du
 - **Pauses.** If a mark, in the chapter or in a retake's file, is in a pause and a cut is allowed there, the cut stays in that pause. Measuring the room's level, by which a pause is judged, is only tested.
 - **Overlaps.** Of the marks that were read, those that overlap or run past the chapter are refused, and none is dropped. Valid marks are accepted if they're in order.
 - **DC offset.** The room recording is judged by exactly the rule in NOTES.md, on all of its samples, and nothing is saved unless it passes.
-- **Clipping.** The whole of the stretch that's used as a retake is measured, and its gain takes none of those samples past full scale. That gain is the one in the table, and is only applied to samples fresh from that stretch. Where two loud sounds add up in a fade, or room sound is added, the sum stops at full scale.
-- **Gain.** A gain takes the retake's measured level to within one step of its target, unless that would clip or is out of range. Measuring the level and choosing the target are only tested.
+- **Clipping.** The whole of the stretch that's used as a retake is measured, and its gain, nudge included, takes none of those samples past full scale. That gain is the one in the table, and is only applied to samples fresh from that stretch. Where two loud sounds add up in a fade, or room sound is added, the sum stops at full scale.
+- **Gain.** A gain takes the retake's measured level to within one step of its target times the factor for its own mark's nudge, unless that would clip or is out of range. The factor for a nudge of 0 is exactly 1. Measuring the level, choosing the target and the factors for other nudges are only tested.
 - **SIMD.** The code that applies gains, crossfades, and loops and mixes the room sound gives exactly the samples that its plain version does (src/plain.stet). The code that measures sound gives exactly the plain energy, frame powers and peak, however the sound is divided into pieces. The search for a cut finds the quietest stretch of the samples that it's given, with ties settled as NOTES.md says.
 - **Inputs.** Only the save changes a file, and it only starts once the system has said that the output is none of the inputs. A retake is checked for changes after each piece is mixed from it. The chapter and the room are checked after all the work and before the output is replaced, even if that's a link.
 - **Saving.** Saving a draft only succeeds if the system has put it in the output's place. After any earlier failure, the system is asked to remove it. A link is saved by Stet's library instead.
@@ -95,10 +110,11 @@ Each read of a retake for mixing is also tested to be inside its stretch.
 A changed input is noticed by its size, its identity, and the times that the system keeps of its last change. So one that moves none of those is missed, as on a disk with a coarse clock, or through a memory mapping.
 
 ## What's only tested
-- Reading every row of the marks, turning their times into samples, accepting marks that aren't in order, refusing just the right `from` and `to` times, and printing the table.
+- Reading every row of the marks, turning their times into samples, accepting marks that aren't in order, refusing just the right `from` and `to` times and nudges, and printing the table.
 - The saved file as a whole agrees with the printed table. That includes an output that's a link, where the blocks are appended and not written by offset.
 - What's inside a retake's part: speech is told from pauses, breaths and clicks, levels match, the words are kept, the pauses and fades are where they should be, and the audio is the same however it's divided among blocks and cores. The built program is compared with a plain splicer in Python, sample for sample. All of the test audio is synthetic.
 - A stretch of a session gives just the audio that it would as a file of its own. A session that changes between two of its rows fails the run.
+- Each of the 2,401 nudges has the right factor. A nudge moves no cut and changes no other retake's gain, and marks whose nudges are all empty or 0 give just what they do without the column.
 - The search for a cut is given the right stretch of the chapter or the retake's file, so each cut is the quietest that's allowed in its pause. That's the nearest one, for a mark that isn't in a pause.
 - Warnings come just when they should, in order, and change nothing else, even if they can't be printed.
 - A run finishes, whatever order its workers go in.

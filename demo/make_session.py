@@ -2,7 +2,7 @@
 """Makes a short recording session in the current folder, with hummed notes in place of a voice.
 
 The chapter has five sentences, and two of them have retakes: one too quiet and one too loud.
-pickups.csv fixes the same two from one pickup session.
+pickups.csv fixes the same two from one pickup session, and nudged.csv turns the first one down.
 """
 import array
 import math
@@ -50,6 +50,8 @@ record("takes/quiet.raw", silence(1.5) + halting + silence(2), hiss=5)
 record("takes/loud.raw", silence(0.3) + sentence(6, 15000) + silence(1), hiss=40)
 with open("marks.csv", "w") as file:
     file.write("start,end,retake\n4.05,5.9,quiet.raw\n0:09.7,0:12.3,loud.raw\n")
+with open("nudged.csv", "w") as file:
+    file.write("start,end,retake,nudge_db\n4.05,5.9,quiet.raw,-1.5\n0:09.7,0:12.3,loud.raw,\n")
 
 # The session has a slate, a false start, the two good takes and a shout.
 pickups = silence(1)
