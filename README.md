@@ -85,19 +85,21 @@ A ten-hour book at 44.1 kHz with 2,000 retakes (3 GB, from bench/make_book.py) t
 No recording is held in memory. Memory grows slowly with the number of retakes and the lengths of the longest and of the room recording, and with `--reach` and `--fade`. An output that's a link or /dev/null is written by one core.
 
 ## What's proved
-What's said of a recording's samples assumes that no other program changes it during the run. Each part below is proved for any input. Where work passes from one core to another, see the next section.
+Each rule below is proved for any input, as long as no other program changes a recording during the run. The chapter is made in short blocks on several cores, and the next section covers work that passes from one core to another.
 
-- **Exact copies.** In each block of the finished chapter, the part that a `chapter` row covers is the original's own samples, from where the row says. A retake's part is what was mixed for that stretch of it.
-- **The length and the places.** The table's rows follow each other from 0 with no gap, in the old chapter and the new, and never change once they're added. The blocks follow each other from 0 to the table's last `new_end`, and are made from its rows. A worker writes each block that it's given once, just as it was made and at its own offset. The proof stops at the call that writes to the file, and at the table before it's printed.
-- **Cuts.** Every mark gets one cut, which is within the `--reach` that you gave, inside the chapter and no sooner than the end of the previous mark's. The finished table has one `retake` row for each mark, in order, which names that mark's retake and removes exactly that cut. The row's stretch of the retake's file is inside that file and within `--reach` of `from` and `to`, and goes right to any end that has no time.
-- **Pauses.** If a mark, in the chapter or in a retake's file, is in a pause and a cut is allowed there, the cut stays in that pause. Measuring the room's level, by which a pause is judged, is only tested.
+- **Exact copies.** In each block, the part that a `chapter` row covers is the original's own samples, from where the row says. The part that a `retake` row covers is what was mixed for that row.
+- **The length and the places.** The table's rows follow each other from 0 with no gap, in the old chapter and the new, and never change once they're added. The blocks are made from those rows, and run from 0 to the last `new_end` with no gap. Each is handed over for writing once, unchanged and with its own position. The writing itself, and printing the table, are only tested.
+- **Cuts.** Every mark gets one `retake` row, in order, which names its retake. The row's two cuts are within the `--reach` that you gave, inside the chapter and no sooner than the end of the previous retake. Its cuts in the retake's file are inside that file and within `--reach` of `from` and `to`. An empty `from` or `to` is exactly that end of the file.
+- **Pauses.** If a mark, in the chapter or in a retake's file, is in a pause and a cut is allowed there, the cut stays in that pause. A pause is judged by 10 ms frames and the room's level, and getting those two right is only tested. **With a nearly silent room (about -90 dBFS), pauses are missed and a word can be lost** (REVIEWS.md).
 - **Overlaps.** Of the marks that were read, those that overlap or run past the chapter are refused, and none is dropped. Valid marks are accepted if they're in order.
 - **DC offset.** The room recording is judged by exactly the rule in NOTES.md, on all of its samples, and nothing is saved unless it passes.
-- **Clipping.** The whole of the stretch that's used as a retake is measured, and its gain, nudge included, takes none of those samples past full scale. That gain is the one in the table, and is only applied to samples fresh from that stretch. Where two loud sounds add up in a fade, or room sound is added, the sum stops at full scale.
-- **Gain.** A gain takes the retake's measured level to within one step of its target times the factor for its own mark's nudge, unless that would clip or is out of range. The factor for a nudge of 0 is exactly 1. Measuring the level, choosing the target and the factors for other nudges are only tested.
-- **SIMD.** The code that applies gains, crossfades, and loops and mixes the room sound gives exactly the samples that its plain version does (src/plain.stet). The code that measures sound gives exactly the plain energy, frame powers and peak, however the sound is divided into pieces. The search for a cut finds the quietest stretch of the samples that it's given, with ties settled as NOTES.md says.
+- **Clipping.** A retake's gain, nudge included, takes no sample of its stretch past full scale, and no gain is applied but the one in the table. Two loud sounds can still clip where they add up in a fade, or where room sound is added. The sum then stops at full scale.
+- **Gain.** Given a retake's level, its peak and the level to match, the gain is worked out to within one step (1/4096), with that mark's own nudge, unless it would clip or be out of range. A nudge of 0 leaves the match exactly as it is. It's only tested that those three values are the right ones, and that any other nudge is worth the decibels that it says.
+- **SIMD.** The code that applies gains, crossfades, and loops and mixes the room sound gives exactly the samples that its plain version does (src/plain.stet). So does the code that measures loudness and peaks, however the sound is divided into pieces. The search for a cut finds the quietest stretch of the samples that it's given, with ties settled as NOTES.md says.
 - **Inputs.** Only the save changes a file, and it only starts once the system has said that the output is none of the inputs. A retake is checked for changes after each piece is mixed from it. The chapter and the room are checked after all the work and before the output is replaced, even if that's a link.
-- **Saving.** Saving a draft only succeeds if the system has put it in the output's place. After any earlier failure, the system is asked to remove it. A link is saved by Stet's library instead.
+- **Saving.** Saving a draft only succeeds if the system has put it in the output's place. After any earlier failure, the system is asked to remove it. An output that's a link is saved by Stet's library, and isn't covered by this rule.
+
+**These rules don't prove what you hear in a retake's place.** It's only tested that the sound comes from the file and the stretch that the table names, and that the gain in the table is really applied to it.
 
 ## What's checked as it runs
 A proof can't follow a value from one core to another, so three hand-overs are tested on every run. Only a bug could fail one, and that stops the program before the output is replaced.
