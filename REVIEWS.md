@@ -51,3 +51,49 @@ Each of these follows the rules as they're written, but could hurt a user. The w
 - A retake that's a link to outside its folder gives exit 2 and advice about package.stet, where `../chapter.raw` gives exit 1 and the row's line.
 - Marks that aren't UTF-8, as with a Windows "é" in a note, give exit 2 and no line.
 - A WAV file that starts with `RF64` isn't refused, and its header counts as sound.
+
+## 2027-01-08, second review, at de7c552
+
+### What I tried
+I looked where the first review didn't, on the built program and with synthetic audio. I found one bug. The code hasn't changed since that review, so its bug is still open too.
+- 754 random runs against a sped-up copy of the plain splicer, at 8 to 96 kHz, with hiss, hum and rumble, gated retakes, fades of up to 3 s, and rooms around the length that's held in memory. The audio and the warnings were the same, and 224 more runs were rightly refused.
+- Breaths, clicks, coughs and shouts beside words, marks at a recording's ends, DC offsets, a room at the wrong level, and files in other formats.
+- 240 runs to one output, four at a time. 600 runs with three different bad retakes among good ones. 600 runs with a signal at a random moment. None left a draft, the overlapping and the signalled runs left a whole output, and each refusal named the earliest bad retake.
+- Edits past sample 2^31 and 2^32, a chapter that's its own retake, and a run on its own output.
+- Marks with lone CRs, unclosed quotes or a second header. Inputs from standard input, long and non-UTF-8 names, other spellings of an input as the output, one core, and limits on file size and open files.
+
+### Bug: a breath beside the old sentence is timed as a word, so the narrator's pauses collapse
+This happens when the marked stretch has a breath before or after the mistake, and the retake has none there. That's an ordinary case, and README.md advises leaving the breath out of a pickup. Make these files:
+
+    import array, os
+    def tone(level, seconds): return [level, -level] * round(seconds * 22050)
+    def save(path, samples): open(path, "wb").write(array.array("h", samples).tobytes())
+    def pause(breath): return tone(20, 0.2) + tone(breath, 0.5) + tone(20, 0.2)
+
+    os.mkdir("takes")
+    save("room.raw", tone(20, 3))
+    save("takes/good.raw", tone(20, 0.5) + tone(4000, 1) + tone(20, 0.5))
+    for name, breath in ("chapter.raw", 100), ("plain.raw", 20):
+        save(name, tone(4000, 2) + pause(breath) + tone(4000, 1) + pause(breath) + tone(4000, 2))
+    open("marks.csv", "w").write("start,end,retake\n2.1,4.7,good.raw\n")
+
+Then run `splice chapter.raw marks.csv --retakes takes --room room.raw --rate 44100 -o out.raw`.
+
+- **The right answer:** the retake is as long as the old sentence, so it starts at 2.9 s with 0.9 s between sentences on each side, and the chapter stays 299880 samples long. That's what plain.raw gives, which has no breaths. README.md says that the narrator's pauses are kept. NOTES.md says that the retake's first word comes as long after the cut as the old one did, likewise at its end, and that a removed sound over 10 dB below both the retake and the reading counts as silence. These breaths are 32 dB below both.
+- **What it did:** the retake starts at 2.2 s, **both pauses shrink from 0.9 s to 0.2 s,** and the chapter is 238140 samples long, with exit 0 and no warning. With breaths of random noise over random hiss, they shrank to 0.2 to 0.25 s.
+- **The other reading:** NOTES.md also calls any frame speech that's 10 dB above the room and within 40 dB of the voice, and "a removed sound" could mean only the whole stretch. If the owner means that, this belongs in the list below, and NOTES.md should say that a breath counts as the old sentence's first or last word.
+
+### For the owner to decide
+These follow the written rules, but each exits 0 with no warning. The worst is first. Levels are amplitudes of a 200 Hz tone, the reading is at 6000, and the hiss is 20 unless it's given.
+1. **A room recording that's too loud loses soft words.** With the room's hiss at 80 and the chapter's at 20, a retake of 1 s at 6000 and then 0.5 s at 300 lost 0.4 s of the soft part, and its pauses were filled 12 dB louder than the chapter's. With the right room, it's all kept. Should the room be compared with the chapter's pauses?
+2. **A mark at the very start or end can leave a word of the mistake.** The chapter starts with 30 ms of silence, a 100 ms word, a 60 ms gap and the rest of the sentence. A start of 0 is cut at 0.169 s, so the old first word is heard before the retake. The chapter's end does the same, and a `from` of 0 drops such a word from a retake. Should a recording's ends count as pauses, as they do for the "split" warning?
+3. **A noise in the retake makes its words too quiet.** A 0.3 s cough at 20000 before 2 s of words at 3000 leaves the words 8.3 dB below the reading. A 20 ms click at 20000 after one 0.4 s word at 3000 leaves it 4.9 dB below. "Louder" only listens to the chapter. Should the retake get such a check?
+4. **A DC offset that isn't refused still does harm.** With hiss of 5 and an offset of 30 in every file, 0.4 s of a retake's last words at 110 is lost, though it's kept with no offset. An offset of 400 in the retake alone keeps its 2 s lead-in and tail, and puts its words at 3000 about 6 dB too loud. An offset of 100 did bring "faint". Should retakes be checked, and the limit of 32 go by the hiss?
+5. **A whisper in the same retake as a shout is erased.** With 1 s at 20000, 1 s at 180 and 1 s at 6000, the middle second becomes room sound, though it's 16 dB above the room. It's 41 dB below the shout. Should there be a warning when that much sound is dropped?
+6. **A very short word after a breath is taken for a click.** With a 0.5 s breath at 1500 and a 100 ms word at 6000, the breath is matched to the reading, and the word is 12 dB too loud.
+7. **Other formats are spliced in as noise at the reading's level.** That happened with a retake that starts as a FLAC or an AIFF file does, and with 24-bit samples. Should the first two be refused, as WAV is?
+
+### Small things
+- A retake that's trimmed right to its words has its first and last sounds faded, which takes 100 ms from each with `--fade 100ms`.
+- A row of just `,,` or of spaces, as a spreadsheet may leave at the end, makes the marks refused.
+- Under `ulimit -n 16`, a run stopped with exit 102 and left its draft. Limits of 8 and 12 gave exit 2.
