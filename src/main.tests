@@ -1158,3 +1158,36 @@ test "nudges that are empty or 0 change nothing" (seed: u16) with scenarios {
     expect run_command(command) == outcome and finished() == samples
   })
 }
+
+test "a breath on each side of the mistake leaves its pauses as they were" with scenarios {
+  with_coarse_studio(() => {
+    pause: List<(i16, Size)> = [(10, 20), (100, 50), (10, 20)]
+    write_steps("chapter.raw", [(2048, 200)] + pause + [(2048, 100)] + pause + [(2048, 200)])
+    write_take(1024)
+    write_file("marks.csv", "start,end,retake,note\n2.1,4.7,a.raw,\"misread, twice\nsee page 4\"\n")
+    expect_table([
+      "chapter,0,210,0,210,0,0:00:00.000,0:00:00.000,,",
+      "retake,210,470,210,470,0,0:00:02.100,0:00:02.100,6.02,a.raw",
+      "chapter,470,680,470,680,0,0:00:04.700,0:00:04.700,,",
+    ])
+    expect finished()[290..390] == List.filled(100, i16(2048))
+  })
+}
+
+test "a retake's breaths lie within its pauses, which grow only to hold them" with scenarios {
+  with_coarse_studio(() => {
+    write_steps("chapter.raw", [(2048, 200), (10, 90), (2048, 100), (10, 90), (2048, 200)])
+    lead: List<(i16, Size)> = [(10, 20), (100, 30), (10, 10)]
+    write_steps("takes/a.raw", lead + [(1024, 100)] + lead.reversed())
+    write_marks("2.1,4.0,a.raw\n")
+    expect_table([
+      "chapter,0,210,0,210,0,0:00:00.000,0:00:00.000,,",
+      "retake,210,400,210,431,0,0:00:02.100,0:00:02.100,6.02,a.raw",
+      "chapter,400,680,431,711,31,0:00:04.000,0:00:04.310,,",
+    ])
+    expect finished()[290..390] == List.filled(100, i16(2048))
+    for breath in [finished()[250..280], finished()[400..430]] {
+      expect breath == List.filled(30, i16(200))
+    }
+  })
+}
