@@ -117,6 +117,38 @@ test "at whatever level a retake was recorded, its words are kept and its lead-i
   expect heard.map(is_audible) == (tone(100, 12) + words + tone(100, 12)).map(is_audible)
 }
 
+// Up to two sounds, each followed by a gap. They have under a thirtieth of the power of a voice at
+// 4000.
+fn any_breaths(edit rng: random.Rng) -> List<i16> {
+  var samples = List<i16>()
+  for _ in 0..rng.below(3) {
+    samples += tone(10 + 10 * rng.below(30), between(edit rng, 60, 730))
+    samples += tone(10 * rng.below(2) * rng.below(40), 12)
+  }
+
+  samples
+}
+
+fn audible_part(samples: [i16]) -> List<i16> {
+  samples.map(sample => if is_audible(sample) { sample } else { 0 })
+}
+
+test "whatever breaths are beside them, the words keep the old pauses and no breath is cut off" (
+  seed: u16,
+) {
+  var rng = random.new(seed)
+  (old_lead, old_tail) = (any_breaths(edit rng), any_breaths(edit rng).reversed())
+  (lead, tail) = (any_breaths(edit rng), any_breaths(edit rng).reversed())
+  spoken = lead + tone(1000 + 10 * rng.below(50), 4000) + tail
+  retake = tone(10 * rng.below(30), 12) + spoken + tone(10 * rng.below(30), 12)
+  heard = replaced(old_lead + tone(1000, 4000) + old_tail, retake, 4000)
+
+  // The cuts are 100 samples from the old sound, and a fade is 10.
+  before = max(100 + old_lead.size - lead.size, 10)
+  after = max(100 + old_tail.size - tail.size, 10)
+  expect audible_part(heard) == audible_part(tone(before, 0) + spoken + tone(after, 0))
+}
+
 test "a quiet retake's hiss isn't taken for words, however much gain it's given" (seed: u16) {
   var rng = random.new(seed)
   hiss = tone(700, between(edit rng, 0, 37))
