@@ -14,9 +14,10 @@ None.
 8. If my mark, in the chapter or in a retake's file, is in a pause and a cut is allowed there, the cut stays in that pause.
 9. A warning changes neither the audio, the table nor the exit code.
 10. The finished chapter is exactly what I'd get by saving each stretch in the table as a file of its own, and naming those files instead.
-11. Marks with no nudge, and without a `from` or a `to` column, give the same audio, table and exit code as they did before there were such columns.
+11. Marks with no nudge, and without a `from` or a `to` column, give the same audio, table and exit code as they would if there were no such columns.
 12. A nudge moves no cut, and changes no other retake's gain, even one from the same file.
-13. With every nudge empty, absent or 0, the audio, table, warnings and exit code are as they were before there were nudges.
+13. With every nudge empty, absent or 0, the audio, table, warnings and exit code are as they would be if there were no nudges.
+14. A retake's words keep the old sentence's pauses, unless more room is needed, and none of its speech is cut off to fit.
 
 ## Other rules
 - All audio is mono, signed 16-bit and little-endian, at one rate. A studio that records 24 bits has to convert first.
@@ -42,7 +43,10 @@ None.
 - For the "louder" warning, each side's level is measured by itself, in the original chapter. What's compared with them is the level that the retake is matched to plus its nudge, even if its gain falls short of that. A retake that keeps its own level isn't compared, even if it's nudged.
 - A retake's hiss counts as speech if it's over 10 dB above the room and within 40 dB of the voice, so its whole lead-in and tail are kept.
 - For the "faint" warning, what's kept includes whatever the gain brings out, and the retake's level is the one that its gain is worked out from.
-- The retake's first word comes as long after the cut as the old one did, and likewise at its end, to within a frame. Each of those pauses is at least a fade long. If only silence is removed, it's split evenly around the retake.
+- A sentence's words, old or new, run from the first to the last frame of speech that has at least a thirtieth of the power of its level. For a retake, that's any speech that's kept, and the level that its gain is worked out from.
+- The retake's first word comes as long after the cut as the old one did, and likewise at its end, to within a frame. If only silence is removed, it's split evenly around the words.
+- A retake's breath or other faint speech lies within those pauses. One that can't hold that speech and a fade grows just enough to.
+- A retake is faded in and out inside its own samples, so speech that's within a fade of its very start or end is faded too.
 - The pauses around a retake are filled, and so are the long ones inside it. Pauses in the rest of the chapter are copied as they are.
 - Of a retake's own pauses, only 100 ms and a fade are kept beside its speech. The rest is replaced with room sound, and a pause inside the retake keeps its length.
 - If a retake's background is quieter than the room, room sound is added to what's kept of its pauses. A louder background isn't reduced.

@@ -135,7 +135,7 @@ test "a retake that was recorded 18 dB too low keeps its soft words" with scenar
     words = tone(300, 30) + tone(500, 1000) + tone(300, 30)
     write_file("takes/a.raw", pcm.encode(tone(500, 1) + words + tone(500, 1)))
     expect run_command(command).exit_code == 0
-    expect finished()[1400..2500] == words.map(sample => sample * 8)
+    expect finished()[1210..2310] == words.map(sample => sample * 8)
   })
 }
 
@@ -155,7 +155,7 @@ test "a knock in the room recording costs a retake none of its words" with scena
     write_file("takes/a.raw", pcm.encode(tone(500, 12) + words + tone(500, 12)))
     write_file("room.raw", pcm.encode(tone(500, 12) + tone(20, 8000) + tone(3000, 12)))
     expect run_command(command).exit_code == 0
-    expect finished()[1400..2800] == words
+    expect finished()[1210..2610] == words
   })
 }
 
@@ -533,7 +533,9 @@ test "whatever offset a session has, it's refused or its soft words are kept" (s
 
     if Int(offset).abs() > 32 { return expect_refusal(command, 1, offset_refusal) }
     expect run_command(command).exit_code == 0
-    expect finished().size == reading().size - 800 + words.size
+
+    // The pause of 200 grows to hold the soft words and a fade.
+    expect finished().size == reading().size - 200 + 300 + 10
   })
 }
 
@@ -637,8 +639,8 @@ test "a hissy retake keeps its lead-in and tail, with one warning" with scenario
     expect_table(
       [
         "chapter,0,150,0,150,0,0:00:00.000,0:00:00.000,,",
-        "retake,150,270,150,450,0,0:00:01.500,0:00:01.500,6.02,fix.raw",
-        "chapter,270,420,450,600,180,0:00:02.700,0:00:04.500,,",
+        "retake,150,270,150,432,0,0:00:01.500,0:00:01.500,6.02,fix.raw",
+        "chapter,270,420,432,582,162,0:00:02.700,0:00:04.320,,",
       ],
       faint_warning("fix.raw", "0:00:01.500"),
     )
@@ -652,7 +654,9 @@ test "no retake brings in half a second of hiss without a warning" (seed: u16) w
   with_studio(() => {
     write_file("takes/a.raw", pcm.encode(tone(lead, hiss) + tone(800, voice) + tone(tail, hiss)))
     warnings = run_command(command).stderr
-    has_hiss = finished().size >= reading().size + 500
+
+    // With its fade, that much hiss outgrows even the longer pause, of 300.
+    has_hiss = finished().size >= reading().size - 300 + 500 + 10
     expect warnings == if has_hiss { faint_warning("a.raw", "0:00:01.200") } else { "" }
   })
 }
@@ -684,8 +688,8 @@ test "each warning is one line with the retake's new time, in chapter order" wit
     expect run_command(coarse_command).stderr
       == louder_warning("fix.raw", "0:00:05.500")
         + faint_warning("fix.raw", "0:00:05.500")
-        + louder_warning("a\u{fffd}b.raw", "0:00:13.500")
-        + faint_warning("a\u{fffd}b.raw", "0:00:13.500")
+        + louder_warning("a\u{fffd}b.raw", "0:00:13.410")
+        + faint_warning("a\u{fffd}b.raw", "0:00:13.410")
   })
 }
 
@@ -839,8 +843,8 @@ test "a missing time is that end of the file, and only what's used can be faint"
         "chapter,0,130,0,130,0,0:00:00.000,0:00:00.000,,,,",
         "retake,130,290,130,270,0,0:00:01.300,0:00:01.300,6.02,fix.raw,50,160",
         "chapter,290,300,270,280,-20,0:00:02.900,0:00:02.700,,,,",
-        "retake,300,450,280,460,-20,0:00:03.000,0:00:02.800,6.02,fix.raw,0,160",
-        "chapter,450,580,460,590,10,0:00:04.500,0:00:04.600,,,,",
+        "retake,300,450,280,441,-20,0:00:03.000,0:00:02.800,6.02,fix.raw,0,160",
+        "chapter,450,580,441,571,-9,0:00:04.500,0:00:04.410,,,,",
       ],
       faint_warning("fix.raw", "0:00:02.800"),
     )
@@ -1032,10 +1036,10 @@ test "a nudge upward keeps the soft sounds that it brings out" with scenarios {
     write_nudged_marks("0.9,2.1,a.raw,4\n2.9,4.1,a.raw,0\n")
     expect_table([
       "chapter,0,90,0,90,0,0:00:00.000,0:00:00.000,,",
-      "retake,90,210,90,230,0,0:00:00.900,0:00:00.900,4.00,a.raw",
-      "chapter,210,290,230,310,20,0:00:02.100,0:00:02.300,,",
-      "retake,290,410,310,430,20,0:00:02.900,0:00:03.100,0.00,a.raw",
-      "chapter,410,500,430,520,20,0:00:04.100,0:00:04.300,,",
+      "retake,90,210,90,221,0,0:00:00.900,0:00:00.900,4.00,a.raw",
+      "chapter,210,290,221,301,11,0:00:02.100,0:00:02.210,,",
+      "retake,290,410,301,421,11,0:00:02.900,0:00:03.010,0.00,a.raw",
+      "chapter,410,500,421,511,11,0:00:04.100,0:00:04.210,,",
     ])
   })
 }

@@ -2,7 +2,7 @@
 // the retake's phrases faded in over that, and the chapter faded out of one end and into the other.
 //
 //     chapter \ room / phrase \ room / phrase \ room / chapter
-//     |--- pause ---|------ the retake's speech ----|--- pause ---|
+//     |--- pause ---|------ the retake's words -----|--- pause ---|
 
 import ./audio { Gain, Span, Tuning, Weight }
 import ./speech { Speech }
@@ -10,18 +10,19 @@ import ./speech { Speech }
 // A phrase keeps 100 ms on each side, for soft consonants and the decay of its last word.
 const margin_frames = 10
 
-// One end of a patch. `pause` is the time between the cut and the old sentence, and `fade` is the
+// One end of a patch. `pause` is the time between the cut and the old words, and `fade` is the
 // length of the crossfade with the chapter's samples just inside the cut.
 pub data Edge { pause: Size, fade: Size }
 
-// The pause is lengthened if it can't hold the fade, which would otherwise dull a word.
-fn Edge.size(self) -> Size { max(@pause, @fade) }
+// The retake's faint speech, such as a breath, takes up `faint` samples of the pause. The pause is
+// lengthened if it can't hold the fade too, which would otherwise dull some speech.
+fn Edge.size(self, faint: Size) -> Size { max(@pause, faint + @fade) }
 
-// Returns the pauses before and after the old sentence, in `size` samples that were removed. If
+// Returns the pauses before and after the old words, in `size` samples that were removed. If
 // nothing was said there, the retake goes in the middle.
 pub fn pauses_around(sentence: Speech?, size: Size) -> (Size, Size) {
   some(spoken) = sentence else return (size / 2, size - size / 2)
-  (spoken.extent().start, size - spoken.extent().end)
+  (spoken.words.start, size - spoken.words.end)
 }
 
 // Whether the runs are in order, and within `limits`.
@@ -75,15 +76,34 @@ pub data Patch {
 
 pub fn Patch.new(retake: Take, cut: Span, opening: Edge, closing: Edge, tuning: Tuning) -> Patch {
   // The retake is neither hurried nor stretched, and the pauses around it are the narrator's own.
-  claim result.size
-    == max(opening.pause, opening.fade)
-      + retake.speech.extent().size()
-      + max(closing.pause, closing.fade)
+  // One is only longer if the retake's speech starts or ends right at that fade.
+  claim {
+    (said, all) = (retake.speech.words, retake.speech.extent())
+    (lead, tail) = (said.start - result.origin, result.origin + result.size - said.end)
+    lead >= opening.pause
+      and tail >= closing.pause
+      and (lead == opening.pause or all.start - result.origin == opening.fade)
+      and (tail == closing.pause or result.origin + result.size - all.end == closing.fade)
+  }
+
+  // None of its speech is cut off to fit, or is in a fade with the chapter.
+  claim if are_inside(retake.speech.runs, retake.speech.extent())
+      and retake.speech.extent().end <= retake.size {
+    every run in retake.speech.runs {
+      (start, end) = (run.start - result.origin, run.end - result.origin)
+      result.opening.end <= start
+        and end <= result.closing.start
+        and any phrase in result.phrases { phrase.start <= start and end <= phrase.end }
+    }
+  }
+
+  claim result.opening.end == opening.fade and result.closing.start == result.size - closing.fade
   claim result.cut == cut and result.gain == retake.gain
 
-  extent = retake.speech.extent()
-  size = opening.size() + extent.size() + closing.size()
-  origin = extent.start - opening.size()
+  (words, extent) = (retake.speech.words, retake.speech.extent())
+  before = opening.size(words.start - extent.start)
+  size = before + words.size() + closing.size(extent.end - words.end)
+  origin = words.start - before
   limits = Span { start: max(origin, 0), end: min(origin + size, retake.size) }
   margin = margin_frames * tuning.frame_size() + min(tuning.fade, retake.size)
   Patch {

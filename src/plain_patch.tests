@@ -40,8 +40,9 @@ pub fn build(
   })
 
   (opening, closing) = edges
-  origin = runs[0].start - max(opening.pause, opening.fade)
-  size = runs[runs.size - 1].end + max(closing.pause, closing.fade) - origin
+  words = retake.speech.words
+  origin = min(words.start - opening.pause, runs[0].start - opening.fade)
+  size = max(words.end + closing.pause, runs[runs.size - 1].end + closing.fade) - origin
   var mixed = List.filled_by(size, at => looped[(cut.start + at) % looped.size])
 
   margin = 10 * tuning.frame_size() + tuning.fade

@@ -11,6 +11,9 @@ const ratio_below_loudest = 10_000
 // Frames that are more than 10 dB below the average, such as breaths, don't count toward a level.
 const ratio_below_average = 10
 
+// Speech that has under a thirtieth of the level's power, about 15 dB less, isn't a word.
+const ratio_below_level = 30
+
 // In half a second of sound or more, a frame that's over 10 dB above all but the loudest 100 ms is
 // a click or a clap. With less sound than that, it could be a short word.
 const ratio_of_click = 10
@@ -19,11 +22,12 @@ const fewest_frames_to_find_clicks = 50
 
 pub data Speech {
   runs: List<Span>,  // The unbroken stretches of speech, in order.
+  words: Span,       // From the first word to the last, without any breath before or after them.
   level: Power,
   background: Power,  // The median frame of the pauses, or 0 if there are none.
 } where runs.size > 0 and level > 0
 
-// From the first word to the last.
+// From the first of the speech to the last, however faint it is.
 pub fn Speech.extent(self) -> Span {
   Span { start: @runs[0].start, end: @runs[@runs.size - 1].end }
 }
@@ -63,8 +67,18 @@ fn loudest_voice(take sounds: List<Power>) -> Power? {
   sounds.first_where(frame_power => frame_power <= sustained * ratio_of_click)
 }
 
-// Returns none if the sound is all pause. `room` is the power of the studio's background.
-pub fn find(heard: Meter, room: Power) -> Speech? {
+fn is_word(frame_power: Power, gate: Int, level: Power) -> Bool {
+  frame_power > gate and frame_power * ratio_below_level >= level
+}
+
+fn level_of(spoken: [Power]) -> Power {
+  average = mean(spoken)
+  mean(spoken.filter(frame_power => not is_faint_beside(frame_power, average)))
+}
+
+// Returns none if the sound is all pause. `room` is the power of the studio's background. A second
+// search, for softer sounds, keeps the `known_level` that the first one found.
+pub fn find(heard: Meter, room: Power, known_level: Power? = none) -> Speech? {
   powers = heard.powers()
   above_room = room * ratio_above_room
   loudest = try loudest_voice(powers.filter(frame_power => frame_power > above_room))
@@ -81,11 +95,19 @@ pub fn find(heard: Meter, room: Power) -> Speech? {
     add_joined(edit runs, Span { start, end: min(start + heard.frame_size, heard.size) })
   }
 
-  average = mean(spoken)
-  spoken.retain(frame_power => not is_faint_beside(frame_power, average))
+  level = known_level else level_of(spoken)
+  first = powers.find_where(frame_power => is_word(frame_power, gate, level))
+    else panic("some speech is as loud as its level")
+  last = powers.find_last_where(frame_power => is_word(frame_power, gate, level))
+    else panic("there's a first word")
+  words = Span {
+    start: first * heard.frame_size,
+    end: min((last + 1) * heard.frame_size, heard.size),
+  }
+
   unspoken.sort()
   background = if unspoken.is_empty() { 0 } else { unspoken[unspoken.size / 2] }
-  Speech { runs, level: mean(spoken), background }
+  Speech { runs, words, level, background }
 }
 
 // Adds a span that starts and ends no sooner than the last one, and joins the two if they meet.

@@ -23,6 +23,16 @@ test "a loud retake's own background isn't speech" {
   expect speech_in(samples, 10, 100)?.runs == [Span { start: 50, end: 110 }]
 }
 
+test "the words run between the frames that have a thirtieth of the level's power" {
+  // Three samples of 1000 in a frame of ten have a thirtieth of the power of 3000.
+  (edge, is_word) = each((tone(3, 1000), true), (tone(2, 1000) + [999], false))
+  soft = edge + tone(7, 0)
+  speech = speech_in(tone(20, 100) + soft + tone(100, 3000) + soft + tone(20, 100), 10, 100)
+  expect speech?.runs == [Span { start: 0, end: 160 }]
+  expect speech?.words
+    == if is_word { Span { start: 20, end: 140 } } else { Span { start: 30, end: 130 } }
+}
+
 test "pauses and breaths don't lower the level" {
   samples = tone(500, 10) + tone(100, 100) + tone(100, 1000)
   expect speech_in(samples, 10, 100)?.level == 1_000_000

@@ -150,11 +150,11 @@ fn Job.plan(self, take cutter: Cutter, edit buffer: [u8]) -> Plan {
   matched = level.matching(heard.peak, spoken.level, target, mark.nudge)
 
   // The gain may bring out words that were too soft to tell from the room.
-  words = speech.find(heard, @room.floor_for(spoken.background, matched.gain))
+  kept = speech.find(heard, @room.floor_for(spoken.background, matched.gain), spoken.level)
     else panic("a lower floor finds no less speech")
-  top_up = @room.top_up(words.background, matched.gain)
+  top_up = @room.top_up(kept.background, matched.gain)
   (opening, closing) = @edges(cut, removed)
-  leveled = Take { size: heard.size, speech: words, gain: matched.gain, top_up }
+  leveled = Take { size: heard.size, speech: kept, gain: matched.gain, top_up }
   laid_out = Patch(leveled, cut, opening, closing, @tuning)
 
   var doubts = List<Doubt>()
@@ -162,7 +162,7 @@ fn Job.plan(self, take cutter: Cutter, edit buffer: [u8]) -> Plan {
     doubts.push(:louder)
   }
 
-  if doubt.has_faint_end(heard, words.extent(), spoken.level) { doubts.push(:faint) }
+  if doubt.has_faint_end(heard, kept.extent(), spoken.level) { doubts.push(:faint) }
   if chosen.may_split or excerpt.may_split { doubts.push(:split) }
   Plan(chosen, retake, excerpt.span, heard, matched, laid_out, doubts)
 }

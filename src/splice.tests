@@ -114,7 +114,11 @@ test "at whatever level a retake was recorded, its words are kept and its lead-i
   divisor = between(edit rng, 1, 12)
   retake = (tone(700, 12) + words + tone(700, 12)).map(sample => sample / divisor)
   heard = replaced(tone(600, 4000), retake, 4000)
-  expect heard.map(is_audible) == (tone(100, 12) + words + tone(100, 12)).map(is_audible)
+
+  // The soft words lie within the pauses of 100, and leave a fade of 10.
+  lead = words.find_where(sample => sample.abs() == 4000) else panic("one word is loud")
+  (before, after) = (max(100 - lead, 10), max(100 - (words.size - lead - 300), 10))
+  expect heard.map(is_audible) == (tone(before, 12) + words + tone(after, 12)).map(is_audible)
 }
 
 // Up to two sounds, each followed by a gap. They have under a thirtieth of the power of a voice at
@@ -140,7 +144,7 @@ test "whatever breaths are beside them, the words keep the old pauses and no bre
   (old_lead, old_tail) = (any_breaths(edit rng), any_breaths(edit rng).reversed())
   (lead, tail) = (any_breaths(edit rng), any_breaths(edit rng).reversed())
   spoken = lead + tone(1000 + 10 * rng.below(50), 4000) + tail
-  retake = tone(10 * rng.below(30), 12) + spoken + tone(10 * rng.below(30), 12)
+  retake = tone(10 + 10 * rng.below(30), 12) + spoken + tone(10 + 10 * rng.below(30), 12)
   heard = replaced(old_lead + tone(1000, 4000) + old_tail, retake, 4000)
 
   // The cuts are 100 samples from the old sound, and a fade is 10.

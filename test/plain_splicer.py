@@ -57,6 +57,12 @@ def listen(samples, floor):
     return positions, sum(counted) // len(counted), unspoken[len(unspoken) // 2]
 
 
+def find_words(samples, speech, level):
+    """Returns the positions of the speech that has at least a thirtieth of the level's power."""
+    powers = [energy(samples[at:at + FRAME]) // FRAME for at in range(0, len(samples), FRAME)]
+    return [at for at in speech if powers[at // FRAME] >= Fraction(level, 30)]
+
+
 def find_pauses(chapter, floor):
     """Returns the points of each pause in the whole chapter."""
     def is_quiet(at):
@@ -114,29 +120,31 @@ def make_patch(chapter, start, end, retake, nudge, room, fade):
     """Returns the samples, and the word of each warning about their sound."""
     room_power = steady_power(room)
     _, own, background = listen(retake, room_power)
-    old_words, target, _ = listen(chapter[start:end], room_power)
+    old_speech, target, _ = listen(chapter[start:end], room_power)
     reading = listen(chapter[max(start - 5 * RATE, 0):end + 5 * RATE], room_power)[1]
-    if old_words and reading and target * 10 < min(own, reading):
-        old_words = []
-    if len(old_words) < RATE / 2:
+    if old_speech and reading and target * 10 < min(own, reading):
+        old_speech = []
+    old_words = find_words(chapter[start:end], old_speech, target)
+    if len(old_speech) < RATE / 2:
         target = reading
     safe = 32767 * 4096 // max(abs(sample) for sample in retake)
     wanted = max(math.isqrt(nudged(target or own, nudge) * 4096**2 // own), 1)
     gain = min(wanted, safe, 65535)
     floor = min(room_power, max(room_power * 4096**2 // gain**2, 2 * background))
-    words, _, background = listen(retake, floor)
+    speech, _, background = listen(retake, floor)
+    words = find_words(retake, speech, own)
 
     doubts = ["gain"] if gain < wanted * Fraction(95, 100) else []
     if target and is_louder(nudged(target, nudge), chapter, start, end, room_power):
         doubts += ["louder"]
-    doubts += ["faint"] if has_faint_end(retake[words[0]:words[-1] + 1], own) else []
+    doubts += ["faint"] if has_faint_end(retake[speech[0]:speech[-1] + 1], own) else []
 
     removed = end - start
     before = old_words[0] if old_words else removed // 2
     after = removed - 1 - old_words[-1] if old_words else removed - before
     first_fade, last_fade = min(fade, len(chapter) - start), min(fade, end)
-    origin = words[0] - max(before, first_fade)
-    size = words[-1] + 1 + max(after, last_fade) - origin
+    origin = min(words[0] - before, speech[0] - first_fade)
+    size = max(words[-1] + after, speech[-1] + last_fade) + 1 - origin
 
     seam = min(fade, len(room) // 2)
     loop = room[seam:len(room) - seam]
@@ -146,12 +154,12 @@ def make_patch(chapter, start, end, retake, nudge, room, fade):
     missing = room_power - background * gain**2 // 4096**2
     share = math.isqrt(missing * 16384**2 // room_power) if missing > 0 else 0
     voice = [to_sample(sample * gain, 4096) for sample in retake]
-    for at in set(range(len(retake))) - set(words):
+    for at in set(range(len(retake))) - set(speech):
         voice[at] = to_sample(voice[at] * 16384 + loop[at % len(loop)] * share, 16384)
 
     margin = 10 * FRAME + fade
-    near_words = {at for word in words for at in range(word - margin, word + margin + 1)}
-    kept = {at for at in near_words if 0 <= at < len(retake) and 0 <= at - origin < size}
+    near_speech = {at for said in speech for at in range(said - margin, said + margin + 1)}
+    kept = {at for at in near_speech if 0 <= at < len(retake) and 0 <= at - origin < size}
     starts = sorted(at for at in kept if at - 1 not in kept)
     ends = sorted(at + 1 for at in kept if at + 1 not in kept)
     for first, past in zip(starts, ends):
