@@ -1195,3 +1195,35 @@ test "a retake's breaths lie within its pauses, which grow only to hold them" wi
     }
   })
 }
+
+// Its RMS is 0.9.
+fn faint_hiss(size: Size) -> List<i16> {
+  List.filled_by(size, i => if i % 5 == 4 { 0 } else { 1 })
+}
+
+test "a mark in a pause is cut there, though the room is nearly silent" with scenarios {
+  with_coarse_studio(() => {
+    sentence = List.filled(100, i16(2048))
+    short_word = List.filled(10, i16(1)) + List.filled(8, i16(2048)) + faint_hiss(50)
+    chapter = faint_hiss(100) + sentence + short_word + sentence + faint_hiss(100)
+    write_file("chapter.raw", pcm.encode(chapter))
+    write_file("takes/a.raw", pcm.encode(faint_hiss(50) + sentence + faint_hiss(50)))
+    write_file("room.raw", pcm.encode(faint_hiss(100)))
+    write_marks("0.9,2.05,a.raw\n")
+    expect_table([
+      "chapter,0,90,0,90,0,0:00:00.000,0:00:00.000,,",
+      "retake,90,205,90,205,0,0:00:00.900,0:00:00.900,0.00,a.raw",
+      "chapter,205,468,205,468,0,0:00:02.050,0:00:02.050,,",
+    ])
+  })
+}
+
+test "a retake that's 9.6 dB above a nearly silent room has no speech" with scenarios {
+  with_coarse_studio(() => {
+    write_steps("chapter.raw", [(1, 100), (2048, 100), (1, 100)])
+    write_steps("takes/a.raw", [(4, 200)])
+    write_file("room.raw", pcm.encode(List.filled_by(100, i => if i % 4 == 3 { 2 } else { 1 })))
+    write_marks("0.9,2.1,a.raw\n")
+    expect_refusal(coarse_command, 1, no_speech_refusal(2, "a.raw"))
+  })
+}
