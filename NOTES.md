@@ -11,7 +11,7 @@ None.
 5. A retake's gain never makes it clip, whatever its nudge.
 6. The SIMD code makes exactly the audio that the plain version does.
 7. This run's inputs are never overwritten, and a run that fails, or that I stop with Ctrl-C, leaves no half-written chapter.
-8. If my mark, in the chapter or in a retake's file, is in a pause and a cut is allowed there, the cut stays in that pause.
+8. If my mark, in the chapter or in a retake's file, is in a pause and a cut is allowed there, the cut stays in that pause, however quiet the room.
 9. A warning changes neither the audio, the table nor the exit code.
 10. The finished chapter is exactly what I'd get by saving each stretch in the table as a file of its own, and naming those files instead.
 11. Marks with no nudge, and without a `from` or a `to` column, give the same audio, table and exit code as they would if there were no such columns.
@@ -30,6 +30,7 @@ None.
 - The retake is the stretch between those two cuts. Every rule about its sound treats it as a file that holds only those samples, so its frames count from its own start.
 - The "split" warning comes once, after a retake's others, if any of its cuts is neither in a pause nor at an end of its recording.
 - The room's level is its mean power, leaving out frames that are over 10 dB above three quarters of the others. Such a noise is still played wherever that stretch of the room is used.
+- The 10 dB test for pauses and speech holds to within 0.1 dB, however quiet the room is. For that test, a room whose RMS is under 1, even digital silence, counts as 1. That goes for what a gain brings out too.
 - A room recording has a DC offset, and is refused, if the mean of all its samples is more than 32 from zero, and that mean squared is more than half the mean of their squares. That's checked after the marks and the output's name, and before any retake is opened.
 - Speech is any 10 ms frame that's more than 10 dB above the room and less than 40 dB below the loudest frame that isn't a click. So a click or a loud breath in a retake counts as speech, and is kept.
 - A retake that's turned up also keeps what its gain brings to 10 dB above the room, if that's 13 dB above its own background. That's the median of its pauses, so a very quiet retake needs to have more pause in it than soft words.

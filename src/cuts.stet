@@ -4,7 +4,8 @@ part cuts_proof
 
 import ./audio { Span, Tuning }
 import ./marks { BadMark, Mark, Marks }
-import ./meter { Power }
+import ./meter
+import ./noise_floor { NoiseFloor }
 import ./pauses
 import ./pcm
 import ./plain
@@ -105,7 +106,7 @@ simd fn quietest(sound: [u8], width: Size, mark: Int) -> Size {
 // to `latest`.
 spec fn stays_in_pause(
   contents: [u8],
-  room: Int,
+  room: NoiseFloor,
   tuning: Tuning,
   mark: Int,
   earliest: Int,
@@ -133,7 +134,7 @@ fn cut_near(
   earliest: Size,
   latest: Size,
   tuning: Tuning,
-  room: Power,
+  room: NoiseFloor,
 ) -> Point {
   proved require earliest <= latest <= file.size
   proved require earliest <= mark + tuning.reach, mark - tuning.reach <= latest
@@ -194,7 +195,7 @@ fn choose(
   index: Size,
   earliest: Size,
   tuning: Tuning,
-  room: Power,
+  room: NoiseFloor,
 ) -> Excerpt {
   proved require marks.chapter_size == chapter.size, index < marks.all.size
   proved require leaves_room(earliest, marks.all[index].span, tuning.reach)
@@ -216,7 +217,7 @@ fn choose(
 }
 
 // Returns the stretch of a retake's file that `mark` asks for.
-pub fn choose_take(file: Recording, mark: Mark, tuning: Tuning, room: Power) -> Excerpt {
+pub fn choose_take(file: Recording, mark: Mark, tuning: Tuning, room: NoiseFloor) -> Excerpt {
   claim if succeeds { is_take_for(result.span, mark, tuning.reach, file.size) }
 
   // If a time is in a pause, the cut stays in that pause.
@@ -311,7 +312,7 @@ pub fn Cutter.request(self) -> Request {
 }
 
 // Cuts this mark, and returns the next one's turn too, unless it's the last.
-pub fn Cutter.cut(take self, chapter: Recording, room: Power) -> (Cut, Cutter?) {
+pub fn Cutter.cut(take self, chapter: Recording, room: NoiseFloor) -> (Cut, Cutter?) {
   require chapter.size == @marks.chapter_size
 
   // So every mark gets one cut, which starts no sooner than the one before it ends.

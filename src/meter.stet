@@ -3,8 +3,11 @@
 import ./pcm
 import ./plain
 
-// A mean of squared amplitudes. Ten times the power is 10 dB louder.
+// A mean of squared amplitudes, rounded down. Ten times the power is 10 dB louder.
 pub type Power = Int where 0 <= it <= 1 << 30
+
+// The sum of a frame's squared amplitudes. It's exact, however faint the frame is.
+pub type Energy = Int where it >= 0
 
 // The energy of this many samples can't overflow, so the vector loop needs no guard.
 pub const longest_piece = 1 << 30
@@ -43,20 +46,21 @@ pub type Meter {
   pub readonly frame_size: Size,
   pub readonly size: Size = 0,  // The number of samples so far.
   pub readonly peak: u16 = 0,   // The furthest that any of them is from 0.
-  whole_frames: List<Power> = [],
+  whole_frames: List<Energy> = [],
   last_energy: Int = 0,  // That of the samples after the last whole frame.
   pub readonly samples: ProofOnly<List<i16>> = proof_only([]),
 } where frame_size > 0
   claim @size == @samples.size
   claim plain.is_peak(@samples, @peak)
   claim @whole_frames.size == @size / @frame_size
-  claim are_powers(@whole_frames, @samples, @frame_size)
+  claim are_energies(@whole_frames, @samples, @frame_size)
   claim @last_energy == plain.energy(@samples[@whole_frames.size * @frame_size..])
 
-// Whether each of `powers` is that of its frame.
-spec fn are_powers(powers: [Power], samples: [i16], frame_size: Int) -> Bool {
-  frame_size > 0 and every i in 0..powers.size {
-    i * frame_size < samples.size and powers[i] == plain.power(samples, i * frame_size, frame_size)
+// Whether each of `energies` is that of its frame.
+spec fn are_energies(energies: [Energy], samples: [i16], frame_size: Int) -> Bool {
+  frame_size > 0 and every i in 0..energies.size {
+    i * frame_size < samples.size
+      and energies[i] == plain.frame_energy(samples, i * frame_size, frame_size)
   }
 }
 
@@ -79,10 +83,10 @@ pub simd fn Meter.add(edit self, sound: [u8]) {
     invariant frame_start <= @size + start and @size + frame_end == frame_start + @frame_size
     invariant start < frame_end and start <= pcm.count(sound)
     invariant @last_energy == plain.energy(all[frame_start..@size + start])
-    invariant are_powers(@whole_frames, all, @frame_size)
+    invariant are_energies(@whole_frames, all, @frame_size)
 
     prove plain.samples(pcm.part(sound, start, frame_end)) == all[@size + start..@size + frame_end]
-    @whole_frames.push((@last_energy + energy(pcm.part(sound, start, frame_end))) / @frame_size)
+    @whole_frames.push(@last_energy + energy(pcm.part(sound, start, frame_end)))
     (@last_energy, start, frame_end) = (0, frame_end, frame_end + @frame_size)
   }
 
@@ -93,11 +97,26 @@ pub simd fn Meter.add(edit self, sound: [u8]) {
   @samples = proof_only(all)
 }
 
-// Returns the power of each frame. If the last one is short, the rest of it is silent.
-pub fn Meter.powers(self) -> List<Power> {
-  claim result.size == @size.ceil_div(@frame_size) and are_powers(result, @samples, @frame_size)
+// Returns the energy of each frame. If the last one is short, the rest of it is silent.
+pub fn Meter.energies(self) -> List<Energy> {
+  claim result.size == @size.ceil_div(@frame_size) and are_energies(result, @samples, @frame_size)
 
-  var powers = copy @whole_frames
-  if @size % @frame_size > 0 { powers.push(@last_energy / @frame_size) }
-  powers
+  var energies = copy @whole_frames
+  if @size % @frame_size > 0 { energies.push(@last_energy) }
+  energies
+}
+
+pub fn Meter.powers(self) -> List<Power> {
+  claim result.size == @size.ceil_div(@frame_size)
+  claim every i, power in result {
+    power == plain.frame_energy(@samples, i * @frame_size, @frame_size) / @frame_size
+  }
+
+  to_powers(@energies(), @frame_size)
+}
+
+pub fn to_powers(frames: [Energy], frame_size: Size) -> List<Power> {
+  require frame_size > 0
+
+  frames.map(frame => Power(frame / frame_size))
 }

@@ -1,8 +1,8 @@
 import random
 import ./sounds { harsh_noise }
 
-fn plain_powers(samples: [i16], frame_size: Size) -> List<Int> {
-  samples.chunks(frame_size).map(frame => frame.sum(sample => Int(sample).pow(2)) / frame_size)
+fn plain_energies(samples: [i16], frame_size: Size) -> List<Int> {
+  samples.chunks(frame_size).map(frame => frame.sum(sample => Int(sample).pow(2)))
 }
 
 test "the readings don't depend on where the pieces end" (seed: u16, size: u8, frame: u8) {
@@ -12,7 +12,7 @@ test "the readings don't depend on where the pieces end" (seed: u16, size: u8, f
     heard.add(pcm.encode(samples[heard.size..].first_items(rng.below(300))))
   }
 
-  expect heard.powers().map(power => Int(power)) == plain_powers(samples, heard.frame_size)
+  expect heard.energies().map(total => Int(total)) == plain_energies(samples, heard.frame_size)
   expect heard.peak == (samples.map(sample => Int(sample).abs()).max() else 0)
 }
 

@@ -4,30 +4,31 @@
 part pauses_proof
 
 import ./audio { Span }
-import ./meter { Power }
+import ./meter { Energy }
+import ./noise_floor { NoiseFloor }
 import ./pcm
 import ./plain
 import ./recording { Recording }
-import ./speech { ratio_above_room }
 
 // A shorter gap may be inside a word.
 const fewest_frames = 5
 
-// Returns the pauses among some frames, in order. These spans count frames.
-fn quiet_runs(powers: [Power], room: Power) -> List<Span> {
-  claim every run in result { is_run(powers, room, run.start, run.end) }
+// Returns the pauses among some frames, in order. These spans count frames. A frame is quiet if its
+// energy is no more than `limit`.
+fn quiet_runs(energies: [Energy], limit: Energy) -> List<Span> {
+  claim every run in result { is_run(energies, limit, run.start, run.end) }
   claim every first: Int, past: Int {
-    if is_run(powers, room, first, past) {
+    if is_run(energies, limit, first, past) {
       any run in result { run.start == first and run.end == past }
     }
   }
 
   var runs = List<Span>(), start: Size = 0
-  for end in 0..powers.size + 1 {
-    invariant start <= end and (start == 0 or start > powers.size or powers[start - 1] > 10 * room)
-    invariant every frame in start..end { frame < powers.size and powers[frame] <= 10 * room }
+  for end in 0..energies.size + 1 {
+    invariant start <= end and (start == 0 or start > energies.size or energies[start - 1] > limit)
+    invariant every frame in start..end { frame < energies.size and energies[frame] <= limit }
 
-    if end < powers.size and powers[end] <= room * ratio_above_room { continue }
+    if end < energies.size and energies[end] <= limit { continue }
     if end - start >= fewest_frames { runs.push(Span { start, end }) }
     start = end + 1
   }
@@ -35,16 +36,16 @@ fn quiet_runs(powers: [Power], room: Power) -> List<Span> {
   runs
 }
 
-// Returns the powers of the frames from `first` up to `past`, or to the recording's end.
-fn frame_powers(file: Recording, first: Size, past: Int, frame_size: Size) -> List<Power> {
+// Returns the energies of the frames from `first` up to `past`, or to the recording's end.
+fn frame_energies(file: Recording, first: Size, past: Int, frame_size: Size) -> List<Energy> {
   require frame_size > 0, first <= past, first * frame_size <= file.size
   claim if succeeds {
     first + result.size == min(past, file.size.ceil_div(frame_size))
   }
 
-  claim every contents: List<u8>, room: Int {
-    if succeeds and file.holds(contents) {
-      shows(result, first, plain.samples(contents), room, frame_size)
+  claim every contents: List<u8>, room: NoiseFloor, limit: Int {
+    if succeeds and file.holds(contents) and is_limit(limit, room, frame_size) {
+      shows(result, limit, first, plain.samples(contents), room, frame_size)
     }
   }
 
@@ -54,11 +55,11 @@ fn frame_powers(file: Recording, first: Size, past: Int, frame_size: Size) -> Li
   // These steps save the prover a long search.
   prove span.end.ceil_div(frame_size) == min(past, file.size.ceil_div(frame_size))
   prove span.size().ceil_div(frame_size) == span.end.ceil_div(frame_size) - first
-  file.measure(span, frame_size, edit buffer).powers()
+  file.measure(span, frame_size, edit buffer).energies()
 }
 
 // Returns the part of each pause that's in `allowed`, in order. It may be a single point.
-pub fn within(file: Recording, allowed: Span, room: Power, frame_size: Size) -> List<Span> {
+pub fn within(file: Recording, allowed: Span, room: NoiseFloor, frame_size: Size) -> List<Span> {
   require allowed.end <= file.size, frame_size > 0
   claim never uses files except [files.read]
   claim every contents: List<u8>, from: Int, to: Int {
@@ -74,8 +75,9 @@ pub fn within(file: Recording, allowed: Span, room: Power, frame_size: Size) -> 
   // These frames are enough to recognize a pause that only just reaches what's allowed.
   first = max(allowed.start / frame_size - fewest_frames, 0)
   past = allowed.end / frame_size + fewest_frames
-  powers = frame_powers(file, first, past, frame_size)
-  runs = quiet_runs(powers, room)
+  energies = frame_energies(file, first, past, frame_size)
+  limit = room.quiet_limit(frame_size)
+  runs = quiet_runs(energies, limit)
   found = runs.filter_map(run => {
     pause = Span { start: (first + run.start) * frame_size, end: (first + run.end) * frame_size }
     if pause.end < allowed.start or allowed.end < pause.start {
@@ -97,7 +99,7 @@ pub fn within(file: Recording, allowed: Span, room: Power, frame_size: Size) -> 
     prove is_quiet(plain.samples(contents), room, frame_size, from)
     prove to <= file.size.ceil_div(frame_size)
     prove from <= allowed.end / frame_size and allowed.start / frame_size <= to
-    pause_is_run(powers, first, plain.samples(contents), room, frame_size, from, to)
+    pause_is_run(energies, limit, first, plain.samples(contents), room, frame_size, from, to)
   }
 
   found

@@ -5,7 +5,7 @@ with Fs, Disk, FileInfo, FileControl = FakeDisk.new()
 
 // A frame is ten samples, and 10 dB above the room is an amplitude of 100.
 fn found(chapter: [i16], start: Size, end: Size) -> List<(Int, Int)> {
-  within(recorded("chapter", chapter), Span { start, end }, 1000, 10)
+  within(recorded("chapter", chapter), Span { start, end }, NoiseFloor.of([1000], 1), 10)
     .map(pause => (pause.start, pause.end))
 }
 

@@ -57,11 +57,11 @@ spec fn from_bytes(low: u8, high: u8) -> i16 { i16.wrap(u16(low) | u16(high) << 
 
 pub spec fn energy(heard: [i16]) -> Int { heard.sum(value => value * value) }
 
-// The mean square of the frame that begins at `start`. All is silent past the end.
-pub spec fn power(heard: [i16], start: Int, frame_size: Int) -> Int {
+// The energy of the frame that begins at `start`. All is silent past the end.
+pub spec fn frame_energy(heard: [i16], start: Int, frame_size: Int) -> Int {
   require 0 <= start <= heard.size, frame_size > 0
 
-  energy(heard[start..min(start + frame_size, heard.size)]) / frame_size
+  energy(heard[start..min(start + frame_size, heard.size)])
 }
 
 // Whether `peak` is the furthest that any sample is from 0.

@@ -1,9 +1,10 @@
 // The studio's background sound, which can fill a pause of any length.
 
-import ./audio { Gain, Span, Tuning, Weight, gain_bits, weight_bits }
+import ./audio { Gain, Span, Tuning, Weight, gain_bits, unity_gain, weight_bits }
 import ./fades { Fader }
 import ./kernels
-import ./meter { Power }
+import ./meter { Energy, Power }
+import ./noise_floor { NoiseFloor, quietest_room }
 import ./pcm { sample_bytes }
 import ./recording { Recording }
 import ./speech
@@ -14,7 +15,8 @@ const short_loop = 1 << 15
 // The room is a loop. It plays the recording from sample `seam` for `unaltered` samples, which are
 // read as they're needed, and then `ending`.
 pub type Room {
-  pub readonly power: Power,
+  pub readonly floor: NoiseFloor,  // What tells speech from pauses.
+  pub readonly power: Power,       // What a retake's pauses are topped up to.
   pub readonly file: Recording,
   seam: Size,
   unaltered: Size,
@@ -22,12 +24,12 @@ pub type Room {
 } where unaltered + pcm.count(ending) > 0
 
 // Only whole frames count, since a short one would seem quieter than it is.
-fn steady_power(file: Recording, frame_size: Size) -> Power {
+fn steady_frames(file: Recording, frame_size: Size) -> List<Energy> {
   require 0 < frame_size <= file.size
 
   var buffer = pcm.silence(min(file.size, short_loop))
   frames = Span { start: 0, end: file.size - file.size % frame_size }
-  speech.steady_power(file.measure(frames, frame_size, edit buffer).powers())
+  speech.steady_frames(file.measure(frames, frame_size, edit buffer).energies())
 }
 
 // Crossfades the recording's end into its start, so that it repeats without a click.
@@ -42,8 +44,11 @@ pub fn Room.of(take file: Recording, tuning: Tuning, longest_held: Size = short_
   file.read_into(file.size - held, edit ending)
   Fader(0).apply(edit pcm.part(edit ending, held - seam, held), :leaves, opening, 0, seam)
 
-  power = steady_power(file, min(tuning.frame_size(), file.size))
-  Room { power, file, seam, unaltered: size - held, ending }
+  frame_size = min(tuning.frame_size(), file.size)
+  frames = steady_frames(file, frame_size)
+  floor = max(NoiseFloor.of(frames, frame_size), quietest_room)
+  power = speech.mean(meter.to_powers(frames, frame_size))
+  Room { floor, power, file, seam, unaltered: size - held, ending }
 }
 
 // Fills `sound` with the room, as if it had been looping for `position` samples already. So
@@ -70,19 +75,19 @@ pub fn Room.play(self, position: Size, edit sound: [u8]) {
 
 // Returns what a retake's words have to stand out from. The room is that much fainter beside a
 // retake that's turned up by `gain`, but the retake's own `background` is turned up with it.
-pub fn Room.floor_for(self, background: Power, gain: Gain) -> Power {
-  require gain > 0
-
-  before_gain = (@power << (2 * gain_bits)) / (Int(gain) * Int(gain))
+pub fn Room.floor_for(self, background: NoiseFloor, gain: Gain) -> NoiseFloor {
+  if gain <= unity_gain { return @floor }
+  before_gain = @floor.fine_power.mul_div(1 << (2 * gain_bits), Int(gain) * Int(gain), :up)
+    else panic("it's less than the floor")
 
   // The background is a median, which for a rumble is well below the mean.
-  min(@power, max(before_gain, 2 * background))
+  min(@floor, NoiseFloor { fine_power: max(before_gain, 2 * background.fine_power) })
 }
 
 // Returns how much room sound brings a retake's `background`, once it's been given `gain`, up to
 // the studio's. Without that, a cleaner or gated retake leaves a hole beside each word.
-pub fn Room.top_up(self, background: Power, gain: Gain) -> Weight {
-  own = (background * Int(gain) * Int(gain)) >> (2 * gain_bits)
+pub fn Room.top_up(self, background: NoiseFloor, gain: Gain) -> Weight {
+  own = (background.power() * Int(gain) * Int(gain)) >> (2 * gain_bits)
   if own >= @power { return 0 }
 
   // Unrelated sounds add by their powers, so the weight is the root of the share that's missing.

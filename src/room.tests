@@ -37,5 +37,6 @@ test "wherever a noise is in the recording, the room's power is that of the rest
   noise = tone(rng.below(200), i16(2000 + rng.below(30_000)))
   at = rng.below(samples.size - noise.size + 1)
   samples[at..at + noise.size].copy_from(noise)
-  expect Room.of(recorded("room", samples), tuning_with(10)).power == hiss * hiss
+  room = Room.of(recorded("room", samples), tuning_with(10))
+  expect room.power == hiss * hiss and room.floor == NoiseFloor.of([hiss * hiss], 1)
 }

@@ -3,6 +3,7 @@
 import io
 import random
 import ./meter { Meter, Power }
+import ./noise_floor { NoiseFloor }
 import ./pcm
 import ./recording { Recording }
 import ./speech { Speech }
@@ -15,7 +16,7 @@ pub fn tone(size: Size, amplitude: i16) -> List<i16> {
 pub fn speech_in(samples: [i16], frame_size: Size, room: Power) -> Speech? {
   var heard = Meter(frame_size)
   heard.add(pcm.encode(samples))
-  speech.find(heard, room)
+  speech.find(heard, NoiseFloor.of([room], 1))
 }
 
 // Half of the samples are at full scale, where rounding and saturation can go wrong.

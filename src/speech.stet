@@ -1,11 +1,11 @@
 // Tells speech from pauses, by the loudness of each short frame.
 
 import ./audio { Span }
-import ./meter { Meter, Power }
+import ./meter { Energy, Meter, Power }
+import ./noise_floor { NoiseFloor, ratio_above_floor }
 
 // Speech is more than 10 dB above the room, and less than 40 dB below the voice's loudest frame.
 // The second test finds the pauses of a retake that has more background than the room has.
-pub const ratio_above_room = 10
 const ratio_below_loudest = 10_000
 
 // Frames that are more than 10 dB below the average, such as breaths, don't count toward a level.
@@ -24,7 +24,7 @@ pub data Speech {
   runs: List<Span>,  // The unbroken stretches of speech, in order.
   words: Span,       // From the first word to the last, without any breath before or after them.
   level: Power,
-  background: Power,  // The median frame of the pauses, or 0 if there are none.
+  background: NoiseFloor,  // The median frame of the pauses, or 0 if there are none.
 } where runs.size > 0 and level > 0
 
 // From the first of the speech to the last, however faint it is.
@@ -45,30 +45,26 @@ pub fn Speech.pauses(self, size: Size) -> List<Span> {
 
 pub fn is_faint_beside(sound: Power, level: Power) -> Bool { sound * ratio_below_average < level }
 
-fn mean(powers: [Power]) -> Power {
+pub fn mean(powers: [Power]) -> Power {
   require powers.size > 0
 
   powers.sum(each_power => Int(each_power)) / powers.size
 }
 
-// Returns the power of a background, without any knock or voice that stands out from most of it.
-pub fn steady_power(powers: [Power]) -> Power {
-  require powers.size > 0
+// Returns the frames of a background, without any knock or voice that stands out from most of it.
+pub fn steady_frames(frames: [Energy]) -> List<Energy> {
+  require frames.size > 0
 
-  usual = powers.sorted()[powers.size * 3 / 4]
-  mean(powers.filter(frame_power => frame_power <= usual * ratio_above_room))
+  usual = frames.sorted()[frames.size * 3 / 4]
+  frames.filter(energy => energy <= usual * ratio_above_floor)
 }
 
 // Returns the loudest of the frames that isn't a click, or none if there are no frames.
-fn loudest_voice(take sounds: List<Power>) -> Power? {
+fn loudest_voice(take sounds: List<Energy>) -> Energy? {
   if sounds.size < fewest_frames_to_find_clicks { return sounds.max() }
-  sounds.sort_by_int(frame_power => -frame_power)
+  sounds.sort_by_int(energy => -energy)
   sustained = sounds[most_click_frames]
-  sounds.first_where(frame_power => frame_power <= sustained * ratio_of_click)
-}
-
-fn is_word(frame_power: Power, gate: Int, level: Power) -> Bool {
-  frame_power > gate and frame_power * ratio_below_level >= level
+  sounds.first_where(energy => energy <= sustained * ratio_of_click)
 }
 
 fn level_of(spoken: [Power]) -> Power {
@@ -76,38 +72,35 @@ fn level_of(spoken: [Power]) -> Power {
   mean(spoken.filter(frame_power => not is_faint_beside(frame_power, average)))
 }
 
-// Returns none if the sound is all pause. `room` is the power of the studio's background. A second
-// search, for softer sounds, keeps the `known_level` that the first one found.
-pub fn find(heard: Meter, room: Power, known_level: Power? = none) -> Speech? {
-  powers = heard.powers()
-  above_room = room * ratio_above_room
-  loudest = try loudest_voice(powers.filter(frame_power => frame_power > above_room))
-  gate = max(above_room, loudest / ratio_below_loudest)
-  var runs = List<Span>(), spoken = List<Power>(), unspoken = List<Power>()
-  for index, frame_power in powers {
-    if frame_power <= gate {
-      unspoken.push(frame_power)
+// Returns none if the sound is all pause. A second search, with a lower floor, keeps the
+// `known_level` that the first one found.
+pub fn find(heard: Meter, floor: NoiseFloor, known_level: Power? = none) -> Speech? {
+  (frames, frame_size) = (heard.energies(), heard.frame_size)
+  quiet_limit = floor.quiet_limit(frame_size)
+  loudest = try loudest_voice(frames.filter(energy => energy > quiet_limit))
+  gate = max(quiet_limit, loudest / ratio_below_loudest)
+  var runs = List<Span>(), spoken = List<Energy>(), unspoken = List<Energy>()
+  for index, energy in frames {
+    if energy <= gate {
+      unspoken.push(energy)
       continue
     }
 
-    if frame_power <= loudest { spoken.push(frame_power) }
-    start = index * heard.frame_size
-    add_joined(edit runs, Span { start, end: min(start + heard.frame_size, heard.size) })
+    if energy <= loudest { spoken.push(energy) }
+    start = index * frame_size
+    add_joined(edit runs, Span { start, end: min(start + frame_size, heard.size) })
   }
 
-  level = known_level else level_of(spoken)
-  first = powers.find_where(frame_power => is_word(frame_power, gate, level))
+  level = known_level else level_of(meter.to_powers(spoken, frame_size))
+  softest_word = max(gate + 1, (level * frame_size).ceil_div(ratio_below_level))
+  first = frames.find_where(energy => energy >= softest_word)
     else panic("some speech is as loud as its level")
-  last = powers.find_last_where(frame_power => is_word(frame_power, gate, level))
-    else panic("there's a first word")
-  words = Span {
-    start: first * heard.frame_size,
-    end: min((last + 1) * heard.frame_size, heard.size),
-  }
+  last = frames.find_last_where(energy => energy >= softest_word) else panic("there's a first word")
+  words = Span { start: first * frame_size, end: min((last + 1) * frame_size, heard.size) }
 
   unspoken.sort()
-  background = if unspoken.is_empty() { 0 } else { unspoken[unspoken.size / 2] }
-  Speech { runs, words, level, background }
+  median = if unspoken.is_empty() { 0 } else { unspoken[unspoken.size / 2] }
+  Speech { runs, words, level, background: NoiseFloor.of([median], frame_size) }
 }
 
 // Adds a span that starts and ends no sooner than the last one, and joins the two if they meet.

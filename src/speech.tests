@@ -8,7 +8,7 @@ test "runs of speech are found, to the frame" {
   expect speech.extent() == Span { start: 20, end: 115 }
   expect speech.pauses(115).map(pause => (pause.start, pause.end))
     == [(0, 20), (60, 100), (115, 115)]
-  expect speech.background == 100
+  expect speech.background.power() == 100
 }
 
 test "nothing within 10 dB of the room is speech" {

@@ -58,7 +58,7 @@ fn Job.open_retake(self, mark: Mark) -> Recording {
 }
 
 fn Job.speech_in_chapter(self, span: Span, edit buffer: [u8]) -> Speech? {
-  speech.find(@chapter.measure(span, @tuning.frame_size(), edit buffer), @room.power)
+  speech.find(@chapter.measure(span, @tuning.frame_size(), edit buffer), @room.floor)
 }
 
 fn Job.with_context(self, cut: Span) -> Span {
@@ -119,13 +119,13 @@ fn Job.plan(self, take cutter: Cutter, edit buffer: [u8]) -> Plan {
     }
   }
 
-  claim before Cutter.cut(_, _, room) { room == @room.power }
+  claim before Cutter.cut(_, _, room) { room == @room.floor }
   claim if succeeds {
     any cuts.choose_take(file, asked, _, room) returned found {
       found.span == result.excerpt
         and file.stamp == result.retake_stamp
         and asked == result.cut.request.mark
-        and room == @room.power
+        and room == @room.floor
     }
   }
 
@@ -137,14 +137,14 @@ fn Job.plan(self, take cutter: Cutter, edit buffer: [u8]) -> Plan {
   }
 
   tuning = cutter.tuning  // The schedule tests the reach of this one.
-  (chosen, next_cutter) = cutter.cut(@chapter, @room.power)
+  (chosen, next_cutter) = cutter.cut(@chapter, @room.floor)
   if take next_cutter is some(next) { Work.pass_on(next) }
 
   (cut, mark) = (chosen.span, chosen.request.mark)
   retake = @open_retake(mark)
-  excerpt = cuts.choose_take(retake, mark, tuning, @room.power)
+  excerpt = cuts.choose_take(retake, mark, tuning, @room.floor)
   heard = retake.measure(excerpt.span, @tuning.frame_size(), edit buffer)
-  spoken = speech.find(heard, @room.power) else fail BadMark.no_speech(mark.line, retake.name())
+  spoken = speech.find(heard, @room.floor) else fail BadMark.no_speech(mark.line, retake.name())
   removed = @sentence_in(cut, spoken.level, edit buffer)
   target = @target_level(cut, removed, edit buffer)
   matched = level.matching(heard.peak, spoken.level, target, mark.nudge)

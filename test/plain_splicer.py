@@ -33,40 +33,55 @@ def energy(samples):
     return sum(sample * sample for sample in samples)
 
 
-def steady_power(room):
+def frame_energies(samples, frame=FRAME):
+    return [energy(samples[at:at + frame]) for at in range(0, len(samples), frame)]
+
+
+def mean_power(frames, frame=FRAME):
+    """A level is a whole number, and is worked out from whole powers."""
+    return sum(total // frame for total in frames) // len(frames)
+
+
+def measure_room(room):
+    """Returns the exact power that speech has to stand out from, and the room's level."""
     frame = min(FRAME, len(room))
-    powers = [energy(room[at:at + frame]) // frame for at in range(0, len(room) - frame + 1, frame)]
-    usual = sorted(powers)[len(powers) * 3 // 4]
-    steady = [power for power in powers if power <= usual * 10]
-    return sum(steady) // len(steady)
+    frames = frame_energies(room, frame)[:len(room) // frame]
+    usual = sorted(frames)[len(frames) * 3 // 4]
+    steady = [total for total in frames if total <= usual * 10]
+    return max(Fraction(sum(steady), len(steady) * frame), Fraction(1)), mean_power(steady, frame)
+
+
+def is_above(total, floor):
+    """Whether a frame with this energy is more than 10 dB above a power, which is a fraction."""
+    return total * floor.denominator > 10 * floor.numerator * FRAME
 
 
 def listen(samples, floor):
     """Returns the positions of the samples that are speech, their level and the background's."""
-    powers = [energy(samples[at:at + FRAME]) // FRAME for at in range(0, len(samples), FRAME)]
-    voice = sorted(power for power in powers if power > floor * 10)
+    frames = frame_energies(samples)
+    voice = sorted(total for total in frames if is_above(total, floor))
     if len(voice) >= 50:
-        voice = [power for power in voice if power <= voice[-11] * 10]
-    gate = max([floor * 10] + [power // 10000 for power in voice])
-    spoken = [power for power in voice if power > gate]
-    if not spoken:
+        voice = [total for total in voice if total <= voice[-11] * 10]
+    if not voice:
         return [], None, None
-    counted = [power for power in spoken if power * 10 >= sum(spoken) // len(spoken)]
-    positions = [at for at in range(len(samples)) if powers[at // FRAME] > gate]
-    unspoken = sorted(power for power in powers if power <= gate) or [0]
-    return positions, sum(counted) // len(counted), unspoken[len(unspoken) // 2]
+    spoken = [total for total in voice if total * 10000 > voice[-1]]
+    average = mean_power(spoken)
+    counted = [total for total in spoken if total // FRAME * 10 >= average]
+    positions = [at for at in range(len(samples)) if frames[at // FRAME] >= spoken[0]]
+    unspoken = sorted(total for total in frames if total < spoken[0]) or [0]
+    return positions, mean_power(counted), Fraction(unspoken[len(unspoken) // 2], FRAME)
 
 
 def find_words(samples, speech, level):
     """Returns the positions of the speech that has at least a thirtieth of the level's power."""
-    powers = [energy(samples[at:at + FRAME]) // FRAME for at in range(0, len(samples), FRAME)]
-    return [at for at in speech if powers[at // FRAME] >= Fraction(level, 30)]
+    frames = frame_energies(samples)
+    return [at for at in speech if frames[at // FRAME] * 30 >= level * FRAME]
 
 
 def find_pauses(chapter, floor):
     """Returns the points of each pause in the whole chapter."""
     def is_quiet(at):
-        return energy(chapter[at:at + FRAME]) // FRAME <= floor * 10
+        return not is_above(energy(chapter[at:at + FRAME]), floor)
 
     groups = itertools.groupby(range(0, len(chapter), FRAME), is_quiet)
     runs = [list(frames) for quiet, frames in groups if quiet]
@@ -118,10 +133,10 @@ def nudged(level, nudge):
 
 def make_patch(chapter, start, end, retake, nudge, room, fade):
     """Returns the samples, and the word of each warning about their sound."""
-    room_power = steady_power(room)
-    _, own, background = listen(retake, room_power)
-    old_speech, target, _ = listen(chapter[start:end], room_power)
-    reading = listen(chapter[max(start - 5 * RATE, 0):end + 5 * RATE], room_power)[1]
+    room_floor, room_power = measure_room(room)
+    _, own, background = listen(retake, room_floor)
+    old_speech, target, _ = listen(chapter[start:end], room_floor)
+    reading = listen(chapter[max(start - 5 * RATE, 0):end + 5 * RATE], room_floor)[1]
     if old_speech and reading and target * 10 < min(own, reading):
         old_speech = []
     old_words = find_words(chapter[start:end], old_speech, target)
@@ -130,12 +145,12 @@ def make_patch(chapter, start, end, retake, nudge, room, fade):
     safe = 32767 * 4096 // max(abs(sample) for sample in retake)
     wanted = max(math.isqrt(nudged(target or own, nudge) * 4096**2 // own), 1)
     gain = min(wanted, safe, 65535)
-    floor = min(room_power, max(room_power * 4096**2 // gain**2, 2 * background))
+    floor = min(room_floor, max(room_floor * 4096**2 / gain**2, 2 * background))
     speech, _, background = listen(retake, floor)
     words = find_words(retake, speech, own)
 
     doubts = ["gain"] if gain < wanted * Fraction(95, 100) else []
-    if target and is_louder(nudged(target, nudge), chapter, start, end, room_power):
+    if target and is_louder(nudged(target, nudge), chapter, start, end, room_floor):
         doubts += ["louder"]
     doubts += ["faint"] if has_faint_end(retake[speech[0]:speech[-1] + 1], own) else []
 
@@ -151,14 +166,14 @@ def make_patch(chapter, start, end, retake, nudge, room, fade):
     loop += [blend(room[len(room) - seam + i], room[i], i, seam) for i in range(seam)]
     patch = [loop[(start + at) % len(loop)] for at in range(size)]
 
-    missing = room_power - background * gain**2 // 4096**2
+    missing = room_power - math.floor(background) * gain**2 // 4096**2
     share = math.isqrt(missing * 16384**2 // room_power) if missing > 0 else 0
     voice = [to_sample(sample * gain, 4096) for sample in retake]
     for at in set(range(len(retake))) - set(speech):
         voice[at] = to_sample(voice[at] * 16384 + loop[at % len(loop)] * share, 16384)
 
     margin = 10 * FRAME + fade
-    near_speech = {at for said in speech for at in range(said - margin, said + margin + 1)}
+    near_speech = {at for said in speech[::FRAME] for at in range(said - margin, said + FRAME + margin)}
     kept = {at for at in near_speech if 0 <= at < len(retake) and 0 <= at - origin < size}
     starts = sorted(at for at in kept if at - 1 not in kept)
     ends = sorted(at + 1 for at in kept if at + 1 not in kept)
@@ -182,7 +197,7 @@ def make_patch(chapter, start, end, retake, nudge, room, fade):
 def splice(chapter, marks, takes, nudges, room, reach, fade):
     """Each take is its samples, and whether one of the cuts in its file may split a word."""
     middles = [(start + end) // 2 for start, end in marks] + [len(chapter)]
-    pauses = find_pauses(chapter, steady_power(room))
+    pauses = find_pauses(chapter, measure_room(room)[0])
     out, warnings, done = [], [], 0
     for i, (start, end) in enumerate(marks):
         cut_in = cut_near(chapter, pauses, start, done, middles[i], reach, fade)
@@ -239,12 +254,12 @@ def save(path, samples):
 
 
 os.mkdir("takes")
-for seed in range(534):
+for seed in range(594):
     random.seed(seed)
 
     # A few are long enough for several blocks and cores, and for a room that isn't held.
     is_long = 150 <= seed < 153 or seed == 303
-    has_session, has_nudges = 303 <= seed < 494, seed >= 454
+    has_session, has_nudges = 303 <= seed < 494 or seed >= 574, seed >= 454
     reading = any_speech if seed < 153 or seed >= 474 or is_long else hurried_speech
     chapter = reading(600 if is_long else random.randint(1, 16))
     room = noise(40000 if is_long else random.choice([1, 33, 700]), 15)
@@ -259,6 +274,12 @@ for seed in range(534):
         files = {f"{i}.raw": any_speech(random.randint(1, 3)) for i in range(len(marks))}
         sources = [(name, None, None) for name in files]
     nudges = [any_nudge() if has_nudges else "" for _ in marks]
+
+    # The last sessions are turned down until the room's RMS is from 0 to 3.
+    if seed >= 534:
+        divisor = random.choice([3, 6, 9, 14, 40])
+        for samples in chapter, room, *files.values():
+            samples[:] = [round(sample / divisor) for sample in samples]
 
     save("chapter.raw", chapter)
     save("room.raw", room)
@@ -275,7 +296,7 @@ for seed in range(534):
     command = [os.environ["PROGRAM"], "chapter.raw", "marks.csv", "-o", "out.raw", *options.split()]
     run = subprocess.run(command, capture_output=True, text=True)
 
-    floor, takes, stretches = steady_power(room), [], []
+    floor, takes, stretches = measure_room(room)[0], [], []
     for name, first, last in sources:
         start, end, is_split = cut_take(files[name], first, last, floor, reach, fade)
         takes.append((files[name][start:end], is_split))
