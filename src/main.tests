@@ -1301,3 +1301,32 @@ test "however quiet the room, a gain brings out what it takes to 10 dB above it"
     expect finished().size == if is_over { 1600 - 100 + 300 + 10 } else { 1600 }
   })
 }
+
+// A sentence whose first word comes after only 30 ms.
+const abrupt_sentence: List<(i16, Size)> = [(10, 3), (2048, 10), (10, 6), (2048, 81), (10, 50)]
+
+test "marks at the chapter's ends leave no word of the mistakes" with scenarios {
+  with_coarse_studio(() => {
+    write_steps("chapter.raw", abrupt_sentence + [(2048, 100)] + abrupt_sentence.reversed())
+    write_steps("takes/a.raw", [(10, 50), (1024, 97), (10, 50)])
+    write_marks("0,1.25,a.raw\n2.75,3.98,a.raw\n")
+    expect_table([
+      "retake,0,125,0,125,0,0:00:00.000,0:00:00.000,6.02,a.raw",
+      "chapter,125,275,125,275,0,0:00:01.250,0:00:01.250,,",
+      "retake,275,400,275,400,0,0:00:02.750,0:00:02.750,6.02,a.raw",
+    ])
+  })
+}
+
+test "a from at the file's start drops no word of the retake" with scenarios {
+  with_coarse_studio(() => {
+    write_steps("chapter.raw", [(10, 100), (2048, 97), (10, 100)])
+    write_steps("takes/a.raw", abrupt_sentence)
+    write_pickup_marks("0.9,2.1,a.raw,0,1.2\n")
+    expect_pickup_table([
+      "chapter,0,90,0,90,0,0:00:00.000,0:00:00.000,,,,",
+      "retake,90,210,90,210,0,0:00:00.900,0:00:00.900,0.00,a.raw,0,120",
+      "chapter,210,297,210,297,0,0:00:02.100,0:00:02.100,,,,",
+    ])
+  })
+}
