@@ -1330,3 +1330,32 @@ test "a from at the file's start drops no word of the retake" with scenarios {
     ])
   })
 }
+
+test "marks at a recording's ends take in all its words, however soon they come" (seed: u16)
+    with scenarios {
+  var rng = random.new(seed), words = tone(1 + rng.below(150), 3000)
+  while words.size < 500 {
+    words += tone(rng.below(120), 12) + tone(1 + rng.below(150), 3000)
+  }
+
+  (lead, tail) = (rng.below(3) * rng.below(50), rng.below(3) * rng.below(50))
+  sound = tone(lead, 12) + words + tone(tail, 12)
+
+  // Each mark is at least as near to its end of the recording as it is to the words.
+  (start, end) = (rng.below(lead / 2 + 1), sound.size - rng.below(tail / 2 + 1))
+  times = "{seconds(start)},{seconds(end)}"
+  with_studio(() => {
+    for name in ["chapter.raw", "takes/a.raw"] { write_file(name, pcm.encode(sound)) }
+    write_pickup_marks("{times},a.raw,{times}\n")
+    outcome = run_command(command)
+    row = outcome.stdout.lines().first_where(line => line.starts_with("retake,"))
+      else panic("there's a mark")
+    [old_start, old_end] = row.split(',').list()[1..3].filter_map(cell => cell.to_int())
+      else panic("a row starts with two numbers")
+    for (first, past) in [(old_start, old_end), takes_used(outcome.stdout)[0]] {
+      expect first <= lead and past >= lead + words.size
+    }
+
+    expect outcome.stderr == ""
+  })
+}
