@@ -24,9 +24,10 @@ None.
 - A mark's times, including `from` and `to`, are rounded to the nearest sample, and `--reach` and `--fade` are rounded down.
 - A mark has to end after it starts. Marks may touch, and a cut may pass the point where they do, so that they can share one.
 - For cutting, a pause is an unbroken run of five or more 10 ms frames, counted from the recording's start, none more than 10 dB above the room. It includes the points at both its ends, and may extend beyond reach. A short frame at the recording's end counts, as if the rest of it were silent.
+- For cutting, a recording's start or end that isn't already in a pause is a pause of one point. It's chosen as any pause is, in the chapter and in a retake's file.
 - A cut goes in the pause that has the nearest allowed point to the mark, the earlier on a tie. If no allowed point is in a pause, it may go at any of them.
 - Of those points, a cut goes where there's the least energy within a fade plus 10 ms on each side. Ties go to the point nearest the mark, and then to the earlier one. No cut passes the middle of a marked stretch, rounded down.
-- A `from` or a `to` is cut by those same rules, in the retake's file, whatever the other rows say. The search listens past both. One that's empty or absent is that end of the file, counts as that in finding the middle, and never moves. A `from` of 0 is a time like any other, and may move.
+- A `from` or a `to` is cut by those same rules, in the retake's file, whatever the other rows say. The search listens past both. One that's empty or absent is that end of the file, counts as that in finding the middle, and never moves. A `from` of 0 is a time like any other, and may move if the file starts in a pause.
 - The retake is the stretch between those two cuts. Every rule about its sound treats it as a file that holds only those samples, so its frames count from its own start.
 - The "split" warning comes once, after a retake's others, if any of its cuts is neither in a pause nor at an end of its recording.
 - The room's level is its mean power, leaving out frames that are over 10 dB above three quarters of the others. Such a noise is still played wherever that stretch of the room is used.

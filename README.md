@@ -26,7 +26,7 @@ All audio is raw: **mono, signed 16-bit, little-endian**, at the one rate that y
 
 Positions count samples from 0, and an end is the first sample after its part. `moved` is how many samples later the part now starts, and the two times are its start. A `chapter` row is an exact copy, since the fades are inside the `retake` rows. The last `new_end` is the length of the finished chapter.
 
-A cut goes in the nearest pause of 50 ms or more that's in reach, or at the quietest point in reach if there's none. So put each mark in a pause: **a mark deep in a word, or in a shorter gap, can still go the wrong way,** and a word is then lost or heard twice.
+A cut goes in the nearest pause of 50 ms or more that's in reach, or at the quietest point in reach if there's none. A recording's start and end count as pauses too. So put each mark in a pause: **a mark deep in a word, or in a shorter gap, can still go the wrong way,** and a word is then lost or heard twice.
 
 The pauses around a retake are measured to the words, in the old sentence and the retake alike. The words run from the first to the last sound with at least a thirtieth of the power of that sentence's level (about 15 dB below it). A retake's breath is kept and lies within the pause, which grows only if it can't hold that and a fade. Only loudness is judged, so **a louder breath or a click is timed as a word, and a softer first or last word as part of the pause.**
 
@@ -92,7 +92,7 @@ Each rule below is proved for any input, as long as no other program changes a r
 - **Exact copies.** In each block, the part that a `chapter` row covers is the original's own samples, from where the row says. The part that a `retake` row covers is what was mixed for that row.
 - **The length and the places.** The table's rows follow each other from 0 with no gap, in the old chapter and the new, and never change once they're added. The blocks are made from those rows, and run from 0 to the last `new_end` with no gap. Each is handed over for writing once, unchanged and with its own position. The writing itself, and printing the table, are only tested.
 - **Cuts.** Every mark gets one `retake` row, in order, which names its retake. The row's two cuts are within the `--reach` that you gave, inside the chapter and no sooner than the end of the previous retake. Its cuts in the retake's file are inside that file and within `--reach` of `from` and `to`. An empty `from` or `to` is exactly that end of the file.
-- **Pauses.** If a mark, in the chapter or in a retake's file, is in a pause and a cut is allowed there, the cut stays in that pause. Each frame is compared with the room's level exactly, however faint they both are. It's only tested that a frame is 10 ms, and that the room's level is right.
+- **Pauses.** If a mark, in the chapter or in a retake's file, is in a pause and a cut is allowed there, the cut stays in that pause. From a mark at a recording's very start or end, the cut passes no frame that's over 10 dB above the room. Each frame is compared with the room's level exactly, however faint they both are. It's only tested that a frame is 10 ms, and that the room's level is right.
 - **Overlaps.** Of the marks that were read, those that overlap or run past the chapter are refused, and none is dropped. Valid marks are accepted if they're in order.
 - **DC offset.** The room recording is judged by exactly the rule in NOTES.md, on all of its samples, and nothing is saved unless it passes.
 - **Clipping.** A retake's gain, nudge included, takes no sample of its stretch past full scale, and no gain is applied but the one in the table. Two loud sounds can still clip where they add up in a fade, or where room sound is added. The sum then stops at full scale.

@@ -103,7 +103,7 @@ simd fn quietest(sound: [u8], width: Size, mark: Int) -> Size {
 }
 
 // Whether `cut` is in the same pause as `mark`, if that's in one that has any point from `earliest`
-// to `latest`.
+// to `latest`. From a mark at an end of the recording, the cut may only pass quiet sound.
 spec fn stays_in_pause(
   contents: [u8],
   room: NoiseFloor,
@@ -113,14 +113,18 @@ spec fn stays_in_pause(
   latest: Int,
   cut: Int,
 ) -> Bool {
-  every from: Int, to: Int {
-    (start, end) = (from * tuning.frame_size(), to * tuning.frame_size())
-    if pauses.is_pause(plain.samples(contents), room, tuning.frame_size(), from, to)
-        and start <= min(mark, latest)
-        and max(mark, earliest) <= end {
-      start <= cut <= end
+  (heard, frame_size) = (plain.samples(contents), tuning.frame_size())
+  (if earliest <= mark <= latest and (mark == 0 or mark == heard.size) {
+    pauses.is_all_quiet(heard, room, frame_size, min(mark, cut), max(mark, cut))
+  })
+    and every from: Int, to: Int {
+      (start, end) = (from * frame_size, to * frame_size)
+      if pauses.is_pause(heard, room, frame_size, from, to)
+          and start <= min(mark, latest)
+          and max(mark, earliest) <= end {
+        start <= cut <= end
+      }
     }
-  }
 }
 
 // A cut may split a word if it's neither in a pause nor at an end of its recording.
@@ -153,8 +157,8 @@ fn cut_near(
     end: min(mark + tuning.reach, latest),
   }
 
-  in_reach = pauses.within(file, allowed, room, tuning.frame_size())
-  Span { start: first, end: last } = (pauses.nearest(in_reach, mark) else allowed)
+  pause = pauses.nearest(file, mark, allowed, room, tuning.frame_size())
+  Span { start: first, end: last } = (pause else allowed)
 
   // Looking a frame past the fade keeps a fade off the edge of a word.
   radius = min(tuning.fade + tuning.frame_size(), file.size)
@@ -165,7 +169,7 @@ fn cut_near(
   (start, end) = (max(origin, 0), min(last + radius, file.size))
   file.read_into(start, edit pcm.part(edit around, start - origin, end - origin))
   at = first + quietest(around, 2 * radius, mark - first)
-  Point { at, may_split: in_reach.is_empty() and 0 < at < file.size }
+  Point { at, may_split: pause is none }
 }
 
 // What lies between two cuts, and whether either of them may split a word.

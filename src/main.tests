@@ -885,10 +885,12 @@ test "a click holds back the gain of just the row whose stretch it's in" with sc
   })
 }
 
-test "a time at an end of the file may move, and a missing one doesn't" with scenarios {
-  (times, used) = each(("0,1.2", "7,113"), (",", "0,120"), ("0,", "7,120"), (",1.2", "0,113"))
+test "a time at an end of the file may move in its pause, and a missing one doesn't"
+    with scenarios {
+  (times, moved) = each(("0,1.2", "7,113"), (",", "0,120"), ("0,", "7,120"), (",1.2", "0,113"))
+  (edge, used) = each((i16(20), moved), (900, "0,120"))
   with_pickups(() => {
-    write_steps("takes/fix.raw", [(900, 5), (10, 20), (1024, 70), (10, 20), (900, 5)])
+    write_steps("takes/fix.raw", [(edge, 5), (10, 20), (1024, 70), (10, 20), (edge, 5)])
     write_pickup_marks("1.3,2.9,fix.raw,{times}\n")
     outcome = run_command(coarse_command)
     expect outcome.stdout.lines()[2].ends_with(",fix.raw,{used}") and outcome.stderr == ""
@@ -1315,6 +1317,15 @@ test "marks at the chapter's ends leave no word of the mistakes" with scenarios 
       "chapter,125,275,125,275,0,0:00:01.250,0:00:01.250,,",
       "retake,275,400,275,400,0,0:00:02.750,0:00:02.750,6.02,a.raw",
     ])
+  })
+}
+
+test "a mark that's as near to the chapter's start as to a pause goes to the start" with scenarios {
+  (start, cut) = each(("0.07", 0), ("0.08", 16))
+  with_coarse_studio(() => {
+    write_steps("chapter.raw", [(2048, 14), (10, 6), (2048, 80), (10, 50)])
+    write_marks("{start},1.25,fix.raw\n")
+    expect cuts_made(coarse_command) == ["{cut}-125"]
   })
 }
 

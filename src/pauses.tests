@@ -35,3 +35,16 @@ test "a short last frame counts, but nothing beyond the chapter does" {
   expect found(tone(40, 0) + tone(60, 9000) + tone(40, 0), 0, 140) == []
   expect found(tone(50, 0) + tone(50, 9000) + tone(41, 0), 0, 141) == [(0, 50), (100, 141)]
 }
+
+// `pauses` are those that were found in a recording of 100 samples.
+fn with_ends_added(pauses: [(Size, Size)], start: Size, end: Size) -> List<(Int, Int)> {
+  spans = pauses.map(pause => Span { start: pause.0, end: pause.1 })
+  with_ends(spans, Span { start, end }, 100).map(pause => (pause.start, pause.end))
+}
+
+test "an end that's allowed is a pause of one point, unless it's in a pause already" {
+  expect with_ends_added([(10, 60)], 0, 100) == [(0, 0), (10, 60), (100, 100)]
+  expect with_ends_added([(10, 60)], 1, 99) == [(10, 60)]
+  expect with_ends_added([(0, 50)], 0, 100) == [(0, 50), (100, 100)]
+  expect with_ends_added([(50, 100)], 0, 100) == [(0, 0), (50, 100)]
+}

@@ -22,6 +22,17 @@ spec fn is_quiet(heard: [i16], room: NoiseFloor, frame_size: Int, frame: Int) ->
     and is_within_10_db(plain.frame_energy(heard, frame * frame_size, frame_size), room, frame_size)
 }
 
+// Whether each of the samples from `start` up to `end` is in a quiet frame.
+pub spec fn is_all_quiet(
+  heard: [i16],
+  room: NoiseFloor,
+  frame_size: Int,
+  start: Int,
+  end: Int,
+) -> Bool {
+  frame_size > 0 and every at in start..end { is_quiet(heard, room, frame_size, at / frame_size) }
+}
+
 // Whether the frames from `first` up to `past` are the whole of a pause.
 pub spec fn is_pause(
   heard: [i16],
@@ -93,4 +104,38 @@ proof fn pause_is_run(
       (a == start and b == end) or first + b < from or to < first + a
     }
   }
+}
+
+proof fn run_is_quiet(
+  energies: [Energy],
+  limit: Int,
+  first: Int,
+  heard: [i16],
+  room: NoiseFloor,
+  frame_size: Int,
+  run: Span,
+) {
+  require frame_size > 0, first >= 0, shows(energies, limit, first, heard, room, frame_size)
+  require is_run(energies, limit, run.start, run.end)
+  claim is_all_quiet(
+    heard,
+    room,
+    frame_size,
+    (first + run.start) * frame_size,
+    (first + run.end) * frame_size,
+  )
+
+  prove every frame in first + run.start..first + run.end {
+    is_quiet(heard, room, frame_size, frame)
+  } by {
+    prove energies[frame - first] <= limit
+  }
+}
+
+// A pause has some of its recording's samples.
+proof fn pause_is_inside(heard: [i16], room: NoiseFloor, frame_size: Int, from: Int, to: Int) {
+  require is_pause(heard, room, frame_size, from, to)
+  claim 0 < to * frame_size and from * frame_size < heard.size
+
+  prove is_quiet(heard, room, frame_size, from)
 }

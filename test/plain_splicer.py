@@ -85,7 +85,9 @@ def find_pauses(chapter, floor):
 
     groups = itertools.groupby(range(0, len(chapter), FRAME), is_quiet)
     runs = [list(frames) for quiet, frames in groups if quiet]
-    return [range(run[0], run[-1] + FRAME + 1) for run in runs if len(run) >= 5]
+    pauses = [range(run[0], run[-1] + FRAME + 1) for run in runs if len(run) >= 5]
+    ends = [at for at in (0, len(chapter)) if not any(at in pause for pause in pauses)]
+    return pauses + [range(at, at + 1) for at in ends]
 
 
 def cut_near(chapter, pauses, mark, earliest, latest, reach, fade):
