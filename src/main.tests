@@ -1370,3 +1370,20 @@ test "marks at a recording's ends take in all its words, however soon they come"
     expect outcome.stderr == ""
   })
 }
+
+test "a whisper of 1.5 s is matched by a louder retake, and a shorter one isn't" with scenarios {
+  with_coarse_studio(() => {
+    pause: List<(i16, Size)> = [(10, 50)]
+    voice = pause + [(2048, 300)] + pause
+    write_steps("chapter.raw", voice[1..] + [(256, 150)] + voice + [(256, 149)] + voice[..2])
+    write_steps("takes/a.raw", pause + [(2048, 150)] + pause)
+    write_marks("3.25,5.25,a.raw\n8.75,10.74,a.raw\n")
+    expect_table([
+      "chapter,0,325,0,325,0,0:00:00.000,0:00:00.000,,",
+      "retake,325,525,325,525,0,0:00:03.250,0:00:03.250,-18.06,a.raw",
+      "chapter,525,875,525,875,0,0:00:05.250,0:00:05.250,,",
+      "retake,875,1074,875,1224,0,0:00:08.750,0:00:08.750,0.00,a.raw",
+      "chapter,1074,1399,1224,1549,150,0:00:10.740,0:00:12.240,,",
+    ])
+  })
+}
