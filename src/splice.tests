@@ -100,6 +100,17 @@ test "a whispered retake is as quiet as the whisper that it replaces" (seed: u16
   expect peaks_near(replaced(tone(500 + 10 * rng.below(100), whisper), retake, 8000), whisper)
 }
 
+test "at whatever level its retake was recorded, a long whisper keeps its level and its pauses" (
+  seed: u16,
+) {
+  var rng = random.new(seed)
+  whisper = between(edit rng, 800, 2500)
+  (size, gap) = (10 + 10 * rng.below(140), tone(10 * rng.below(50), 12))
+  line = tone(size, whisper) + gap + tone(1500 - size + 10 * rng.below(150), whisper)
+  heard = replaced(line, tone(600, between(edit rng, 200, 30_000)), 8000)
+  expect peaks_near(heard, whisper) and heard.size == 100 + 600 + 100
+}
+
 fn is_audible(sample: i16) -> Bool { Int(sample).abs() > 50 }
 
 test "at whatever level a retake was recorded, its words are kept and its lead-in isn't" (
