@@ -39,6 +39,7 @@ None.
 - A retake matches the level of the sentence that it replaces, so that a whispered line stays a whisper.
 - If less than half a second of speech is removed, the retake matches the reading from 5 s before the cut to 5 s after. If there's no speech there either, it keeps its own level.
 - A removed sound that's more than 10 dB below both the retake and that reading is taken for a breath or hiss, and counts as silence. But if there's only a breath or hiss within 5 s of the cut, the retake is matched to that.
+- A removed sound is never taken for a breath or hiss if it has 1.5 s or more of speech, not counting its pauses, and its level is no more than 20 dB below that reading.
 - What a retake is matched to doesn't depend on its nudge. The nudge is added to the gain that the match calls for, or to 0 dB if the retake keeps its own level, before that gain is rounded or limited. The soft sounds that are kept and the room sound that's added go by the gain that results. Room sound itself is never nudged.
 - A gain, with its nudge, is from -72 dB to +24 dB, and stops short of clipping. If that leaves a retake more than 5% quieter than the match and the nudge call for, there's a warning, and the run still succeeds.
 - A cough or another noise that's longer than a click counts toward a level, since it could be a shouted word.

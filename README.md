@@ -30,6 +30,8 @@ A cut goes in the nearest pause of 50 ms or more that's in reach, or at the quie
 
 The pauses around a retake are measured to the words, in the old sentence and the retake alike. The words run from the first to the last sound with at least a thirtieth of the power of that sentence's level (about 15 dB below it). A retake's breath is kept and lies within the pause, which grows only if it can't hold that and a fade. Only loudness is judged, so **a louder breath or a click is timed as a word, and a softer first or last word as part of the pause.**
 
+A whisper's retake is matched to the whisper, however it was recorded, if the old line has 1.5 s or more of speech and is no more than 20 dB below the reading around it. **A shorter or fainter whisper is taken for a breath** if it's over 10 dB below both that reading and its retake, which then comes out at full voice with extra pause. And a breath or noise that's as long and as loud as that is matched like a whisper.
+
 A room recording with a DC offset is refused, since soft words would pass for pauses. Chapters and retakes aren't checked, so remove the offset from the whole session.
 
 It exits with 1 if the marks or a recording are refused, and with 2 for a bad option or a file that can't be read or written. With 3, the chapter was saved but the table couldn't be printed. A disk that fails at the very last step gives 2, with the new chapter in place and no table. NOTES.md has the finer rules.

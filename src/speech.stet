@@ -1,6 +1,6 @@
 // Tells speech from pauses, by the loudness of each short frame.
 
-import ./audio { Span }
+import ./audio { Rate, Span }
 import ./meter { Energy, Meter, Power }
 import ./noise_floor { NoiseFloor, ratio_above_floor }
 
@@ -13,6 +13,10 @@ const ratio_below_average = 10
 
 // Speech that has under a thirtieth of the level's power, about 15 dB less, isn't a word.
 const ratio_below_level = 30
+
+// This much speech is words, such as a whisper, if it's no more than 20 dB below the reading.
+const sure_words_ms = 1500
+const ratio_below_reading = 100
 
 // In half a second of sound or more, a frame that's over 10 dB above all but the loudest 100 ms is
 // a click or a clap. With less sound than that, it could be a short word.
@@ -30,6 +34,14 @@ pub data Speech {
 // From the first of the speech to the last, however faint it is.
 pub fn Speech.extent(self) -> Span {
   Span { start: @runs[0].start, end: @runs[@runs.size - 1].end }
+}
+
+// The number of samples of speech, without the pauses between them.
+pub fn Speech.size(self) -> Size { @runs.sum(run => run.size()) }
+
+// Whether it's too long and too clear to be a breath or hiss, beside this level of the reading.
+pub fn Speech.is_surely_words(self, reading: Power, rate: Rate) -> Bool {
+  1000 * @size() >= sure_words_ms * rate and @level * ratio_below_reading >= reading
 }
 
 // Returns all that isn't speech, in a recording of `size` samples.

@@ -78,21 +78,21 @@ fn Job.levels_beside(self, cut: Span, edit buffer: [u8]) -> List<Power> {
 }
 
 // Returns what was said in `cut`. A sound that's faint beside both the retake and the reading is a
-// breath or hiss. A whisper is faint beside the reading too, but not beside its own retake.
+// breath or hiss. A whisper is faint beside the reading too, so it's known by its length, or by a
+// retake that's nearly as quiet.
 fn Job.sentence_in(self, cut: Span, retake_level: Power, edit buffer: [u8]) -> Speech? {
   sound = try @speech_in_chapter(cut, edit buffer)
   is_pause = speech.is_faint_beside(sound.level, retake_level)
     and @level_around(cut, edit buffer) is some(reading)
     and speech.is_faint_beside(sound.level, reading)
+    and not sound.is_surely_words(reading, @tuning.rate)
   if is_pause { none } else { sound }
 }
 
 // Returns the level of the speech that's removed or, if there's under half a second of that, of the
 // reading around it.
 fn Job.target_level(self, cut: Span, removed: Speech?, edit buffer: [u8]) -> Power? {
-  if removed is some(sentence) and 2 * sentence.runs.sum(run => run.size()) >= @tuning.rate {
-    return sentence.level
-  }
+  if removed is some(sentence) and 2 * sentence.size() >= @tuning.rate { return sentence.level }
 
   @level_around(cut, edit buffer)
 }

@@ -88,7 +88,9 @@ fn peaks_near(samples: [i16], amplitude: Int) -> Bool {
 test "whatever faint sound a spoken retake replaces, it's as loud as the reading" (seed: u16) {
   var rng = random.new(seed)
   reading = between(edit rng, 2000, 12_000)
-  faint = tone(10 * rng.below(200), between(edit rng, 12, reading / 8))
+  size = 10 * rng.below(200)
+  loudest = if size < 1500 { reading / 8 } else { (reading - 1) / 10 }  // Or it's a whisper.
+  faint = tone(size, between(edit rng, 12, loudest))
   retake = tone(600, between(edit rng, reading / 2, reading * 2))
   expect peaks_near(replaced(faint, retake, reading), reading)
 }
@@ -109,6 +111,17 @@ test "at whatever level its retake was recorded, a long whisper keeps its level 
   line = tone(size, whisper) + gap + tone(1500 - size + 10 * rng.below(150), whisper)
   heard = replaced(line, tone(600, between(edit rng, 200, 30_000)), 8000)
   expect peaks_near(heard, whisper) and heard.size == 100 + 600 + 100
+}
+
+test "a sound is surely a whisper from 1.5 s of speech, and down to 20 dB below the reading" {
+  (line, is_whisper) = each(
+    (tone(1500, 800), true),
+    (tone(1500, 799), false),
+    (tone(1490, 800), false),
+    (tone(700, 800) + tone(500, 12) + tone(790, 800), false),
+  )
+
+  expect peaks_near(replaced(line, tone(600, 8000), 8000), if is_whisper { 800 } else { 8000 })
 }
 
 fn is_audible(sample: i16) -> Bool { Int(sample).abs() > 50 }

@@ -140,7 +140,8 @@ def make_patch(chapter, start, end, retake, nudge, room, fade):
     old_speech, target, _ = listen(chapter[start:end], room_floor)
     reading = listen(chapter[max(start - 5 * RATE, 0):end + 5 * RATE], room_floor)[1]
     if old_speech and reading and target * 10 < min(own, reading):
-        old_speech = []
+        is_whisper = len(old_speech) >= 1.5 * RATE and target * 100 >= reading
+        old_speech = old_speech if is_whisper else []
     old_words = find_words(chapter[start:end], old_speech, target)
     if len(old_speech) < RATE / 2:
         target = reading
@@ -234,6 +235,16 @@ def hurried_speech(words):
     return samples[::random.choice([1, -1])]
 
 
+def whispered_reading():
+    """Returns a chapter, and a mark for each of its soft lines, which may be whispers or not quite."""
+    samples, marks = noise(2000, 9000), []
+    for _ in range(3):
+        line = noise(random.randint(1300, 1900), random.randint(700, 2500))
+        marks.append((len(samples) + 200, len(samples) + 600 + len(line)))
+        samples += noise(400, 20) + line + noise(400, 20) + noise(2000, 9000)
+    return samples, marks
+
+
 def any_times(session):
     """Returns a `from` and a `to`. Either may be missing, or at its end of the session."""
     first, last = sorted(random.sample(range(len(session) + 1), 2))
@@ -256,18 +267,20 @@ def save(path, samples):
 
 
 os.mkdir("takes")
-for seed in range(594):
+for seed in range(614):
     random.seed(seed)
 
     # A few are long enough for several blocks and cores, and for a room that isn't held.
     is_long = 150 <= seed < 153 or seed == 303
-    has_session, has_nudges = 303 <= seed < 494 or seed >= 574, seed >= 454
+    has_session, has_nudges = 303 <= seed < 494 or 574 <= seed < 594, seed >= 454
     reading = any_speech if seed < 153 or seed >= 474 or is_long else hurried_speech
     chapter = reading(600 if is_long else random.randint(1, 16))
     room = noise(40000 if is_long else random.choice([1, 33, 700]), 15)
     reach, fade = random.choice([0, 15, 200]), random.choice([0, 1, 10, 67, 150])
     points = sorted({0, len(chapter), *random.sample(range(len(chapter)), 40 if is_long else 4)})
     marks = [pair for pair in zip(points, points[1:]) if random.random() < 0.6]
+    if seed >= 594:
+        chapter, marks = whispered_reading()
     if has_session:
         session = random.choice([any_speech, hurried_speech])(60 if is_long else random.randint(1, 8))
         files = {"session.raw": session}
@@ -277,8 +290,8 @@ for seed in range(594):
         sources = [(name, None, None) for name in files]
     nudges = [any_nudge() if has_nudges else "" for _ in marks]
 
-    # The last sessions are turned down until the room's RMS is from 0 to 3.
-    if seed >= 534:
+    # Some sessions are turned down until the room's RMS is from 0 to 3.
+    if 534 <= seed < 594:
         divisor = random.choice([3, 6, 9, 14, 40])
         for samples in chapter, room, *files.values():
             samples[:] = [round(sample / divisor) for sample in samples]
