@@ -1387,3 +1387,14 @@ test "a whisper of 1.5 s is matched by a louder retake, and a shorter one isn't"
     ])
   })
 }
+
+test "ditto marks that would hide a row are refused" with scenarios {
+  with_coarse_studio(() => {
+    sentence: List<(i16, Size)> = [(10, 50), (2048, 100)]
+    write_steps("chapter.raw", sentence + sentence + sentence + [(10, 50)])
+    write_steps("takes/a.raw", [(10, 20), (1024, 100), (10, 20)])
+    write_file("marks.csv", "start,end,retake,note\n0.3,1.7,a.raw,\"\n1.8,3.2,a.raw,\"\n")
+    problem = "a cell has a line break and a row's worth of commas, so a stray quote may hide a row"
+    expect_refusal(coarse_command, 1, "marks.csv: line 2: {problem}")
+  })
+}
