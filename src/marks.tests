@@ -1,3 +1,5 @@
+import random
+
 // Reads the marks for a chapter of 100 seconds, at 10 samples a second.
 fn parse_rows(rows: Str) -> List<Mark> { parse("start,end,retake\n{rows}", 10, 1000).all }
 
@@ -83,4 +85,21 @@ test "marks are refused exactly when a sample is in two of them" (spans: List<(S
   } else {
     expect Marks(listed, 40).all.size == listed.size
   }
+}
+
+const stray_notes: [Str] = ["", "x", "\"", "\"", "\"x", "x\"", "\"\"", "\"x, y\"", "\"x\ny\""]
+
+test "whatever quotes are in the notes, every row is read or the marks are refused" (seed: u16) {
+  var rng = random.new(seed), rows: List<List<Text>> = [["start", "end", "retake"]]
+  for i in 0..=rng.below(4) { rows.push(["{i}", "{i}.5", "a"]) }
+
+  // Notes can be in any column, and a stray quote can be in the header too.
+  for _ in 0..=rng.below(2) {
+    column = rng.below(rows[0].size + 1)
+    for edit row in rows { row.insert(column, stray_notes[rng.below(stray_notes.size)]) }
+  }
+
+  line_break = ["\n", "\r\n", "\n\n"][rng.below(3)]
+  marks = parse(rows.map(row => row.join(",")).join(line_break), 10, 1000) catch _ { return }
+  expect marks.all.map(mark => Int(mark.span.start)) == List.filled_by(rows.size - 1, i => 10 * i)
 }
