@@ -15,6 +15,8 @@ All audio is raw: **mono, signed 16-bit, little-endian**, at the one rate that y
     4.05,5.9,quiet.raw
     0:09.7,0:12.3,loud.raw
 
+Other columns, such as notes, are ignored. In CSV, two stray quotes such as ditto marks turn the lines between them into one cell. So a cell is refused if it has both a line break and enough commas for a whole row (the number of columns less one), even if it's a real note. Other notes may have line breaks, so **a line with too few cells to be a row can still pass for part of a note.**
+
 `--reach 200ms` is how far a cut may be from its mark, and `--fade 10ms` is the length of each crossfade. Those are the defaults. The example prints:
 
     part,old_start,old_end,new_start,new_end,moved,old_time,new_time,gain_db,retake
@@ -116,7 +118,7 @@ Each read of a retake for mixing is also tested to be inside its stretch.
 A changed input is noticed by its size, its identity, and the times that the system keeps of its last change. So one that moves none of those is missed, as on a disk with a coarse clock, or through a memory mapping.
 
 ## What's only tested
-- Reading every row of the marks, turning their times into samples, accepting marks that aren't in order, refusing just the right `from` and `to` times and nudges, and printing the table.
+- Reading every row of the marks or refusing them, whatever stray quotes they have, turning their times into samples, accepting marks that aren't in order, refusing just the right `from` and `to` times and nudges, and printing the table.
 - The saved file as a whole agrees with the printed table. That includes an output that's a link, where the blocks are appended and not written by offset.
 - What's inside a retake's part: speech is told from pauses, breaths and clicks, levels match, the words are kept, the pauses and fades are where they should be, and the audio is the same however it's divided among blocks and cores. The built program is compared with a plain splicer in Python, sample for sample. All of the test audio is synthetic.
 - A stretch of a session gives just the audio that it would as a file of its own. A session that changes between two of its rows fails the run.

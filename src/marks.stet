@@ -31,6 +31,7 @@ pub type Marks {
 
 pub type BadMark =
   | no_header
+  | hidden_row(line: Size)
   | bad_time(line: Size, time: Text)
   | bad_nudge(line: Size, cell: Text)
   | bad_name(line: Size)
@@ -46,6 +47,7 @@ BadMark is Shown {
   fn text(self) -> LogLine {
     match self {
       :no_header => "the first line has to name the columns start, end and retake"
+      :hidden_row(line) => "line {line}: a cell has a line break and a row's worth of commas, so a stray quote may hide a row"
       :bad_time(line, time) => "line {line}: {time} isn't a time such as 83.25 or 1:23.25"
       :bad_nudge(line, cell) =>
         "line {line}: {cell} isn't a nudge from -12 to +12 dB, such as -1.5 or 0.25"
@@ -112,19 +114,26 @@ fn parse_optional_time(cell: Str, rate: Rate, line: Size) -> Size? {
   if cell.is_empty() { none } else { parse_time(cell, rate, line) }
 }
 
+// Between two stray quotes, such as ditto marks, CSV takes whole lines for the text of one cell.
+fn may_hide_row(cells: [Text]) -> Bool {
+  cells.any(cell => (cell.has('\n') or cell.has('\r')) and cell.count(",") >= cells.size - 1)
+}
+
 // Reads CSV that has the columns start, end and retake, and may have from, to and nudge_db.
 pub fn parse(text: Str, rate: Rate, chapter_size: Size) -> Marks {
   var reader = csv.named_reader(text, ','), listed = List<Mark>()
+  if may_hide_row(reader.names) { fail BadMark.hidden_row(reader.line) }
   reader.rename_columns(name => name.trim().lower_ascii())
   if not ["start", "end", "retake"].all(name => reader.names.has(name)) { fail BadMark.no_header }
 
   while reader.next() {
+    line = reader.line
+    if may_hide_row(reader.row) { fail BadMark.hidden_row(line) }
     row = reader.decode<Row>(csv.RecordOptions {
       allow_missing: optional_columns,
       trim_cells: true,
     })
 
-    line = reader.line
     (start, end) = (parse_time(row.start, rate, line), parse_time(row.end, rate, line))
     if end < start { fail BadMark.backward(line) }
     from = parse_optional_time(row.from, rate, line)

@@ -87,6 +87,18 @@ test "marks are refused exactly when a sample is in two of them" (spans: List<(S
   }
 }
 
+test "a cell is refused if it has both a line break and enough commas for a row" {
+  line_break = each("\n", "\r\n", "\r")
+  expect parse_with("note", "\"a,b{line_break}c,d,e\"") fails BadMark.hidden_row(2)
+  expect parse_with("note", "\"a,b{line_break}c,d\"").all.size == 1
+  expect parse_with("note,more", "\"a,b{line_break}c,d,e\",\",,,,\"").all.size == 1
+}
+
+test "a hidden row is reported by the line where its own row starts" {
+  expect parse_rows("1,2,\"a\nb\"\n\n3,\"\n4,\",\"\n5,6,\"\n") fails BadMark.hidden_row(5)
+  expect parse("\nstart,end,retake,\"\n1,2,a,\"\n", 10, 1000) fails BadMark.hidden_row(2)
+}
+
 const stray_notes: [Str] = ["", "x", "\"", "\"", "\"x", "x\"", "\"\"", "\"x, y\"", "\"x\ny\""]
 
 test "whatever quotes are in the notes, every row is read or the marks are refused" (seed: u16) {
