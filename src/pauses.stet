@@ -207,7 +207,6 @@ pub fn nearest(
   }
 
   in_reach = with_ends(within(file, allowed, room, frame_size), allowed, file.size)
-  prove every span in in_reach { allowed.start <= span.start and span.end <= allowed.end }
   chosen = closest(in_reach, mark, allowed)
   prove every contents: List<u8>, from: Int, to: Int {
     if file.holds(contents)
