@@ -54,7 +54,7 @@ None.
 - A retake is faded in and out inside its own samples, so speech that's within a fade of its very start or end is faded too.
 - The pauses around a retake are filled, and so are the long ones inside it. Pauses in the rest of the chapter are copied as they are.
 - Of a retake's own pauses, only 100 ms and a fade are kept beside its speech. The rest is replaced with room sound, and a pause inside the retake keeps its length.
-- If a retake's background is quieter than the room, room sound is added to what's kept of its pauses. A louder background isn't reduced.
+- If a retake's background is quieter than the room, room sound is added to what's kept of its pauses. A louder background isn't reduced. That goes by whole powers, so a room whose RMS is under 1 adds none.
 - Fades are equal-power, and are shortened where there are too few samples for them. The room recording repeats, with a fade at its seam.
 - If another program changes the chapter or the room recording during a run, or a retake while it's in use, the run fails and saves nothing. If the marks have a `from` or a `to` column, a file is in use from the first row that names it to the last. Replacing, moving or removing the file counts, and so does changing its permissions.
 - The table is printed after the save, and isn't saved. If a signal or a disk error between the two loses it, running again gives the same one.

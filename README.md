@@ -97,6 +97,7 @@ Each rule below is proved for any input, as long as no other program changes a r
 - **The length and the places.** The table's rows follow each other from 0 with no gap, in the old chapter and the new, and never change once they're added. The blocks are made from those rows, and run from 0 to the last `new_end` with no gap. Each is handed over for writing once, unchanged and with its own position. The writing itself, and printing the table, are only tested.
 - **Cuts.** Every mark gets one `retake` row, in order, which names its retake. The row's two cuts are within the `--reach` that you gave, inside the chapter and no sooner than the end of the previous retake. Its cuts in the retake's file are inside that file and within `--reach` of `from` and `to`. An empty `from` or `to` is exactly that end of the file.
 - **Pauses.** If a mark, in the chapter or in a retake's file, is in a pause and a cut is allowed there, the cut stays in that pause. From a mark at a recording's very start or end, the cut passes no frame that's over 10 dB above the room. Each frame is compared with the room's level exactly, however faint they both are. It's only tested that a frame is 10 ms, and that the room's level is right.
+- **A retake's timing.** Given the old pauses, and where the retake's words and stretches of speech are, in order, it's laid out so that each pause is the old one, or just long enough for the fainter speech and a fade. All of that speech has a place, clear of the fades with the chapter. Finding the words and the speech, and mixing to that layout, are only tested.
 - **Overlaps.** Of the marks that were read, those that overlap or run past the chapter are refused, and none is dropped. Valid marks are accepted if they're in order.
 - **DC offset.** The room recording is judged by exactly the rule in NOTES.md, on all of its samples, and nothing is saved unless it passes.
 - **Clipping.** A retake's gain, nudge included, takes no sample of its stretch past full scale, and no gain is applied but the one in the table. Two loud sounds can still clip where they add up in a fade, or where room sound is added. The sum then stops at full scale.
@@ -120,10 +121,11 @@ A changed input is noticed by its size, its identity, and the times that the sys
 ## What's only tested
 - Reading every row of the marks or refusing them, whatever stray quotes they have, turning their times into samples, accepting marks that aren't in order, refusing just the right `from` and `to` times and nudges, and printing the table.
 - The saved file as a whole agrees with the printed table. That includes an output that's a link, where the blocks are appended and not written by offset.
-- What's inside a retake's part: speech is told from pauses, breaths and clicks, levels match, the words are kept, the pauses and fades are where they should be, and the audio is the same however it's divided among blocks and cores. The built program is compared with a plain splicer in Python, sample for sample. All of the test audio is synthetic.
+- What's inside a retake's part: speech is told from pauses, breaths and clicks, a whisper from a breath, levels match, the words are kept, the pauses and fades are where they should be, and the audio is the same however it's divided among blocks and cores. The built program is compared with a plain splicer in Python, sample for sample. All of the test audio is synthetic.
+- The 10 dB test for pauses and speech holds to within 0.1 dB of the room recording's true level, down to an RMS of 1, and a quieter room counts as that.
 - A stretch of a session gives just the audio that it would as a file of its own. A session that changes between two of its rows fails the run.
 - Each of the 2,401 nudges has the right factor. A nudge moves no cut and changes no other retake's gain, and marks whose nudges are all empty or 0 give just what they do without the column.
-- The search for a cut is given the right stretch of the chapter or the retake's file, so each cut is the quietest that's allowed in its pause. That's the nearest one, for a mark that isn't in a pause.
+- The search for a cut is given the right stretch of the chapter or the retake's file, so each cut is the quietest that's allowed in its pause. That's the nearest one, which may be an end of the recording, for a mark that isn't in a pause.
 - Warnings come just when they should, in order, and change nothing else, even if they can't be printed.
 - A run finishes, whatever order its workers go in.
 - A crash, a full disk or a signal leaves the old output or the new one, and a failure or a signal removes the draft.

@@ -1,5 +1,7 @@
 # Reviews
 
+Each review describes the commit that it names. Both bugs below have since been fixed. So have the owner's cases 2 (within the limits in README.md) and 4 of the first review, and case 2 of the second.
+
 ## 2027-01-08, at 010218c
 
 ### What I tried
