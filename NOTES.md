@@ -24,6 +24,7 @@ None.
 - All audio is mono, signed 16-bit and little-endian, at one rate. A studio that records 24 bits has to convert first.
 - A mark's times, including `from` and `to`, are rounded to the nearest sample, and `--reach` and `--fade` are rounded down.
 - A cell that has both a line break and at least as many commas as there are columns less one is refused with the marks' other faults, by the line where its row starts. That includes the header's cells, and a lone CR counts as a line break.
+- A header that runs over several lines is refused too if a later one has two times in it. That's a row, which a stray quote has joined to the header.
 - A mark has to end after it starts. Marks may touch, and a cut may pass the point where they do, so that they can share one.
 - For cutting, a pause is an unbroken run of five or more 10 ms frames, counted from the recording's start, none more than 10 dB above the room. It includes the points at both its ends, and may extend beyond reach. A short frame at the recording's end counts, as if the rest of it were silent.
 - For cutting, a recording's start or end that isn't already in a pause is a pause of one point. It's chosen as any pause is, in the chapter and in a retake's file.

@@ -15,7 +15,7 @@ All audio is raw: **mono, signed 16-bit, little-endian**, at the one rate that y
     4.05,5.9,quiet.raw
     0:09.7,0:12.3,loud.raw
 
-Other columns, such as notes, are ignored. In CSV, two stray quotes such as ditto marks turn the lines between them into one cell. So a cell is refused if it has both a line break and enough commas for a whole row (the number of columns less one), even if it's a real note. Other notes may have line breaks, so **a line with too few cells to be a row can still pass for part of a note.**
+Other columns, such as notes, are ignored. In CSV, two stray quotes such as ditto marks turn the lines between them into one cell. So a cell is refused if it has both a line break and enough commas for a whole row (the number of columns less one), even if it's a real note. So is a header that a stray quote has joined a row to. Other notes may have line breaks, so **a line with too few cells to be a row can still pass for part of a note.**
 
 `--reach 200ms` is how far a cut may be from its mark, and `--fade 10ms` is the length of each crossfade. Those are the defaults. The example prints:
 

@@ -32,6 +32,7 @@ pub type Marks {
 pub type BadMark =
   | no_header
   | hidden_row(line: Size)
+  | row_in_header(line: Size)
   | bad_time(line: Size, time: Text)
   | bad_nudge(line: Size, cell: Text)
   | bad_name(line: Size)
@@ -48,6 +49,7 @@ BadMark is Shown {
     match self {
       :no_header => "the first line has to name the columns start, end and retake"
       :hidden_row(line) => "line {line}: a cell has a line break and a row's worth of commas, so a stray quote may hide a row"
+      :row_in_header(line) => "line {line}: a stray quote joins a row to the names of the columns"
       :bad_time(line, time) => "line {line}: {time} isn't a time such as 83.25 or 1:23.25"
       :bad_nudge(line, cell) =>
         "line {line}: {cell} isn't a nudge from -12 to +12 dB, such as -1.5 or 0.25"
@@ -103,6 +105,7 @@ data Row {
 
 Row is csv.Csv
 
+const line_breaks = ascii_set("\n\r")
 const take_columns: [Str] = ["from", "to"]
 const optional_columns: [Str] = ["from", "to", "nudge_db"]
 
@@ -116,13 +119,23 @@ fn parse_optional_time(cell: Str, rate: Rate, line: Size) -> Size? {
 
 // Between two stray quotes, such as ditto marks, CSV takes whole lines for the text of one cell.
 fn may_hide_row(cells: [Text]) -> Bool {
-  cells.any(cell => (cell.has('\n') or cell.has('\r')) and cell.count(",") >= cells.size - 1)
+  cells.any(cell => cell.find_in(line_breaks) is not none and cell.count(",") >= cells.size - 1)
+}
+
+// A row that's joined to the header can add to its columns, and so have too few commas for them.
+// It still shows as a later line that has two times.
+fn has_joined_row(names: [Text], rate: Rate) -> Bool {
+  header = names.join(",")
+  header.split_in(line_breaks).list()[1..].any(line => {
+    line.split(',').filter_map(cell => timecode.parse(cell.trim(), rate)).size >= 2
+  })
 }
 
 // Reads CSV that has the columns start, end and retake, and may have from, to and nudge_db.
 pub fn parse(text: Str, rate: Rate, chapter_size: Size) -> Marks {
   var reader = csv.named_reader(text, ','), listed = List<Mark>()
   if may_hide_row(reader.names) { fail BadMark.hidden_row(reader.line) }
+  if has_joined_row(reader.names, rate) { fail BadMark.row_in_header(reader.line) }
   reader.rename_columns(name => name.trim().lower_ascii())
   if not ["start", "end", "retake"].all(name => reader.names.has(name)) { fail BadMark.no_header }
 

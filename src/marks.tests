@@ -99,6 +99,12 @@ test "a hidden row is reported by the line where its own row starts" {
   expect parse("\nstart,end,retake,\"\n1,2,a,\"\n", 10, 1000) fails BadMark.hidden_row(2)
 }
 
+test "a row that's joined to the header is refused, and a name may have a line break" {
+  text = "note,start,end,retake,\"\n\",1,2,a,x\n" + each("", "x,3,4,a,\"\n\",5,6,a,x\n")
+  expect parse(text, 10, 1000) fails BadMark.row_in_header(1)
+  expect parse_with("\"my\nnote\",a,b,c", "w,x,y,z").all.size == 1
+}
+
 const stray_notes: [Str] = ["", "x", "\"", "\"", "\"x", "x\"", "\"\"", "\"x, y\"", "\"x\ny\""]
 
 test "whatever quotes are in the notes, every row is read or the marks are refused" (seed: u16) {
