@@ -14,11 +14,9 @@ None.
 8. If my mark, in the chapter or in a retake's file, is in a pause and a cut is allowed there, the cut stays in that pause, however quiet the room.
 9. A warning changes neither the audio, the table nor the exit code.
 10. The finished chapter is exactly what I'd get by saving each stretch in the table as a file of its own, and naming those files instead.
-11. Marks with no nudge, and without a `from` or a `to` column, give the same audio, table and exit code as they would if there were no such columns.
-12. A nudge moves no cut, and changes no other retake's gain, even one from the same file.
-13. With every nudge empty, absent or 0, the audio, table, warnings and exit code are as they would be if there were no nudges.
-14. A retake's words keep the old sentence's pauses, unless more room is needed, and none of its speech is cut off to fit.
-15. No row of my marks is silently skipped.
+11. A nudge moves no cut, and changes no other retake's gain, even one from the same file. One that's empty, absent or 0 changes nothing in the audio, the table, the warnings or the exit code.
+12. A retake's words keep the old sentence's pauses, unless more room is needed, and none of its speech is cut off to fit.
+13. No row of my marks is silently skipped.
 
 ## Other rules
 - All audio is mono, signed 16-bit and little-endian, at one rate. A studio that records 24 bits has to convert first.
