@@ -9,6 +9,7 @@ import server/scenarios {
   start_command, write_file,
 }
 import ./pcm
+import ./printed { all_rows, cuts_made, gains_given, stretches_used }
 import ./sounds { any_speech, tone }
 
 const inputs = "chapter.raw marks.csv --retakes takes --room room.raw --rate 1000"
@@ -19,7 +20,12 @@ fn reading() -> List<i16> {
   tone(1000, 6000) + tone(400, 10) + tone(800, 8000) + tone(600, 10) + tone(1000, 7000)
 }
 
-fn write_marks(rows: Str) { write_file("marks.csv", "start,end,retake\n{rows}") }
+const pickup_header = "start,end,retake,from,to"
+const nudged_header = "start,end,retake,nudge_db"
+
+fn write_marks(rows: Str, header: Str = "start,end,retake") {
+  write_file("marks.csv", "{header}\n{rows}")
+}
 
 fn with_studio(scene: fn()) {
   scenarios.run(main, autostart: false, () => {
@@ -55,27 +61,20 @@ test "a retake replaces the marked sentence" with scenarios {
   })
 }
 
-// Returns the old_start and old_end of each retake's row.
-fn cuts_made(arguments: Str) -> List<Text> {
-  output = run_command(arguments).stdout
-  rows = output.lines().filter(row => row.starts_with("retake,"))
-  rows.map(row => row.split(',').list()[1..3].join("-"))
-}
-
 test "marks that are inside words move to the pauses, as far as they may" with scenarios {
   with_studio(() => {
     write_marks("1.45,2.1,a.raw\n")
-    expect cuts_made(command) == ["1380-2220"]
-    expect cuts_made("{command} --fade 50ms") == ["1340-2260"]
-    expect cuts_made("{command} --reach 60.9ms") == ["1390-2100"]
-    expect cuts_made("{command} --reach 0s") == ["1450-2100"]
+    expect cuts_made(run_command(command)) == [(1380, 2220)]
+    expect cuts_made(run_command("{command} --fade 50ms")) == [(1340, 2260)]
+    expect cuts_made(run_command("{command} --reach 60.9ms")) == [(1390, 2100)]
+    expect cuts_made(run_command("{command} --reach 0s")) == [(1450, 2100)]
   })
 }
 
 test "marks that touch share a cut" with scenarios {
   with_studio(() => {
     write_marks("0,0.9,a.raw\n0.9,2.5,a.raw\n")
-    expect cuts_made(command) == ["0-1020", "1020-2500"]
+    expect cuts_made(run_command(command)) == [(0, 1020), (1020, 2500)]
   })
 }
 
@@ -83,7 +82,7 @@ test "a short word is removed, though the pause on one side is quieter" with sce
   with_studio(() => {
     write_file("chapter.raw", pcm.encode(tone(500, 5) + tone(100, 8000) + tone(500, 10)))
     write_marks("0.5,0.6,a.raw\n")
-    expect cuts_made(command) == ["480-620"]
+    expect cuts_made(run_command(command)) == [(480, 620)]
   })
 }
 
@@ -145,7 +144,7 @@ test "a clap in the mistake or in the retake doesn't change the gain" with scena
     (in_mistake, in_retake) = each((i16(30_000), i16(10)), (10, 30_000))
     write_file("chapter.raw", pcm.encode(sentence + tone(50, in_mistake) + tone(900, 10)))
     write_file("takes/a.raw", pcm.encode(sentence + tone(50, in_retake)))
-    expect run_command(command).stdout.lines()[2].split(',').get(8) == "0.00"
+    expect gains_given(run_command(command)) == ["0.00"]
   })
 }
 
@@ -371,11 +370,10 @@ test "the table accounts for every sample, and the cuts are within reach" (
 
     out = finished()
     var old_at = 0, new_at = 0, retakes_seen = 0
-    for row in outcome.stdout.lines()[1..] {
-      numbers = row.split(',').list()[1..6].filter_map(cell => cell.to_int())
-      [old_start, old_end, new_start, new_end, moved] = numbers else panic("a row has five numbers")
+    for row in all_rows(outcome) {
+      printed.Row { old_start, old_end, new_start, new_end, moved, .. } = row
       expect (old_start, new_start, moved) == (old_at, new_at, new_at - old_at)
-      if row.starts_with("chapter,") {
+      if row.part == "chapter" {
         expect out[new_start..new_end] == chapter[old_start..old_end]
       } else {
         (mark_start, mark_end) = marked[retakes_seen]
@@ -771,15 +769,13 @@ test "a retake's warnings come in one order, with split last" with scenarios {
   })
 }
 
-fn write_pickup_marks(rows: Str) { write_file("marks.csv", "start,end,retake,from,to\n{rows}") }
-
 fn expect_pickup_table(rows: [Str], stderr: Str = "") {
   expect_table(rows, stderr, ",take_start,take_end")
 }
 
 test "only the marked take goes in, and a shout outside it leaves its gain alone" with scenarios {
   with_pickups(() => {
-    write_pickup_marks("1.3,2.9,pickups.raw,1.0,2.2\n")
+    write_marks("1.3,2.9,pickups.raw,1.0,2.2\n", pickup_header)
     expect_pickup_table([
       "chapter,0,130,0,130,0,0:00:00.000,0:00:00.000,,,,",
       "retake,130,290,130,270,0,0:00:01.300,0:00:01.300,6.02,pickups.raw,100,220",
@@ -798,25 +794,25 @@ test "a from or a to that's outside the file is refused" with scenarios {
   )
 
   with_pickups(() => {
-    write_pickup_marks("1.3,2.9,pickups.raw,{times}\n")
+    write_marks("1.3,2.9,pickups.raw,{times}\n", pickup_header)
     expect_refusal(coarse_command, 1, "marks.csv: line 2: {problem} of takes/pickups.raw")
   })
 }
 
 test "a stretch with no speech is refused, before a later retake's fault" with scenarios {
   with_pickups(() => {
-    write_pickup_marks("3.0,4.5,pickups.raw,4.0,\n1.3,2.9,pickups.raw,2.1,2.4\n")
+    write_marks("3.0,4.5,pickups.raw,4.0,\n1.3,2.9,pickups.raw,2.1,2.4\n", pickup_header)
     expect_refusal(coarse_command, 1, no_speech_refusal(3, "pickups.raw"))
 
     // Both of these cuts go to the same point.
-    write_pickup_marks("1.3,2.9,pickups.raw,1.17,1.18\n")
+    write_marks("1.3,2.9,pickups.raw,1.17,1.18\n", pickup_header)
     expect_refusal(coarse_command, 1, no_speech_refusal(2, "pickups.raw"))
   })
 }
 
 test "a bad from or to is reported before any retake is opened" with scenarios {
   with_pickups(() => {
-    write_pickup_marks("1.3,2.9,missing.raw,,\n3.0,4.5,pickups.raw,2,1\n")
+    write_marks("1.3,2.9,missing.raw,,\n3.0,4.5,pickups.raw,2,1\n", pickup_header)
     expect_refusal(coarse_command, 1, "marks.csv: line 3: `to` has to be after `from`")
   })
 }
@@ -824,7 +820,7 @@ test "a bad from or to is reported before any retake is opened" with scenarios {
 test "rows share a file in any order, and their rough times move to its pauses" with scenarios {
   with_pickups(() => {
     rows = "pickups.raw,1.95,1.25,2.9,4.5\npickups.raw,0:03.05,0:02.3,1.3,2.9\n"
-    write_file("marks.csv", "retake,to,from,start,end\n{rows}")
+    write_marks(rows, "retake,to,from,start,end")
     expect_pickup_table([
       "chapter,0,130,0,130,0,0:00:00.000,0:00:00.000,,,,",
       "retake,130,290,130,250,0,0:00:01.300,0:00:01.300,12.04,pickups.raw,230,312",
@@ -837,7 +833,7 @@ test "rows share a file in any order, and their rough times move to its pauses" 
 test "a missing time is that end of the file, and only what's used can be faint" with scenarios {
   with_pickups(() => {
     write_steps("takes/fix.raw", [(10, 10), (100, 30), (10, 20), (1024, 80), (10, 20)])
-    write_file("marks.csv", "start,end,retake,from\n1.3,2.9,fix.raw,0.5\n3.0,4.5,fix.raw,\n")
+    write_marks("1.3,2.9,fix.raw,0.5\n3.0,4.5,fix.raw,\n", "start,end,retake,from")
     expect_pickup_table(
       [
         "chapter,0,130,0,130,0,0:00:00.000,0:00:00.000,,,,",
@@ -853,7 +849,7 @@ test "a missing time is that end of the file, and only what's used can be faint"
 
 test "a mark deep in a sentence of the session brings a warning" with scenarios {
   with_pickups(() => {
-    write_pickup_marks("1.3,2.9,pickups.raw,1.45,2.2\n")
+    write_marks("1.3,2.9,pickups.raw,1.45,2.2\n", pickup_header)
     expect_pickup_table(
       [
         "chapter,0,130,0,130,0,0:00:00.000,0:00:00.000,,,,",
@@ -870,7 +866,7 @@ test "a click holds back the gain of just the row whose stretch it's in" with sc
     var session = pcm.decode(read_file_bytes("takes/pickups.raw") else panic("it's an input"))
     session[160] = 30_720
     write_file("takes/pickups.raw", pcm.encode(session))
-    write_pickup_marks("1.3,2.9,pickups.raw,,0.9\n3.0,4.5,pickups.raw,1.0,2.2\n")
+    write_marks("1.3,2.9,pickups.raw,,0.9\n3.0,4.5,pickups.raw,1.0,2.2\n", pickup_header)
     expect_pickup_table(
       [
         "chapter,0,130,0,130,0,0:00:00.000,0:00:00.000,,,,",
@@ -891,7 +887,7 @@ test "a time at an end of the file may move in its pause, and a missing one does
   (edge, used) = each((i16(20), moved), (900, "0,120"))
   with_pickups(() => {
     write_steps("takes/fix.raw", [(edge, 5), (10, 20), (1024, 70), (10, 20), (edge, 5)])
-    write_pickup_marks("1.3,2.9,fix.raw,{times}\n")
+    write_marks("1.3,2.9,fix.raw,{times}\n", pickup_header)
     outcome = run_command(coarse_command)
     expect outcome.stdout.lines()[2].ends_with(",fix.raw,{used}") and outcome.stderr == ""
   })
@@ -899,17 +895,8 @@ test "a time at an end of the file may move in its pause, and a missing one does
 
 test "the take columns are there even if no row is" with scenarios {
   with_pickups(() => {
-    write_file("marks.csv", "start,end,retake,{each("from", "to")}\n")
+    write_marks("", "start,end,retake,{each("from", "to")}")
     expect_pickup_table(["chapter,0,580,0,580,0,0:00:00.000,0:00:00.000,,,,"])
-  })
-}
-
-// Returns the take_start and take_end of each retake's row.
-fn takes_used(edit_table: Str) -> List<(Int, Int)> {
-  edit_table.lines().filter(row => row.starts_with("retake,")).map(row => {
-    [start, end] = row.split(',').list()[10..].filter_map(cell => cell.to_int())
-      else panic("a retake's row ends with two numbers")
-    (start, end)
   })
 }
 
@@ -928,7 +915,7 @@ test "a session gives the chapter that its stretches give as files of their own"
   with_studio(() => {
     write_file("takes/a.raw", pcm.encode(session))
     rows = List.filled_by(3, i => "{i},{i}.9,a.raw,{seconds(marked[i].0)},{seconds(marked[i].1)}")
-    write_pickup_marks(rows.reversed().join("\n"))
+    write_marks(rows.reversed().join("\n"), pickup_header)
     arguments = "{command} --reach {reach}ms --fade {fade}ms"
     outcome = run_command(arguments)
     if outcome.exit_code != 0 {
@@ -938,7 +925,7 @@ test "a session gives the chapter that its stretches give as files of their own"
     }
 
     from_session = finished()
-    for i, (start, end) in takes_used(outcome.stdout) {
+    for i, (start, end) in stretches_used(outcome) {
       expect (start - marked[i].0).abs() <= reach and (end - marked[i].1).abs() <= reach
       write_file("takes/{i}.raw", pcm.encode(session[start..end]))
     }
@@ -964,15 +951,13 @@ test "however quiet a session's other pauses are, a cut stays in the marked one"
   to = closing.0 + rng.below(closing.1 - closing.0 + 1)
   with_studio(() => {
     write_file("takes/a.raw", pcm.encode(session))
-    write_pickup_marks("1.2,2.5,a.raw,{seconds(from)},{seconds(to)}\n")
+    write_marks("1.2,2.5,a.raw,{seconds(from)},{seconds(to)}\n", pickup_header)
     outcome = run_command(command)
-    (start, end) = takes_used(outcome.stdout)[0]
+    (start, end) = stretches_used(outcome)[0]
     expect opening.0 <= start <= opening.1 and closing.0 <= end <= closing.1
     expect outcome.stderr == ""
   })
 }
-
-fn write_nudged_marks(rows: Str) { write_file("marks.csv", "start,end,retake,nudge_db\n{rows}") }
 
 test "a bad nudge is refused with its line, before any retake is opened" with scenarios {
   (rows, line, cell) = each(
@@ -982,7 +967,7 @@ test "a bad nudge is refused with its line, before any retake is opened" with sc
   )
 
   with_coarse_studio(() => {
-    write_nudged_marks(rows)
+    write_marks(rows, nudged_header)
     problem = "{cell} isn't a nudge from -12 to +12 dB, such as -1.5 or 0.25"
     expect_refusal(coarse_command, 1, "marks.csv: line {line}: {problem}")
   })
@@ -1003,7 +988,7 @@ test "a nudge is added to the gain that the match calls for" with scenarios {
   with_coarse_studio(() => {
     write_sentences([4096])
     write_take(2048)
-    write_nudged_marks("0.9,2.1,a.raw,-1.5\n")
+    write_marks("0.9,2.1,a.raw,-1.5\n", nudged_header)
     expect_table([
       "chapter,0,90,0,90,0,0:00:00.000,0:00:00.000,,",
       "retake,90,210,90,210,0,0:00:00.900,0:00:00.900,4.52,a.raw",
@@ -1018,7 +1003,7 @@ test "rows that share a file each have their own nudge" with scenarios {
     write_sentences([2048, 2048, 2048])
     write_steps("takes/s.raw", [(10, 50), (1024, 100), (10, 100), (4096, 100), (10, 50)])
     rows = "+2,0.9,2.1,s.raw,0.4,1.6\n,2.9,4.1,s.raw,0.4,1.6\n-0.0,4.9,6.1,s.raw,2.4,3.6\n"
-    write_file("marks.csv", "nudge_db,start,end,retake,from,to\n{rows}")
+    write_marks(rows, "nudge_db,start,end,retake,from,to")
     expect_pickup_table([
       "chapter,0,90,0,90,0,0:00:00.000,0:00:00.000,,,,",
       "retake,90,210,90,210,0,0:00:00.900,0:00:00.900,8.02,s.raw,40,160",
@@ -1035,7 +1020,7 @@ test "a nudge upward keeps the soft sounds that it brings out" with scenarios {
   with_coarse_studio(() => {
     write_sentences([1024, 1024])
     write_steps("takes/a.raw", [(2, 50), (1024, 100), (25, 20), (2, 50)])
-    write_nudged_marks("0.9,2.1,a.raw,4\n2.9,4.1,a.raw,0\n")
+    write_marks("0.9,2.1,a.raw,4\n2.9,4.1,a.raw,0\n", nudged_header)
     expect_table([
       "chapter,0,90,0,90,0,0:00:00.000,0:00:00.000,,",
       "retake,90,210,90,221,0,0:00:00.900,0:00:00.900,4.00,a.raw",
@@ -1050,7 +1035,7 @@ test "a retake that keeps its own level is nudged from that" with scenarios {
   with_coarse_studio(() => {
     write_steps("chapter.raw", [(10, 300)])
     write_take(2048)
-    write_nudged_marks("1,2,a.raw,3.25\n")
+    write_marks("1,2,a.raw,3.25\n", nudged_header)
     expect_table([
       "chapter,0,100,0,100,0,0:00:00.000,0:00:00.000,,",
       "retake,100,200,100,300,0,0:00:01.000,0:00:01.000,3.25,a.raw",
@@ -1063,7 +1048,7 @@ test "a nudge that would clip is held back, with a warning" with scenarios {
   with_coarse_studio(() => {
     write_sentences([16_000])
     write_take(16_000)
-    write_nudged_marks("0.9,2.1,a.raw,9\n")
+    write_marks("0.9,2.1,a.raw,9\n", nudged_header)
     outcome = run_command(coarse_command)
     expect outcome.exit_code == 0 and outcome.stdout.contains(",6.23,a.raw")
     expect outcome.stderr
@@ -1076,7 +1061,7 @@ test "room sound is never nudged, and still fills a gated retake's pauses" with 
   with_coarse_studio(() => {
     write_steps("chapter.raw", [(10, 300)])
     write_steps("takes/a.raw", [(0, 50), (2048, 100), (0, 50)])
-    write_nudged_marks("1,2,a.raw,{each("-12", "12")}\n")
+    write_marks("1,2,a.raw,{each("-12", "12")}\n", nudged_header)
     expect run_command(coarse_command).exit_code == 0
 
     // These leave out the fades, which are a sample each.
@@ -1090,7 +1075,7 @@ test "a nudge that corrects a cough silences the warning about it" with scenario
   with_coarse_studio(() => {
     write_sentences([1024, 4096, 1024])
     write_take(512)
-    write_nudged_marks("2.9,4.1,a.raw,-12\n")
+    write_marks("2.9,4.1,a.raw,-12\n", nudged_header)
     expect_table([
       "chapter,0,290,0,290,0,0:00:00.000,0:00:00.000,,",
       "retake,290,410,290,410,0,0:00:02.900,0:00:02.900,6.06,a.raw",
@@ -1103,7 +1088,7 @@ test "a large nudge upward brings the louder warning" with scenarios {
   with_coarse_studio(() => {
     write_sentences([2048, 2048, 2048])
     write_take(2048)
-    write_nudged_marks("2.9,4.1,a.raw,12\n")
+    write_marks("2.9,4.1,a.raw,12\n", nudged_header)
     expect_table(
       [
         "chapter,0,290,0,290,0,0:00:00.000,0:00:00.000,,",
@@ -1121,35 +1106,30 @@ test "a nudged level is louder from four times the power, even past full scale" 
   with_coarse_studio(() => {
     write_sentences([level, level, level])
     write_take(level)
-    write_nudged_marks("2.9,4.1,a.raw,{nudge_db}\n")
+    write_marks("2.9,4.1,a.raw,{nudge_db}\n", nudged_header)
     expect run_command(coarse_command).stderr.contains("louder") == is_louder
   })
 }
 
 // Three marks, whose retakes are all the same file.
 fn write_three_nudges(nudges: [Text]) {
-  write_nudged_marks(List.filled_by(3, i => "{i},{i}.9,a.raw,{nudges[i]}").join("\n"))
+  write_marks(List.filled_by(3, i => "{i},{i}.9,a.raw,{nudges[i]}").join("\n"), nudged_header)
 }
 
 fn any_nudge(edit rng: random.Rng) -> Text { (F64(rng.below(2401) - 1200) / 100.0).to_fixed(2) }
-
-// Returns the gain_db of each retake's row.
-fn gains_given() -> List<F64> {
-  rows = run_command(command).stdout.lines().filter(row => row.starts_with("retake,"))
-  rows.map(row => row.split(',').list()[8].to_float() else panic("a gain is a number"))
-}
 
 test "a nudge moves no cut, and changes no gain but its own" (seed: u16) with scenarios {
   var rng = random.new(seed), nudges = List.filled_by(3, _ => any_nudge(edit rng))
   with_studio(() => {
     write_file("takes/a.raw", pcm.encode(any_speech(edit rng, 1 + rng.below(4))))
     write_three_nudges(nudges)
-    (old_cuts, old_gains) = (cuts_made(command), gains_given())
+    before = run_command(command)
     changed = rng.below(3)
     nudges[changed] = any_nudge(edit rng)
     write_three_nudges(nudges)
-    expect old_cuts.size == 3 and cuts_made(command) == old_cuts
-    for i, gain in gains_given() { expect i == changed or gain == old_gains[i] }
+    after = run_command(command)
+    expect cuts_made(before).size == 3 and cuts_made(after) == cuts_made(before)
+    for i, gain in gains_given(after) { expect i == changed or gain == gains_given(before)[i] }
   })
 }
 
@@ -1170,7 +1150,7 @@ test "a breath on each side of the mistake leaves its pauses as they were" with 
     pause: List<(i16, Size)> = [(10, 20), (100, 50), (10, 20)]
     write_steps("chapter.raw", [(2048, 200)] + pause + [(2048, 100)] + pause + [(2048, 200)])
     write_take(1024)
-    write_file("marks.csv", "start,end,retake,note\n2.1,4.7,a.raw,\"misread, twice\nsee page 4\"\n")
+    write_marks("2.1,4.7,a.raw,\"misread, twice\nsee page 4\"\n", "start,end,retake,note")
     expect_table([
       "chapter,0,210,0,210,0,0:00:00.000,0:00:00.000,,",
       "retake,210,470,210,470,0,0:00:02.100,0:00:02.100,6.02,a.raw",
@@ -1264,10 +1244,11 @@ test "however quiet the room, a pause is up to 10 dB above it" (seed: u16, is_ov
     sound = tone(500, 0) + tone(500, 2000) + gap + tone(80, 2000) + tone(500, 0)
     write_file("chapter.raw", pcm.encode(sound))
     write_file("takes/a.raw", pcm.encode(sound))
-    write_pickup_marks("0.4,1.05,a.raw,0.4,1.05\n")
+    write_marks("0.4,1.05,a.raw,0.4,1.05\n", pickup_header)
     cut = if is_over { 1200 } else { 1050 }
-    expect cuts_made(command) == ["400-{cut}"]
-    expect takes_used(run_command(command).stdout) == [(400, cut)]
+    outcome = run_command(command)
+    expect cuts_made(outcome) == [(400, cut)]
+    expect stretches_used(outcome) == [(400, cut)]
   })
 }
 
@@ -1325,7 +1306,7 @@ test "a mark that's as near to the chapter's start as to a pause goes to the sta
   with_coarse_studio(() => {
     write_steps("chapter.raw", [(2048, 14), (10, 6), (2048, 80), (10, 50)])
     write_marks("{start},1.25,fix.raw\n")
-    expect cuts_made(coarse_command) == ["{cut}-125"]
+    expect cuts_made(run_command(coarse_command)) == [(cut, 125)]
   })
 }
 
@@ -1333,7 +1314,7 @@ test "a from at the file's start drops no word of the retake" with scenarios {
   with_coarse_studio(() => {
     write_steps("chapter.raw", [(10, 100), (2048, 97), (10, 100)])
     write_steps("takes/a.raw", abrupt_sentence)
-    write_pickup_marks("0.9,2.1,a.raw,0,1.2\n")
+    write_marks("0.9,2.1,a.raw,0,1.2\n", pickup_header)
     expect_pickup_table([
       "chapter,0,90,0,90,0,0:00:00.000,0:00:00.000,,,,",
       "retake,90,210,90,210,0,0:00:00.900,0:00:00.900,0.00,a.raw,0,120",
@@ -1357,13 +1338,9 @@ test "marks at a recording's ends take in all its words, however soon they come"
   times = "{seconds(start)},{seconds(end)}"
   with_studio(() => {
     for name in ["chapter.raw", "takes/a.raw"] { write_file(name, pcm.encode(sound)) }
-    write_pickup_marks("{times},a.raw,{times}\n")
+    write_marks("{times},a.raw,{times}\n", pickup_header)
     outcome = run_command(command)
-    row = outcome.stdout.lines().first_where(line => line.starts_with("retake,"))
-      else panic("there's a mark")
-    [old_start, old_end] = row.split(',').list()[1..3].filter_map(cell => cell.to_int())
-      else panic("a row starts with two numbers")
-    for (first, past) in [(old_start, old_end), takes_used(outcome.stdout)[0]] {
+    for (first, past) in [cuts_made(outcome)[0], stretches_used(outcome)[0]] {
       expect first <= lead and past >= lead + words.size
     }
 
@@ -1393,7 +1370,7 @@ test "ditto marks that would hide a row are refused" with scenarios {
     sentence: List<(i16, Size)> = [(10, 50), (2048, 100)]
     write_steps("chapter.raw", sentence + sentence + sentence + [(10, 50)])
     write_steps("takes/a.raw", [(10, 20), (1024, 100), (10, 20)])
-    write_file("marks.csv", "start,end,retake,note\n0.3,1.7,a.raw,\"\n1.8,3.2,a.raw,\"\n")
+    write_marks("0.3,1.7,a.raw,\"\n1.8,3.2,a.raw,\"\n", "start,end,retake,note")
     problem = "a cell has a line break and a row's worth of commas, so a stray quote may hide a row"
     expect_refusal(coarse_command, 1, "marks.csv: line 2: {problem}")
   })
