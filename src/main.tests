@@ -1,5 +1,9 @@
-// These tests run the real main on a simulated machine. At 1,000 samples a second, a sample is a
-// millisecond.
+// The studios in which the scenes run the real main, on a simulated machine. The scenes themselves
+// are in scenes/, with a file for each subject.
+//
+// There are two rates. `with_studio` and `command` run at 1,000 Hz, where a sample is a millisecond
+// and a frame is ten samples. `with_coarse_studio`, `with_pickups` and `coarse_command` run at
+// 100 Hz, where a sample is a whole frame of 10 ms.
 
 import io
 import random
@@ -9,25 +13,49 @@ import server/scenarios {
   start_command, write_file,
 }
 import ./pcm
-import ./printed { all_rows, cuts_made, gains_given, stretches_used }
+import ./scenes/printed {
+  all_rows, cuts_made, gains_given, stretches_used, no_speech_refusal, louder_warning,
+  faint_warning, split_warning,
+}
 import ./sounds { any_speech, tone }
 
-const inputs = "chapter.raw marks.csv --retakes takes --room room.raw --rate 1000"
-const command = "{inputs} -o out.raw"
+pub const inputs = "chapter.raw marks.csv --retakes takes --room room.raw --rate 1000"
+pub const command = "{inputs} -o out.raw"
+pub const coarse_command = command.replace("1000", "100")
 
-// Three sentences, of which the second is from 1.4 s to 2.2 s.
-fn reading() -> List<i16> {
-  tone(1000, 6000) + tone(400, 10) + tone(800, 8000) + tone(600, 10) + tone(1000, 7000)
-}
+pub const pickup_header = "start,end,retake,from,to"
+pub const nudged_header = "start,end,retake,nudge_db"
 
-const pickup_header = "start,end,retake,from,to"
-const nudged_header = "start,end,retake,nudge_db"
-
-fn write_marks(rows: Str, header: Str = "start,end,retake") {
+pub fn write_marks(rows: Str, header: Str = "start,end,retake") {
   write_file("marks.csv", "{header}\n{rows}")
 }
 
-fn with_studio(scene: fn()) {
+// Saves a recording in which each value is held for a number of samples.
+pub fn write_steps(path: Str, steps: [(i16, Size)]) {
+  write_file(path, pcm.encode(steps.flat_map(((value, size)) => List.filled(size, value))))
+}
+
+// Saves a chapter at 100 Hz. It has a sentence of a second at each of `levels`, with a second of
+// pause before and after each.
+pub fn write_sentences(levels: [i16]) {
+  var steps: List<(i16, Size)> = [(10, 100)]
+  for level in levels { steps.extend([(level, 100), (10, 100)]) }
+  write_steps("chapter.raw", steps)
+}
+
+// Saves a.raw at 100 Hz, with a second of speech between two pauses of half a second.
+pub fn write_take(level: i16) {
+  write_steps("takes/a.raw", [(10, 50), (level, 100), (10, 50)])
+}
+
+pub fn seconds(ms: Int) -> Text { "{ms / 1000}.{(ms % 1000).zero_pad(3)}" }
+
+// Three sentences, of which the second is from 1.4 s to 2.2 s.
+pub fn reading() -> List<i16> {
+  tone(1000, 6000) + tone(400, 10) + tone(800, 8000) + tone(600, 10) + tone(1000, 7000)
+}
+
+pub fn with_studio(scene: fn()) {
   scenarios.run(main, autostart: false, () => {
     write_file("chapter.raw", pcm.encode(reading()))
     write_file("takes/a.raw", pcm.encode(tone(700, 3) + tone(900, 2000) + tone(50, 3)))
@@ -37,13 +65,56 @@ fn with_studio(scene: fn()) {
   })
 }
 
-fn finished() -> List<i16> {
+// Three sentences of a second each, which start 1.6 s apart. The second is marked.
+pub fn with_coarse_studio(scene: fn()) {
+  scenarios.run(main, autostart: false, () => {
+    write_steps("chapter.raw", [(2048, 100), (10, 60), (2048, 100), (10, 60), (2048, 100)])
+    write_steps("takes/fix.raw", [(10, 30), (1024, 80), (10, 30)])
+    write_steps("room.raw", [(10, 100)])
+    write_marks("1.5,2.7,fix.raw\n")
+    scene()
+  })
+}
+
+// Four sentences of a second each, which start 1.6 s apart, and a session that has a slate, two
+// takes and a shout.
+pub fn with_pickups(scene: fn()) {
+  with_coarse_studio(() => {
+    sentence: List<(i16, Size)> = [(2048, 100), (10, 60)]
+    write_steps("chapter.raw", sentence + sentence + sentence + [(2048, 100)])
+    write_steps("takes/pickups.raw", [
+      (10, 30),
+      (4096, 40),
+      (10, 50),
+      (1024, 80),
+      (10, 50),
+      (512, 60),
+      (10, 40),
+      (30_720, 20),
+      (10, 30),
+    ])
+    scene()
+  })
+}
+
+pub fn finished() -> List<i16> {
   pcm.decode(read_file_bytes("out.raw") else panic("nothing was saved"))
 }
 
-fn expect_refusal(arguments: Str, exit_code: Int, message: Str) {
+pub fn expect_refusal(arguments: Str, exit_code: Int, message: Str) {
   expect run_command(arguments) == CommandResult { exit_code, stderr: "splice: {message}\n" }
   expect read_file_bytes("out.raw") is none
+}
+
+// Runs `coarse_command`, and expects just this output.
+pub fn expect_table(rows: [Str], stderr: Str = "", more_columns: Str = "") {
+  header = "part,old_start,old_end,new_start,new_end,moved,old_time,new_time,gain_db,retake"
+  stdout = "{header}{more_columns}\n{rows.join("\n")}\n"
+  expect run_command(coarse_command) == CommandResult { exit_code: 0, stdout, stderr }
+}
+
+pub fn expect_pickup_table(rows: [Str], stderr: Str = "") {
+  expect_table(rows, stderr, ",take_start,take_end")
 }
 
 test "a retake replaces the marked sentence" with scenarios {
@@ -164,11 +235,6 @@ test "a gated retake leaves no dead silence in the chapter" with scenarios {
     expect run_command(command).exit_code == 0
     expect finished()[1300..2400] == tone(100, 12) + tone(900, 8000) + tone(100, 12)
   })
-}
-
-fn no_speech_refusal(line: Int, name: Str) -> Text {
-  "marks.csv: line {line}: the take in takes/{name} has no speech, "
-    + "as none of it is 10 dB louder than the room"
 }
 
 test "a silent retake or an empty room is refused" with scenarios {
@@ -341,8 +407,6 @@ test "a table that can't be printed is reported" with scenarios {
   })
 }
 
-fn seconds(ms: Int) -> Text { "{ms / 1000}.{(ms % 1000).zero_pad(3)}" }
-
 // This reads only what the engineer sees, and doesn't depend on how cuts or gains are chosen.
 test "the table accounts for every sample, and the cuts are within reach" (
   seed: u16,
@@ -386,30 +450,6 @@ test "the table accounts for every sample, and the cuts are within reach" (
 
     expect (old_at, new_at, retakes_seen) == (chapter.size, out.size, marked.size)
   })
-}
-
-// At this rate a sample is a frame.
-const coarse_command = command.replace("1000", "100")
-
-// Saves a recording in which each value is held for a number of samples.
-fn write_steps(path: Str, steps: [(i16, Size)]) {
-  write_file(path, pcm.encode(steps.flat_map(((value, size)) => List.filled(size, value))))
-}
-
-fn with_coarse_studio(scene: fn()) {
-  scenarios.run(main, autostart: false, () => {
-    write_steps("chapter.raw", [(2048, 100), (10, 60), (2048, 100), (10, 60), (2048, 100)])
-    write_steps("takes/fix.raw", [(10, 30), (1024, 80), (10, 30)])
-    write_steps("room.raw", [(10, 100)])
-    write_marks("1.5,2.7,fix.raw\n")
-    scene()
-  })
-}
-
-fn expect_table(rows: [Str], stderr: Str = "", more_columns: Str = "") {
-  header = "part,old_start,old_end,new_start,new_end,moved,old_time,new_time,gain_db,retake"
-  stdout = "{header}{more_columns}\n{rows.join("\n")}\n"
-  expect run_command(coarse_command) == CommandResult { exit_code: 0, stdout, stderr }
 }
 
 test "a short word after the end mark isn't lost" with scenarios {
@@ -564,10 +604,6 @@ test "bad marks are reported before an offset is" with scenarios {
   })
 }
 
-fn louder_warning(name: Str, time: Str) -> Text {
-  "splice: warning: {name} at {time} is matched to a sound much louder than the reading nearby\n"
-}
-
 test "a cough in the mistake keeps its gain, with a warning" with scenarios {
   with_coarse_studio(() => {
     write_steps("chapter.raw", [
@@ -625,10 +661,6 @@ test "no noise in a mistake makes its retake twice as loud without a warning" (s
     peak = finished().max() else panic("the chapter has samples")
     expect if is_warned { peak >= 4000 } else { peak <= 4000 }  // A gain is rounded down.
   })
-}
-
-fn faint_warning(name: Str, time: Str) -> Text {
-  "splice: warning: {name} at {time} starts or ends with a faint sound, which may be hiss\n"
 }
 
 test "a hissy retake keeps its lead-in and tail, with one warning" with scenarios {
@@ -701,31 +733,6 @@ test "the warning about gain is one line too, with the retake's new time" with s
   })
 }
 
-// Four sentences of a second each, which start 1.6 s apart, and a session that has a slate, two
-// takes and a shout.
-fn with_pickups(scene: fn()) {
-  with_coarse_studio(() => {
-    sentence: List<(i16, Size)> = [(2048, 100), (10, 60)]
-    write_steps("chapter.raw", sentence + sentence + sentence + [(2048, 100)])
-    write_steps("takes/pickups.raw", [
-      (10, 30),
-      (4096, 40),
-      (10, 50),
-      (1024, 80),
-      (10, 50),
-      (512, 60),
-      (10, 40),
-      (30_720, 20),
-      (10, 30),
-    ])
-    scene()
-  })
-}
-
-fn split_warning(name: Str, time: Str) -> Text {
-  "splice: warning: {name} at {time} has a cut that isn't in a pause, and may split a word\n"
-}
-
 test "a mark deep in a sentence of the chapter brings a warning" with scenarios {
   with_pickups(() => {
     write_steps("takes/fix.raw", [(10, 20), (1024, 80), (10, 20)])
@@ -767,10 +774,6 @@ test "a retake's warnings come in one order, with split last" with scenarios {
     expect warnings.size == 4
     for i, word in ["gain", "louder", "faint", "split"] { expect warnings[i].contains(word) }
   })
-}
-
-fn expect_pickup_table(rows: [Str], stderr: Str = "") {
-  expect_table(rows, stderr, ",take_start,take_end")
 }
 
 test "only the marked take goes in, and a shout outside it leaves its gain alone" with scenarios {
@@ -971,17 +974,6 @@ test "a bad nudge is refused with its line, before any retake is opened" with sc
     problem = "{cell} isn't a nudge from -12 to +12 dB, such as -1.5 or 0.25"
     expect_refusal(coarse_command, 1, "marks.csv: line {line}: {problem}")
   })
-}
-
-// A sentence of a second at each of `levels`, with a second of pause before and after each.
-fn write_sentences(levels: [i16]) {
-  var steps: List<(i16, Size)> = [(10, 100)]
-  for level in levels { steps.extend([(level, 100), (10, 100)]) }
-  write_steps("chapter.raw", steps)
-}
-
-fn write_take(level: i16) {
-  write_steps("takes/a.raw", [(10, 50), (level, 100), (10, 50)])
 }
 
 test "a nudge is added to the gain that the match calls for" with scenarios {

@@ -1,4 +1,5 @@
-// Reads the edit table that a run printed, by the names of its columns.
+// What a run prints: its edit table, which is read by the names of its columns, and the messages
+// that several files of scenes expect.
 
 import csv
 import server/scenarios { CommandResult }
@@ -39,4 +40,21 @@ pub fn stretches_used(outcome: CommandResult) -> List<(Int, Int)> {
 
 pub fn gains_given(outcome: CommandResult) -> List<Text> {
   retake_rows(outcome).map(row => row.gain_db)
+}
+
+pub fn no_speech_refusal(line: Int, name: Str) -> Text {
+  "marks.csv: line {line}: the take in takes/{name} has no speech, "
+    + "as none of it is 10 dB louder than the room"
+}
+
+pub fn louder_warning(name: Str, time: Str) -> Text {
+  "splice: warning: {name} at {time} is matched to a sound much louder than the reading nearby\n"
+}
+
+pub fn faint_warning(name: Str, time: Str) -> Text {
+  "splice: warning: {name} at {time} starts or ends with a faint sound, which may be hiss\n"
+}
+
+pub fn split_warning(name: Str, time: Str) -> Text {
+  "splice: warning: {name} at {time} has a cut that isn't in a pause, and may split a word\n"
 }
