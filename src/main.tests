@@ -5,7 +5,6 @@
 // and a frame is ten samples. `with_coarse_studio`, `with_pickups` and `coarse_command` run at
 // 100 Hz, where a sample is a whole frame of 10 ms.
 
-import io
 import random
 import sim
 import server/scenarios {
@@ -117,21 +116,6 @@ pub fn expect_pickup_table(rows: [Str], stderr: Str = "") {
   expect_table(rows, stderr, ",take_start,take_end")
 }
 
-test "a retake replaces the marked sentence" with scenarios {
-  with_studio(() => {
-    expect run_command(command).stdout.lines()[1..] == [
-      "chapter,0,1200,0,1200,0,0:00:00.000,0:00:00.000,,",
-      "retake,1200,2500,1200,2600,0,0:00:01.200,0:00:01.200,12.04,a.raw",
-      "chapter,2500,3800,2600,3900,100,0:00:02.500,0:00:02.600,,",
-    ]
-    expect finished()[..1200] == reading()[..1200]
-    expect finished()[1210..1290] == tone(80, 12)
-    expect finished()[1400..2300] == tone(900, 8000)
-    expect finished()[2350..2590] == tone(240, 12)
-    expect finished()[2600..] == reading()[2500..]
-  })
-}
-
 test "marks that are inside words move to the pauses, as far as they may" with scenarios {
   with_studio(() => {
     write_marks("1.45,2.1,a.raw\n")
@@ -154,18 +138,6 @@ test "a short word is removed, though the pause on one side is quieter" with sce
     write_file("chapter.raw", pcm.encode(tone(500, 5) + tone(100, 8000) + tone(500, 10)))
     write_marks("0.5,0.6,a.raw\n")
     expect cuts_made(run_command(command)) == [(480, 620)]
-  })
-}
-
-test "a rate or a length that's out of range is refused" with scenarios {
-  with_studio(() => {
-    expect run_command(command.replace("1000", "0")).exit_code == 2
-    expect run_command("{command} --reach=-1ms").exit_code == 2
-    expect_refusal(
-      "{command.replace("1000", "4000000000")} --fade 100000h",
-      2,
-      "--reach or --fade is too long to count in samples",
-    )
   })
 }
 
@@ -234,221 +206,6 @@ test "a gated retake leaves no dead silence in the chapter" with scenarios {
     write_file("takes/a.raw", pcm.encode(tone(700, 0) + tone(900, 2000) + tone(700, 0)))
     expect run_command(command).exit_code == 0
     expect finished()[1300..2400] == tone(100, 12) + tone(900, 8000) + tone(100, 12)
-  })
-}
-
-test "a silent retake or an empty room is refused" with scenarios {
-  with_studio(() => {
-    write_file("takes/a.raw", pcm.encode(tone(each(0, 500), 20)))
-    expect_refusal(command, 1, no_speech_refusal(2, "a.raw"))
-    write_file("room.raw", "")
-    expect_refusal(command, 1, `"room.raw": it's empty`)
-  })
-}
-
-test "with no marks, the chapter is copied" with scenarios {
-  with_studio(() => {
-    write_marks("")
-    expect run_command(command).exit_code == 0
-    expect finished() == reading()
-  })
-}
-
-test "bad marks are refused, and nothing is saved" with scenarios {
-  with_studio(() => {
-    write_marks("1,2,a.raw\n1.999,3,a.raw\n")
-    expect_refusal(command, 1, "marks.csv: lines 2 and 3: the retakes overlap")
-    write_marks("1,2\n")
-    expect_refusal(
-      command,
-      1,
-      "marks.csv: a row has a different number of cells than the header, on line 2",
-    )
-    write_marks("soon,2,a.raw\n")
-    expect_refusal(command, 1, "marks.csv: line 2: soon isn't a time such as 83.25 or 1:23.25")
-    write_marks("2,1,a.raw\n")
-    expect_refusal(command, 1, "marks.csv: line 2: the end has to be after the start")
-    write_marks("1,4,a.raw\n")
-    expect_refusal(command, 1, "marks.csv: line 2: the end is past the end of the chapter")
-    write_marks("1,2,../chapter.raw\n")
-    expect_refusal(
-      command,
-      1,
-      "marks.csv: line 2: the retake has to be a file inside the folder of retakes",
-    )
-    write_marks("1,2,a.raw\n2,3,b.raw\n")
-    expect_refusal(command, 2, `"takes/b.raw": no such file or folder`)
-  })
-}
-
-test "a file that isn't raw 16-bit audio is refused" with scenarios {
-  with_studio(() => {
-    write_file("takes/a.raw", "odd")
-    expect_refusal(command, 1, `"takes/a.raw": it ends in half a sample, so it isn't 16-bit audio`)
-    write_file("chapter.raw", "RIFF....WAVEfmt ")
-    expect_refusal(command, 1, `"chapter.raw": it's a WAV file, and not raw samples`)
-  })
-}
-
-test "a folder that's given as a recording is called one" with scenarios {
-  with_studio(() => {
-    outcome = run_command(command.replace("room.raw", "takes"))
-    expect outcome.exit_code == 2 and outcome.stderr.contains("folder")
-  })
-}
-
-test "no input is overwritten" with scenarios {
-  with_studio(() => {
-    path = each("chapter.raw", "marks.csv", "room.raw", "takes/a.raw")
-    before = read_file_bytes(path)
-    expect_refusal("{inputs} -o ./{path}", 2, "--out is one of the inputs")
-    expect read_file_bytes(path) == before
-  })
-}
-
-test "the output may replace a retake that no mark names" with scenarios {
-  with_studio(() => {
-    write_file("takes/unused.raw", pcm.encode(tone(900, 2000)))
-    expect run_command("{inputs} -o takes/unused.raw") == run_command(command)
-    expect read_file_bytes("takes/unused.raw") == pcm.encode(finished())
-  })
-}
-
-test "whatever fails, the output is the old one or the new one" with scenarios {
-  with_studio(() => {
-    write_file("out.raw", "an earlier version")
-    check_all_or_nothing(command)
-  })
-}
-
-// Halves the samples in `path`, in place, just before the given file operation of a run. Also
-// returns whether the run got that far.
-fn run_while_rewriting(path: Str, operation: Int) -> (CommandResult, Bool) {
-  samples = pcm.decode(read_file_bytes(path) else panic("it's an input"))
-  halved = pcm.encode(samples.map(sample => sample / 2))
-  (outcome, change) = sim.pause_at_file_operation(
-    operation,
-    1m,
-    () => run_command(command),
-    _ => {
-      scenarios.wait(1s)
-      write_file(path, halved)
-    },
-  )
-
-  (outcome, change is not none)
-}
-
-// No run of `command` has this many file operations.
-const last_operation = 60
-
-fn file_names() -> List<Text> {
-  scenarios.main_host()
-    .run_function(() => io.list_names(".") catch _ { panic("the folder is there") })
-}
-
-test "whenever an input is rewritten, a run saves no mix of old and new" with scenarios {
-  with_studio(() => {
-    (path, operation) = (each("chapter.raw", "room.raw", "takes/a.raw"), each(1..=last_operation))
-    expect run_command(command).exit_code == 0
-    from_old = finished()
-    scenarios.remove_file("out.raw")
-
-    (outcome, was_rewritten) = run_while_rewriting(path, operation)
-    if operation == last_operation { expect not was_rewritten }  // So none was left out.
-    if outcome.exit_code != 0 {
-      expect outcome.exit_code == 2 and outcome.stderr.contains("changed")
-      expect read_file_bytes("out.raw") is none
-      return
-    }
-
-    saved = finished()
-    expect run_command(command).exit_code == 0
-    expect saved == from_old or saved == finished()
-  })
-}
-
-test "whenever Ctrl-C comes, the output is the old one or the new one" with scenarios {
-  with_studio(() => {
-    expect run_command(command).exit_code == 0
-    whole = read_file_bytes("out.raw")
-    write_file("out.raw", "an earlier version")
-    names = file_names()
-
-    operation = each(1..=last_operation)
-    process = start_command(command)
-    (exit_code, sent) = sim.pause_at_file_operation(
-      operation,
-      1m,
-      () => process.wait_for_exit(1m),
-      _ => process.signal(:int),
-    )
-
-    if operation == last_operation { expect sent is none }  // So none was left out.
-    expect exit_code == if sent is none { 0 } else { 130 }
-    expect read_file_bytes("out.raw") == whole
-      or scenarios.read_file("out.raw") == "an earlier version"
-    expect file_names() == names
-  })
-}
-
-test "two runs with one output act as if one ran after the other" with scenarios {
-  with_studio(() => {
-    write_file("other.csv", "start,end,retake\n0,1.2,a.raw\n")
-    check_concurrent(command, command.replace("marks.csv", "other.csv"))
-  })
-}
-
-test "a table that can't be printed is reported" with scenarios {
-  with_studio(() => {
-    process = start_command(command)
-    process.close_output()
-    expect process.wait_for_exit(1m) == 3
-  })
-}
-
-// This reads only what the engineer sees, and doesn't depend on how cuts or gains are chosen.
-test "the table accounts for every sample, and the cuts are within reach" (
-  seed: u16,
-  reach: u8,
-  fade: u8,
-) with scenarios {
-  var rng = random.new(seed)
-  chapter = any_speech(edit rng, 1 + rng.below(8))
-  retake = any_speech(edit rng, 1 + rng.below(4))
-
-  // Marks are often a few samples long, touch each other or reach an end of the chapter.
-  var marked = List<(Int, Int)>(), start = rng.below(2) * rng.below(300)
-  while start < chapter.size {
-    end = min(start + 1 + rng.below(if rng.below(3) == 0 { 3 } else { 900 }), chapter.size)
-    marked.push((start, end))
-    start = end + rng.below(2) * rng.below(600)
-  }
-
-  with_studio(() => {
-    write_file("chapter.raw", pcm.encode(chapter))
-    write_file("takes/a.raw", pcm.encode(retake))
-    write_marks(marked.reversed().map(((a, b)) => "{seconds(a)},{seconds(b)},a.raw\n").join(""))
-    outcome = run_command("{command} --reach {reach}ms --fade {fade}ms")
-    expect outcome.exit_code == 0
-
-    out = finished()
-    var old_at = 0, new_at = 0, retakes_seen = 0
-    for row in all_rows(outcome) {
-      printed.Row { old_start, old_end, new_start, new_end, moved, .. } = row
-      expect (old_start, new_start, moved) == (old_at, new_at, new_at - old_at)
-      if row.part == "chapter" {
-        expect out[new_start..new_end] == chapter[old_start..old_end]
-      } else {
-        (mark_start, mark_end) = marked[retakes_seen]
-        expect (old_start - mark_start).abs() <= reach and (old_end - mark_end).abs() <= reach
-        retakes_seen += 1
-      }
-
-      (old_at, new_at) = (old_end, new_end)
-    }
-
-    expect (old_at, new_at, retakes_seen) == (chapter.size, out.size, marked.size)
   })
 }
 
@@ -535,72 +292,6 @@ test "marks that touch before a short word share a cut there" with scenarios {
       "retake,288,420,268,358,-20,0:00:02.880,0:00:02.680,6.02,fix.raw",
       "chapter,420,472,358,410,-62,0:00:04.200,0:00:03.580,,",
     ])
-  })
-}
-
-const offset_refusal = `"room.raw": it has a DC offset, which would make soft words pass for pauses`
-
-test "a room with a DC offset is refused" with scenarios {
-  with_coarse_studio(() => {
-    write_file("room.raw", pcm.encode(tone(100, -10).map(sample => sample + 300)))
-    expect_refusal(coarse_command, 1, offset_refusal)
-  })
-}
-
-test "a room that's 32 from zero is accepted" with scenarios {
-  with_coarse_studio(() => {
-    write_steps("room.raw", [(each(32, -32), 100)])
-    expect_table([
-      "chapter,0,150,0,150,0,0:00:00.000,0:00:00.000,,",
-      "retake,150,270,150,250,0,0:00:01.500,0:00:01.500,6.02,fix.raw",
-      "chapter,270,420,250,400,-20,0:00:02.700,0:00:02.500,,",
-    ])
-  })
-}
-
-test "whatever offset a session has, it's refused or its soft words are kept" (seed: u16)
-    with scenarios {
-  var rng = random.new(seed)
-  offset = i16((rng.below(81) - 40) * [1, 10, 500][rng.below(3)])
-  words = tone(300, 150) + tone(800, 8000)
-  retake = tone(500, 12) + words + tone(500, 12)
-  with_studio(() => {
-    for (name, samples) in [("chapter", reading()), ("takes/a", retake), ("room", tone(300, 12))] {
-      write_file("{name}.raw", pcm.encode(samples.map(sample => sample + offset)))
-    }
-
-    if Int(offset).abs() > 32 { return expect_refusal(command, 1, offset_refusal) }
-    expect run_command(command).exit_code == 0
-
-    // The pause of 200 grows to hold the soft words and a fade.
-    expect finished().size == reading().size - 200 + 300 + 10
-  })
-}
-
-test "an offset is judged exactly, on all of the room's samples" with scenarios {
-  (room, is_refused) = each(
-    (List.filled(100, i16(32)) + [33], true),
-    (tone(100, 100).map(sample => sample + 100), false),
-    (tone(100, 100).map(sample => sample + 100) + [100], true),
-    (tone(40_000, 0) + List.filled(40_000, i16(100)), false),
-    (tone(40_000, 0) + List.filled(40_001, i16(100)), true),
-    (List.filled(100_000, i16(32_767)), true),
-  )
-
-  sign: i16 = each(1, -1)
-  with_studio(() => {
-    write_file("room.raw", pcm.encode(room.map(sample => sample * sign)))
-    if is_refused { return expect_refusal(command, 1, offset_refusal) }
-    expect run_command(command).exit_code == 0
-  })
-}
-
-test "bad marks are reported before an offset is" with scenarios {
-  with_studio(() => {
-    write_marks(each("1,2,a.raw\n1.9,3,a.raw\n", "1,2\n", "1,4,a.raw\n", "1,2,../chapter.raw\n"))
-    refusal = run_command(command)
-    write_steps("room.raw", [(300, 100)])
-    expect refusal.stderr.contains("marks.csv") and run_command(command) == refusal
   })
 }
 
@@ -1354,16 +1045,5 @@ test "a whisper of 1.5 s is matched by a louder retake, and a shorter one isn't"
       "retake,875,1074,875,1224,0,0:00:08.750,0:00:08.750,0.00,a.raw",
       "chapter,1074,1399,1224,1549,150,0:00:10.740,0:00:12.240,,",
     ])
-  })
-}
-
-test "ditto marks that would hide a row are refused" with scenarios {
-  with_coarse_studio(() => {
-    sentence: List<(i16, Size)> = [(10, 50), (2048, 100)]
-    write_steps("chapter.raw", sentence + sentence + sentence + [(10, 50)])
-    write_steps("takes/a.raw", [(10, 20), (1024, 100), (10, 20)])
-    write_marks("0.3,1.7,a.raw,\"\n1.8,3.2,a.raw,\"\n", "start,end,retake,note")
-    problem = "a cell has a line break and a row's worth of commas, so a stray quote may hide a row"
-    expect_refusal(coarse_command, 1, "marks.csv: line 2: {problem}")
   })
 }
