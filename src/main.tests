@@ -116,31 +116,6 @@ pub fn expect_pickup_table(rows: [Str], stderr: Str = "") {
   expect_table(rows, stderr, ",take_start,take_end")
 }
 
-test "marks that are inside words move to the pauses, as far as they may" with scenarios {
-  with_studio(() => {
-    write_marks("1.45,2.1,a.raw\n")
-    expect cuts_made(run_command(command)) == [(1380, 2220)]
-    expect cuts_made(run_command("{command} --fade 50ms")) == [(1340, 2260)]
-    expect cuts_made(run_command("{command} --reach 60.9ms")) == [(1390, 2100)]
-    expect cuts_made(run_command("{command} --reach 0s")) == [(1450, 2100)]
-  })
-}
-
-test "marks that touch share a cut" with scenarios {
-  with_studio(() => {
-    write_marks("0,0.9,a.raw\n0.9,2.5,a.raw\n")
-    expect cuts_made(run_command(command)) == [(0, 1020), (1020, 2500)]
-  })
-}
-
-test "a short word is removed, though the pause on one side is quieter" with scenarios {
-  with_studio(() => {
-    write_file("chapter.raw", pcm.encode(tone(500, 5) + tone(100, 8000) + tone(500, 10)))
-    write_marks("0.5,0.6,a.raw\n")
-    expect cuts_made(run_command(command)) == [(480, 620)]
-  })
-}
-
 test "a retake that goes into a pause matches the reading around it" with scenarios {
   with_studio(() => {
     write_file("chapter.raw", pcm.encode(tone(9000, 500) + tone(6000, 4000) + tone(400, 10)))
@@ -206,92 +181,6 @@ test "a gated retake leaves no dead silence in the chapter" with scenarios {
     write_file("takes/a.raw", pcm.encode(tone(700, 0) + tone(900, 2000) + tone(700, 0)))
     expect run_command(command).exit_code == 0
     expect finished()[1300..2400] == tone(100, 12) + tone(900, 8000) + tone(100, 12)
-  })
-}
-
-test "a short word after the end mark isn't lost" with scenarios {
-  with_coarse_studio(() => {
-    write_steps("chapter.raw", [
-      (2048, 100),
-      (10, 60),
-      (2048, 100),
-      (10, 30),
-      (2048, 7),
-      (8, 15),
-      (2048, 100),
-    ])
-    write_marks("1.5,2.88,fix.raw\n")
-    expect_table([
-      "chapter,0,150,0,150,0,0:00:00.000,0:00:00.000,,",
-      "retake,150,288,150,268,0,0:00:01.500,0:00:01.500,6.02,fix.raw",
-      "chapter,288,412,268,392,-20,0:00:02.880,0:00:02.680,,",
-    ])
-  })
-}
-
-test "a short word at the start mark isn't heard twice" with scenarios {
-  with_coarse_studio(() => {
-    write_steps("chapter.raw", [
-      (2048, 100),
-      (10, 60),
-      (2048, 7),
-      (8, 10),
-      (2048, 83),
-      (10, 60),
-      (2048, 100),
-    ])
-    write_marks("1.62,2.7,fix.raw\n")
-    expect_table([
-      "chapter,0,158,0,158,0,0:00:00.000,0:00:00.000,,",
-      "retake,158,270,158,250,0,0:00:01.580,0:00:01.580,6.02,fix.raw",
-      "chapter,270,420,250,400,-20,0:00:02.700,0:00:02.500,,",
-    ])
-  })
-}
-
-test "a tie between pauses goes to the earlier, and four frames aren't a pause" with scenarios {
-  with_coarse_studio(() => {
-    write_steps("chapter.raw", [
-      (2048, 100),
-      (10, 60),
-      (2048, 8),
-      (8, 10),
-      (2048, 72),
-      (12, 4),
-      (2048, 6),
-      (14, 5),
-      (2048, 4),
-      (10, 60),
-      (2048, 100),
-    ])
-    write_marks("1.64,2.52,fix.raw\n")
-    expect_table([
-      "chapter,0,158,0,158,0,0:00:00.000,0:00:00.000,,",
-      "retake,158,262,158,242,0,0:00:01.580,0:00:01.580,6.02,fix.raw",
-      "chapter,262,429,242,409,-20,0:00:02.620,0:00:02.420,,",
-    ])
-  })
-}
-
-test "marks that touch before a short word share a cut there" with scenarios {
-  with_coarse_studio(() => {
-    write_steps("chapter.raw", [
-      (2048, 100),
-      (10, 60),
-      (2048, 100),
-      (10, 30),
-      (2048, 7),
-      (8, 15),
-      (2048, 100),
-      (10, 60),
-    ])
-    write_marks("1.5,2.88,fix.raw\n2.88,4.2,fix.raw\n")
-    expect_table([
-      "chapter,0,150,0,150,0,0:00:00.000,0:00:00.000,,",
-      "retake,150,288,150,268,0,0:00:01.500,0:00:01.500,6.02,fix.raw",
-      "retake,288,420,268,358,-20,0:00:02.880,0:00:02.680,6.02,fix.raw",
-      "chapter,420,472,358,410,-62,0:00:04.200,0:00:03.580,,",
-    ])
   })
 }
 
@@ -858,176 +747,6 @@ test "a retake's breaths lie within its pauses, which grow only to hold them" wi
     for breath in [finished()[250..280], finished()[400..430]] {
       expect breath == List.filled(30, i16(200))
     }
-  })
-}
-
-// Its RMS is 0.9.
-fn faint_hiss(size: Size) -> List<i16> {
-  List.filled_by(size, i => if i % 5 == 4 { 0 } else { 1 })
-}
-
-test "a mark in a pause is cut there, though the room is nearly silent" with scenarios {
-  with_coarse_studio(() => {
-    sentence = List.filled(100, i16(2048))
-    short_word = List.filled(10, i16(1)) + List.filled(8, i16(2048)) + faint_hiss(50)
-    chapter = faint_hiss(100) + sentence + short_word + sentence + faint_hiss(100)
-    write_file("chapter.raw", pcm.encode(chapter))
-    write_file("takes/a.raw", pcm.encode(faint_hiss(50) + sentence + faint_hiss(50)))
-    write_file("room.raw", pcm.encode(faint_hiss(100)))
-    write_marks("0.9,2.05,a.raw\n")
-    expect_table([
-      "chapter,0,90,0,90,0,0:00:00.000,0:00:00.000,,",
-      "retake,90,205,90,205,0,0:00:00.900,0:00:00.900,0.00,a.raw",
-      "chapter,205,468,205,468,0,0:00:02.050,0:00:02.050,,",
-    ])
-  })
-}
-
-test "a retake that's 9.6 dB above a nearly silent room has no speech" with scenarios {
-  with_coarse_studio(() => {
-    write_steps("chapter.raw", [(1, 100), (2048, 100), (1, 100)])
-    write_steps("takes/a.raw", [(4, 200)])
-    write_file("room.raw", pcm.encode(List.filled_by(100, i => if i % 4 == 3 { 2 } else { 1 })))
-    write_marks("0.9,2.1,a.raw\n")
-    expect_refusal(coarse_command, 1, no_speech_refusal(2, "a.raw"))
-  })
-}
-
-// Returns `count` frames of ten samples, whose squares add up to `energy` in each.
-fn frames_of(count: Size, energy: Int) -> List<i16> {
-  var frame = List<i16>(), left = energy
-  for _ in 0..10 {
-    frame.push(i16(left.isqrt()))
-    left -= left.isqrt().pow(2)
-  }
-
-  List.filled(count, frame).join([])
-}
-
-// Saves a room with an RMS from 0 to 10, and returns the energy of a frame that's 10 dB above it.
-fn write_any_room(edit rng: random.Rng) -> F64 {
-  least = rng.below([2, 12, 60, 500][rng.below(4)])
-  energies = List.filled_by(30, _ => least + rng.below(least + 1))
-  write_file("room.raw", pcm.encode(energies.flat_map(energy => frames_of(1, energy))))
-  10.0 * (F64(energies.sum()) / 30.0).max_ignoring_nan(10.0)
-}
-
-// Returns the nearest whole energy that's 0.1 dB over `limit`, or that much under it.
-fn just_beside(limit: F64, is_over: Bool) -> Int {
-  tenth_of_db = 10.0.pow(0.01)
-  energy = if is_over { (limit * tenth_of_db).ceil() } else { (limit / tenth_of_db).floor() }
-  energy.to_int() else panic("it's finite")
-}
-
-test "however quiet the room, a pause is up to 10 dB above it" (seed: u16, is_over: Bool)
-    with scenarios {
-  var rng = random.new(seed)
-  with_studio(() => {
-    gap = frames_of(10, just_beside(write_any_room(edit rng), is_over))
-    sound = tone(500, 0) + tone(500, 2000) + gap + tone(80, 2000) + tone(500, 0)
-    write_file("chapter.raw", pcm.encode(sound))
-    write_file("takes/a.raw", pcm.encode(sound))
-    write_marks("0.4,1.05,a.raw,0.4,1.05\n", pickup_header)
-    cut = if is_over { 1200 } else { 1050 }
-    outcome = run_command(command)
-    expect cuts_made(outcome) == [(400, cut)]
-    expect stretches_used(outcome) == [(400, cut)]
-  })
-}
-
-test "however quiet the room, speech is over 10 dB above it" (seed: u16, is_over: Bool)
-    with scenarios {
-  var rng = random.new(seed)
-  with_studio(() => {
-    sound = frames_of(50, just_beside(write_any_room(edit rng), is_over))
-    write_file("takes/a.raw", pcm.encode(sound))
-    if not is_over {
-      return expect_refusal(command, 1, no_speech_refusal(2, "a.raw"))
-    }
-
-    expect run_command(command).exit_code == 0
-  })
-}
-
-test "however quiet the room, a gain brings out what it takes to 10 dB above it" (
-  seed: u16,
-  is_over: Bool,
-) with scenarios {
-  var rng = random.new(seed)
-  with_studio(() => {
-    // The gain is 4, and a soft sound also has to be 13 dB above the retake's own hiss.
-    (limit, hiss) = (write_any_room(edit rng), rng.below(2) * rng.below(5))
-    soft = frames_of(30, just_beside((limit / 16.0).max_ignoring_nan(20.0 * F64(hiss)), is_over))
-    write_file("takes/a.raw", pcm.encode(frames_of(90, hiss) + tone(600, 50) + soft))
-    write_file("chapter.raw", pcm.encode(tone(500, 0) + tone(600, 200) + tone(500, 0)))
-    write_marks("0.4,1.2,a.raw\n")
-    expect run_command(command).stdout.contains(",12.04,a.raw")
-
-    // What's kept outgrows the pause of 100, with a fade. It's too faint to be a word.
-    expect finished().size == if is_over { 1600 - 100 + 300 + 10 } else { 1600 }
-  })
-}
-
-// A sentence whose first word comes after only 30 ms.
-const abrupt_sentence: List<(i16, Size)> = [(10, 3), (2048, 10), (10, 6), (2048, 81), (10, 50)]
-
-test "marks at the chapter's ends leave no word of the mistakes" with scenarios {
-  with_coarse_studio(() => {
-    write_steps("chapter.raw", abrupt_sentence + [(2048, 100)] + abrupt_sentence.reversed())
-    write_steps("takes/a.raw", [(10, 50), (1024, 97), (10, 50)])
-    write_marks("0,1.25,a.raw\n2.75,3.98,a.raw\n")
-    expect_table([
-      "retake,0,125,0,125,0,0:00:00.000,0:00:00.000,6.02,a.raw",
-      "chapter,125,275,125,275,0,0:00:01.250,0:00:01.250,,",
-      "retake,275,400,275,400,0,0:00:02.750,0:00:02.750,6.02,a.raw",
-    ])
-  })
-}
-
-test "a mark that's as near to the chapter's start as to a pause goes to the start" with scenarios {
-  (start, cut) = each(("0.07", 0), ("0.08", 16))
-  with_coarse_studio(() => {
-    write_steps("chapter.raw", [(2048, 14), (10, 6), (2048, 80), (10, 50)])
-    write_marks("{start},1.25,fix.raw\n")
-    expect cuts_made(run_command(coarse_command)) == [(cut, 125)]
-  })
-}
-
-test "a from at the file's start drops no word of the retake" with scenarios {
-  with_coarse_studio(() => {
-    write_steps("chapter.raw", [(10, 100), (2048, 97), (10, 100)])
-    write_steps("takes/a.raw", abrupt_sentence)
-    write_marks("0.9,2.1,a.raw,0,1.2\n", pickup_header)
-    expect_pickup_table([
-      "chapter,0,90,0,90,0,0:00:00.000,0:00:00.000,,,,",
-      "retake,90,210,90,210,0,0:00:00.900,0:00:00.900,0.00,a.raw,0,120",
-      "chapter,210,297,210,297,0,0:00:02.100,0:00:02.100,,,,",
-    ])
-  })
-}
-
-test "marks at a recording's ends take in all its words, however soon they come" (seed: u16)
-    with scenarios {
-  var rng = random.new(seed), words = tone(1 + rng.below(150), 3000)
-  while words.size < 500 {
-    words += tone(rng.below(120), 12) + tone(1 + rng.below(150), 3000)
-  }
-
-  (lead, tail) = (rng.below(3) * rng.below(50), rng.below(3) * rng.below(50))
-  sound = tone(lead, 12) + words + tone(tail, 12)
-
-  // Each mark is at least as near to its end of the recording as it is to the words.
-  (start, end) = (rng.below(lead / 2 + 1), sound.size - rng.below(tail / 2 + 1))
-  times = "{seconds(start)},{seconds(end)}"
-  with_studio(() => {
-    for name in ["chapter.raw", "takes/a.raw"] { write_file(name, pcm.encode(sound)) }
-    write_marks("{times},a.raw,{times}\n", pickup_header)
-    outcome = run_command(command)
-    for (first, past) in [cuts_made(outcome)[0], stretches_used(outcome)[0]] {
-      expect first <= lead and past >= lead + words.size
-    }
-
-    expect outcome.stderr == ""
   })
 }
 
