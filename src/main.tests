@@ -91,16 +91,20 @@ pub fn finished() -> List<i16> {
   pcm.decode(read_file_bytes("out.raw") else panic("nothing was saved"))
 }
 
+// Expects just this message, with nothing saved and none of a studio's inputs changed.
 pub fn expect_refusal(arguments: Str, exit_code: Int, message: Str) {
+  paths = ["chapter.raw", "marks.csv", "room.raw", "takes/a.raw", "takes/fix.raw"]
+  before = paths.map(path => read_file_bytes(path))
   expect run_command(arguments) == CommandResult { exit_code, stderr: "splice: {message}\n" }
   expect read_file_bytes("out.raw") is none
+  expect paths.map(path => read_file_bytes(path)) == before
 }
 
-// Runs `coarse_command`, and expects just this output.
-pub fn expect_table(rows: [Str], stderr: Str = "", more_columns: Str = "") {
+// Runs `coarse_command` with any more `options`, and expects just this output.
+pub fn expect_table(rows: [Str], stderr: Str = "", more_columns: Str = "", options: Str = "") {
   header = "part,old_start,old_end,new_start,new_end,moved,old_time,new_time,gain_db,retake"
   stdout = "{header}{more_columns}\n{rows.join("\n")}\n"
-  expect run_command(coarse_command) == CommandResult { exit_code: 0, stdout, stderr }
+  expect run_command("{coarse_command} {options}") == CommandResult { exit_code: 0, stdout, stderr }
 }
 
 pub fn expect_pickup_table(rows: [Str], stderr: Str = "") {

@@ -23,6 +23,20 @@ test "marks that are inside words move to the pauses, as far as they may" with s
   })
 }
 
+test "a longer reach finds a pause, and a longer fade keeps further from the words" with scenarios {
+  with_coarse_studio(() => {
+    write_marks("1.9,2.3,fix.raw\n")
+    expect_table(
+      [
+        "chapter,0,156,0,156,0,0:00:00.000,0:00:00.000,,",
+        "retake,156,264,156,244,0,0:00:01.560,0:00:01.560,6.02,fix.raw",
+        "chapter,264,420,244,400,-20,0:00:02.640,0:00:02.440,,",
+      ],
+      options: "--reach 400ms --fade 30ms",
+    )
+  })
+}
+
 test "a short word is removed, though the pause on one side is quieter" with scenarios {
   with_studio(() => {
     write_file("chapter.raw", pcm.encode(tone(500, 5) + tone(100, 8000) + tone(500, 10)))

@@ -26,6 +26,18 @@ test "a retake that goes into a pause isn't matched to a breath or to hiss" with
   })
 }
 
+test "a retake of under half a second of speech matches the reading around it" with scenarios {
+  with_coarse_studio(() => {
+    write_steps("chapter.raw", [(4096, 200), (10, 50), (2048, 49), (10, 50), (4096, 200)])
+    write_marks("2.3,3.19,fix.raw\n")
+    expect_table([
+      "chapter,0,230,0,230,0,0:00:00.000,0:00:00.000,,",
+      "retake,230,319,230,350,0,0:00:02.300,0:00:02.300,11.67,fix.raw",
+      "chapter,319,549,350,580,31,0:00:03.190,0:00:03.500,,",
+    ])
+  })
+}
+
 test "a whisper of 1.5 s is matched by a louder retake, and a shorter one isn't" with scenarios {
   with_coarse_studio(() => {
     pause: List<(i16, Size)> = [(10, 50)]
@@ -50,5 +62,17 @@ test "a clap in the mistake or in the retake doesn't change the gain" with scena
     write_file("chapter.raw", pcm.encode(sentence + tone(50, in_mistake) + tone(900, 10)))
     write_file("takes/a.raw", pcm.encode(sentence + tone(50, in_retake)))
     expect gains_given(run_command(command)) == ["0.00"]
+  })
+}
+
+test "a clap of 100 ms in the middle of the mistake is still a click" with scenarios {
+  with_coarse_studio(() => {
+    side: List<(i16, Size)> = [(2048, 100), (10, 60), (2048, 45)]
+    write_steps("chapter.raw", side + [(30_720, 10)] + side.reversed())
+    expect_table([
+      "chapter,0,150,0,150,0,0:00:00.000,0:00:00.000,,",
+      "retake,150,270,150,250,0,0:00:01.500,0:00:01.500,6.02,fix.raw",
+      "chapter,270,420,250,400,-20,0:00:02.700,0:00:02.500,,",
+    ])
   })
 }

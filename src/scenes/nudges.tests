@@ -132,6 +132,24 @@ test "a nudge that would clip is held back, with a warning" with scenarios {
   })
 }
 
+test "a nudge is held back one step short of doubling half of full scale" with scenarios {
+  with_coarse_studio(() => {
+    write_sentences([16_384])
+    write_steps("takes/fix.raw", [(10, 50), (16_384, 100), (10, 50)])
+    write_marks("0.9,2.1,fix.raw,9\n", nudged_header)
+    expect_table(
+      [
+        "chapter,0,90,0,90,0,0:00:00.000,0:00:00.000,,",
+        "retake,90,210,90,210,0,0:00:00.900,0:00:00.900,6.02,fix.raw",
+        "chapter,210,300,210,300,0,0:00:02.100,0:00:02.100,,",
+      ],
+      "splice: warning: fix.raw at 0:00:00.900 "
+        + "needs a gain of 9.00 dB, but can only take 6.02 dB\n",
+    )
+    expect finished().max() == 32_764
+  })
+}
+
 test "a nudge that corrects a cough silences the warning about it" with scenarios {
   with_coarse_studio(() => {
     write_sentences([1024, 4096, 1024])

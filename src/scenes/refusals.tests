@@ -1,7 +1,7 @@
 // Options, marks and recordings that are refused. Those of a pickup session, a nudge and a DC
 // offset are with their own subjects.
 
-import server/scenarios { run_command, write_file }
+import server/scenarios { read_file_bytes, run_command, write_file }
 import ../main {
   coarse_command, command, expect_refusal, with_coarse_studio, with_studio, write_marks,
   write_steps,
@@ -49,6 +49,13 @@ test "bad marks are refused, and nothing is saved" with scenarios {
   })
 }
 
+test "marks that are out of order and overlap by a sample are refused" with scenarios {
+  with_coarse_studio(() => {
+    write_marks("2.69,4.2,fix.raw\n1.5,2.7,fix.raw\n")
+    expect_refusal(coarse_command, 1, "marks.csv: lines 3 and 2: the retakes overlap")
+  })
+}
+
 test "ditto marks that would hide a row are refused" with scenarios {
   with_coarse_studio(() => {
     sentence: List<(i16, Size)> = [(10, 50), (2048, 100)]
@@ -57,6 +64,14 @@ test "ditto marks that would hide a row are refused" with scenarios {
     write_marks("0.3,1.7,a.raw,\"\n1.8,3.2,a.raw,\"\n", "start,end,retake,note")
     problem = "a cell has a line break and a row's worth of commas, so a stray quote may hide a row"
     expect_refusal(coarse_command, 1, "marks.csv: line 2: {problem}")
+  })
+}
+
+test "a row that a stray quote joins to the header is refused" with scenarios {
+  with_coarse_studio(() => {
+    write_marks("\",1.5,2.7,fix.raw,x\n", "note,start,end,retake,\"")
+    problem = "a stray quote joins a row to the names of the columns"
+    expect_refusal(coarse_command, 1, "marks.csv: line 1: {problem}")
   })
 }
 
@@ -75,6 +90,14 @@ test "a file that isn't raw 16-bit audio is refused" with scenarios {
     expect_refusal(command, 1, `"takes/a.raw": it ends in half a sample, so it isn't 16-bit audio`)
     write_file("chapter.raw", "RIFF....WAVEfmt ")
     expect_refusal(command, 1, `"chapter.raw": it's a WAV file, and not raw samples`)
+  })
+}
+
+test "a retake that has a WAV header is refused" with scenarios {
+  with_coarse_studio(() => {
+    samples = read_file_bytes("takes/fix.raw") else panic("it's an input")
+    write_file("takes/fix.raw", concat(["RIFF....WAVE", samples]))
+    expect_refusal(coarse_command, 1, `"takes/fix.raw": it's a WAV file, and not raw samples`)
   })
 }
 

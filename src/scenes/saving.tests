@@ -6,7 +6,9 @@ import server/scenarios {
   CommandResult, check_all_or_nothing, check_concurrent, read_file_bytes, run_command,
   start_command, write_file,
 }
-import ../main { command, expect_refusal, finished, inputs, with_studio }
+import ../main {
+  coarse_command, command, expect_refusal, finished, inputs, with_coarse_studio, with_studio,
+}
 import ../pcm
 import ../sounds { tone }
 
@@ -42,6 +44,13 @@ test "no input is overwritten" with scenarios {
     before = read_file_bytes(path)
     expect_refusal("{inputs} -o ./{path}", 2, "--out is one of the inputs")
     expect read_file_bytes(path) == before
+  })
+}
+
+test "the output can't be a retake that a mark names" with scenarios {
+  with_coarse_studio(() => {
+    arguments = coarse_command.replace("out.raw", "takes/fix.raw")
+    expect_refusal(arguments, 2, "--out is one of the inputs")
   })
 }
 
