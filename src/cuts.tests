@@ -1,4 +1,9 @@
 import random
+import system { FakeDisk }
+import ./jobs { job_for }
+import ./sounds { any_amplitude, recorded, tone }
+
+with Fs, Disk, FileInfo, FileControl = FakeDisk.new()
 
 // Returns the point from `first` to `last` that has the least energy within `radius` of it.
 fn quietest_point(samples: [i16], first: Size, last: Size, mark: Size, radius: Size) -> Size {
@@ -56,4 +61,25 @@ test "no stride is skipped that has the quietest point" (seed: u16, width: u8, m
 
   expect quietest(pcm.encode(samples), width, 3 * Int(mark) - 50)
     == plain_quietest(samples, width, 3 * Int(mark) - 50)
+}
+
+test "however quiet the pauses nearby are, a cut stays in the one that was marked" (seed: u16) {
+  var rng = random.new(seed), chapter = List<i16>(), points = List<(Size, Span)>()
+  for _ in 0..2 + rng.below(10) {
+    pause = Span { start: chapter.size, end: chapter.size + 50 + 10 * rng.below(3) }
+    chapter += tone(pause.size(), any_amplitude(edit rng, 0, 37))
+    chapter += tone(10 + 10 * rng.below(2), any_amplitude(edit rng, 38, [60, 8000][rng.below(2)]))
+    points.push((pause.start + 5 * rng.below(pause.size() / 5 + 1), pause))
+  }
+
+  // Each mark runs from one pause to the next, so some of them touch.
+  firsts = List.filled_by(points.size - 1, i => i).filter(_ => rng.below(3) > 0)
+  for i in 0..firsts.size { _ = recorded("{i}", tone(100, 2000)) }
+  spans = firsts.map(i => Span { start: points[i].0, end: points[i + 1].0 })
+  timeline = job_for(chapter, spans, 1 << 12).save("out", 1)
+  for i, row in timeline.parts.filter(part => part.source is not :chapter) {
+    (opening, closing) = (points[firsts[i]].1, points[firsts[i] + 1].1)
+    expect opening.start <= row.before.start <= opening.end
+    expect closing.start <= row.before.end <= closing.end
+  }
 }

@@ -44,3 +44,7 @@ pub fn any_speech(edit rng: random.Rng, bursts: Int) -> List<i16> {
 
   samples
 }
+
+pub fn any_amplitude(edit rng: random.Rng, low: Int, high: Int) -> i16 {
+  i16(low + rng.below(high - low + 1))
+}
