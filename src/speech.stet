@@ -1,6 +1,6 @@
 // Tells speech from pauses, by the loudness of each short frame.
 
-import ./audio { Rate, Span }
+import ./audio { Span }
 import ./meter { Energy, Meter, Power }
 import ./noise_floor { NoiseFloor, ratio_above_floor }
 
@@ -13,10 +13,6 @@ const ratio_below_average = 10
 
 // Speech that has under a thirtieth of the level's power, about 15 dB less, isn't a word.
 const ratio_below_level = 30
-
-// This much speech is words, such as a whisper, if it's no more than 20 dB below the reading.
-const sure_words_ms = 1500
-const ratio_below_reading = 100
 
 // In half a second of sound or more, a frame that's over 10 dB above all but the loudest 100 ms is
 // a click or a clap. With less sound than that, it could be a short word.
@@ -39,11 +35,6 @@ pub fn Speech.extent(self) -> Span {
 // The number of samples of speech, without the pauses between them.
 pub fn Speech.size(self) -> Size { @runs.sum(run => run.size()) }
 
-// Whether it's too long and too clear to be a breath or hiss, beside this level of the reading.
-pub fn Speech.is_surely_words(self, reading: Power, rate: Rate) -> Bool {
-  1000 * @size() >= sure_words_ms * rate and @level * ratio_below_reading >= reading
-}
-
 // Returns all that isn't speech, in a recording of `size` samples.
 pub fn Speech.pauses(self, size: Size) -> List<Span> {
   var pauses = List<Span>(), start: Size = 0
@@ -54,8 +45,6 @@ pub fn Speech.pauses(self, size: Size) -> List<Span> {
 
   pauses + [Span { start, end: size }]
 }
-
-pub fn is_faint_beside(sound: Power, level: Power) -> Bool { sound * ratio_below_average < level }
 
 pub fn mean(powers: [Power]) -> Power {
   require powers.size > 0
@@ -81,7 +70,7 @@ fn loudest_voice(take sounds: List<Energy>) -> Energy? {
 
 fn level_of(spoken: [Power]) -> Power {
   average = mean(spoken)
-  mean(spoken.filter(frame_power => not is_faint_beside(frame_power, average)))
+  mean(spoken.filter(frame_power => frame_power * ratio_below_average >= average))
 }
 
 // Returns none if the sound is all pause. A second search, with a lower floor, keeps the

@@ -12,7 +12,6 @@ import ./fades { Fader }
 import ./kernels
 import ./level
 import ./marks { BadMark, Mark, Marks }
-import ./meter { Power }
 import ./mixer { Mixer }
 import ./patch { Edge, Patch, Take }
 import ./pcm
@@ -22,10 +21,8 @@ import ./recording { Recording, Stamp }
 import ./room { Room }
 import ./schedule { Schedule, Task, Work, progress }
 import ./speech { Speech }
+import ./target
 import ./timeline { Timeline }
-
-// How far to listen on each side of a cut, for the level of the reading.
-const context_seconds = 5
 
 // The system lets one core write to a file at a time, and this many keep that one busy.
 const most_workers = 4
@@ -55,46 +52,6 @@ fn Job.open_retake(self, mark: Mark) -> Recording {
   }
 
   file
-}
-
-fn Job.speech_in_chapter(self, span: Span, edit buffer: [u8]) -> Speech? {
-  speech.find(@chapter.measure(span, @tuning.frame_size(), edit buffer), @room.floor)
-}
-
-fn Job.with_context(self, cut: Span) -> Span {
-  context = context_seconds * @tuning.rate
-  Span { start: max(cut.start - context, 0), end: min(cut.end + context, @chapter.size) }
-}
-
-fn Job.level_around(self, cut: Span, edit buffer: [u8]) -> Power? {
-  @speech_in_chapter(@with_context(cut), edit buffer)?.level
-}
-
-// Returns the level of each side of `cut` that has speech.
-fn Job.levels_beside(self, cut: Span, edit buffer: [u8]) -> List<Power> {
-  around = @with_context(cut)
-  sides = [Span { start: around.start, end: cut.start }, Span { start: cut.end, end: around.end }]
-  sides.filter_map(side => @speech_in_chapter(side, edit buffer)?.level)
-}
-
-// Returns what was said in `cut`. A sound that's faint beside both the retake and the reading is a
-// breath or hiss. A whisper is faint beside the reading too, so it's known by its length, or by a
-// retake that's nearly as quiet.
-fn Job.sentence_in(self, cut: Span, retake_level: Power, edit buffer: [u8]) -> Speech? {
-  sound = try @speech_in_chapter(cut, edit buffer)
-  is_pause = speech.is_faint_beside(sound.level, retake_level)
-    and @level_around(cut, edit buffer) is some(reading)
-    and speech.is_faint_beside(sound.level, reading)
-    and not sound.is_surely_words(reading, @tuning.rate)
-  if is_pause { none } else { sound }
-}
-
-// Returns the level of the speech that's removed or, if there's under half a second of that, of the
-// reading around it.
-fn Job.target_level(self, cut: Span, removed: Speech?, edit buffer: [u8]) -> Power? {
-  if removed is some(sentence) and 2 * sentence.size() >= @tuning.rate { return sentence.level }
-
-  @level_around(cut, edit buffer)
 }
 
 // Returns the two ends of the patch for `cut`. A fade is shortened if the chapter runs out.
@@ -145,20 +102,20 @@ fn Job.plan(self, take cutter: Cutter, edit buffer: [u8]) -> Plan {
   excerpt = cuts.choose_take(retake, mark, tuning, @room.floor)
   heard = retake.measure(excerpt.span, @tuning.frame_size(), edit buffer)
   spoken = speech.find(heard, @room.floor) else fail BadMark.no_speech(mark.line, retake.name())
-  removed = @sentence_in(cut, spoken.level, edit buffer)
-  target = @target_level(cut, removed, edit buffer)
-  matched = level.matching(heard.peak, spoken.level, target, mark.nudge)
+  goal = target.choose(self, cut, spoken.level, edit buffer)
+  matched = level.matching(heard.peak, spoken.level, goal.level, mark.nudge)
 
   // The gain may bring out words that were too soft to tell from the room.
   kept = speech.find(heard, @room.floor_for(spoken.background, matched.gain), spoken.level)
     else panic("a lower floor finds no less speech")
   top_up = @room.top_up(kept.background, matched.gain)
-  (opening, closing) = @edges(cut, removed)
+  (opening, closing) = @edges(cut, goal.sentence)
   leveled = Take { size: heard.size, speech: kept, gain: matched.gain, top_up }
   laid_out = Patch(leveled, cut, opening, closing, @tuning)
 
   var doubts = List<Doubt>()
-  if target is some(goal) and doubt.is_louder(goal, mark.nudge, @levels_beside(cut, edit buffer)) {
+  if goal.level is some(wanted)
+      and doubt.is_louder(wanted, mark.nudge, target.levels_beside(self, cut, edit buffer)) {
     doubts.push(:louder)
   }
 

@@ -1,4 +1,4 @@
-// A retake is brought to the level of what it replaces.
+// A retake is brought to the level of what it replaces. ../target.tests tries many more levels.
 
 import server/scenarios { run_command, write_file }
 import ../main { command, expect_table, with_coarse_studio, with_studio, write_marks, write_steps }
@@ -26,7 +26,8 @@ test "a retake that goes into a pause isn't matched to a breath or to hiss" with
   })
 }
 
-test "a retake of under half a second of speech matches the reading around it" with scenarios {
+test "if under half a second of speech is removed, the reading around it is matched"
+    with scenarios {
   with_coarse_studio(() => {
     write_steps("chapter.raw", [(4096, 200), (10, 50), (2048, 49), (10, 50), (4096, 200)])
     write_marks("2.3,3.19,fix.raw\n")
