@@ -17,11 +17,11 @@ pub spec fn is_row(stretch: Stretch, row: Part) -> Bool {
 }
 
 pub spec fn is_row_for(plan: Plan, row: Part) -> Bool {
-  row.source is :retake(name, excerpt, level, doubts)
+  row.source is :retake(name, excerpt, level, warnings)
     and name == plan.cut.request.mark.retake
     and excerpt == plan.excerpt
     and level == plan.level
-    and doubts == plan.doubts
+    and warnings == plan.warnings
     and row.before == plan.cut.span
     and row.after.size() == plan.patch.size
 }
@@ -99,7 +99,7 @@ pub fn Backlog.replace(edit self, take plan: Plan) {
   start = @timeline.new_size
   name = plan.cut.request.mark.retake
   @timeline.replace_until(
-    plan.cut.span.end, plan.patch.size, name, plan.excerpt, plan.level, plan.doubts,
+    plan.cut.span.end, plan.patch.size, name, plan.excerpt, plan.level, plan.warnings,
   )
   span = Span { start, end: @timeline.new_size }
   @unwritten.push_back(Stretch { span, source: :retake(Frozen.of(plan)) })

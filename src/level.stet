@@ -7,8 +7,11 @@ import ./nudge { Nudge, power_ratio }
 // `gain` is less than `wanted` if that would clip, or is more than a Gain can hold.
 pub data Match { gain: Gain, wanted: Size }
 
-// A shortfall of less than about half a decibel can't be heard.
-pub fn Match.falls_short(self) -> Bool { Int(@gain) * 100 < @wanted * 95 }
+pub fn decibels(gain: Size) -> Text {
+  (20.0 * (F64(gain) / F64(unity_gain)).log10()).round_to(2).to_fixed(2)
+}
+
+expect decibels(4095) == "0.00" and decibels(4093) == "-0.01"
 
 // Returns the gain that takes a retake, whose speech has the level `own`, to the level `target`
 // plus `nudge`. With no target, it's nudged from its own level. None of its samples is further from
@@ -60,6 +63,3 @@ test "a nudge takes no gain past clipping or the ends of its range" {
   expect matching(1, 1, 64, 12) == Match { gain: 65_535, wanted: 130_451 }
   expect matching(32_767, 1 << 30, 100, -12) == Match { gain: 1, wanted: 1 }
 }
-
-expect Match { gain: 3800, wanted: 4096 }.falls_short()
-expect not Match { gain: 4095, wanted: 4096 }.falls_short()

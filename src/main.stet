@@ -15,7 +15,7 @@ import ./recording { BadRecording, Recording }
 import ./room { Room }
 import ./splice { Job }
 import ./timecode
-import ./timeline { Timeline, decibels }
+import ./timeline { Timeline }
 
 // Drops rerecorded sentences into a chapter, and prints a table of how its timings moved.
 // All audio is raw: mono, signed 16-bit and little-endian.
@@ -114,17 +114,13 @@ fn would_overwrite_input(options: Options, job: Job) -> Bool {
 
 fn print_warnings(timeline: Timeline, rate: Rate) {
   for part in timeline.parts {
-    :retake(name, _, level, doubts) = part.source else continue
+    :retake(name, _, _, warnings) = part.source else continue
 
     // A name may have a line break in it.
     (shown, time) = (printf.replace_control_chars(name), timecode.format(part.after.start, rate))
-    opening = "splice: warning: {shown} at {time}"
-    if level.falls_short() {
-      (wanted, given) = (decibels(level.wanted), decibels(level.gain))
-      io.print_error("{opening} needs a gain of {wanted} dB, but can only take {given} dB")
+    for warning in warnings {
+      io.print_error("splice: warning: {shown} at {time} {warning.message()}")
     }
-
-    for doubt in doubts { io.print_error("{opening} {doubt.message}") }
   }
 }
 

@@ -2,7 +2,7 @@
 
 import ./audio { Span }
 import ./cuts { Cut, is_take_for }
-import ./doubt { Doubt }
+import ./warning { Warning }
 import ./level { Match }
 import ./meter { Meter }
 import ./patch { Patch }
@@ -18,7 +18,7 @@ pub type Plan {
   pub readonly retake_samples: ProofOnly<List<i16>>,
   pub readonly level: Match,
   pub readonly patch: Patch,
-  pub readonly doubts: List<Doubt>,
+  pub readonly warnings: List<Warning>,
 }
   claim @patch.cut == @cut.span
   claim is_take_for(@excerpt, @cut.request.mark, @cut.request.reach, @retake_stamp.size / 2)
@@ -34,7 +34,7 @@ pub fn Plan.new(
   heard: Meter,
   level: Match,
   take patch: Patch,
-  take doubts: List<Doubt>,
+  take warnings: List<Warning>,
 ) -> Plan {
   proved require patch.cut == cut.span and patch.gain == level.gain
   proved require is_take_for(excerpt, cut.request.mark, cut.request.reach, retake.size)
@@ -47,6 +47,6 @@ pub fn Plan.new(
     retake_samples: heard.samples,
     level,
     patch,
-    doubts,
+    warnings,
   }
 }

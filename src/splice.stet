@@ -6,7 +6,7 @@ import system { Disk }
 import ./audio { Span, Tuning }
 import ./backlog { Block, Stretch }
 import ./cuts { Cutter }
-import ./doubt { Doubt }
+import ./warning { Evidence }
 import ./draft { Draft }
 import ./fades { Fader }
 import ./kernels
@@ -113,15 +113,9 @@ fn Job.plan(self, take cutter: Cutter, edit buffer: [u8]) -> Plan {
   leveled = Take { size: heard.size, speech: kept, gain: matched.gain, top_up }
   laid_out = Patch(leveled, cut, opening, closing, @tuning)
 
-  var doubts = List<Doubt>()
-  if goal.level is some(wanted)
-      and doubt.is_louder(wanted, mark.nudge, target.levels_beside(self, cut, edit buffer)) {
-    doubts.push(:louder)
-  }
-
-  if doubt.has_faint_end(heard, kept.extent(), spoken.level) { doubts.push(:faint) }
-  if chosen.may_split or excerpt.may_split { doubts.push(:split) }
-  Plan(chosen, retake, excerpt.span, heard, matched, laid_out, doubts)
+  may_split = chosen.may_split or excerpt.may_split
+  evidence = Evidence { matched, goal, nudge: mark.nudge, heard, kept, may_split }
+  Plan(chosen, retake, excerpt.span, heard, matched, laid_out, evidence.warnings())
 }
 
 // Whether the file that was opened as `stamp` has been found unchanged.

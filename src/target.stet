@@ -19,19 +19,22 @@ const sure_whisper_ms = 1500
 const faintest_whisper_ratio = 100
 
 pub data Target {
-  sentence: Speech?,  // What was said between the cuts. A breath or hiss counts as silence.
-  level: Power?,      // With none, the retake keeps its own level.
+  sentence: Speech?,   // What was said between the cuts. A breath or hiss counts as silence.
+  level: Power?,       // With none, the retake keeps its own level.
+  sides: List<Power>,  // The level of each side of the cut that has speech, to judge `level` by.
 }
 
 // A retake is matched to the sentence that it replaces or, if there's too little of that, to the
 // reading around it.
 pub fn choose(job: Job, cut: Span, retake_level: Power, edit buffer: [u8]) -> Target {
   sentence = sentence_in(job, cut, retake_level, edit buffer)
-  if sentence is some(said) and lasts(said, shortest_sentence_ms, job.tuning.rate) {
-    return Target { level: said.level, sentence }
+  level = match sentence {
+    some(said) if lasts(said, shortest_sentence_ms, job.tuning.rate) => some(said.level)
+    else => level_around(job, cut, edit buffer)
   }
 
-  Target { sentence, level: level_around(job, cut, edit buffer) }
+  sides = if level is none { List<Power>() } else { levels_beside(job, cut, edit buffer) }
+  Target { sentence, level, sides }
 }
 
 // A whisper is as faint beside the reading as a breath is. So it's known by a retake that's nearly
@@ -58,8 +61,7 @@ fn level_around(job: Job, cut: Span, edit buffer: [u8]) -> Power? {
   speech_in(job, with_context(job, cut), edit buffer)?.level
 }
 
-// Returns the level of each side of `cut` that has speech.
-pub fn levels_beside(job: Job, cut: Span, edit buffer: [u8]) -> List<Power> {
+fn levels_beside(job: Job, cut: Span, edit buffer: [u8]) -> List<Power> {
   around = with_context(job, cut)
   sides = [Span { start: around.start, end: cut.start }, Span { start: cut.end, end: around.end }]
   sides.filter_map(side => speech_in(job, side, edit buffer)?.level)

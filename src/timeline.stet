@@ -1,13 +1,13 @@
 // The edit table, which says where each part of the chapter was and where it is now.
 
 import csv
-import ./audio { Rate, Span, unity_gain }
-import ./doubt { Doubt }
-import ./level { Match }
+import ./audio { Rate, Span }
+import ./warning { Warning }
+import ./level { Match, decibels }
 import ./timecode
 
 // `excerpt` is the stretch of the file `name` that was used.
-pub type Source = chapter | retake(name: Text, excerpt: Span, level: Match, doubts: List<Doubt>)
+pub type Source = chapter | retake(name: Text, excerpt: Span, level: Match, warnings: List<Warning>)
 
 // `before` is a stretch of the original, and `after` is what stands for it in the finished chapter.
 pub data Part { source: Source, before: Span, after: Span }
@@ -70,22 +70,16 @@ pub fn Timeline.replace_until(
   name: Str,
   excerpt: Span,
   level: Match,
-  doubts: [Doubt],
+  warnings: [Warning],
 ) {
   require end >= @old_size
   claim @old_size == end and @new_size == old @new_size + size
 
   before = Span { start: @old_size, end }
   after = Span { start: @new_size, end: @new_size + size }
-  @parts.push(Part { source: :retake(name, excerpt, level, doubts), before, after })
+  @parts.push(Part { source: :retake(name, excerpt, level, warnings), before, after })
   (@old_size, @new_size) = (before.end, after.end)
 }
-
-pub fn decibels(gain: Size) -> Text {
-  (20.0 * (F64(gain) / F64(unity_gain)).log10()).round_to(2).to_fixed(2)
-}
-
-expect decibels(4095) == "0.00" and decibels(4093) == "-0.01"
 
 const header = "part,old_start,old_end,new_start,new_end,moved,old_time,new_time,gain_db,retake"
 
