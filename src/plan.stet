@@ -1,13 +1,19 @@
-// All that's decided about one mark before its audio is made.
+// Decides all about one mark before its audio is made: the retake's stretch, gain and timing.
 
-import ./audio { Span }
+import ./audio { Gain, Span }
 import ./cuts { Cut, is_take_for }
-import ./warning { Warning }
 import ./level { Match }
+import ./marks { BadMark }
 import ./meter { Meter }
-import ./patch { Patch }
+import ./noise_floor { NoiseFloor }
+import ./patch { Edge, Patch, Take }
 import ./plain
 import ./recording { Recording, Stamp }
+import ./room { Room }
+import ./speech { Speech }
+import ./splice { Job }
+import ./target
+import ./warning { Evidence, Warning }
 
 // The retake is the stretch `excerpt` of its file. `retake_stamp` and `retake_samples` are how that
 // file and that stretch were when they were measured.
@@ -27,26 +33,70 @@ pub type Plan {
   claim @retake_samples.size == @excerpt.size()
   claim plain.never_clips(@retake_samples, @patch.gain)
 
-pub fn Plan.new(
-  cut: Cut,
-  retake: Recording,
-  excerpt: Span,
-  heard: Meter,
-  level: Match,
-  take patch: Patch,
-  take warnings: List<Warning>,
-) -> Plan {
-  proved require patch.cut == cut.span and patch.gain == level.gain
-  proved require is_take_for(excerpt, cut.request.mark, cut.request.reach, retake.size)
-  proved require heard.size == excerpt.size() and plain.never_clips(heard.samples, patch.gain)
+// Whether the plan's samples, which its gain can't clip, are all of those in its stretch of `file`.
+pub spec fn Plan.is_measured_from(self, file: Recording) -> Bool {
+  @retake_stamp == file.stamp and every contents: List<u8> {
+    if file.holds(contents) {
+      @retake_samples == plain.samples(contents)[@excerpt.start..@excerpt.end]
+    }
+  }
+}
 
+// Whether its stretch was cut by this mark's own times, and its gain has this mark's own nudge.
+pub spec fn Plan.was_chosen_for_its_mark(self, floor: NoiseFloor) -> Bool {
+  (any cuts.choose_take(file, asked, _, room) returned found {
+    found.span == @excerpt
+      and file.stamp == @retake_stamp
+      and asked == @cut.request.mark
+      and room == floor
+  })
+    and any level.matching(_, _, _, nudge) returned found {
+      found == @level and nudge == @cut.request.mark.nudge
+    }
+}
+
+// Plans the retake that goes in place of `cut`. `file` is the one that its mark names.
+pub fn make(job: Job, cut: Cut, file: Recording, edit buffer: [u8]) -> Plan {
+  proved require cut.request.reach == job.tuning.reach
+  claim never uses files except [files.read]
+  claim if succeeds { result.is_measured_from(file) }
+  claim if succeeds { result.was_chosen_for_its_mark(job.room.floor) }
+
+  mark = cut.request.mark
+  excerpt = cuts.choose_take(file, mark, job.tuning, job.room.floor)
+  heard = file.measure(excerpt.span, job.tuning.frame_size(), edit buffer)
+  spoken = speech.find(heard, job.room.floor) else fail BadMark.no_speech(mark.line, file.name())
+  goal = target.choose(job, cut.span, spoken.level, edit buffer)
+  matched = level.matching(heard.peak, spoken.level, goal.level, mark.nudge)
+  leveled = with_gain(heard, spoken, matched.gain, job.room)
+  (opening, closing) = edges(job, cut.span, goal.sentence)
+
+  may_split = cut.may_split or excerpt.may_split
+  evidence = Evidence { matched, goal, nudge: mark.nudge, heard, kept: leveled.speech, may_split }
   Plan {
     cut,
-    excerpt,
-    retake_stamp: retake.stamp,
+    excerpt: excerpt.span,
+    retake_stamp: file.stamp,
     retake_samples: heard.samples,
-    level,
-    patch,
-    warnings,
+    level: matched,
+    patch: Patch(leveled, cut.span, opening, closing, job.tuning),
+    warnings: evidence.warnings(),
   }
+}
+
+// A gain may bring out words that were too soft to tell from the room, so this listens again.
+fn with_gain(heard: Meter, spoken: Speech, gain: Gain, room: Room) -> Take {
+  claim result.gain == gain
+
+  kept = speech.find(heard, room.floor_for(spoken.background, gain), spoken.level)
+    else panic("a lower floor finds no less speech")
+  Take { size: heard.size, top_up: room.top_up(kept.background, gain), speech: kept, gain }
+}
+
+// Returns the two ends of the patch for `cut`. A fade is shortened if the chapter runs out.
+fn edges(job: Job, cut: Span, removed: Speech?) -> (Edge, Edge) {
+  (before, after) = patch.pauses_around(removed, cut.size())
+  opening = Edge { pause: before, fade: min(job.tuning.fade, job.chapter.size - cut.start) }
+  closing = Edge { pause: after, fade: min(job.tuning.fade, cut.end) }
+  (opening, closing)
 }

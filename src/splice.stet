@@ -6,22 +6,17 @@ import system { Disk }
 import ./audio { Span, Tuning }
 import ./backlog { Block, Stretch }
 import ./cuts { Cutter }
-import ./warning { Evidence }
 import ./draft { Draft }
 import ./fades { Fader }
 import ./kernels
-import ./level
 import ./marks { BadMark, Mark, Marks }
 import ./mixer { Mixer }
-import ./patch { Edge, Patch, Take }
 import ./pcm
 import ./plain
 import ./plan { Plan }
 import ./recording { Recording, Stamp }
 import ./room { Room }
 import ./schedule { Schedule, Task, Work, progress }
-import ./speech { Speech }
-import ./target
 import ./timeline { Timeline }
 
 // The system lets one core write to a file at a time, and this many keep that one busy.
@@ -44,78 +39,32 @@ pub fn Job.retake_path(self, mark: Mark) -> Path {
 }
 
 // All of the rows that give times in one file have to be cut from the same version of it.
-fn Job.open_retake(self, mark: Mark) -> Recording {
-  path = @retake_path(mark)
+fn open_retake(job: Job, mark: Mark) -> Recording {
+  path = job.retake_path(mark)
   file = Recording.open(path)
-  if @marks.has_take_columns and Work.first_stamp(mark.retake, file.stamp) != file.stamp {
+  if job.marks.has_take_columns and Work.first_stamp(mark.retake, file.stamp) != file.stamp {
     fail io.error(path, :changed)
   }
 
   file
 }
 
-// Returns the two ends of the patch for `cut`. A fade is shortened if the chapter runs out.
-fn Job.edges(self, cut: Span, removed: Speech?) -> (Edge, Edge) {
-  (before, after) = patch.pauses_around(removed, cut.size())
-  opening = Edge { pause: before, fade: min(@tuning.fade, @chapter.size - cut.start) }
-  closing = Edge { pause: after, fade: min(@tuning.fade, cut.end) }
-  (opening, closing)
-}
+// Cuts a mark, lets the next one be cut, and then plans the rest.
+fn plan_turn(job: Job, take cutter: Cutter, edit buffer: [u8]) -> Plan {
+  // A proof can't follow a Cutter from one core to the next.
+  require cutter.tuning == job.tuning
 
-// Chooses a mark's cuts and its retake's gain, and lays out the patch.
-fn Job.plan(self, take cutter: Cutter, edit buffer: [u8]) -> Plan {
-  // The plan's samples, which its gain can't clip, are all of those in its stretch of the file.
   claim never uses files except [files.read]
+  claim before Cutter.cut(_, _, room) { room == job.room.floor }
   claim if succeeds {
-    any Recording.open(_) returned retake {
-      result.retake_stamp == retake.stamp and every contents: List<u8> {
-        if retake.holds(contents) {
-          result.retake_samples == plain.samples(contents)[result.excerpt.start..result.excerpt.end]
-        }
-      }
-    }
+    any Recording.open(_) returned retake { result.is_measured_from(retake) }
   }
 
-  claim before Cutter.cut(_, _, room) { room == @room.floor }
-  claim if succeeds {
-    any cuts.choose_take(file, asked, _, room) returned found {
-      found.span == result.excerpt
-        and file.stamp == result.retake_stamp
-        and asked == result.cut.request.mark
-        and room == @room.floor
-    }
-  }
+  claim if succeeds { result.was_chosen_for_its_mark(job.room.floor) }
 
-  // The gain is worked out with this mark's own nudge.
-  claim if succeeds {
-    any level.matching(_, _, _, nudge) returned found {
-      found == result.level and nudge == result.cut.request.mark.nudge
-    }
-  }
-
-  tuning = cutter.tuning  // The schedule tests the reach of this one.
-  (chosen, next_cutter) = cutter.cut(@chapter, @room.floor)
+  (cut, next_cutter) = cutter.cut(job.chapter, job.room.floor)
   if take next_cutter is some(next) { Work.pass_on(next) }
-
-  (cut, mark) = (chosen.span, chosen.request.mark)
-  retake = @open_retake(mark)
-  excerpt = cuts.choose_take(retake, mark, tuning, @room.floor)
-  heard = retake.measure(excerpt.span, @tuning.frame_size(), edit buffer)
-  spoken = speech.find(heard, @room.floor) else fail BadMark.no_speech(mark.line, retake.name())
-  goal = target.choose(self, cut, spoken.level, edit buffer)
-  matched = level.matching(heard.peak, spoken.level, goal.level, mark.nudge)
-
-  // The gain may bring out words that were too soft to tell from the room.
-  kept = speech.find(heard, @room.floor_for(spoken.background, matched.gain), spoken.level)
-    else panic("a lower floor finds no less speech")
-  top_up = @room.top_up(kept.background, matched.gain)
-  (opening, closing) = @edges(cut, goal.sentence)
-  leveled = Take { size: heard.size, speech: kept, gain: matched.gain, top_up }
-  laid_out = Patch(leveled, cut, opening, closing, @tuning)
-
-  may_split = chosen.may_split or excerpt.may_split
-  evidence = Evidence { matched, goal, nudge: mark.nudge, heard, kept, may_split }
-  Plan(chosen, retake, excerpt.span, heard, matched, laid_out, evidence.warnings())
+  plan.make(job, cut, open_retake(job, cut.request.mark), edit buffer)
 }
 
 // Whether the file that was opened as `stamp` has been found unchanged.
@@ -265,7 +214,7 @@ fn Job.work(self, out: Path, write: fn(Size, [u8]) fails io.Error) {
         index = cutter.index
 
         // A failure waits its turn too, so the one that's reported is always the earliest mark's.
-        plan = @plan(cutter, edit buffer) catch e {
+        plan = plan_turn(self, cutter, edit buffer) catch e {
           wait_for_turn(index, out)
           fail e
         }
