@@ -2,6 +2,7 @@ import random
 import system { FakeDisk }
 import ./jobs { job_for }
 import ./sounds { any_amplitude, recorded, tone }
+import ./splice
 
 with Fs, Disk, FileInfo, FileControl = FakeDisk.new()
 
@@ -76,7 +77,7 @@ test "however quiet the pauses nearby are, a cut stays in the one that was marke
   firsts = List.filled_by(points.size - 1, i => i).filter(_ => rng.below(3) > 0)
   for i in 0..firsts.size { _ = recorded("{i}", tone(100, 2000)) }
   spans = firsts.map(i => Span { start: points[i].0, end: points[i + 1].0 })
-  timeline = job_for(chapter, spans, 1 << 12).save("out", 1)
+  timeline = splice.save(job_for(chapter, spans, 1 << 12), "out", 1)
   for i, row in timeline.parts.filter(part => part.source is not :chapter) {
     (opening, closing) = (points[firsts[i]].1, points[firsts[i] + 1].1)
     expect opening.start <= row.before.start <= opening.end

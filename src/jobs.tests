@@ -3,11 +3,12 @@
 import io
 import ./audio { Span, Tuning }
 import ./fades { Fader }
+import ./job { Job }
 import ./marks { Mark, Marks }
 import ./pcm
 import ./room { Room }
 import ./sounds { recorded, tone }
-import ./splice { Job }
+import ./splice
 
 // Replaces `spans` of the chapter with the files 0, 1 and so on.
 pub fn job_for(chapter: [i16], spans: [Span], block_size: Size) -> Job {
@@ -33,6 +34,10 @@ pub fn replaced(old_sound: [i16], retake: [i16], reading: i16) -> List<i16> {
   _ = recorded("0", retake)
   lead = tone(1000, reading) + tone(200, 12)
   marked = Span { start: 1100, end: 1300 + old_sound.size }
-  row = job_for(lead + old_sound + lead.reversed(), [marked], 1 << 12).save("out", 1).parts[1]
+  row = splice.save(
+    job_for(lead + old_sound + lead.reversed(), [marked], 1 << 12),
+    "out",
+    1,
+  ).parts[1]
   pcm.decode(io.read("out"))[row.after.start..row.after.end]
 }

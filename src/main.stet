@@ -9,11 +9,12 @@ import sockets
 import system
 import ./audio { Rate, Tuning }
 import ./fades { Fader }
+import ./job { Job }
 import ./marks
 import ./offset
 import ./recording { BadRecording, Recording }
 import ./room { Room }
-import ./splice { Job }
+import ./splice
 import ./timecode
 import ./timeline { Timeline }
 
@@ -52,7 +53,7 @@ table BadOption   | message: LogLine {
 const cleanup_time = 30s
 
 // Saving the output is the only way in which the program changes a file.
-claim never uses files except [files.read, Job.save]
+claim never uses files except [files.read, splice.save]
 
 const refused: u8 = 1
 const cannot_run: u8 = 2
@@ -127,26 +128,29 @@ fn print_warnings(timeline: Timeline, rate: Rate) {
 // A signal cancels the save, which removes its draft as it does after any other failure. The
 // program then ends by that signal, whether the save fails or not.
 fn save_unless_stopped(job: Job, out: Path) -> Timeline {
-  (timeline, received) =
-    sockets.until_signal([:int, :term, :hup], cleanup_time, () => job.save(out, cores.count()))
+  (timeline, received) = sockets.until_signal(
+    [:int, :term, :hup],
+    cleanup_time,
+    () => splice.save(job, out, cores.count()),
+  )
   if received is some(signal) { Signals.exit_with_signal(signal) }
   timeline
 }
 
 // Saves the finished chapter, and returns the table and whether to print its take columns.
 fn run(options: Options) -> (Timeline, Bool) {
-  claim before Job.save(job, out, _) {
+  claim before splice.save(job, out, _) {
     out == options.out.path() and any would_overwrite_input(asked, checked) returned false {
       asked == options and checked.marks == job.marks and checked.retake_folder == job.retake_folder
     }
   }
 
   // The reach that the cuts are held to is the one that the engineer gave.
-  claim before Job.save(job, _, _) {
+  claim before splice.save(job, _, _) {
     job.tuning.reach == options.reach.micros() * options.rate / 1_000_000
   }
 
-  claim before Job.save(job, _, _) {
+  claim before splice.save(job, _, _) {
     any offset.is_found_in(checked) returned false { checked.stamp == job.room.file.stamp }
   }
 

@@ -2,6 +2,7 @@
 
 import ./audio { Gain, Span }
 import ./cuts { Cut, is_take_for }
+import ./job { Job }
 import ./level { Match }
 import ./marks { BadMark }
 import ./meter { Meter }
@@ -11,7 +12,6 @@ import ./plain
 import ./recording { Recording, Stamp }
 import ./room { Room }
 import ./speech { Speech }
-import ./splice { Job }
 import ./target
 import ./warning { Evidence, Warning }
 

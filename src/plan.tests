@@ -4,6 +4,7 @@ import random
 import system { FakeDisk }
 import ./jobs { evenly_spaced, job_for, replaced }
 import ./sounds { any_amplitude, recorded, tone }
+import ./splice
 
 with Fs, Disk, FileInfo, FileControl = FakeDisk.new()
 
@@ -29,7 +30,7 @@ test "a retake's loudest sample limits its gain, whichever block it's in" {
   var retake = tone(300, 2000)
   retake[each(0, 63, 64, 200, 299)] = each(i16(16_000), -16_000)
   _ = recorded("0", retake)
-  timeline = job_for(tone(1000, 20_000), evenly_spaced(1), 64).save("out", 1)
+  timeline = splice.save(job_for(tone(1000, 20_000), evenly_spaced(1), 64), "out", 1)
   expect timeline.parts[1].source is :retake(_, _, matched, _)
     and matched.gain == 32_767 * 4096 / 16_000
 }

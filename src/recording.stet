@@ -129,3 +129,8 @@ pub fn Recording.check_unchanged(self) {
 
   if stamp_now(@file) != @stamp { fail @file.error(:changed) }
 }
+
+// Whether the file that was opened as `stamp` has been found unchanged.
+pub spec fn was_checked(stamp: Stamp) -> Bool {
+  any Recording.check_unchanged(checked) returned _ { checked.stamp == stamp }
+}

@@ -3,7 +3,10 @@
 import file_details
 import random
 import system { FakeDisk }
+import ./audio { Span }
 import ./jobs { evenly_spaced, job_for }
+import ./marks { BadMark }
+import ./pcm
 import ./sounds { any_speech, recorded, tone }
 
 with Fs, Disk, FileInfo, FileControl = FakeDisk.new()
@@ -18,24 +21,24 @@ test "several workers with small blocks save what one does with a single block" 
     start = end + rng.below(2) * rng.below(600)
   }
 
-  whole = job_for(chapter, spans, 1 << 16).save("whole", 1)
-  pieced = job_for(chapter, spans, 7 + rng.below(200)).save("pieced", 4)
+  whole = save(job_for(chapter, spans, 1 << 16), "whole", 1)
+  pieced = save(job_for(chapter, spans, 7 + rng.below(200)), "pieced", 4)
   expect pieced.parts == whole.parts
   expect io.read("pieced") == io.read("whole")
 
   // An output that's a link is written from start to end, and not by offsets.
   file_details.make_symlink("linked", "link")
-  expect job_for(chapter, spans, 7 + rng.below(200)).save("link", 4).parts == whole.parts
+  expect save(job_for(chapter, spans, 7 + rng.below(200)), "link", 4).parts == whole.parts
   expect io.read("linked") == io.read("whole")
 }
 
 test "whatever order the workers run in, a save that succeeds is right" {
   for i in 0..3 { _ = recorded("{i}", tone(20, 3) + tone(100 + 50 * i, 2000)) }
-  expected = job_for(tone(700, 5000), evenly_spaced(3), 1 << 16).save("whole", 1)
+  expected = save(job_for(tone(700, 5000), evenly_spaced(3), 1 << 16), "whole", 1)
   job = job_for(tone(700, 5000), evenly_spaced(3), 128)
   var is_saved = false
   simulate(() => {
-    is_saved = (job.save("pieced", 3).parts == expected.parts or panic("wrong table")) catch _ {
+    is_saved = (save(job, "pieced", 3).parts == expected.parts or panic("wrong table")) catch _ {
       false
     }
   })
@@ -47,7 +50,7 @@ test "of several bad retakes, the earliest is reported, and nothing is left behi
   _ = recorded("0", tone(100, 2000))
   _ = recorded("1", tone(5000, 0))
   job = job_for(tone(1000, 5000), evenly_spaced(4), 16)
-  expect job.save("out", 4) fails BadMark.no_speech(1, _)
+  expect save(job, "out", 4) fails BadMark.no_speech(1, _)
   expect io.list_names(".") == ["0", "1", "chapter", "room"]
 }
 
@@ -59,7 +62,7 @@ test "a chapter or a room that changes during the run fails it" {
   // An output that's a link is saved in another way.
   if each(false, true) { file_details.make_symlink("linked", "out") }
   names = io.list_names(".")
-  expect job.save("out", 4) fails io.Error { reason: :changed, .. }
+  expect save(job, "out", 4) fails io.Error { reason: :changed, .. }
   expect io.list_names(".") == names
 }
 
@@ -67,7 +70,7 @@ test "a chapter that an editor saves during the run fails it" {
   _ = recorded("0", tone(100, 2000))
   job = job_for(tone(1000, 5000), evenly_spaced(1), 64)
   io.save("chapter", pcm.encode(tone(1000, 2500)))
-  expect job.save("out", 4) fails io.Error { reason: :changed, .. }
+  expect save(job, "out", 4) fails io.Error { reason: :changed, .. }
 }
 
 test "a session that changes between two of its rows fails the run" {
@@ -77,7 +80,7 @@ test "a session that changes between two of its rows fails the run" {
 
   // By then the first row has been written, and the last hasn't been planned.
   with Work = Schedule(job.marks, job.tuning, job.block_size) {
-    expect job.work("out", (at, _) => {
+    expect worker.work(job, "out", (at, _) => {
       if at == 2000 { io.save("session", pcm.encode(tone(200, 2000))) }
     }) fails io.Error { reason: :changed, .. }
   }

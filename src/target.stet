@@ -1,9 +1,9 @@
 // Decides what a retake is matched to, by listening to the chapter at its cut and around it.
 
 import ./audio { Rate, Span }
+import ./job { Job }
 import ./meter { Power }
 import ./speech { Speech }
-import ./splice { Job }
 
 // How far to listen on each side of a cut, for the level of the reading.
 const context_seconds = 5
