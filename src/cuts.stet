@@ -3,9 +3,9 @@
 part cuts_proof
 
 import ./audio { Span, Tuning }
+import ./loudness { NoiseFloor }
 import ./marks { BadMark, Mark, Marks }
 import ./meter
-import ./noise_floor { NoiseFloor }
 import ./pauses
 import ./pcm
 import ./plain

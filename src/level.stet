@@ -1,7 +1,7 @@
 // Chooses the gain that brings a retake to the level of the reading.
 
 import ./audio { Gain, unity_gain }
-import ./meter { Power }
+import ./loudness { Power }
 import ./nudge { Nudge, power_ratio }
 
 // `gain` is less than `wanted` if that would clip, or is more than a Gain can hold.

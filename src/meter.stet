@@ -1,13 +1,8 @@
 // Measures the loudness of sound that arrives a piece at a time, and keeps none of it.
 
+import ./loudness { Energy, Power }
 import ./pcm
 import ./plain
-
-// A mean of squared amplitudes, rounded down. Ten times the power is 10 dB louder.
-pub type Power = Int where 0 <= it <= 1 << 30
-
-// The sum of a frame's squared amplitudes. It's exact, however faint the frame is.
-pub type Energy = Int where it >= 0
 
 // The energy of this many samples can't overflow, so the vector loop needs no guard.
 pub const longest_piece = 1 << 30
@@ -112,11 +107,5 @@ pub fn Meter.powers(self) -> List<Power> {
     power == plain.frame_energy(@samples, i * @frame_size, @frame_size) / @frame_size
   }
 
-  to_powers(@energies(), @frame_size)
-}
-
-pub fn to_powers(frames: [Energy], frame_size: Size) -> List<Power> {
-  require frame_size > 0
-
-  frames.map(frame => Power(frame / frame_size))
+  loudness.to_powers(@energies(), @frame_size)
 }

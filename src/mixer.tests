@@ -29,7 +29,7 @@ fn flat(size: Size, value: i16) -> List<i16> { List.filled(size, value) }
 fn patched(samples: [i16], pauses: (Size, Size), fade: Size, tops_up: Bool = false) -> List<i16> {
   tuning = Tuning { rate: 100, reach: 0, fade }
   room = Room.of(recorded("room", [studio]), tuning)
-  spoken = speech_in(samples, 1, room.power) else panic("there's speech")
+  spoken = speech_in(samples, 1, studio * studio) else panic("there's speech")
   top_up = if tops_up { room.top_up(spoken.background, unity_gain) } else { 0 }
   planned = Patch(
     Take { size: samples.size, speech: spoken, gain: unity_gain, top_up },

@@ -4,8 +4,7 @@
 part pauses_proof
 
 import ./audio { Span }
-import ./meter { Energy }
-import ./noise_floor { NoiseFloor }
+import ./loudness { Energy, NoiseFloor }
 import ./pcm
 import ./plain
 import ./recording { Recording }

@@ -4,9 +4,9 @@ import ./audio { Gain, Span }
 import ./cuts { Cut, is_take_for }
 import ./job { Job }
 import ./level { Match }
+import ./loudness { NoiseFloor }
 import ./marks { BadMark }
 import ./meter { Meter }
-import ./noise_floor { NoiseFloor }
 import ./patch { Edge, Patch, Take }
 import ./plain
 import ./recording { Recording, Stamp }

@@ -3,33 +3,42 @@
 import ./audio { Gain, Span, Tuning, Weight, gain_bits, unity_gain, weight_bits }
 import ./fades { Fader }
 import ./kernels
-import ./meter { Energy, Power }
-import ./noise_floor { NoiseFloor, quietest_room }
+import ./loudness { Energy, NoiseFloor, Power, quietest_room }
 import ./pcm { sample_bytes }
 import ./recording { Recording }
-import ./speech
 
 // A loop that's no longer than this is kept in memory, since it would take too many small reads.
 const short_loop = 1 << 15
 
+// A frame is a knock or a voice if it's over 10 dB above three quarters of the others.
+const knock_ratio = 10
+
 // The room is a loop. It plays the recording from sample `seam` for `unaltered` samples, which are
 // read as they're needed, and then `ending`.
 pub type Room {
-  pub readonly floor: NoiseFloor,  // What tells speech from pauses.
-  pub readonly power: Power,       // What a retake's pauses are topped up to.
+  // What tells speech from pauses. It's never under an RMS of 1.
+  pub readonly floor: NoiseFloor,
+
+  // What a retake's pauses are topped up to. It's rounded down frame by frame, and may be 0, so it
+  // can't be worked out from `floor`.
+  fill_power: Power,
+
   pub readonly file: Recording,
   seam: Size,
   unaltered: Size,
   ending: List<u8>,
 } where unaltered + pcm.count(ending) > 0
 
-// Only whole frames count, since a short one would seem quieter than it is.
+// Returns the frames that the room's loudness is measured by. Those leave out any knock, and a
+// short last frame, which would seem quieter than it is.
 fn steady_frames(file: Recording, frame_size: Size) -> List<Energy> {
   require 0 < frame_size <= file.size
 
   var buffer = pcm.silence(min(file.size, short_loop))
-  frames = Span { start: 0, end: file.size - file.size % frame_size }
-  speech.steady_frames(file.measure(frames, frame_size, edit buffer).energies())
+  whole = Span { start: 0, end: file.size - file.size % frame_size }
+  frames = file.measure(whole, frame_size, edit buffer).energies()
+  usual = frames.sorted()[frames.size * 3 / 4]
+  frames.filter(energy => energy <= usual * knock_ratio)
 }
 
 // Crossfades the recording's end into its start, so that it repeats without a click.
@@ -47,8 +56,8 @@ pub fn Room.of(take file: Recording, tuning: Tuning, longest_held: Size = short_
   frame_size = min(tuning.frame_size(), file.size)
   frames = steady_frames(file, frame_size)
   floor = max(NoiseFloor.of(frames, frame_size), quietest_room)
-  power = speech.mean(meter.to_powers(frames, frame_size))
-  Room { floor, power, file, seam, unaltered: size - held, ending }
+  fill_power = loudness.mean(loudness.to_powers(frames, frame_size))
+  Room { floor, fill_power, file, seam, unaltered: size - held, ending }
 }
 
 // Fills `sound` with the room, as if it had been looping for `position` samples already. So
@@ -88,8 +97,8 @@ pub fn Room.floor_for(self, background: NoiseFloor, gain: Gain) -> NoiseFloor {
 // the studio's. Without that, a cleaner or gated retake leaves a hole beside each word.
 pub fn Room.top_up(self, background: NoiseFloor, gain: Gain) -> Weight {
   own = (background.power() * Int(gain) * Int(gain)) >> (2 * gain_bits)
-  if own >= @power { return 0 }
+  if own >= @fill_power { return 0 }
 
   // Unrelated sounds add by their powers, so the weight is the root of the share that's missing.
-  Weight((((@power - own) << (2 * weight_bits)) / @power).isqrt())
+  Weight((((@fill_power - own) << (2 * weight_bits)) / @fill_power).isqrt())
 }

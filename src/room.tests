@@ -38,5 +38,5 @@ test "wherever a noise is in the recording, the room's power is that of the rest
   at = rng.below(samples.size - noise.size + 1)
   samples[at..at + noise.size].copy_from(noise)
   room = Room.of(recorded("room", samples), tuning_with(10))
-  expect room.power == hiss * hiss and room.floor == NoiseFloor.of([hiss * hiss], 1)
+  expect room.fill_power == hiss * hiss and room.floor == NoiseFloor.of([hiss * hiss], 1)
 }

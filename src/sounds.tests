@@ -2,8 +2,8 @@
 
 import io
 import random
-import ./meter { Meter, Power }
-import ./noise_floor { NoiseFloor }
+import ./loudness { NoiseFloor, Power }
+import ./meter { Meter }
 import ./pcm
 import ./recording { Recording }
 import ./speech { Speech }

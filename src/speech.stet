@@ -1,8 +1,8 @@
 // Tells speech from pauses, by the loudness of each short frame.
 
 import ./audio { Span }
-import ./meter { Energy, Meter, Power }
-import ./noise_floor { NoiseFloor, ratio_above_floor }
+import ./loudness { Energy, NoiseFloor, Power }
+import ./meter { Meter }
 
 // Speech is more than 10 dB above the room, and less than 40 dB below the voice's loudest frame.
 // The second test finds the pauses of a retake that has more background than the room has.
@@ -46,20 +46,6 @@ pub fn Speech.pauses(self, size: Size) -> List<Span> {
   pauses + [Span { start, end: size }]
 }
 
-pub fn mean(powers: [Power]) -> Power {
-  require powers.size > 0
-
-  powers.sum(each_power => Int(each_power)) / powers.size
-}
-
-// Returns the frames of a background, without any knock or voice that stands out from most of it.
-pub fn steady_frames(frames: [Energy]) -> List<Energy> {
-  require frames.size > 0
-
-  usual = frames.sorted()[frames.size * 3 / 4]
-  frames.filter(energy => energy <= usual * ratio_above_floor)
-}
-
 // Returns the loudest of the frames that isn't a click, or none if there are no frames.
 fn loudest_voice(take sounds: List<Energy>) -> Energy? {
   if sounds.size < fewest_frames_to_find_clicks { return sounds.max() }
@@ -69,8 +55,8 @@ fn loudest_voice(take sounds: List<Energy>) -> Energy? {
 }
 
 fn level_of(spoken: [Power]) -> Power {
-  average = mean(spoken)
-  mean(spoken.filter(frame_power => frame_power * ratio_below_average >= average))
+  average = loudness.mean(spoken)
+  loudness.mean(spoken.filter(frame_power => frame_power * ratio_below_average >= average))
 }
 
 // Returns none if the sound is all pause. A second search, with a lower floor, keeps the
@@ -92,7 +78,7 @@ pub fn find(heard: Meter, floor: NoiseFloor, known_level: Power? = none) -> Spee
     add_joined(edit runs, Span { start, end: min(start + frame_size, heard.size) })
   }
 
-  level = known_level else level_of(meter.to_powers(spoken, frame_size))
+  level = known_level else level_of(loudness.to_powers(spoken, frame_size))
   softest_word = max(gate + 1, (level * frame_size).ceil_div(ratio_below_level))
   first = frames.find_where(energy => energy >= softest_word)
     else panic("some speech is as loud as its level")

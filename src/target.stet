@@ -2,7 +2,7 @@
 
 import ./audio { Rate, Span }
 import ./job { Job }
-import ./meter { Power }
+import ./loudness { Power }
 import ./speech { Speech }
 
 // How far to listen on each side of a cut, for the level of the reading.

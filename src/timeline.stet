@@ -2,9 +2,9 @@
 
 import csv
 import ./audio { Rate, Span }
-import ./warning { Warning }
 import ./level { Match, decibels }
 import ./timecode
+import ./warning { Warning }
 
 // `excerpt` is the stretch of the file `name` that was used.
 pub type Source = chapter | retake(name: Text, excerpt: Span, level: Match, warnings: List<Warning>)
