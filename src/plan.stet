@@ -88,8 +88,7 @@ pub fn make(job: Job, cut: Cut, file: Recording, edit buffer: [u8]) -> Plan {
 fn with_gain(heard: Meter, spoken: Speech, gain: Gain, room: Room) -> Take {
   claim result.gain == gain
 
-  kept = speech.find(heard, room.floor_for(spoken.background, gain), spoken.level)
-    else panic("a lower floor finds no less speech")
+  kept = spoken.down_to(heard, room.floor_for(spoken.background, gain))
   Take { size: heard.size, top_up: room.top_up(kept.background, gain), speech: kept, gain }
 }
 

@@ -3,6 +3,7 @@
 import ./audio { Rate, Span }
 import ./job { Job }
 import ./loudness { Power }
+import ./meter { Meter }
 import ./speech { Speech }
 
 // How far to listen on each side of a cut, for the level of the reading.
@@ -40,7 +41,7 @@ pub fn choose(job: Job, cut: Span, retake_level: Power, edit buffer: [u8]) -> Ta
 // A whisper is as faint beside the reading as a breath is. So it's known by a retake that's nearly
 // as quiet, or by its length.
 fn sentence_in(job: Job, cut: Span, retake_level: Power, edit buffer: [u8]) -> Speech? {
-  sound = try speech_in(job, cut, edit buffer)
+  sound = try speech.find(measure(job, cut, edit buffer), job.room.floor)
   is_breath = is_faint_beside(sound, retake_level)
     and level_around(job, cut, edit buffer) is some(reading)
     and is_faint_beside(sound, reading)
@@ -58,13 +59,13 @@ fn is_surely_whisper(sound: Speech, reading: Power, rate: Rate) -> Bool {
 fn lasts(sound: Speech, ms: Int, rate: Rate) -> Bool { 1000 * sound.size() >= ms * rate }
 
 fn level_around(job: Job, cut: Span, edit buffer: [u8]) -> Power? {
-  speech_in(job, with_context(job, cut), edit buffer)?.level
+  speech.level_of(measure(job, with_context(job, cut), edit buffer), job.room.floor)
 }
 
 fn levels_beside(job: Job, cut: Span, edit buffer: [u8]) -> List<Power> {
   around = with_context(job, cut)
   sides = [Span { start: around.start, end: cut.start }, Span { start: cut.end, end: around.end }]
-  sides.filter_map(side => speech_in(job, side, edit buffer)?.level)
+  sides.filter_map(side => speech.level_of(measure(job, side, edit buffer), job.room.floor))
 }
 
 fn with_context(job: Job, cut: Span) -> Span {
@@ -72,6 +73,6 @@ fn with_context(job: Job, cut: Span) -> Span {
   Span { start: max(cut.start - context, 0), end: min(cut.end + context, job.chapter.size) }
 }
 
-fn speech_in(job: Job, span: Span, edit buffer: [u8]) -> Speech? {
-  speech.find(job.chapter.measure(span, job.tuning.frame_size(), edit buffer), job.room.floor)
+fn measure(job: Job, span: Span, edit buffer: [u8]) -> Meter {
+  job.chapter.measure(span, job.tuning.frame_size(), edit buffer)
 }
