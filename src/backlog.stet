@@ -4,43 +4,43 @@ import ./audio { Span }
 import ./plan { Plan }
 import ./timeline { Part, Timeline }
 
-// A part of the finished chapter, and what it's made from.
-pub data Stretch { span: Span, source: Source }
-pub type Source = chapter(start: Size) | retake(Frozen<Plan>)
+// A row of the table, with what a writer needs to make its samples.
+pub data Segment { span: Span, content: Content }
+pub type Content = chapter(start: Size) | retake(Frozen<Plan>)
 
-// Whether a stretch is just what a row of the table says.
-pub spec fn is_row(stretch: Stretch, row: Part) -> Bool {
-  stretch.span == row.after and match stretch.source {
+// Whether a segment is just what a row of the table says.
+pub spec fn is_row(segment: Segment, row: Part) -> Bool {
+  segment.span == row.after and match segment.content {
     :chapter(start) => row.source is :chapter and row.before.start == start
     :retake(plan) => is_row_for(plan, row)
   }
 }
 
 pub spec fn is_row_for(plan: Plan, row: Part) -> Bool {
-  row.source is :retake(name, excerpt, level, warnings)
+  row.source is :retake(name, excerpt, matched, warnings)
     and name == plan.cut.request.mark.retake
     and excerpt == plan.excerpt
-    and level == plan.level
+    and matched == plan.matched
     and warnings == plan.warnings
     and row.before == plan.cut.span
     and row.after.size() == plan.patch.size
 }
 
 // Some of the finished chapter, which is written at once.
-pub type Block { pub readonly span: Span, pub readonly stretches: List<Stretch> }
-  // Each of its samples is in exactly one of the stretches.
-  claim @stretches.size > 0
-  claim @stretches[0].span.start <= @span.start
-  claim @span.end <= @stretches[@stretches.size - 1].span.end
-  claim every i in 1..@stretches.size { @stretches[i - 1].span.end == @stretches[i].span.start }
+pub type Block { pub readonly span: Span, pub readonly segments: List<Segment> }
+  // Each of its samples is in exactly one of the segments.
+  claim @segments.size > 0
+  claim @segments[0].span.start <= @span.start
+  claim @span.end <= @segments[@segments.size - 1].span.end
+  claim every i in 1..@segments.size { @segments[i - 1].span.end == @segments[i].span.start }
 
-// Whether a block's samples are the chapter's own, wherever `stretch` says to copy them.
-pub spec fn Block.is_copied(self, stretch: Stretch, heard: [i16], chapter: [i16]) -> Bool {
-  if stretch.source is :chapter(start) {
-    every at in max(stretch.span.start, @span.start)..min(stretch.span.end, @span.end) {
+// Whether a block's samples are the chapter's own, wherever `segment` says to copy them.
+pub spec fn Block.is_copied(self, segment: Segment, heard: [i16], chapter: [i16]) -> Bool {
+  if segment.content is :chapter(start) {
+    every at in max(segment.span.start, @span.start)..min(segment.span.end, @span.end) {
       at - @span.start < heard.size
-        and start + at - stretch.span.start < chapter.size
-        and heard[at - @span.start] == chapter[start + at - stretch.span.start]
+        and start + at - segment.span.start < chapter.size
+        and heard[at - @span.start] == chapter[start + at - segment.span.start]
     }
   } else {
     true
@@ -51,9 +51,9 @@ pub spec fn Block.is_copied(self, stretch: Stretch, heard: [i16], chapter: [i16]
 pub type Backlog {
   pub readonly timeline: Timeline,
   pub readonly handed_out: Size = 0,
-  unwritten: Deque<Stretch> = Deque(),
+  unwritten: Deque<Segment> = Deque(),
 }
-  // The stretches are the table's last rows, and begin with the one that's next to be written.
+  // The segments are the table's last rows, and begin with the one that's next to be written.
   claim @unwritten.size <= @timeline.parts.size
   claim every i in 0..@unwritten.size {
     is_row(@unwritten[i], @timeline.parts[@timeline.parts.size - @unwritten.size + i])
@@ -85,7 +85,7 @@ pub fn Backlog.keep_until(edit self, end: Size) {
   kept = @timeline.keep_until(end)
   if kept.size() == 0 { return }
   span = Span { start, end: @timeline.new_size }
-  @unwritten.push_back(Stretch { span, source: :chapter(kept.start) })
+  @unwritten.push_back(Segment { span, content: :chapter(kept.start) })
 }
 
 // Adds a plan's patch, in place of its cut.
@@ -99,10 +99,10 @@ pub fn Backlog.replace(edit self, take plan: Plan) {
   start = @timeline.new_size
   name = plan.cut.request.mark.retake
   @timeline.replace_until(
-    plan.cut.span.end, plan.patch.size, name, plan.excerpt, plan.level, plan.warnings,
+    plan.cut.span.end, plan.patch.size, name, plan.excerpt, plan.matched, plan.warnings,
   )
   span = Span { start, end: @timeline.new_size }
-  @unwritten.push_back(Stretch { span, source: :retake(Frozen.of(plan)) })
+  @unwritten.push_back(Segment { span, content: :retake(Frozen.of(plan)) })
 }
 
 // Hands out the next `size` samples.
@@ -112,28 +112,28 @@ pub fn Backlog.next_block(edit self, size: Size) -> Block {
   // Each block begins where the last one ended, and is made from the table's own rows.
   claim result.span.start == old @handed_out and result.span.size() == size
   claim @handed_out == result.span.end and @timeline == old @timeline
-  claim every stretch in result.stretches {
-    any row in @timeline.parts { is_row(stretch, row) }
+  claim every segment in result.segments {
+    any row in @timeline.parts { is_row(segment, row) }
   }
 
   span = Span { start: @handed_out, end: @handed_out + size }
   @handed_out = span.end
-  var stretches = List<Stretch>()
+  var segments = List<Segment>()
   spec first = @timeline.parts.size - @unwritten.size
-  while @unwritten.first() is some(stretch) and stretch.span.start < span.end {
-    invariant first + stretches.size + @unwritten.size == @timeline.parts.size
-    invariant every i in 0..stretches.size { is_row(stretches[i], @timeline.parts[first + i]) }
+  while @unwritten.first() is some(segment) and segment.span.start < span.end {
+    invariant first + segments.size + @unwritten.size == @timeline.parts.size
+    invariant every i in 0..segments.size { is_row(segments[i], @timeline.parts[first + i]) }
     invariant every i in 0..@unwritten.size {
-      is_row(@unwritten[i], @timeline.parts[first + stretches.size + i])
+      is_row(@unwritten[i], @timeline.parts[first + segments.size + i])
     }
 
-    invariant stretches.is_empty() or stretches[stretches.size - 1].span.end <= span.end
+    invariant segments.is_empty() or segments[segments.size - 1].span.end <= span.end
 
-    stretches.push(stretch)
-    if stretch.span.end > span.end { break }
+    segments.push(segment)
+    if segment.span.end > span.end { break }
     _ = @unwritten.pop_front()
   }
 
-  prove every i in 0..stretches.size { is_row(stretches[i], @timeline.parts[first + i]) }
-  Block { span, stretches }
+  prove every i in 0..segments.size { is_row(segments[i], @timeline.parts[first + i]) }
+  Block { span, segments }
 }

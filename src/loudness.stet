@@ -15,7 +15,7 @@
 // Power of some speech. These go by rounded powers:
 //   - which frames count toward a level (speech.stet)
 //   - which frames are words, by their exact energies against that level (speech.stet)
-//   - whether a sound is a breath (target.stet), and the gain (level.stet)
+//   - whether a sound is a breath (target.stet), and the gain (gain.stet)
 //   - the warnings "louder" and "faint" (warning.stet)
 //   - how much room sound is added to a retake's pauses (Room.top_up)
 

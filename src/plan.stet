@@ -2,8 +2,8 @@
 
 import ./audio { Gain, Span }
 import ./cuts { Cut, is_take_for }
+import ./gain { Match }
 import ./job { Job }
-import ./level { Match }
 import ./loudness { NoiseFloor }
 import ./marks { BadMark }
 import ./meter { Meter }
@@ -22,14 +22,14 @@ pub type Plan {
   pub readonly excerpt: Span,
   pub readonly retake_stamp: Stamp,
   pub readonly retake_samples: ProofOnly<List<i16>>,
-  pub readonly level: Match,
+  pub readonly matched: Match,
   pub readonly patch: Patch,
   pub readonly warnings: List<Warning>,
 }
   claim @patch.cut == @cut.span
   claim is_take_for(@excerpt, @cut.request.mark, @cut.request.reach, @retake_stamp.size / 2)
   // The gain that's applied is the one in the table, and it clips no sample of the whole retake.
-  claim @patch.gain == @level.gain
+  claim @patch.gain == @matched.gain
   claim @retake_samples.size == @excerpt.size()
   claim plain.never_clips(@retake_samples, @patch.gain)
 
@@ -50,8 +50,8 @@ pub spec fn Plan.was_chosen_for_its_mark(self, floor: NoiseFloor) -> Bool {
       and asked == @cut.request.mark
       and room == floor
   })
-    and any level.matching(_, _, _, nudge) returned found {
-      found == @level and nudge == @cut.request.mark.nudge
+    and any gain.matching(_, _, _, nudge) returned found {
+      found == @matched and nudge == @cut.request.mark.nudge
     }
 }
 
@@ -67,7 +67,7 @@ pub fn make(job: Job, cut: Cut, file: Recording, edit buffer: [u8]) -> Plan {
   heard = file.measure(excerpt.span, job.tuning.frame_size(), edit buffer)
   spoken = speech.find(heard, job.room.floor) else fail BadMark.no_speech(mark.line, file.name())
   goal = target.choose(job, cut.span, spoken.level, edit buffer)
-  matched = level.matching(heard.peak, spoken.level, goal.level, mark.nudge)
+  matched = gain.matching(heard.peak, spoken.level, goal.level, mark.nudge)
   leveled = with_gain(heard, spoken, matched.gain, job.room)
   (opening, closing) = edges(job, cut.span, goal.sentence)
 
@@ -78,7 +78,7 @@ pub fn make(job: Job, cut: Cut, file: Recording, edit buffer: [u8]) -> Plan {
     excerpt: excerpt.span,
     retake_stamp: file.stamp,
     retake_samples: heard.samples,
-    level: matched,
+    matched,
     patch: Patch(leveled, cut.span, opening, closing, job.tuning),
     warnings: evidence.warnings(),
   }

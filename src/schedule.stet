@@ -69,8 +69,8 @@ pub fn Schedule.next_task(edit self) -> Task? {
     some(:write(block)) => {
       block.span.start == old @backlog.handed_out
         and block.span.end == @backlog.handed_out
-        and every stretch in block.stretches {
-          any row in @backlog.timeline.parts { backlog.is_row(stretch, row) }
+        and every segment in block.segments {
+          any row in @backlog.timeline.parts { backlog.is_row(segment, row) }
         }
     }
     else => @backlog.handed_out == old @backlog.handed_out

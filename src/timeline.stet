@@ -2,12 +2,14 @@
 
 import csv
 import ./audio { Rate, Span }
-import ./level { Match, decibels }
+import ./gain { Match, decibels }
 import ./timecode
 import ./warning { Warning }
 
 // `excerpt` is the stretch of the file `name` that was used.
-pub type Source = chapter | retake(name: Text, excerpt: Span, level: Match, warnings: List<Warning>)
+pub type Source =
+  | chapter
+  | retake(name: Text, excerpt: Span, matched: Match, warnings: List<Warning>)
 
 // `before` is a stretch of the original, and `after` is what stands for it in the finished chapter.
 pub data Part { source: Source, before: Span, after: Span }
@@ -69,7 +71,7 @@ pub fn Timeline.replace_until(
   size: Size,
   name: Str,
   excerpt: Span,
-  level: Match,
+  matched: Match,
   warnings: [Warning],
 ) {
   require end >= @old_size
@@ -77,7 +79,7 @@ pub fn Timeline.replace_until(
 
   before = Span { start: @old_size, end }
   after = Span { start: @new_size, end: @new_size + size }
-  @parts.push(Part { source: :retake(name, excerpt, level, warnings), before, after })
+  @parts.push(Part { source: :retake(name, excerpt, matched, warnings), before, after })
   (@old_size, @new_size) = (before.end, after.end)
 }
 
@@ -104,8 +106,8 @@ pub fn Timeline.write_csv<E>(
     for at in [before.start, after.start] { writer.write_cell(timecode.format(at, rate)) }
     match part.source {
       :chapter => for _ in 0..(if has_take_columns { 4 } else { 2 }) { writer.write_cell("") }
-      :retake(name, excerpt, level, _) => {
-        writer.write_cell(decibels(level.gain))
+      :retake(name, excerpt, matched, _) => {
+        writer.write_cell(decibels(matched.gain))
         writer.write_cell(name)
         if has_take_columns {
           for at in [excerpt.start, excerpt.end] { writer.write_cell("{at}") }
