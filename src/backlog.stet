@@ -17,9 +17,9 @@ pub spec fn is_row(segment: Segment, row: Part) -> Bool {
 }
 
 pub spec fn is_row_for(plan: Plan, row: Part) -> Bool {
-  row.source is :retake(name, excerpt, matched, warnings)
+  row.source is :retake(name, stretch, matched, warnings)
     and name == plan.cut.request.mark.retake
-    and excerpt == plan.excerpt
+    and stretch == plan.stretch
     and matched == plan.matched
     and warnings == plan.warnings
     and row.before == plan.cut.span
@@ -99,7 +99,7 @@ pub fn Backlog.replace(edit self, take plan: Plan) {
   start = @timeline.new_size
   name = plan.cut.request.mark.retake
   @timeline.replace_until(
-    plan.cut.span.end, plan.patch.size, name, plan.excerpt, plan.matched, plan.warnings,
+    plan.cut.span.end, plan.patch.size, name, plan.stretch, plan.matched, plan.warnings,
   )
   span = Span { start, end: @timeline.new_size }
   @unwritten.push_back(Segment { span, content: :retake(Frozen.of(plan)) })

@@ -29,7 +29,7 @@ inline fn piece_energy(sound: [u8], start: Size, size: Size) -> Int {
   meter.energy(pcm.part(sound, start, start + size))
 }
 
-// Returns the start of the `width` samples that have the least energy. Of equally quiet stretches,
+// Returns the start of the `width` samples that have the least energy. Of equally quiet windows,
 // it's the one that starts nearest to `mark`, and then the earliest.
 simd fn quietest(sound: [u8], width: Size, mark: Int) -> Size {
   require width <= pcm.count(sound)
@@ -44,7 +44,7 @@ simd fn quietest(sound: [u8], width: Size, mark: Int) -> Size {
   }
 
   // Sliding by a stride can't lose more energy than the samples that leave have. That gives a floor
-  // for each stride, and those whose floor is above a stretch that's been seen needn't be searched.
+  // for each stride, and those whose floor is above a window that's been seen needn't be searched.
   var best: Size = 0, least = energy, ceiling = energy
   var strides = List.filled(last / stride + 1, (0, 0))
   spec var ceiling_at = 0
@@ -90,7 +90,7 @@ simd fn quietest(sound: [u8], width: Size, mark: Int) -> Size {
     }
   }
 
-  // The stretch that set the ceiling wasn't skipped, so the best is quieter than all that were.
+  // The window that set the ceiling wasn't skipped, so the best is quieter than all that were.
   prove least <= energy_from(sound, ceiling_at, width)
   prove every other in 0..last + 1 { is_as_good(sound, width, mark, best, other) }
   prove every at in 0..last + 1 {
@@ -172,14 +172,14 @@ fn cut_near(
   Point { at, may_split: pause is none }
 }
 
-// What lies between two cuts, and whether either of them may split a word.
-pub data Excerpt { span: Span, may_split: Bool }
+// Two cuts in any recording: what lies between them, and whether either of them may split a word.
+pub data CutPair { span: Span, may_split: Bool }
 
-fn between(start: Point, end: Point) -> Excerpt {
+fn between(start: Point, end: Point) -> CutPair {
   require start.at <= end.at
 
   span = Span { start: start.at, end: end.at }
-  Excerpt { span, may_split: start.may_split or end.may_split }
+  CutPair { span, may_split: start.may_split or end.may_split }
 }
 
 fn middle(span: Span) -> Size { span.start + span.size() / 2 }
@@ -189,18 +189,18 @@ fn leaves_room(earliest: Size, marked: Span, reach: Size) -> Bool {
   earliest <= middle(marked) and earliest <= marked.start + reach
 }
 
-// Returns the stretch to remove for one mark, given that the one before it ends at `earliest`.
-// A cut never passes the middle of a marked stretch, or both cuts of a short word could land in the
+// Returns the span to remove for one mark, given that the one before it ends at `earliest`.
+// A cut never passes the middle of a marked span, or both cuts of a short word could land in the
 // same pause and leave the word in. But it may pass the point where two marks touch, so that they
 // share a cut and no scrap is left between them.
-fn choose(
+fn choose_removed(
   chapter: Recording,
   marks: Marks,
   index: Size,
   earliest: Size,
   tuning: Tuning,
   room: NoiseFloor,
-) -> Excerpt {
+) -> CutPair {
   proved require marks.chapter_size == chapter.size, index < marks.all.size
   proved require leaves_room(earliest, marks.all[index].span, tuning.reach)
   claim if succeeds {
@@ -220,9 +220,9 @@ fn choose(
   between(start, end)
 }
 
-// Returns the stretch of a retake's file that `mark` asks for.
-pub fn choose_take(file: Recording, mark: Mark, tuning: Tuning, room: NoiseFloor) -> Excerpt {
-  claim if succeeds { is_take_for(result.span, mark, tuning.reach, file.size) }
+// Returns the cuts around a retake's *stretch*, which is the part of its file that's used.
+pub fn choose_stretch(file: Recording, mark: Mark, tuning: Tuning, room: NoiseFloor) -> CutPair {
+  claim if succeeds { is_stretch_for(result.span, mark, tuning.reach, file.size) }
 
   // If a time is in a pause, the cut stays in that pause.
   claim never uses files except [files.read]
@@ -265,14 +265,14 @@ pub spec fn is_near(cut: Span, marked: Span, reach: Int) -> Bool {
 }
 
 // Whether each end of `used` is within reach of the mark's time for it, if it has one.
-pub spec fn is_take_near(used: Span, mark: Mark, reach: Int) -> Bool {
+pub spec fn is_stretch_near(used: Span, mark: Mark, reach: Int) -> Bool {
   (if mark.from is some(from) { (used.start - from).abs() <= reach })
     and (if mark.to is some(to) { (used.end - to).abs() <= reach })
 }
 
 // Whether it's also inside the file, and goes right to any end that the mark has no time for.
-pub spec fn is_take_for(used: Span, mark: Mark, reach: Int, file_size: Int) -> Bool {
-  is_take_near(used, mark, reach)
+pub spec fn is_stretch_for(used: Span, mark: Mark, reach: Int, file_size: Int) -> Bool {
+  is_stretch_near(used, mark, reach)
     and used.end <= file_size
     and (if mark.from is none { used.start == 0 })
     and (if mark.to is none { used.end == file_size })
@@ -281,7 +281,7 @@ pub spec fn is_take_for(used: Span, mark: Mark, reach: Int, file_size: Int) -> B
 // What a cut has to fit. `earliest` is where the cut before it ends.
 pub data Request { mark: Mark, earliest: Size, reach: Size, chapter_size: Size }
 
-// The stretch of the chapter that's removed for a mark. Only a Cutter can make one.
+// The span of the chapter that's removed for a mark. Only a Cutter can make one.
 pub type Cut {
   pub readonly request: Request,
   pub readonly span: Span,
@@ -291,7 +291,7 @@ pub type Cut {
   claim @request.earliest <= @span.start and @span.end <= @request.chapter_size
 
 // The turn to cut the mark at `index`. Each cut depends on the one before, so there's one Cutter,
-// which can't be copied. Workers pass it on, and it carries what `choose` requires with it.
+// which can't be copied. Workers pass it on, and it carries what `choose_removed` requires with it.
 pub unique type Cutter {
   pub readonly marks: Frozen<Marks>,
   pub readonly tuning: Tuning,
@@ -346,7 +346,7 @@ pub fn Cutter.cut(take self, chapter: Recording, room: NoiseFloor) -> (Cut, Cutt
     }
   }
 
-  Excerpt { span, may_split } = choose(chapter, @marks, @index, @earliest, @tuning, room)
+  CutPair { span, may_split } = choose_removed(chapter, @marks, @index, @earliest, @tuning, room)
   cut = Cut { request: @request(), span, may_split }
   if @index + 1 == @marks.all.size { return (cut, none) }
   (cut, Cutter { marks: @marks, tuning: @tuning, index: @index + 1, earliest: span.end })

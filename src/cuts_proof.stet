@@ -1,4 +1,4 @@
-// The terms in which `quietest` is proved. Any stretch's energy is the difference of two running
+// The terms in which `quietest` is proved. Any window's energy is the difference of two running
 // totals, which makes sliding a matter of arithmetic.
 
 part of cuts

@@ -5,7 +5,7 @@ import ./audio { Rate, Span }
 import ./nudge { Nudge }
 import ./timecode
 
-// The stretch of the chapter that the file `retake` replaces, and the line that asked for it.
+// The span of the chapter that the file `retake` replaces, and the line that asked for it.
 // `from` and `to` are roughly where the retake is in that file, and none is exactly that end of it.
 pub data Mark {
   span: Span,

@@ -1,4 +1,4 @@
-// Makes the samples of any stretch of a patch, from just the samples that it needs of each layer.
+// Makes the samples of any part of a patch, from just the samples that it needs of each layer.
 
 import io
 import ./audio { Span, overlapping }
@@ -10,22 +10,22 @@ import ./plain
 import ./recording { Recording }
 import ./room { Room }
 
-// `excerpt` is the stretch of the file `retake` that the patch knows as the whole retake.
+// `stretch` is the part of the file `retake` that the patch knows as the whole retake.
 pub data Mixer {
   patch: read Patch,
   chapter: read Recording,
   retake: read Recording,
-  excerpt: Span,
+  stretch: Span,
   room: read Room,
   fader: read Fader,
-} where excerpt.end <= retake.size
+} where stretch.end <= retake.size
 
-// `sound` holds the stretch `window` of the patch. This returns the place in it of `span`.
+// `sound` holds the part `window` of the patch. This returns the place in it of `span`.
 inline fn place(sound: [u8], window: Span, span: Span) -> edit [u8] {
   pcm.part(edit sound, span.start - window.start, span.end - window.start)
 }
 
-// Fills `sound` with the stretch `window` of the patch. It overwrites `scratch`.
+// Fills `sound` with the part `window` of the patch. It overwrites `scratch`.
 pub fn Mixer.render(self, window: Span, edit sound: [u8], edit scratch: [u8]) {
   require window.end <= @patch.size, pcm.count(sound) == window.size(), scratch.size >= sound.size
 
@@ -35,7 +35,7 @@ pub fn Mixer.render(self, window: Span, edit sound: [u8], edit scratch: [u8]) {
     every contents: List<u8> {
       if @retake.holds(contents)
           and plain.never_clips(
-            plain.samples(contents)[@excerpt.start..@excerpt.end],
+            plain.samples(contents)[@stretch.start..@stretch.end],
             @patch.gain,
           ) {
         gain == @patch.gain and plain.never_clips(plain.samples(given), gain)
@@ -61,17 +61,17 @@ pub fn Mixer.render(self, window: Span, edit sound: [u8], edit scratch: [u8]) {
   })
 }
 
-// Where the patch goes in the chapter picks the stretch of room sound.
+// Where the patch goes in the chapter picks the piece of room sound.
 fn Mixer.play_room(self, at: Size, edit sound: [u8]) {
   @room.play(@patch.cut.start + at, edit sound)
 }
 
-// Fills `sound` with the stretch `window` of a phrase, which fades from the room and back into it.
+// Fills `sound` with the part `window` of a phrase, which fades from the room and back into it.
 fn Mixer.play_phrase(self, phrase: Span, window: Span, edit sound: [u8], edit scratch: [u8]) {
-  require window.end + @patch.origin <= @excerpt.size(), pcm.count(sound) == window.size()
+  require window.end + @patch.origin <= @stretch.size(), pcm.count(sound) == window.size()
 
   in_retake = window.moved_by(@patch.origin)
-  @retake.read_into(@excerpt.start + in_retake.start, edit sound)
+  @retake.read_into(@stretch.start + in_retake.start, edit sound)
   kernels.apply_gain(edit sound, @patch.gain)
   @top_up(in_retake, edit sound, edit scratch)
 
@@ -85,7 +85,7 @@ fn Mixer.play_phrase(self, phrase: Span, window: Span, edit sound: [u8], edit sc
   }
 }
 
-// Adds room sound to the pauses in `sound`, which holds the stretch `window` of the retake.
+// Adds room sound to the pauses in `sound`, which holds the part `window` of the retake.
 fn Mixer.top_up(self, window: Span, edit sound: [u8], edit scratch: [u8]) {
   pauses = overlapping(@patch.thin_pauses, window)
   if pauses.is_empty() { return }

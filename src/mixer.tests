@@ -1,7 +1,7 @@
 import random
 import system { FakeDisk }
 import ./audio { Tuning, unity_gain }
-import ./patch { Edge, Take }
+import ./patch { Edge, LeveledRetake }
 import ./plain_patch
 import ./sounds { harsh_noise, recorded, speech_in }
 
@@ -32,7 +32,7 @@ fn patched(samples: [i16], pauses: (Size, Size), fade: Size, tops_up: Bool = fal
   spoken = speech_in(samples, 1, studio * studio) else panic("there's speech")
   top_up = if tops_up { room.top_up(spoken.background, unity_gain) } else { 0 }
   planned = Patch(
-    Take { size: samples.size, speech: spoken, gain: unity_gain, top_up },
+    LeveledRetake { size: samples.size, speech: spoken, gain: unity_gain, top_up },
     Span { start: 0, end: fade },
     Edge { pause: pauses.0, fade },
     Edge { pause: pauses.1, fade },
@@ -40,8 +40,8 @@ fn patched(samples: [i16], pauses: (Size, Size), fade: Size, tops_up: Bool = fal
   )
 
   (reading, retake) = (recorded("chapter", flat(fade, chapter)), recorded("retake", samples))
-  (excerpt, fader) = (Span { start: 0, end: samples.size }, Fader(fade))
-  Mixer { patch: planned, chapter: reading, retake, excerpt, room, fader }.render_all(1000)
+  (stretch, fader) = (Span { start: 0, end: samples.size }, Fader(fade))
+  Mixer { patch: planned, chapter: reading, retake, stretch, room, fader }.render_all(1000)
 }
 
 test "a retake's pauses get as much of the room as they lack" {
@@ -97,7 +97,7 @@ test "a patch is the same as the plain one, wherever its windows end" (seed: u32
   cut = Span { start: rng.below(51), end: 50 + rng.below(51) }
   opening = Edge { pause: any_size(edit rng, 150), fade: min(tuning.fade, 100 - cut.start) }
   closing = Edge { pause: any_size(edit rng, 150), fade: min(tuning.fade, cut.end) }
-  leveled = Take {
+  leveled = LeveledRetake {
     size: samples.size,
     speech: speech_in(samples, tuning.frame_size(), 10) else panic("there's speech"),
     gain: u16(rng.below(9000)),
@@ -107,11 +107,11 @@ test "a patch is the same as the plain one, wherever its windows end" (seed: u32
   planned = Patch(leveled, cut, opening, closing, tuning)
   (before, after) = (any_size(edit rng, 50), any_size(edit rng, 50))
   session = harsh_noise(edit rng, before) + samples + harsh_noise(edit rng, after)
-  excerpt = Span { start: before, end: before + samples.size }
+  stretch = Span { start: before, end: before + samples.size }
   (reading_file, retake) = (recorded("chapter", reading), recorded("retake", session))
   room = Room.of(recorded("room", background), tuning, longest_held: rng.below(300))
   fader = Fader(tuning.fade)
-  mixer = Mixer { patch: planned, chapter: reading_file, retake, excerpt, room, fader }
+  mixer = Mixer { patch: planned, chapter: reading_file, retake, stretch, room, fader }
   expect mixer.render_all(1 + any_size(edit rng, 300))
     == plain_patch.build(samples, leveled, reading, cut, (opening, closing), background, tuning)
 }

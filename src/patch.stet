@@ -35,7 +35,7 @@ spec fn is_kept(run: Span, kept: [Span]) -> Bool {
   any phrase in kept { phrase.start <= run.start and run.end <= phrase.end }
 }
 
-// Returns the stretches of a retake to keep: its speech, with a margin, as far as `limits` allow.
+// Returns the parts of a retake to keep: its speech, with a margin, as far as `limits` allow.
 fn phrases(runs: [Span], margin: Size, limits: Span) -> List<Span> {
   // No word is left out.
   claim if are_inside(runs, limits) {
@@ -57,10 +57,11 @@ fn phrases(runs: [Span], margin: Size, limits: Span) -> List<Span> {
   kept
 }
 
-// A retake's length, where the speech is in it, its gain, and how much of the room its pauses lack.
-pub data Take { size: Size, speech: Speech, gain: Gain, top_up: Weight }
+// A retake whose gain has been chosen: its length, where the speech is in it, its gain, and how
+// much of the room its pauses lack.
+pub data LeveledRetake { size: Size, speech: Speech, gain: Gain, top_up: Weight }
 
-// A patch holds no samples. A Mixer makes them from it, a stretch at a time.
+// A patch holds no samples. A Mixer makes them from it, a piece at a time.
 pub data Patch {
   cut: Span,  // What it replaces in the chapter.
   size: Size,
@@ -74,8 +75,14 @@ pub data Patch {
   top_up: Weight,
 }
 
-pub fn Patch.new(retake: Take, cut: Span, opening: Edge, closing: Edge, tuning: Tuning) -> Patch {
-  // The retake is neither hurried nor stretched, and the pauses around it are the narrator's own.
+pub fn Patch.new(
+  retake: LeveledRetake,
+  cut: Span,
+  opening: Edge,
+  closing: Edge,
+  tuning: Tuning,
+) -> Patch {
+  // The retake is neither hurried nor slowed, and the pauses around it are the narrator's own.
   // One is only longer if the retake's speech starts or ends right at that fade.
   claim {
     (said, all) = (retake.speech.words, retake.speech.extent())

@@ -75,7 +75,7 @@ pub spec fn never_clips(heard: [i16], gain: Gain) -> Bool {
   every value in heard { -32_768 * 4096 <= value * gain <= 32_767 * 4096 }
 }
 
-// Whether the `width` samples from `start` have the least energy of any such stretch. Of equally
+// Whether the `width` samples from `start` have the least energy of any such window. Of equally
 // quiet ones, it has to be the one that starts nearest to `mark`, and then the earliest.
 pub spec fn is_quietest(heard: [i16], width: Int, mark: Int, start: Int) -> Bool {
   0 <= width and 0 <= start <= heard.size - width and every other in 0..heard.size - width + 1 {

@@ -2,7 +2,7 @@
 
 import math { pi }
 import ./audio { Span, Tuning }
-import ./patch { Edge, Take }
+import ./patch { Edge, LeveledRetake }
 
 fn to_sample(scaled: Int, unit: Int) -> i16 {
   i16((scaled + unit / 2).floor_div(unit).clamp(-32_768, 32_767))
@@ -24,7 +24,7 @@ pub fn room_loop(room: [i16], fade: Size) -> List<i16> {
 
 pub fn build(
   samples: [i16],
-  retake: Take,
+  retake: LeveledRetake,
   chapter: [i16],
   cut: Span,
   edges: (Edge, Edge),

@@ -1,4 +1,4 @@
-// An audio file that's read a stretch at a time, so that a long chapter is never all in memory.
+// An audio file that's read a piece at a time, so that a long chapter is never all in memory.
 
 import file_details
 import io
@@ -100,7 +100,7 @@ pub fn Recording.read_into(self, start: Size, edit sound: [u8]) {
   if @file.read_at(start * sample_bytes, edit sound) < sound.size { fail @file.error(:changed) }
 }
 
-// Measures a stretch of any length, by reading it into `buffer` a piece at a time.
+// Measures a span of any length, by reading it into `buffer` a piece at a time.
 pub fn Recording.measure(self, span: Span, frame_size: Size, edit buffer: [u8]) -> Meter {
   require span.end <= @size, frame_size > 0, pcm.count(buffer) > 0
   claim never uses files except [files.read]

@@ -18,7 +18,7 @@ fn render_patch(job: Job, plan: Plan, window: Span, edit sound: [u8], edit scrat
     any Recording.reopen(_, _) returned retake {
       retake.stamp == plan.retake_stamp and gain == plan.matched.gain and every contents: List<u8> {
         if retake.holds(contents)
-            and plain.samples(contents)[plan.excerpt.start..plan.excerpt.end]
+            and plain.samples(contents)[plan.stretch.start..plan.stretch.end]
               == plan.retake_samples {
           plain.never_clips(plain.samples(given), gain)
         }
@@ -36,7 +36,7 @@ fn render_patch(job: Job, plan: Plan, window: Span, edit sound: [u8], edit scrat
     patch: plan.patch,
     chapter: job.chapter,
     retake,
-    excerpt: plan.excerpt,
+    stretch: plan.stretch,
     room: job.room,
     fader: job.fader,
   }

@@ -61,7 +61,7 @@ pub fn Room.of(take file: Recording, tuning: Tuning, longest_held: Size = short_
 }
 
 // Fills `sound` with the room, as if it had been looping for `position` samples already. So
-// different places in the chapter get different stretches of it.
+// different places in the chapter get different pieces of it.
 pub fn Room.play(self, position: Size, edit sound: [u8]) {
   size = @unaltered + pcm.count(@ending)
   var done: Size = 0, from = position % size

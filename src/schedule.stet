@@ -43,9 +43,9 @@ pub port type Schedule {
 spec fn has_rows_for(timeline: Timeline, marks: [Mark], reach: Int) -> Bool {
   timeline.retake_rows().size == marks.size and every i, row in timeline.retake_rows() {
     cuts.is_near(row.before, marks[i].span, reach)
-      and row.source is :retake(name, excerpt, _, _)
+      and row.source is :retake(name, stretch, _, _)
       and name == marks[i].retake
-      and cuts.is_take_near(excerpt, marks[i], reach)
+      and cuts.is_stretch_near(stretch, marks[i], reach)
   }
 }
 

@@ -21,7 +21,7 @@ const most_click_frames = 10
 const fewest_frames_to_find_clicks = 50
 
 pub data Speech {
-  runs: List<Span>,  // The unbroken stretches of speech, in order.
+  runs: List<Span>,  // The unbroken spans of speech, in order.
   words: Span,       // From the first word to the last, without any breath before or after them.
   level: Power,
   background: NoiseFloor,  // The median frame of the pauses, or 0 if there are none.

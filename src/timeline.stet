@@ -6,12 +6,12 @@ import ./gain { Match, decibels }
 import ./timecode
 import ./warning { Warning }
 
-// `excerpt` is the stretch of the file `name` that was used.
+// `stretch` is the part of the file `name` that was used.
 pub type Source =
   | chapter
-  | retake(name: Text, excerpt: Span, matched: Match, warnings: List<Warning>)
+  | retake(name: Text, stretch: Span, matched: Match, warnings: List<Warning>)
 
-// `before` is a stretch of the original, and `after` is what stands for it in the finished chapter.
+// `before` is a span of the original, and `after` is what stands for it in the finished chapter.
 pub data Part { source: Source, before: Span, after: Span }
 
 // The parts so far, which cover the start of both chapters with no gap and no overlap.
@@ -48,7 +48,7 @@ pub fn Timeline.new(retakes: Size = 0) -> Timeline {
   Timeline { parts }
 }
 
-// Keeps the original up to `end`, and returns the stretch that has to be copied for that.
+// Keeps the original up to `end`, and returns the span that has to be copied for that.
 pub fn Timeline.keep_until(edit self, end: Size) -> Span {
   require end >= @old_size
   claim result == Span { start: old @old_size, end }
@@ -70,7 +70,7 @@ pub fn Timeline.replace_until(
   end: Size,
   size: Size,
   name: Str,
-  excerpt: Span,
+  stretch: Span,
   matched: Match,
   warnings: [Warning],
 ) {
@@ -79,7 +79,7 @@ pub fn Timeline.replace_until(
 
   before = Span { start: @old_size, end }
   after = Span { start: @new_size, end: @new_size + size }
-  @parts.push(Part { source: :retake(name, excerpt, matched, warnings), before, after })
+  @parts.push(Part { source: :retake(name, stretch, matched, warnings), before, after })
   (@old_size, @new_size) = (before.end, after.end)
 }
 
@@ -106,11 +106,11 @@ pub fn Timeline.write_csv<E>(
     for at in [before.start, after.start] { writer.write_cell(timecode.format(at, rate)) }
     match part.source {
       :chapter => for _ in 0..(if has_take_columns { 4 } else { 2 }) { writer.write_cell("") }
-      :retake(name, excerpt, matched, _) => {
+      :retake(name, stretch, matched, _) => {
         writer.write_cell(decibels(matched.gain))
         writer.write_cell(name)
         if has_take_columns {
-          for at in [excerpt.start, excerpt.end] { writer.write_cell("{at}") }
+          for at in [stretch.start, stretch.end] { writer.write_cell("{at}") }
         }
       }
     }
