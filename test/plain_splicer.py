@@ -12,6 +12,7 @@ import random
 import re
 import struct
 import subprocess
+from collections import namedtuple
 from fractions import Fraction
 
 RATE = 1000
@@ -133,51 +134,74 @@ def nudged(level, nudge):
     return level * Fraction(math.floor(10 ** (float(nudge or 0) / 10) * 4096**2), 4096**2)
 
 
-def make_patch(chapter, start, end, retake, nudge, room, fade):
-    """Returns the samples, and the word of each warning about their sound."""
-    room_floor, room_power = measure_room(room)
+def find_target(chapter, start, end, own, floor):
+    """Returns the level to match, if any, and the positions of the old words after `start`."""
+    speech, level, _ = listen(chapter[start:end], floor)
+    reading = listen(chapter[max(start - 5 * RATE, 0):end + 5 * RATE], floor)[1]
+    if speech and reading and level * 10 < min(own, reading):
+        is_whisper = len(speech) >= 1.5 * RATE and level * 100 >= reading
+        speech = speech if is_whisper else []
+    target = level if len(speech) >= RATE / 2 else reading
+    return target, find_words(chapter[start:end], speech, level)
+
+
+# `speech` and `words` are positions in the retake, and `old_words` in what was removed.
+Match = namedtuple("Match", "own target wanted gain speech words old_words background")
+
+
+def match_retake(chapter, start, end, retake, nudge, room_floor):
+    """Chooses the gain, and finds what's heard of the retake once it has that."""
     _, own, background = listen(retake, room_floor)
-    old_speech, target, _ = listen(chapter[start:end], room_floor)
-    reading = listen(chapter[max(start - 5 * RATE, 0):end + 5 * RATE], room_floor)[1]
-    if old_speech and reading and target * 10 < min(own, reading):
-        is_whisper = len(old_speech) >= 1.5 * RATE and target * 100 >= reading
-        old_speech = old_speech if is_whisper else []
-    old_words = find_words(chapter[start:end], old_speech, target)
-    if len(old_speech) < RATE / 2:
-        target = reading
+    target, old_words = find_target(chapter, start, end, own, room_floor)
     safe = 32767 * 4096 // max(abs(sample) for sample in retake)
     wanted = max(math.isqrt(nudged(target or own, nudge) * 4096**2 // own), 1)
     gain = min(wanted, safe, 65535)
     floor = min(room_floor, max(room_floor * 4096**2 / gain**2, 2 * background))
     speech, _, background = listen(retake, floor)
     words = find_words(retake, speech, own)
+    return Match(own, target, wanted, gain, speech, words, old_words, background)
 
-    doubts = ["gain"] if gain < wanted * Fraction(95, 100) else []
-    if target and is_louder(nudged(target, nudge), chapter, start, end, room_floor):
-        doubts += ["louder"]
-    doubts += ["faint"] if has_faint_end(retake[speech[0]:speech[-1] + 1], own) else []
 
-    removed = end - start
-    before = old_words[0] if old_words else removed // 2
-    after = removed - 1 - old_words[-1] if old_words else removed - before
-    first_fade, last_fade = min(fade, len(chapter) - start), min(fade, end)
-    origin = min(words[0] - before, speech[0] - first_fade)
-    size = max(words[-1] + after, speech[-1] + last_fade) + 1 - origin
+def find_warnings(chapter, start, end, retake, nudge, floor, match, is_split):
+    """Returns the word of each warning, in order."""
+    is_due = {
+        "gain": match.gain < match.wanted * Fraction(95, 100),
+        "louder": match.target and is_louder(nudged(match.target, nudge), chapter, start, end, floor),
+        "faint": has_faint_end(retake[match.speech[0]:match.speech[-1] + 1], match.own),
+        "split": is_split,
+    }
+    return [word for word in is_due if is_due[word]]
 
+
+def lay_out(match, removed, first_fade, last_fade):
+    """Returns where the patch starts in the retake, which may be before 0, and its size."""
+    before = match.old_words[0] if match.old_words else removed // 2
+    after = removed - 1 - match.old_words[-1] if match.old_words else removed - before
+    origin = min(match.words[0] - before, match.speech[0] - first_fade)
+    return origin, max(match.words[-1] + after, match.speech[-1] + last_fade) + 1 - origin
+
+
+def room_loop(room, fade):
     seam = min(fade, len(room) // 2)
-    loop = room[seam:len(room) - seam]
-    loop += [blend(room[len(room) - seam + i], room[i], i, seam) for i in range(seam)]
-    patch = [loop[(start + at) % len(loop)] for at in range(size)]
+    ending = [blend(room[len(room) - seam + i], room[i], i, seam) for i in range(seam)]
+    return room[seam:len(room) - seam] + ending
 
-    missing = room_power - math.floor(background) * gain**2 // 4096**2
+
+def make_voice(retake, match, loop, room_power):
+    """Returns the retake with its gain, and with room sound added to its pauses."""
+    missing = room_power - math.floor(match.background) * match.gain**2 // 4096**2
     share = math.isqrt(missing * 16384**2 // room_power) if missing > 0 else 0
-    voice = [to_sample(sample * gain, 4096) for sample in retake]
-    for at in set(range(len(retake))) - set(speech):
+    voice = [to_sample(sample * match.gain, 4096) for sample in retake]
+    for at in set(range(len(retake))) - set(match.speech):
         voice[at] = to_sample(voice[at] * 16384 + loop[at % len(loop)] * share, 16384)
+    return voice
 
+
+def add_phrases(patch, origin, voice, speech, fade):
+    """Fades the speech, with a margin, in over the room sound that's in `patch`."""
     margin = 10 * FRAME + fade
     near_speech = {at for said in speech[::FRAME] for at in range(said - margin, said + FRAME + margin)}
-    kept = {at for at in near_speech if 0 <= at < len(retake) and 0 <= at - origin < size}
+    kept = {at for at in near_speech if 0 <= at < len(voice) and 0 <= at - origin < len(patch)}
     starts = sorted(at for at in kept if at - 1 not in kept)
     ends = sorted(at + 1 for at in kept if at + 1 not in kept)
     for first, past in zip(starts, ends):
@@ -190,26 +214,37 @@ def make_patch(chapter, start, end, retake, nudge, room, fade):
                 sample = blend(sample, patch[at - origin], at - (past - n), n)
             patch[at - origin] = sample
 
+
+def make_patch(chapter, start, end, retake, match, room, fade):
+    """Returns the samples that go in place of the chapter's from `start` to `end`."""
+    first_fade, last_fade = min(fade, len(chapter) - start), min(fade, end)
+    origin, size = lay_out(match, end - start, first_fade, last_fade)
+    loop = room_loop(room, fade)
+    patch = [loop[(start + at) % len(loop)] for at in range(size)]
+    voice = make_voice(retake, match, loop, measure_room(room)[1])
+    add_phrases(patch, origin, voice, match.speech, fade)
     for i in range(first_fade):
         patch[i] = blend(chapter[start + i], patch[i], i, first_fade)
     for i in range(last_fade):
         patch[i - last_fade] = blend(patch[i - last_fade], chapter[end - last_fade + i], i, last_fade)
-    return patch, doubts
+    return patch
 
 
 def splice(chapter, marks, takes, nudges, room, reach, fade):
     """Each take is its samples, and whether one of the cuts in its file may split a word."""
     middles = [(start + end) // 2 for start, end in marks] + [len(chapter)]
-    pauses = find_pauses(chapter, measure_room(room)[0])
+    floor = measure_room(room)[0]
+    pauses = find_pauses(chapter, floor)
     out, warnings, done = [], [], 0
     for i, (start, end) in enumerate(marks):
         cut_in = cut_near(chapter, pauses, start, done, middles[i], reach, fade)
         cut_out = cut_near(chapter, pauses, end, middles[i], middles[i + 1], reach, fade)
         retake, is_split = takes[i]
-        patch, doubts = make_patch(chapter, cut_in, cut_out, retake, nudges[i], room, fade)
-        doubts += ["split"] if is_split or may_split(chapter, pauses, (cut_in, cut_out)) else []
-        out += chapter[done:cut_in] + patch
-        warnings += [(i, word) for word in doubts]
+        is_split = is_split or may_split(chapter, pauses, (cut_in, cut_out))
+        match = match_retake(chapter, cut_in, cut_out, retake, nudges[i], floor)
+        out += chapter[done:cut_in] + make_patch(chapter, cut_in, cut_out, retake, match, room, fade)
+        due = find_warnings(chapter, cut_in, cut_out, retake, nudges[i], floor, match, is_split)
+        warnings += [(i, word) for word in due]
         done = cut_out
     return out + chapter[done:], warnings
 
@@ -337,4 +372,4 @@ for seed in range(614):
 
     places = [(row["retake"], row["new_time"]) for row in rows]
     printed = re.findall(r"warning: (\S+) at (\S+) .*(gain|louder|faint|split)", run.stderr)
-    assert printed == [(*places[i], word) for i, word in warnings], f"seed {seed}: doubts"
+    assert printed == [(*places[i], word) for i, word in warnings], f"seed {seed}: warnings"
