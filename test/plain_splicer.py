@@ -2,18 +2,20 @@
 """Compares the built program, $PROGRAM, with a plain splicer, sample for sample.
 
 The other tests run the SIMD code a lane at a time, and this runs its real instructions. The plain
-splicer follows README.md and NOTES.md, and works out each sample by itself.
+splicer follows README.md and NOTES.md, and works out each sample by itself. sessions.py lists
+the kinds of session that are tried, and how many of each.
 """
 import csv
 import itertools
 import math
 import os
-import random
 import re
 import struct
 import subprocess
 from collections import namedtuple
 from fractions import Fraction
+
+from sessions import all_sessions
 
 RATE = 1000
 FRAME = 10
@@ -105,16 +107,16 @@ def may_split(samples, pauses, cuts):
     return any(0 < at < len(samples) and not any(at in pause for pause in pauses) for at in cuts)
 
 
-def cut_take(session, first, last, floor, reach, fade):
+def cut_take(samples, first, last, floor, reach, fade):
     """Returns the two cuts in a retake's file, and whether one may split a word."""
-    pauses = find_pauses(session, floor)
-    middle = ((first or 0) + (last or len(session))) // 2
-    start, end = 0, len(session)
+    pauses = find_pauses(samples, floor)
+    middle = ((first or 0) + (last or len(samples))) // 2
+    start, end = 0, len(samples)
     if first is not None:
-        start = cut_near(session, pauses, first, 0, middle, reach, fade)
+        start = cut_near(samples, pauses, first, 0, middle, reach, fade)
     if last is not None:
-        end = cut_near(session, pauses, last, middle, len(session), reach, fade)
-    return start, end, may_split(session, pauses, (start, end))
+        end = cut_near(samples, pauses, last, middle, len(samples), reach, fade)
+    return start, end, may_split(samples, pauses, (start, end))
 
 
 def is_louder(target, chapter, start, end, floor):
@@ -249,49 +251,6 @@ def splice(chapter, marks, takes, nudges, room, reach, fade):
     return out + chapter[done:], warnings
 
 
-def noise(size, amplitude):
-    return [random.randint(-amplitude, amplitude - 1) for _ in range(size)]
-
-
-def any_speech(words):
-    samples = noise(random.choice([0, 7, 400]), 20)
-    for _ in range(words):
-        samples += noise(random.randint(40, 500), random.choice([300, 3000, 9000, 32768]))
-        samples += noise(random.choice([0, 30, random.randint(200, 700)]), 20)
-    return samples
-
-
-def hurried_speech(words):
-    """Short words, with gaps that are barely long or quiet enough to be pauses, or not quite."""
-    samples = []
-    for _ in range(words):
-        samples += noise(random.randint(5, 90), random.choice([100, 3000]))
-        samples += noise(random.randint(35, 80), random.choice([5, 20, 40]))
-    return samples[::random.choice([1, -1])]
-
-
-def whispered_reading():
-    """Returns a chapter, and a mark for each of its soft lines, which may be whispers or not quite."""
-    samples, marks = noise(2000, 9000), []
-    for _ in range(3):
-        line = noise(random.randint(1300, 1900), random.randint(700, 2500))
-        marks.append((len(samples) + 200, len(samples) + 600 + len(line)))
-        samples += noise(400, 20) + line + noise(400, 20) + noise(2000, 9000)
-    return samples, marks
-
-
-def any_times(session):
-    """Returns a `from` and a `to`. Either may be missing, or at its end of the session."""
-    first, last = sorted(random.sample(range(len(session) + 1), 2))
-    return (random.choice([first, first, first, None, 0]),
-            random.choice([last, last, last, None, len(session)]))
-
-
-def any_nudge():
-    decibels = random.uniform(-12, 12)
-    return random.choice(["", "0", "12", "-12", f"{decibels:+.1f}", *[f"{decibels:.2f}"] * 3])
-
-
 def seconds(at):
     return "" if at is None else at / RATE
 
@@ -301,50 +260,30 @@ def save(path, samples):
         file.write(struct.pack(f"<{len(samples)}h", *samples))
 
 
-os.mkdir("takes")
-for seed in range(614):
-    random.seed(seed)
-
-    # A few are long enough for several blocks and cores, and for a room that isn't held.
-    is_long = 150 <= seed < 153 or seed == 303
-    has_session, has_nudges = 303 <= seed < 494 or 574 <= seed < 594, seed >= 454
-    reading = any_speech if seed < 153 or seed >= 474 or is_long else hurried_speech
-    chapter = reading(600 if is_long else random.randint(1, 16))
-    room = noise(40000 if is_long else random.choice([1, 33, 700]), 15)
-    reach, fade = random.choice([0, 15, 200]), random.choice([0, 1, 10, 67, 150])
-    points = sorted({0, len(chapter), *random.sample(range(len(chapter)), 40 if is_long else 4)})
-    marks = [pair for pair in zip(points, points[1:]) if random.random() < 0.6]
-    if seed >= 594:
-        chapter, marks = whispered_reading()
-    if has_session:
-        session = random.choice([any_speech, hurried_speech])(60 if is_long else random.randint(1, 8))
-        files = {"session.raw": session}
-        sources = [("session.raw", *any_times(session)) for _ in marks]
-    else:
-        files = {f"{i}.raw": any_speech(random.randint(1, 3)) for i in range(len(marks))}
-        sources = [(name, None, None) for name in files]
-    nudges = [any_nudge() if has_nudges else "" for _ in marks]
-
-    # Some sessions are turned down until the room's RMS is from 0 to 3.
-    if 534 <= seed < 594:
-        divisor = random.choice([3, 6, 9, 14, 40])
-        for samples in chapter, room, *files.values():
-            samples[:] = [round(sample / divisor) for sample in samples]
-
-    save("chapter.raw", chapter)
-    save("room.raw", room)
-    for name, samples in files.items():
+def run_program(session):
+    """Saves the session's files, and runs the built program on them."""
+    save("chapter.raw", session.chapter)
+    save("room.raw", session.room)
+    for name, samples in session.files.items():
         save(f"takes/{name}", samples)
+
+    has_times, has_nudges = session.kind.has_pickups, session.kind.has_nudges
     with open("marks.csv", "w") as file:
-        columns = ["from", "to"] * has_session + ["nudge_db"] * has_nudges
+        columns = ["from", "to"] * has_times + ["nudge_db"] * has_nudges
         print("start,end,retake", *columns, sep=",", file=file)
-        for (start, end), (name, *times), nudge in zip(marks, sources, nudges):
-            cells = [*map(seconds, times)] * has_session + [nudge] * has_nudges
+        for (start, end), (name, *times), nudge in zip(session.marks, session.sources, session.nudges):
+            cells = [*map(seconds, times)] * has_times + [nudge] * has_nudges
             print(seconds(start), seconds(end), name, *cells, sep=",", file=file)
 
-    options = f"--retakes takes --room room.raw --rate {RATE} --reach {reach}ms --fade {fade}ms"
-    command = [os.environ["PROGRAM"], "chapter.raw", "marks.csv", "-o", "out.raw", *options.split()]
-    run = subprocess.run(command, capture_output=True, text=True)
+    arguments = f"chapter.raw marks.csv -o out.raw --retakes takes --room room.raw --rate {RATE}"
+    lengths = ["--reach", f"{session.reach}ms", "--fade", f"{session.fade}ms"]
+    command = [os.environ["PROGRAM"], *arguments.split(), *lengths]
+    return subprocess.run(command, capture_output=True, text=True)
+
+
+def compare(session, label):
+    kind, chapter, room, marks, files, sources, nudges, reach, fade = session
+    run = run_program(session)
 
     floor, takes, stretches = measure_room(room)[0], [], []
     for name, first, last in sources:
@@ -353,23 +292,32 @@ for seed in range(614):
         stretches.append((str(start), str(end)))
 
     silent = [i for i, (samples, _) in enumerate(takes) if not listen(samples, floor)[0]]
-    assert run.returncode == (1 if silent else 0), f"seed {seed}: {run.stderr}"
+    assert run.returncode == (1 if silent else 0), f"{label}: {run.stderr}"
     if silent:
-        assert not is_long, f"seed {seed} has to be compared, since few are long"
-        assert f"line {silent[0] + 2}:" in run.stderr, f"seed {seed}: refusal"
-        continue
+        assert not kind.is_long, f"{label} has to be compared, since few are long"
+        assert f"line {silent[0] + 2}:" in run.stderr, f"{label}: refusal"
+        return
 
     expected, warnings = splice(chapter, marks, takes, nudges, room, reach, fade)
     with open("out.raw", "rb") as file:
-        assert file.read() == struct.pack(f"<{len(expected)}h", *expected), f"seed {seed}: audio"
+        assert file.read() == struct.pack(f"<{len(expected)}h", *expected), f"{label}: audio"
     rows = list(csv.DictReader(run.stdout.splitlines()))
-    assert int(rows[-1]["new_end"]) == len(expected), f"seed {seed}: length"
+    assert int(rows[-1]["new_end"]) == len(expected), f"{label}: length"
 
     rows = [row for row in rows if row["part"] == "retake"]
-    if has_session:
+    if kind.has_pickups:
         used = [(row["take_start"], row["take_end"]) for row in rows]
-        assert used == stretches, f"seed {seed}: stretches"
+        assert used == stretches, f"{label}: stretches"
 
     places = [(row["retake"], row["new_time"]) for row in rows]
     printed = re.findall(r"warning: (\S+) at (\S+) .*(gain|louder|faint|split)", run.stderr)
-    assert printed == [(*places[i], word) for i, word in warnings], f"seed {seed}: warnings"
+    assert printed == [(*places[i], word) for i, word in warnings], f"{label}: warnings"
+
+
+def main():
+    os.mkdir("takes")
+    for seed, session in all_sessions():
+        compare(session, f"seed {seed}, {session.kind}")
+
+
+main()
