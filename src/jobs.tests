@@ -34,10 +34,7 @@ pub fn replaced(old_sound: [i16], retake: [i16], reading: i16) -> List<i16> {
   _ = recorded("0", retake)
   lead = tone(1000, reading) + tone(200, 12)
   marked = Span { start: 1100, end: 1300 + old_sound.size }
-  row = splice.save(
-    job_for(lead + old_sound + lead.reversed(), [marked], 1 << 12),
-    "out",
-    1,
-  ).parts[1]
+  job = job_for(lead + old_sound + lead.reversed(), [marked], 1 << 12)
+  row = splice.save(job, "out", 1).parts[1]
   pcm.decode(io.read("out"))[row.after.start..row.after.end]
 }

@@ -1,7 +1,7 @@
 // The reasons to ask the engineer to listen to a retake. None of them changes the audio.
 
 import ./audio { Span }
-import ./gain as level { Match, decibels }
+import ./gain { Match, decibels }
 import ./meter { Meter }
 import ./nudge { Nudge, power_ratio, unity_ratio }
 import ./speech { Speech }

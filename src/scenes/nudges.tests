@@ -132,7 +132,7 @@ test "a nudge that would clip is held back, with a warning" with scenarios {
   })
 }
 
-test "a nudge is held back one step short of doubling half of full scale" with scenarios {
+test "a nudge is held back to just under full scale" with scenarios {
   with_coarse_studio(() => {
     write_sentences([16_384])
     write_steps("takes/fix.raw", [(10, 50), (16_384, 100), (10, 50)])
